@@ -1,0 +1,129 @@
+// Finds the way back to you.
+import ./guests { Guest }
+import ./society { Society }
+
+// Each person in a chain is on speaking terms with the next, and the last may address you.
+pub spec fn is_chain(society: Society, from: Guest, chain: [Guest]) -> Bool {
+  chain.size > 0
+    and chain[0] == from
+    and society.may_address_you(chain[chain.size - 1])
+    and every i in 1..chain.size { society.are_speaking(chain[i - 1], chain[i]) }
+}
+
+pub spec fn is_shortest_chain(society: Society, from: Guest, chain: [Guest]) -> Bool {
+  is_chain(society, from, chain) and every other: List<Guest> {
+    if is_chain(society, from, other) { chain.size <= other.size }
+  }
+}
+
+pub spec fn has_no_chain(society: Society, from: Guest) -> Bool {
+  every chain: List<Guest> { not is_chain(society, from, chain) }
+}
+
+// Where two ways are equally short, each holder turns to the person of higher rank.
+pub fn shortest_chain(society: Society, from: Guest) -> List<Guest>? {
+  claim match result {
+    some(chain) => is_shortest_chain(society, from, chain)
+    none => has_no_chain(society, from)
+  }
+
+  chains = search(society)
+  prove every other: List<Guest> {
+    if is_chain(society, from, other) { is_within(chains, from, other.size) }
+  } by {
+    if is_chain(society, from, other) { no_chain_is_shorter(society, chains, from, other) }
+  }
+
+  chains.get(from)
+}
+
+// The chain from each guest who has one.
+type Chains = Map<Guest, List<Guest>>
+
+// This is a breadth-first search, outward from everyone who may address you.
+fn search(society: Society) -> Chains {
+  claim is_sound(society, result)
+  claim every guest, _ in result { has_searched_round(society, result, guest) }
+
+  var chains = chains_of_one(society), size = 1
+  loop {
+    invariant size >= 1 and is_sound(society, chains)
+    invariant every guest, chain in chains {
+      chain.size <= size + 1 and (chain.size >= size or has_searched_round(society, chains, guest))
+    }
+
+    if next_link(society, chains, size) is some((guest, neighbour)) {
+      chains[guest] = [guest] + chains[neighbour]
+    } else if chains.any((_, chain) => chain.size > size) {
+      size += 1
+    } else {
+      return chains
+    }
+  }
+}
+
+fn chains_of_one(society: Society) -> Chains {
+  claim is_sound(society, result) and every _, chain in result { chain.size == 1 }
+
+  var chains = Map<Guest, List<Guest>>()
+  for at, guest in Guest.all {
+    invariant every other, chain in chains { chain == [other] and society.may_address_you(other) }
+    invariant every other in Guest.all[..at] { society.may_address_you(other) == chains.has(other) }
+
+    if society.may_address_you(guest) { chains[guest] = [guest] }
+  }
+
+  chains
+}
+
+// Finds someone who has no chain yet, and a neighbour of theirs who has one of this size.
+fn next_link(society: Society, chains: Chains, size: Int) -> (Guest, Guest)? {
+  claim if result is some((guest, neighbour)) { is_link(society, chains, size, guest, neighbour) }
+  claim if result is none {
+    every guest: Guest {
+      every neighbour: Guest { not is_link(society, chains, size, guest, neighbour) }
+    }
+  }
+
+  for guest in Guest.all {
+    found = Guest.all.first_where(other => is_link(society, chains, size, guest, other))
+    if found is some(neighbour) { return (guest, neighbour) }
+  }
+
+  none
+}
+
+fn is_link(society: Society, chains: Chains, size: Int, guest: Guest, neighbour: Guest) -> Bool {
+  not chains.has(guest)
+    and chains.get(neighbour) is some(chain)
+    and chain.size == size
+    and society.are_speaking(guest, neighbour)
+}
+
+spec fn is_within(chains: Chains, guest: Guest, size: Int) -> Bool {
+  chains.get(guest) is some(chain) and chain.size <= size
+}
+
+// Every chain is a real one, and those who may address you need nobody else.
+spec fn is_sound(society: Society, chains: Chains) -> Bool {
+  (every guest, chain in chains { is_chain(society, guest, chain) }) and every guest: Guest {
+    if society.may_address_you(guest) { is_within(chains, guest, 1) }
+  }
+}
+
+// All who speak to this guest have a chain that's at most one longer than theirs.
+spec fn has_searched_round(society: Society, chains: Chains, guest: Guest) -> Bool {
+  every other: Guest {
+    if chains.get(guest) is some(chain) and society.are_speaking(other, guest) {
+      is_within(chains, other, chain.size + 1)
+    }
+  }
+}
+
+proof fn no_chain_is_shorter(society: Society, chains: Chains, from: Guest, chain: [Guest]) {
+  require is_sound(society, chains) and is_chain(society, from, chain)
+  require every guest, _ in chains { has_searched_round(society, chains, guest) }
+  claim is_within(chains, from, chain.size)
+
+  if chain.size > 1 { no_chain_is_shorter(society, chains, chain[1], chain[1..]) }
+}

@@ -1,0 +1,144 @@
+// The ball at one instant, and the single steps by which it changes. No other file can move an
+// item, so what's claimed of `drop` and `carry` holds all evening.
+import ./chain { has_no_chain, is_shortest_chain, shortest_chain }
+import ./guests { Guest }
+import ./programme { Dance, Room }
+import ./society { Society }
+
+pub table Item | title: Str {
+  handkerchief | "Handkerchief"
+  fan          | "Fan"
+  book         | "Book"
+}
+
+pub type Event =
+  | arrived
+  | began(Dance)
+  | found(item: Item, finder: Guest)
+  | passed(item: Item, from: Guest, to: Guest)
+  | kept(item: Item, holder: Guest)
+  | returned(item: Item, bearer: Guest, finder: Guest)
+  | talked_of(Guest, Guest)
+  | matched(Guest, Guest)
+  | quarrelled(Guest, Guest)
+  | reconciled(Guest, Guest)
+
+// An item that you've dropped and haven't yet had back.
+pub data Errand { finder: Guest, holder: Guest }
+
+pub type Ball {
+  pub readonly dance: Dance = :minuet,
+  pub readonly your_room: Room = :ballroom,
+  pub readonly society: Society,
+  pub readonly errands: Map<Item, Errand> = Map(),
+  // A guest judges you by the last thing of yours that they held.
+  pub readonly last_held: Map<Guest, Item> = Map(),
+}
+
+pub fn Ball.new() -> Ball {
+  claim result.errands.size == 0 and result.society.acquaintances.size == 0
+
+  Ball { society: programme.society_on_arrival() }
+}
+
+pub fn Ball.is_in_hand(self, item: Item) -> Bool { not @errands.has(item) }
+
+pub fn Ball.drop(edit self, item: Item, room: Room) -> Event {
+  proved require @is_in_hand(item)
+  claim result is :found(_, finder)
+    and @errands.get(item) == Errand { finder, holder: finder }
+    and @last_held.get(finder) == item
+  claim identical(@society, old @society)
+
+  finder = programme.finder(@dance, room)
+  @your_room = room
+  @errands[item] = Errand { finder, holder: finder }
+  @last_held[finder] = item
+  :found(item, finder)
+}
+
+// Moves an item one pair of hands nearer to you, if there's a way.
+pub fn Ball.carry(edit self, item: Item) -> Event {
+  require not @is_in_hand(item)
+  spec errand = old @errands[item]
+  claim match result {
+    :passed(_, from, to) => from == errand.holder
+      and is_next_on_shortest_chain(old @society, from, to)
+      and @errands.get(item) == Errand { finder: errand.finder, holder: to }
+      and @last_held.get(to) == item
+      and identical(@society, old @society)
+    :returned(_, bearer, finder) => errand == Errand { finder, holder: bearer }
+      and (old @society).may_address_you(bearer)
+      and @is_in_hand(item)
+      and gains_acquaintance(old @society, @society, finder)
+    :kept(_, holder) =>
+      holder == errand.holder and has_no_chain(@society, holder) and identical(self, old self)
+    else => false
+  }
+
+  // Nothing is ever handed to a stranger, or across a quarrel.
+  claim if @errands.get(item) is some(now) and now.holder != errand.holder {
+    (old @society).terms(errand.holder, now.holder) is not (:strangers | :quarrelled)
+  }
+
+  // Your other belongings stay where they are.
+  claim every other: Item {
+    other == item or @errands.get(other) == (old @errands).get(other)
+  }
+
+  Errand { finder, holder } = @errands[item]
+  chain = shortest_chain(@society, holder) else return :kept(item, holder)
+  if chain.get(1) is some(next) {
+    @errands[item] = Errand { finder, holder: next }
+    @last_held[next] = item
+    return :passed(item, holder, next)
+  }
+
+  _ = @errands.swap_remove(item)
+  @society.introduce_to_you(finder)
+  :returned(item, holder, finder)
+}
+
+spec fn is_next_on_shortest_chain(society: Society, from: Guest, to: Guest) -> Bool {
+  any chain: List<Guest> {
+    is_shortest_chain(society, from, chain) and chain.get(1) == to
+  }
+}
+
+// You know everyone you knew before, and this guest, and nobody else.
+spec fn gains_acquaintance(before: Society, after: Society, guest: Guest) -> Bool {
+  every other: Guest {
+    after.acquaintances.has(other) == (other == guest or before.acquaintances.has(other))
+  }
+}
+
+pub fn Ball.begin(edit self, dance: Dance) -> Event {
+  @dance = dance
+  match dance.news {
+    :no_news => {}
+    :introduced(a, b) => @society.introduce(a, b)
+    :quarrelled(a, b) => @society.quarrel(a, b)
+    :seen_together(a, b) => @society.see_together(a, b)
+  }
+
+  :began(dance)
+}
+
+// Returns what the town makes of seeing this item change hands, if anything.
+pub fn Ball.gossip(edit self, item: Item, from: Guest, to: Guest) -> Event? {
+  before = @society.terms(from, to)
+  @society.see_together(from, to, has_token: item == :handkerchief)
+  after = @society.terms(from, to)
+  if after == before { return none }
+  if after == :matched { :matched(from, to) } else { :talked_of(from, to) }
+}
+
+pub fn Ball.quarrel(edit self, offender: Guest, offended: Guest) -> Event {
+  @society.quarrel(offender, offended)
+  :quarrelled(offender, offended)
+}
+
+pub fn Ball.reconcile(edit self, penitent: Guest, other: Guest) -> Event {
+  @society.reconcile(penitent, other)
+  :reconciled(penitent, other)
+}

@@ -1,0 +1,106 @@
+// The events that the last of these moves leads to.
+fn events_of_last(moves: [Move]) -> List<Event> {
+  before = Evening.after(moves[..moves.size - 1]).scenes.size
+  Evening.after(moves).scenes[before..].map(scene => scene.event)
+}
+
+test "the handkerchief makes a match on its way back" {
+  expect events_of_last([:drop(:handkerchief, :pump_room)]) == [
+    :found(:handkerchief, :vapour),
+    :passed(:handkerchief, :vapour, :doctor),
+    :matched(:vapour, :doctor),
+    :passed(:handkerchief, :doctor, :usher),
+    :returned(:handkerchief, :usher, :vapour),
+    :began(:gavotte),
+  ]
+}
+
+test "the fan parts only the first two hands, and can match a later pair" {
+  expect events_of_last([:drop(:fan, :tea_room)]) == [
+    :found(:fan, :duchess),
+    :passed(:fan, :duchess, :dither),
+    :quarrelled(:duchess, :dither),
+    :passed(:fan, :dither, :miss_pounce),
+    :matched(:dither, :miss_pounce),
+    :passed(:fan, :miss_pounce, :lady_pounce),
+    :passed(:fan, :lady_pounce, :usher),
+    :returned(:fan, :usher, :duchess),
+    :began(:gavotte),
+  ]
+}
+
+test "the book mends a quarrel, and frees what was stranded behind it" {
+  moves: List<Move> = [:drop(:fan, :orangery), :drop(:book, :tea_room)]
+  expect events_of_last(moves[..1]) == [:found(:fan, :lamb), :kept(:fan, :lamb), :began(:gavotte)]
+  events = events_of_last(moves)
+  expect events[..2] == [:found(:book, :mrs_broadside), :reconciled(:mrs_broadside, :admiral)]
+  expect events[events.size - 5..] == [
+    :returned(:book, :usher, :mrs_broadside),
+    :passed(:fan, :lamb, :mrs_broadside),
+    :quarrelled(:lamb, :mrs_broadside),
+    :returned(:fan, :mrs_broadside, :lamb),
+    :began(:cotillion),
+  ]
+}
+
+test "an introduction in the news frees an item before your next move" {
+  moves: List<Move> = [:drop(:book, :terrace), :sit_out, :sit_out]
+  expect not Evening.after(moves[..2]).allows(:drop(:book, :ballroom))
+  events = events_of_last(moves)
+  expect events.first() == :began(:reel) and events.last() == :returned(:book, :usher, :gloam)
+}
+
+test "the Master of Ceremonies hands back what he finds, and presents himself" {
+  expect events_of_last([:sit_out, :sit_out, :drop(:fan, :pump_room)])
+    == [:found(:fan, :usher), :returned(:fan, :usher, :usher), :began(:reel)]
+}
+
+test "the evening ends after eight moves" {
+  expect not Evening.after(List.filled(7, Move.sit_out)).is_over
+  expect not Evening.after(List.filled(8, Move.sit_out)).allows(:sit_out)
+}
+
+// A slow count of the hands that an item needs, which shares nothing with the real search.
+fn hands_needed(ball: Ball, from: Guest) -> Int? {
+  var reached: List<Guest> = [from]
+  for hands in 1..=Guest.all.size {
+    if reached.any(guest => guest == :usher or ball.society.acquaintances.has(guest)) {
+      return hands
+    }
+
+    reached = Guest.all.filter(guest => {
+      reached.any(other => ball.society.terms(guest, other) is :civil | :talked_of | :matched)
+    })
+  }
+
+  none
+}
+
+test "the scenes of any evening tell a lawful story" (moves: [Move; 8]) {
+  var finders = Map<Item, Guest>(), holders = Map<Item, Guest>(), known = Set<Guest>()
+  for scene in Evening.after(moves).scenes {
+    match scene.event {
+      :found(item, finder) => {
+        expect not holders.has(item)
+        finders[item] = finder
+        holders[item] = finder
+      }
+      :passed(item, from, to) => {
+        expect holders[item] == from and scene.ball.society.are_speaking(from, to)
+        expect hands_needed(scene.ball, to) is some(hands)
+          and hands_needed(scene.ball, from) == hands + 1
+        holders[item] = to
+      }
+      :kept(item, holder) =>
+        expect holders[item] == holder and hands_needed(scene.ball, holder) is none
+      :returned(item, bearer, finder) => {
+        expect holders.swap_remove(item) == bearer and finders[item] == finder
+        expect bearer == :usher or known.has(bearer)
+        known.add(finder)
+      }
+      else => {}
+    }
+
+    expect scene.ball.society.acquaintances == known
+  }
+}

@@ -1,0 +1,115 @@
+// The chart of who knows whom.
+import ../art/heads { Cameo }
+import ../art/looks { look_of }
+import ../rules/ball { Ball }
+import ../rules/guests { Guest }
+import ../rules/opinions { opinion_held }
+import ../rules/society { Terms }
+
+// These are placed by hand, so that no two ties cross.
+table position(guest: Guest) -> (Int, Int) {
+  :duchess       => (60, 54)
+  :wren          => (235, 54)
+  :lamb          => (390, 54)
+  :mrs_broadside => (545, 54)
+  :dither        => (165, 128)
+  :captain       => (305, 134)
+  :admiral       => (470, 122)
+  :miss_pounce   => (55, 232)
+  :flint         => (215, 236)
+  :gloam         => (375, 228)
+  :vapour        => (545, 252)
+  :lady_pounce   => (130, 334)
+  :usher         => (285, 334)
+  :doctor        => (440, 334)
+}
+
+// The top row has its names above it, out of the way of its ties.
+fn is_on_top_row(guest: Guest) -> Bool { position(guest).1 < 100 }
+
+table describe(terms: Terms) -> Str {
+  :strangers  => "not introduced"
+  :civil      => "speaking"
+  :quarrelled => "not speaking"
+  :talked_of  => "talked of"
+  :matched    => "a match"
+}
+
+const drawn_terms: List<Terms> = [:civil, :quarrelled, :talked_of, :matched]
+
+pub view Chart(ball: Ball) {
+  <section class="chart paper" aria-label="Who knows whom">
+    <h2>"Who knows whom"</h2>
+    <svg viewBox="0 0 600 386">
+      for terms in drawn_terms {
+        for pair in ball.society.pairs(terms) key "{pair.0.name} {pair.1.name}" {
+          <g class="tie">
+            <title>"{pair.0.title} and {pair.1.title}: {describe(terms)}"</title>
+            <Tie from={position(pair.0)} to={position(pair.1)} terms={terms}/>
+          </g>
+        }
+      }
+      for guest in Guest.all { <Sitter ball={ball} guest={guest}/> }
+    </svg>
+    <Legend/>
+  </section>
+}
+
+view Tie(from: (Int, Int), to: (Int, Int), terms: Terms) {
+  <g class="terms-{terms.name}">
+    <line x1={from.0} y1={from.1} x2={to.0} y2={to.1}/>
+    <g transform="translate({(from.0 + to.0) / 2} {(from.1 + to.1) / 2})">
+      match terms {
+        :quarrelled => <path d="M-5 -5L5 5M5 -5L-5 5"/>
+        :talked_of | :matched => <path d="M0 8C-15 -2 -6 -12 0 -4C6 -12 15 -2 0 8Z"/>
+        :strangers | :civil => {}
+      }
+    </g>
+  </g>
+}
+
+view Sitter(ball: Ball, guest: Guest) {
+  <g
+    class="sitter"
+    class.entitled={ball.society.may_address_you(guest)}
+    transform="translate({position(guest).0} {position(guest).1})"
+  >
+    <g transform="scale(0.68)"><Cameo look={look_of(guest)}/></g>
+    <text y={if is_on_top_row(guest) { -38 } else { 47 }}>
+      {guest.short_title}
+    </text>
+    if opinion_held(ball, guest) is some(opinion) {
+      <g transform="translate(22 -21)"><Seal is_warm={opinion.is_warm}/></g>
+    }
+  </g>
+}
+
+view Seal(is_warm: Bool) {
+  <g class="seal" class.warm={is_warm} class.cold={not is_warm}>
+    <circle r="8.5"/>
+    <path d={if is_warm { "M-4 0H4M0 -4V4" } else { "M-4 0H4" }}/>
+  </g>
+}
+
+view Legend() {
+  <ul class="legend">
+    for terms in drawn_terms {
+      <li>
+        <svg viewBox="0 -10 40 20" aria-hidden="true">
+          <Tie from={(0, 0)} to={(40, 0)} terms={terms}/>
+        </svg>
+        {describe(terms)}
+      </li>
+    }
+    <li>
+      <svg viewBox="-10 -10 20 20" aria-hidden="true"><ellipse class="gilt" rx="6.5" ry="8"/></svg>
+      "may address you"
+    </li>
+    for is_warm in [true, false] {
+      <li>
+        <svg viewBox="-10 -10 20 20" aria-hidden="true"><Seal is_warm={is_warm}/></svg>
+        if is_warm { "thinks well of you" } else { "does not" }
+      </li>
+    }
+  </ul>
+}

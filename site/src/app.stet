@@ -1,5 +1,6 @@
 import ./rules/ball { Ball }
 import ./views/chart { Chart }
+import ./views/house { House }
 
 view Page() {
   <div class="page light">
@@ -10,7 +11,7 @@ view Page() {
       </hgroup>
     </header>
     <main>
-      <div class="column"></div>
+      <div class="column"><House ball={Ball()}/></div>
       <div class="column"><Chart ball={Ball()}/></div>
     </main>
   </div>

@@ -1,0 +1,48 @@
+// The Assembly Rooms with the front taken off, like a doll's house.
+import ../art/figures { Figure }
+import ../art/looks { Look, look_of, your_look }
+import ../art/scenery { Scenery }
+import ../rules/ball { Ball }
+import ../rules/guests { Guest }
+import ../rules/programme { Room }
+import ./floor_plan { Spot }
+
+pub view House(ball: Ball) {
+  <svg class="house" viewBox="0 0 1000 490" role="group" aria-label="The Assembly Rooms">
+    <Shell/>
+    for room in Room.all { <Chamber room={room}/> }
+    for guest in Guest.all {
+      <Person
+        name={guest.short_title}
+        look={look_of(guest)}
+        spot={floor_plan.spot_of(ball.dance, guest)}
+      />
+    }
+    <Person name="You" look={your_look} spot={floor_plan.doorway(ball.your_room)}/>
+  </svg>
+}
+
+view Shell() {
+  <g aria-hidden="true">
+    <path class="roof" d="M4 38L50 14H120V2H144V14H856V2H880V14H950L996 38Z"/>
+    <path class="masonry" d="M0 36H316L500 0L684 36H1000V44H996V490H4V44H0Z"/>
+    <text class="inscription" x="500" y="36">"ASSEMBLY ROOMS"</text>
+  </g>
+}
+
+view Chamber(room: Room) {
+  live bounds = floor_plan.bounds(room)
+
+  <g class="room" transform="translate({@bounds.left} {@bounds.top})">
+    <Scenery room={room} width={@bounds.width}/>
+    <rect class="plaque" x="8" y="8" width="92" height="21" rx="2"/>
+    <text x="54" y="23.5">{room.title}</text>
+  </g>
+}
+
+view Person(name: Str, look: Look, spot: Spot) {
+  <g class="person" style.translate="{spot.x}px {spot.y}px">
+    <g transform="scale({spot.facing.sign} 1)"><Figure look={look}/></g>
+    <text y="18">{name}</text>
+  </g>
+}

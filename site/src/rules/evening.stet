@@ -23,7 +23,10 @@ spec fn is_settled(ball: Ball) -> Bool {
 
 pub fn Evening.new() -> Evening {
   ball = Ball()
-  Evening { ball, scenes: [Scene { event: :arrived, ball }] }
+  Evening {
+    ball,
+    scenes: [Scene { event: :arrived, ball }, Scene { event: :began(ball.dance), ball }],
+  }
 }
 
 pub fn Evening.after(moves: [Move]) -> Evening {

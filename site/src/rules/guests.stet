@@ -18,3 +18,6 @@ pub table Guest | title: Str             | short_title: Str | is_single: Bool {
 
 // His office entitles him to address a stranger. Without him, nothing could ever come back.
 pub const master_of_ceremonies = Guest.usher
+
+// A guest's name as it's written in the middle of a sentence.
+pub fn Guest.mention(self) -> Text { @short_title.replace("The ", "the ") }

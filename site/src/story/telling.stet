@@ -1,0 +1,154 @@
+// Puts a scene into words.
+import ../rules/ball { Item }
+import ../rules/evening { Scene }
+import ../rules/guests { Guest }
+import ../rules/opinions { opinion }
+import ../rules/programme { Dance }
+import ../rules/society { Society }
+import ./carriers
+import ./news
+import ./voices
+
+pub type Tone = plain | warm | cold | tender
+
+// The upshot says in one line what the scene has changed.
+pub data Passage { heading: Text, text: Text, upshot: Text = "", tone: Tone = :plain }
+
+// Tells the last of these scenes. The earlier ones decide how it's worded.
+pub fn tell(scenes: [Scene]) -> Passage {
+  require not scenes.is_empty()
+
+  (earlier, scene) = (scenes[..scenes.size - 1], scenes[scenes.size - 1])
+  before = (earlier.last() else scene).ball.society
+  match scene.event {
+    :arrived => Passage { heading: "You do not know a soul", text: news.arrival }
+    :began(dance) => tell_news(dance, before, scene.ball.society)
+    :found(item, finder) =>
+      tell_carrier("{finder.title} finds your {item.name}", finder, item, earlier)
+    :passed(item, from, to) =>
+      tell_carrier("{from.short_title} hands the {item.name} to {to.mention()}", to, item, earlier)
+    :kept(item, holder) => tell_stranding(item, holder)
+    :returned(item, bearer, finder) => tell_return(item, bearer, finder, before)
+    :talked_of(a, b) => tell_talk(a, b)
+    :matched(a, b) => tell_match(a, b, before)
+    :quarrelled(a, b) => tell_quarrel(a, b, before)
+    :reconciled(a, b) => tell_reconciliation(a, b)
+  }
+}
+
+pub fn couple(a: Guest, b: Guest) -> Text { "{a.short_title} and {b.mention()}" }
+
+fn tell_news(dance: Dance, before: Society, after: Society) -> Passage {
+  (upshot, tone): (Text, Tone) = match dance.news {
+    :no_news => ("", :plain)
+    :introduced(a, b) => ("{couple(a, b)} are now on speaking terms.", :warm)
+    :quarrelled(a, b) if before.are_speaking(a, b) =>
+      ("{couple(a, b)} are no longer speaking.", :cold)
+    :quarrelled(a, b) =>
+      ("Luckily, {a.mention()} and {b.mention()} were not speaking anyway.", :plain)
+    :seen_together(a, b) => match (before.terms(a, b), after.terms(a, b)) {
+      (:matched, _) => ("{couple(a, b)} were a match already.", :plain)
+      (_, :matched) => ("{couple(a, b)} are a match.", :tender)
+      (:civil, :talked_of) => ("{couple(a, b)} are talked of, but no more.", :tender)
+      else => ("Thanks to you, nothing comes of it.", :warm)
+    }
+  }
+
+  Passage {
+    heading: "{dance.hour}: the {dance.title}",
+    text: news.announcement(dance),
+    upshot,
+    tone,
+  }
+}
+
+fn tell_carrier(heading: Str, carrier: Guest, item: Item, earlier: [Scene]) -> Passage {
+  has_held_it = earlier.any(scene => scene.ball.last_held.get(carrier) == item)
+  verdict = opinion(carrier, item)
+  Passage {
+    heading,
+    text: if has_held_it {
+      carriers.second_sight(carrier)
+    } else {
+      carriers.first_sight(carrier, item)
+    },
+    upshot: "{carrier.short_title} thinks you {verdict.words}.",
+    tone: if verdict.is_warm { :warm } else { :cold },
+  }
+}
+
+fn tell_stranding(item: Item, holder: Guest) -> Passage {
+  Passage {
+    heading: "There is no proper way back",
+    text: "No chain of acquaintance leads to you. {voices.on_being_stranded(holder)}",
+    upshot: "Your {item.name} stays with {holder.mention()} until a way opens.",
+  }
+}
+
+fn tell_return(item: Item, bearer: Guest, finder: Guest, before: Society) -> Passage {
+  heading = "{bearer.short_title} returns your {item.name}"
+  speech = voices.on_returning(bearer)
+  if before.acquaintances.has(finder) {
+    return Passage { heading, text: speech, upshot: "You know {finder.mention()} already." }
+  }
+
+  Passage {
+    heading,
+    text: "{speech} The finder must of course be presented. {voices.on_being_introduced(finder)}",
+    upshot: "You are introduced to {finder.mention()}.",
+    tone: :warm,
+  }
+}
+
+fn tell_talk(a: Guest, b: Guest) -> Passage {
+  Passage {
+    heading: "It is remarked upon",
+    text: """
+      {a.short_title} has been seen to give {b.mention()} something. Their gloves very nearly
+      touched. All along the wall, the chaperones lift their heads like cattle before rain.
+      """,
+    upshot: "{couple(a, b)} are talked of. Once more, and it is a match.",
+    tone: :tender,
+  }
+}
+
+fn tell_match(a: Guest, b: Guest, before: Society) -> Passage {
+  evidence = if before.terms(a, b) == :talked_of {
+    "That is the second time that {a.mention()} and {b.mention()} have been seen together."
+  } else {
+    "{a.short_title} has given {b.mention()} a handkerchief, in front of everybody."
+  }
+
+  Passage {
+    heading: "There can be only one explanation",
+    text: "{evidence} They try to say whose it is, but cannot be heard for the congratulations.",
+    upshot: "{couple(a, b)} are a match.",
+    tone: :tender,
+  }
+}
+
+fn tell_quarrel(offender: Guest, offended: Guest, before: Society) -> Passage {
+  jilting = if before.terms(offender, offended) == :matched { " The match is off." } else { "" }
+  Passage {
+    heading: "Something is said with the fan",
+    text: """
+      In handing it over, {offender.mention()} gives it an unlucky twirl. In the language of the
+      fan this means “{voices.fan_signal(offender)}.” {offended.short_title} is fluent.
+      """,
+    upshot: "{couple(offender, offended)} are no longer speaking.{jilting}",
+    tone: :cold,
+  }
+}
+
+fn tell_reconciliation(reader: Guest, other: Guest) -> Passage {
+  Passage {
+    heading: "The book does some good",
+    text: """
+      It falls open where the dying Abbot forgives everybody, by name, for thirty pages.
+      {reader.short_title} seeks out {other.mention()}, feeling that anything is better than
+      letting it come to that.
+      """,
+    upshot: "{couple(reader, other)} are speaking again.",
+    tone: :warm,
+  }
+}

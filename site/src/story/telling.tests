@@ -1,0 +1,51 @@
+import ../rules/evening { Evening, Move }
+
+fn passages(moves: [Move]) -> List<Passage> {
+  scenes = Evening.after(moves).scenes
+  List.filled_by(scenes.size, at => tell(scenes[..at + 1]))
+}
+
+fn upshots(moves: [Move]) -> List<Text> { passages(moves).map(passage => passage.upshot) }
+
+// The upshot of the Waltz, if you make these moves and then sit still.
+fn waltz_after(take moves: List<Move>) -> Text? {
+  while moves.size < 6 { moves.push(:sit_out) }
+  upshots(moves).last()
+}
+
+test "a journey is told from the finding to the introduction" {
+  expect upshots([:drop(:book, :pump_room)])[2..] == [
+    "Mrs Vapour thinks you thrillingly bad for the nerves.",
+    "Dr Bolus thinks you apt to want a second opinion.",
+    "Mrs Vapour and Dr Bolus are talked of. Once more, and it is a match.",
+    "Mr Usher thinks you the sort who brings a book to a ball.",
+    "You are introduced to Mrs Vapour.",
+    "Miss Pounce and Miss Flint are now on speaking terms.",
+  ]
+}
+
+test "nobody has the same scene, or the same introduction, twice" {
+  told = passages([:drop(:book, :ballroom), :sit_out, :drop(:book, :card_room)])
+  expect told.count(passage => passage.text == carriers.first_sight(:lady_pounce, :book)) == 1
+  expect told.count(passage => passage.text == carriers.second_sight(:lady_pounce)) == 1
+  expect told.count(passage => passage.upshot == "You know Lady Pounce already.") == 1
+}
+
+test "a quarrel says so when it ends a match" {
+  told = upshots([:drop(:handkerchief, :pump_room), :drop(:fan, :pump_room)])
+  expect told.has("Dr Bolus and Mrs Vapour are no longer speaking. The match is off.")
+}
+
+test "the news allows for a quarrel that you started first" {
+  expect upshots([:drop(:fan, :tea_room), :sit_out]).last()
+    == "Luckily, the Duchess and Lord Dither were not speaking anyway."
+}
+
+test "the Waltz is told as it turns out" {
+  expect waltz_after([]) == "Lord Dither and Miss Pounce are a match."
+  expect waltz_after([:drop(:book, :tea_room)])
+    == "Lord Dither and Miss Pounce were a match already."
+  expect waltz_after([:sit_out, :drop(:fan, :card_room)]) == "Thanks to you, nothing comes of it."
+  expect waltz_after([:sit_out, :drop(:fan, :card_room), :sit_out, :drop(:book, :ballroom)])
+    == "Lord Dither and Miss Pounce are talked of, but no more."
+}

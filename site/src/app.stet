@@ -1,6 +1,7 @@
-import ./rules/ball { Ball }
+import ./session
 import ./views/chart { Chart }
 import ./views/house { House }
+import ./views/narration { Narration }
 
 view Page() {
   <div class="page light">
@@ -11,8 +12,15 @@ view Page() {
       </hgroup>
     </header>
     <main>
-      <div class="column"><House ball={Ball()}/></div>
-      <div class="column"><Chart ball={Ball()}/></div>
+      <div class="column">
+        <House ball={session.scene.ball}/>
+        match session.phase {
+          :reading => <Narration/>
+          :choosing => <button on.click={session.play(:sit_out)}>"Sit this one out"</button>
+          :over => {}
+        }
+      </div>
+      <div class="column"><Chart ball={session.scene.ball}/></div>
     </main>
   </div>
 }

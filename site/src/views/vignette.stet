@@ -1,0 +1,73 @@
+// The picture for a scene: one or two cameos, and whatever passes between them.
+import ../art/belongings { Belonging }
+import ../art/heads { Cameo }
+import ../art/looks { Look, look_of, your_look }
+import ../rules/ball { Event, Item }
+import ../rules/guests { Guest }
+
+type Token = nothing | belonging(Item) | rumour | heart | offence
+
+data Tableau { left: Look, right: Look?, token: Token }
+
+fn two(left: Guest, right: Guest, token: Token) -> Tableau {
+  Tableau { left: look_of(left), right: look_of(right), token }
+}
+
+fn tableau_for(event: Event) -> Tableau {
+  match event {
+    :arrived => Tableau { left: your_look, right: none, token: :belonging(:handkerchief) }
+    :began(dance) => match dance.news {
+      :no_news => two(:lady_pounce, :dither, :nothing)
+      :introduced(a, b) | :seen_together(a, b) => two(a, b, :nothing)
+      :quarrelled(a, b) => two(a, b, :offence)
+    }
+    :found(item, holder) | :kept(item, holder) => Tableau {
+      left: look_of(holder),
+      right: none,
+      token: :belonging(item),
+    }
+    :passed(item, from, to) => two(from, to, :belonging(item))
+    :returned(item, bearer, _) => Tableau {
+      left: look_of(bearer),
+      right: your_look,
+      token: :belonging(item),
+    }
+    :talked_of(a, b) => two(a, b, :rumour)
+    :matched(a, b) => two(a, b, :heart)
+    :quarrelled(a, b) => two(a, b, :offence)
+    :reconciled(a, b) => two(a, b, :nothing)
+  }
+}
+
+pub view Vignette(event: Event) {
+  live tableau = tableau_for(event)
+
+  // People who have quarrelled turn their backs.
+  live facing = if @tableau.token == :offence { -1 } else { 1 }
+
+  <svg class="vignette" viewBox="-96 -52 192 112" aria-hidden="true">
+    if @tableau.right is some(right) {
+      <g transform="translate(-54 0) scale({@facing} 1)"><Cameo look={@tableau.left}/></g>
+      <g transform="translate(54 0) scale({-@facing} 1)"><Cameo look={right}/></g>
+      <g transform="translate(0 28)"><Emblem token={@tableau.token}/></g>
+    } else {
+      <g transform="translate(-16 0)"><Cameo look={@tableau.left}/></g>
+      <g transform="translate(40 28)"><Emblem token={@tableau.token}/></g>
+    }
+  </svg>
+}
+
+view Emblem(token: Token) {
+  <g class="emblem">
+    match token {
+      :nothing => {}
+      :belonging(item) => <Belonging item={item}/>
+      :rumour | :heart => <path
+        class="heart"
+        class.full={token == :heart}
+        d="M0 14C-28 -4 -11 -22 0 -8C11 -22 28 -4 0 14Z"
+      />
+      :offence => <path class="cross" d="M-8 -8L8 8M8 -8L-8 8"/>
+    }
+  </g>
+}

@@ -1,5 +1,6 @@
 import ./session
 import ./views/chart { Chart }
+import ./views/choice { Choice }
 import ./views/house { House }
 import ./views/narration { Narration }
 
@@ -16,7 +17,7 @@ view Page() {
         <House ball={session.scene.ball}/>
         match session.phase {
           :reading => <Narration/>
-          :choosing => <button on.click={session.play(:sit_out)}>"Sit this one out"</button>
+          :choosing => <Choice/>
           :over => {}
         }
       </div>

@@ -1,4 +1,5 @@
 import test_tabs { css, open_tab }
+import ./steps { arrive, let_fall, play, sit_out }
 
 with test_tabs
 
@@ -20,4 +21,59 @@ test "the story is told a scene at a time" {
   expect tab.texts(css(".narration .upshot"))
     == ["Miss Pounce and Miss Flint are now on speaking terms."]
   expect tab.count(css(".tie")) == 15
+}
+
+test "choosing a room names the finder and the chain" {
+  tab = arrive()
+  expect tab.is_disabled("Let it fall")
+  tab.click("Card Room")
+  expect tab.is_visible("Admiral Broadside would find it")
+  expect tab.texts(css(".forecast .upshot"))
+    == ["The Admiral → The Captain → Mrs Vapour → Dr Bolus → Mr Usher → you"]
+}
+
+test "the forecast allows for the quarrel that the book would mend" {
+  tab = arrive()
+  sit_out(tab, 1)
+  tab.click("Tea Room")
+  expect tab.is_visible("There is no way back yet. It would stay with Mrs Broadside.")
+  tab.click("Book")
+  expect tab.has_text(css(".forecast"), "Mrs Broadside → The Admiral → The Captain")
+}
+
+test "a room that's clicked during the story, or chosen last dance, isn't chosen now" {
+  tab = arrive()
+  let_fall(tab, "Book", "Ballroom")
+  tab.press_in("Terrace", "enter")
+  tab.click("Skip ahead")
+  expect tab.is_disabled("Let it fall")
+}
+
+test "a stranded item can't be dropped until it has come back" {
+  tab = arrive()
+  play(tab, "Handkerchief", "Terrace")
+  expect tab.is_disabled("Handkerchief") and tab.is_visible("Still with Mr Gloam.")
+  expect tab.attribute("Fan", "aria-pressed") == "true"
+  sit_out(tab, 2)
+  expect not tab.is_disabled("Handkerchief")
+}
+
+test "with two items stranded, the third is the one that falls" {
+  tab = arrive()
+  play(tab, "Book", "Orangery")
+  play(tab, "Fan", "Tea Room")
+  expect tab.is_disabled("Book") and tab.is_disabled("Fan")
+  tab.click("Orangery")
+  tab.click("Let it fall")
+  expect tab.is_visible("Mrs Vapour finds your handkerchief")
+}
+
+test "a move can be made from the keyboard" {
+  tab = open_tab("/")
+  tab.press("enter")
+  tab.press("enter")
+  expect tab.is_focused("Handkerchief")
+  tab.press_in("Pump Room", "space")
+  tab.press_in("Let it fall", "enter")
+  expect tab.is_visible("Mrs Vapour finds your handkerchief") and tab.is_focused("Go on")
 }

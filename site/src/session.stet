@@ -1,8 +1,16 @@
 // The page's state.
+import ./rules/ball { Item }
 import ./rules/evening { Move }
+import ./rules/guests { Guest }
+import ./rules/programme { Room }
 import ./rules/progress { Progress }
 
+// A drop that you're considering. It has no chain if the item would be stranded.
+pub data Plan { item: Item, room: Room, finder: Guest, chain: List<Guest>? }
+
 var progress = Progress {}
+var preferred_item = Item.handkerchief
+var chosen_room: Room? = none
 
 pub live evening = @progress.evening()
 pub live phase = @progress.phase()
@@ -11,6 +19,39 @@ pub live phase = @progress.phase()
 pub live scenes = @evening.scenes[..min(@progress.scenes_read + 1, @evening.scenes.size)].list()
 pub live scene = @scenes[@scenes.size - 1]
 
-pub fn play(move: Move) { @progress.play(move) }
+pub live items_in_hand = Item.all.filter(item => @evening.ball.is_in_hand(item))
+
+pub live item: Item? = if @items_in_hand.has(@preferred_item) {
+  @preferred_item
+} else {
+  @items_in_hand.first()
+}
+
+pub live plan: Plan? = if @phase == :choosing
+    and @item is some(item)
+    and @chosen_room is some(room) {
+  Plan {
+    item,
+    room,
+    finder: programme.finder(@evening.ball.dance, room),
+    chain: @evening.forecast(item, room),
+  }
+} else {
+  none
+}
+
+pub fn choose_item(choice: Item) { @preferred_item = choice }
+
+pub fn choose_room(room: Room) {
+  if @phase == :choosing { @chosen_room = room }
+}
+
+pub fn play(move: Move) {
+  @progress.play(move)
+
+  // The company moves between dances, so the last choice of room means nothing now.
+  @chosen_room = none
+}
+
 pub fn read_on() { @progress.read_on() }
 pub fn skip() { @progress.skip() }

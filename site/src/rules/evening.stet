@@ -48,7 +48,11 @@ pub fn Evening.play(edit self, move: Move) {
 
   if not @allows(move) { return }
   var turn = Turn { ball: @ball }
-  if move is :drop(item, room) { turn.drop(item, room) }
+  if move is :drop(item, room) {
+    turn.drop(item, room)
+    turn.send_back(item)
+  }
+
   turn.settle()
   if @ball.dance.next() is some(dance) {
     turn.record(turn.ball.begin(dance))
@@ -61,6 +65,15 @@ pub fn Evening.play(edit self, move: Move) {
   @scenes.extend(turn.scenes)
 }
 
+// The hands that an item would go through if you dropped it now, or none if it would be stranded.
+pub fn Evening.forecast(self, item: Item, room: Room) -> List<Guest>? {
+  require @ball.is_in_hand(item)
+
+  var rehearsal = Turn { ball: @ball }
+  rehearsal.drop(item, room)
+  shortest_chain(rehearsal.ball.society, rehearsal.ball.errands[item].holder)
+}
+
 // The ball partway through a move, when an item may be on its way back.
 type Turn { ball: Ball, scenes: List<Scene> = [] }
 
@@ -71,7 +84,6 @@ fn Turn.drop(edit self, item: Item, room: Room) {
 
   @record(@ball.drop(item, room))
   if item == :book { @repent(programme.finder(@ball.dance, room)) }
-  @send_back(item)
 }
 
 // Whoever finds the book reads a chapter, and makes up all of their quarrels.

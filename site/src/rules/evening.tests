@@ -104,3 +104,23 @@ test "the scenes of any evening tell a lawful story" (moves: [Move; 8]) {
     expect scene.ball.society.acquaintances == known
   }
 }
+
+test "a forecast always comes true" (moves: [Move; 7], played: u8, item: Item, room: Room) {
+  earlier = moves[..played % 8].list()
+  evening = Evening.after(earlier)
+  if not evening.allows(:drop(item, room)) { return }
+  var hands = List<Guest>()
+  for event in events_of_last(earlier + [Move.drop(item, room)]) {
+    match event {
+      :found(_, guest) | :passed(_, _, guest) => hands.push(guest)
+      :returned(_, _, _) => break
+      :kept(_, _) => {
+        expect evening.forecast(item, room) is none
+        return
+      }
+      else => {}
+    }
+  }
+
+  expect evening.forecast(item, room) == hands
+}

@@ -10,3 +10,13 @@ text { text-anchor: middle; }
 
 .person { pointer-events: none; transition: translate 1.2s ease-in-out; }
 .person text { font-size: 12.5px; fill: var(--paper); }
+
+.room { outline: none; }
+.outline { fill: transparent; stroke: transparent; stroke-width: 5; transition: stroke 0.2s, fill 0.2s; }
+.room[aria-disabled="true"] { opacity: 1; cursor: default; }
+.room[aria-disabled="false"] { cursor: pointer; }
+.room[aria-disabled="false"] .plaque { fill: var(--primary); }
+.room[aria-disabled="false"] text { fill: var(--paper); }
+.room[aria-disabled="false"]:hover .outline { fill: #fff2; stroke: var(--gold); }
+.house .room[aria-pressed="true"] .outline { stroke: var(--primary); }
+.house .room:focus-visible .outline { stroke: var(--ink); stroke-dasharray: 10 5; }

@@ -5,6 +5,7 @@ import ../art/scenery { Scenery }
 import ../rules/ball { Ball }
 import ../rules/guests { Guest }
 import ../rules/programme { Room }
+import ../session
 import ./floor_plan { Spot }
 
 pub view House(ball: Ball) {
@@ -18,7 +19,11 @@ pub view House(ball: Ball) {
         spot={floor_plan.spot_of(ball.dance, guest)}
       />
     }
-    <Person name="You" look={your_look} spot={floor_plan.doorway(ball.your_room)}/>
+    <Person
+      name="You"
+      look={your_look}
+      spot={floor_plan.doorway(session.plan?.room else ball.your_room)}
+    />
   </svg>
 }
 
@@ -32,11 +37,24 @@ view Shell() {
 
 view Chamber(room: Room) {
   live bounds = floor_plan.bounds(room)
+  live is_open = session.phase == :choosing and session.item is not none
 
-  <g class="room" transform="translate({@bounds.left} {@bounds.top})">
+  <g
+    class="room"
+    transform="translate({@bounds.left} {@bounds.top})"
+    role="button"
+    tabindex={if @is_open { 0 } else { -1 }}
+    aria-label={room.title}
+    aria-disabled={not @is_open}
+    aria-pressed={session.plan?.room == room}
+    on.click={session.choose_room(room)}
+    on.keydown.enter={session.choose_room(room)}
+    on.keydown.space.prevent={session.choose_room(room)}
+  >
     <Scenery room={room} width={@bounds.width}/>
     <rect class="plaque" x="8" y="8" width="92" height="21" rx="2"/>
     <text x="54" y="23.5">{room.title}</text>
+    <rect class="outline" width={@bounds.width} height={scenery.room_height}/>
   </g>
 }
 

@@ -77,3 +77,31 @@ test "a move can be made from the keyboard" {
   tab.press_in("Let it fall", "enter")
   expect tab.is_visible("Mrs Vapour finds your handkerchief") and tab.is_focused("Go on")
 }
+
+test "the chart follows an item a hand at a time, and gives nothing away early" {
+  tab = arrive()
+  tab.click("Pump Room")
+  expect tab.attribute(css(".route polyline"), "points") == "545,252 440,334 285,334"
+  tab.click("Let it fall")
+  expect tab.attribute(css(".route polyline"), "points") == "545,252"
+  expect tab.attribute(css(".token"), "aria-label") == "Mrs Vapour has your handkerchief"
+  tab.click("Go on")
+  expect tab.attribute(css(".token"), "aria-label") == "Dr Bolus has your handkerchief"
+  expect tab.texts(css(".person.lit")) == ["Dr Bolus", "Mrs Vapour"]
+  expect tab.count(css(".tie .terms-matched")) == 0
+  tab.click("Go on")
+  expect tab.attribute(css(".tie:has(.terms-matched)"), "aria-label")
+    == "Dr Bolus and Mrs Vapour: a match"
+  tab.click("Go on")
+  expect tab.texts(css(".sitter.entitled")) == ["Mr Usher"]
+  tab.click("Go on")
+  expect tab.texts(css(".sitter.entitled")) == ["Mrs Vapour", "Mr Usher"]
+  expect tab.count(css(".token")) == 0 and tab.count(css(".prop.put-away")) == 3
+}
+
+test "the chart marks each carrier's opinion" {
+  tab = arrive()
+  play(tab, "Book", "Pump Room")
+  expect tab.texts(css(".sitter:has(.warm)")) == ["Mrs Vapour"]
+  expect tab.texts(css(".sitter:has(.cold)")) == ["Dr Bolus", "Mr Usher"]
+}

@@ -1,6 +1,6 @@
 // The page's state.
 import ./rules/ball { Item }
-import ./rules/evening { Move }
+import ./rules/evening { Move, trail }
 import ./rules/guests { Guest }
 import ./rules/programme { Room }
 import ./rules/progress { Progress }
@@ -38,6 +38,17 @@ pub live plan: Plan? = if @phase == :choosing
   }
 } else {
   none
+}
+
+// The chain to pick out on the chart, and the guests to light in the house.
+pub live route: List<Guest> = if @phase == :reading { trail(@scenes) } else { @plan?.chain else [] }
+
+pub live spotlit: List<Guest> = if @plan is some(plan) {
+  [plan.finder]
+} else if @phase == :reading {
+  @scene.event.cast()
+} else {
+  []
 }
 
 pub fn choose_item(choice: Item) { @preferred_item = choice }

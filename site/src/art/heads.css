@@ -3,7 +3,7 @@
 .straw { fill: #dcb965; }
 .linen { fill: #fffdf6; stroke: #a3967e; stroke-width: 0.7; }
 .mount { fill: #f3e4c4; }
-.frame { fill: none; stroke: var(--frame, var(--gold)); stroke-width: var(--frame-width, 4); }
+.frame { fill: none; stroke: var(--frame, #8d7b5c); stroke-width: var(--frame-width, 1.5); }
 
 .eye, .curls, .pearls, .braid, .ribbon { fill: none; stroke-linecap: round; stroke-linejoin: round; }
 .eye { stroke: #cdb27a; stroke-width: 0.9; }

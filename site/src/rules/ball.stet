@@ -23,6 +23,20 @@ pub type Event =
   | quarrelled(Guest, Guest)
   | reconciled(Guest, Guest)
 
+// The guests who take part in an event.
+pub fn Event.cast(self) -> List<Guest> {
+  match self {
+    :arrived => []
+    :began(dance) => match dance.news {
+      :no_news => []
+      :introduced(a, b) | :quarrelled(a, b) | :seen_together(a, b) => [a, b]
+    }
+    :found(_, guest) | :kept(_, guest) => [guest]
+    :passed(_, a, b) | :returned(_, a, b) => [a, b]
+    :talked_of(a, b) | :matched(a, b) | :quarrelled(a, b) | :reconciled(a, b) => [a, b]
+  }
+}
+
 // An item that you've dropped and haven't yet had back.
 pub data Errand { finder: Guest, holder: Guest }
 

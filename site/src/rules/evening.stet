@@ -74,6 +74,23 @@ pub fn Evening.forecast(self, item: Item, room: Room) -> List<Guest>? {
   shortest_chain(rehearsal.ball.society, rehearsal.ball.errands[item].holder)
 }
 
+// The hands that the latest item to move has been through, since the dance began.
+pub fn trail(scenes: [Scene]) -> List<Guest> {
+  var hands = List<Guest>(), moving: Item? = none
+  for scene in scenes {
+    match scene.event {
+      :began(_) => (hands, moving) = ([], none)
+      :found(item, finder) => (hands, moving) = ([finder], item)
+      :passed(item, _, to) if moving == item => hands.push(to)
+      :passed(item, from, to) => (hands, moving) = ([from, to], item)
+      :returned(item, bearer, _) if moving != item => (hands, moving) = ([bearer], item)
+      else => {}
+    }
+  }
+
+  hands
+}
+
 // The ball partway through a move, when an item may be on its way back.
 type Turn { ball: Ball, scenes: List<Scene> = [] }
 

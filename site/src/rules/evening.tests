@@ -124,3 +124,11 @@ test "a forecast always comes true" (moves: [Move; 7], played: u8, item: Item, r
 
   expect evening.forecast(item, room) == hands
 }
+
+test "an item that's freed starts a trail of its own" {
+  scenes = Evening.after([:drop(:fan, :orangery), :drop(:book, :tea_room)]).scenes
+  expect trail(scenes[..scenes.size - 4])
+    == [:mrs_broadside, :admiral, :captain, :vapour, :doctor, :usher]
+  expect trail(scenes[..scenes.size - 1]) == [:lamb, :mrs_broadside]
+  expect trail(scenes) == []
+}

@@ -10,7 +10,10 @@ line, path { stroke: currentColor; stroke-width: 2; stroke-linecap: round; }
 .terms-matched { color: var(--rose); fill: var(--rose); }
 .terms-matched line { stroke-width: 4; }
 
-.sitter { --frame: #8d7b5c; --frame-width: 1.5; }
+.route { fill: #f8d777; }
+.route polyline { fill: none; stroke: #f8d777; stroke-width: 13; }
+.token { pointer-events: none; transition: translate 0.8s ease-in-out; }
+
 .sitter.entitled { --frame: var(--gold); --frame-width: 8; }
 .sitter text {
   font-size: 15px;

@@ -1,10 +1,12 @@
 // The chart of who knows whom.
+import ../art/belongings { Belonging }
 import ../art/heads { Cameo }
 import ../art/looks { look_of }
-import ../rules/ball { Ball }
+import ../rules/ball { Ball, Item }
 import ../rules/guests { Guest }
 import ../rules/opinions { opinion_held }
 import ../rules/society { Terms }
+import ../session
 
 // These are placed by hand, so that no two ties cross.
 table position(guest: Guest) -> (Int, Int) {
@@ -41,18 +43,48 @@ pub view Chart(ball: Ball) {
   <section class="chart paper" aria-label="Who knows whom">
     <h2>"Who knows whom"</h2>
     <svg viewBox="0 0 600 386">
+      <Route chain={session.route}/>
       for terms in drawn_terms {
         for pair in ball.society.pairs(terms) key "{pair.0.name} {pair.1.name}" {
-          <g class="tie">
-            <title>"{pair.0.title} and {pair.1.title}: {describe(terms)}"</title>
+          <g
+            class="tie"
+            role="img"
+            aria-label="{pair.0.title} and {pair.1.title}: {describe(terms)}"
+          >
             <Tie from={position(pair.0)} to={position(pair.1)} terms={terms}/>
           </g>
         }
       }
       for guest in Guest.all { <Sitter ball={ball} guest={guest}/> }
+      for item in Item.all {
+        if ball.errands.get(item) is some(errand) { <Token item={item} holder={errand.holder}/> }
+      }
     </svg>
     <Legend/>
   </section>
+}
+
+view Route(chain: [Guest]) {
+  <g class="route">
+    <polyline points={chain.map(guest => "{position(guest).0},{position(guest).1}").join(" ")}/>
+    for guest in chain {
+      <ellipse cx={position(guest).0} cy={position(guest).1} rx="31" ry="37"/>
+    }
+  </g>
+}
+
+// Each item has its own height, since one guest may be holding several.
+view Token(item: Item, holder: Guest) {
+  (x, y) = position(holder)
+
+  <g
+    class="token"
+    style.translate="{x - 28}px {y + 16 - 16 * Int(item)}px"
+    role="img"
+    aria-label="{holder.title} has your {item.name}"
+  >
+    <g transform="scale(0.8)"><Belonging item={item}/></g>
+  </g>
 }
 
 view Tie(from: (Int, Int), to: (Int, Int), terms: Terms) {

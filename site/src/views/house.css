@@ -20,3 +20,10 @@ text { text-anchor: middle; }
 .room[aria-disabled="false"]:hover .outline { fill: #fff2; stroke: var(--gold); }
 .house .room[aria-pressed="true"] .outline { stroke: var(--primary); }
 .house .room:focus-visible .outline { stroke: var(--ink); stroke-dasharray: 10 5; }
+
+.limelight { opacity: 0; transition: opacity 0.5s; }
+.lit .limelight { opacity: 0.9; }
+.lit text { font-weight: bold; fill: var(--candle); }
+
+.prop { scale: 0.8; pointer-events: none; filter: drop-shadow(0 1px 2px #0008); transition: translate 1.2s ease-in-out; }
+.put-away { scale: 0; transition: translate 1.2s ease-in-out, scale 1.2s cubic-bezier(0.9, 0, 1, 0.4); }

@@ -1,14 +1,17 @@
 // The Assembly Rooms with the front taken off, like a doll's house.
+import ../art/belongings { Belonging }
 import ../art/figures { Figure }
 import ../art/looks { Look, look_of, your_look }
 import ../art/scenery { Scenery }
-import ../rules/ball { Ball }
+import ../rules/ball { Ball, Item }
 import ../rules/guests { Guest }
 import ../rules/programme { Room }
 import ../session
 import ./floor_plan { Spot }
 
 pub view House(ball: Ball) {
+  live your_spot = floor_plan.doorway(session.plan?.room else ball.your_room)
+
   <svg class="house" viewBox="0 0 1000 490" role="group" aria-label="The Assembly Rooms">
     <Shell/>
     for room in Room.all { <Chamber room={room}/> }
@@ -17,18 +20,32 @@ pub view House(ball: Ball) {
         name={guest.short_title}
         look={look_of(guest)}
         spot={floor_plan.spot_of(ball.dance, guest)}
+        is_lit={session.spotlit.has(guest)}
       />
     }
     <Person
       name="You"
       look={your_look}
-      spot={floor_plan.doorway(session.plan?.room else ball.your_room)}
+      spot={@your_spot}
+      is_lit={session.scene.event is :arrived | :returned(_, _, _)}
     />
+    for item in Item.all {
+      holder = ball.errands.get(item)?.holder
+      <Prop
+        item={item}
+        spot={holder.map(guest => floor_plan.spot_of(ball.dance, guest)) else @your_spot}
+        is_shown={holder is not none or session.phase == :choosing and session.item == item}
+      />
+    }
   </svg>
 }
 
 view Shell() {
   <g aria-hidden="true">
+    <radialGradient id="limelight">
+      <stop offset="0.45" stop-color="#fffbe0"/>
+      <stop offset="1" stop-color="#fffbe0" stop-opacity="0"/>
+    </radialGradient>
     <path class="roof" d="M4 38L50 14H120V2H144V14H856V2H880V14H950L996 38Z"/>
     <path class="masonry" d="M0 36H316L500 0L684 36H1000V44H996V490H4V44H0Z"/>
     <text class="inscription" x="500" y="36">"ASSEMBLY ROOMS"</text>
@@ -58,9 +75,21 @@ view Chamber(room: Room) {
   </g>
 }
 
-view Person(name: Str, look: Look, spot: Spot) {
-  <g class="person" style.translate="{spot.x}px {spot.y}px">
+view Person(name: Str, look: Look, spot: Spot, is_lit: Bool) {
+  <g class="person" class.lit={is_lit} style.translate="{spot.x}px {spot.y}px">
+    <ellipse class="limelight" cy="-64" rx="58" ry="92" fill="url(#limelight)"/>
     <g transform="scale({spot.facing.sign} 1)"><Figure look={look}/></g>
     <text y="18">{name}</text>
+  </g>
+}
+
+// An item is drawn even while it's put away, so that it has somewhere to fly from.
+view Prop(item: Item, spot: Spot, is_shown: Bool) {
+  <g
+    class="prop"
+    class.put-away={not is_shown}
+    style.translate="{spot.x + 26 * spot.facing.sign}px {spot.y - 58 - 7 * Int(item)}px"
+  >
+    <Belonging item={item}/>
   </g>
 }

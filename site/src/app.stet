@@ -1,8 +1,10 @@
 import ./session
 import ./views/chart { Chart }
 import ./views/choice { Choice }
+import ./views/dance_card { DanceCard }
 import ./views/house { House }
 import ./views/narration { Narration }
+import ./views/notebook { Notebook }
 
 view Page() {
   <div class="page light">
@@ -11,6 +13,7 @@ view Page() {
         <h1>"I Believe You Dropped This"</h1>
         <p>"An evening at the Assembly Rooms, Much Ailing"</p>
       </hgroup>
+      <DanceCard/>
     </header>
     <main>
       <div class="column">
@@ -21,7 +24,10 @@ view Page() {
           :over => {}
         }
       </div>
-      <div class="column"><Chart ball={session.scene.ball}/></div>
+      <div class="column">
+        <Chart ball={session.scene.ball}/>
+        <Notebook/>
+      </div>
     </main>
   </div>
 }

@@ -105,3 +105,55 @@ test "the chart marks each carrier's opinion" {
   expect tab.texts(css(".sitter:has(.warm)")) == ["Mrs Vapour"]
   expect tab.texts(css(".sitter:has(.cold)")) == ["Dr Bolus", "Mr Usher"]
 }
+
+test "the dance card keeps the time" {
+  tab = arrive()
+  sit_out(tab, 2)
+  expect tab.texts(css(".dance-card .past span")) == ["Minuet", "Gavotte"]
+  expect tab.texts(css(".dance-card [aria-current=step] span")) == ["Cotillion"]
+}
+
+test "your aunt's list is ticked as things stand" {
+  tab = arrive()
+  play(tab, "Book", "Card Room")
+  play(tab, "Fan", "Terrace")
+  play(tab, "Handkerchief", "Card Room")
+
+  // You've met the Admiral, Lady Pounce and Mr Gloam, and only the Admiral likes you.
+  expect tab.texts(css(".checklist i")) == ["(You have 1.)"]
+  expect tab.texts(css(".checklist .met")) == [
+    "Get the Broadsides speaking again.",
+    "Keep my godson Dither single. Lady Pounce will strike at the Waltz.",
+    "Bring all three things home. They are mine.",
+  ]
+}
+
+test "a guest's entry says what they think of you, and when they can be reached" {
+  tab = arrive()
+  tab.click("Look up the Duchess")
+  expect tab.is_visible("A stranger, who has no opinion of you yet.")
+  play(tab, "Book", "Tea Room")
+  expect tab.is_visible("An acquaintance, who thinks you a reader, and therefore a radical.")
+  expect tab.texts(css(".chances")) == [
+    "Placed to find things in the Card Room during the Reel; in the Orangery during the Quadrille.",
+  ]
+  sit_out(tab, 2)
+  play(tab, "Fan", "Card Room")
+  expect tab.is_visible("A friend, who thinks you a person who might be noticed.")
+  sit_out(tab, 2)
+  expect tab.is_visible("Will not be placed to find anything again tonight.")
+}
+
+test "the diary keeps the scenes that you skip, and none that are still to come" {
+  tab = arrive()
+  tab.click("Diary")
+  let_fall(tab, "Book", "Ballroom")
+  expect tab.count(css(".diary li")) == 3
+  tab.click("Skip ahead")
+  expect tab.texts(css(".diary b"))[2..] == [
+    "Lady Pounce finds your book.",
+    "Lady Pounce hands the book to Mr Usher.",
+    "Mr Usher returns your book.",
+    "8.30: the Gavotte.",
+  ]
+}

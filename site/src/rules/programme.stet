@@ -104,3 +104,10 @@ pub table company(dance: Dance, room: Room) -> List<Guest> {
 
 // You stand by the door, so whoever is nearest to it finds what you drop.
 pub fn finder(dance: Dance, room: Room) -> Guest { company(dance, room)[0] }
+
+// When and where a guest would be the finder, from this dance on.
+pub fn chances_to_find(guest: Guest, from: Dance) -> List<(Dance, Room)> {
+  Dance.all[Int(from)..].filter_map(dance => {
+    Room.all.first_where(room => finder(dance, room) == guest).map(room => (dance, room))
+  })
+}

@@ -14,6 +14,8 @@ line, path { stroke: currentColor; stroke-width: 2; stroke-linecap: round; }
 .route polyline { fill: none; stroke: #f8d777; stroke-width: 13; }
 .token { pointer-events: none; transition: translate 0.8s ease-in-out; }
 
+.sitter { cursor: pointer; }
+.sitter:hover text { fill: var(--rose); }
 .sitter.entitled { --frame: var(--gold); --frame-width: 8; }
 .sitter text {
   font-size: 15px;

@@ -7,6 +7,7 @@ import ../rules/guests { Guest }
 import ../rules/opinions { opinion_held }
 import ../rules/society { Terms }
 import ../session
+import ./notebook
 
 // These are placed by hand, so that no two ties cross.
 table position(guest: Guest) -> (Int, Int) {
@@ -105,6 +106,12 @@ view Sitter(ball: Ball, guest: Guest) {
     class="sitter"
     class.entitled={ball.society.may_address_you(guest)}
     transform="translate({position(guest).0} {position(guest).1})"
+    role="button"
+    tabindex="0"
+    aria-label="Look up {guest.mention()}"
+    on.click={notebook.look_up(guest)}
+    on.keydown.enter={notebook.look_up(guest)}
+    on.keydown.space.prevent={notebook.look_up(guest)}
   >
     <g transform="scale(0.68)"><Cameo look={look_of(guest)}/></g>
     <text y={if is_on_top_row(guest) { -38 } else { 47 }}>

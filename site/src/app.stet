@@ -4,6 +4,7 @@ import ./views/choice { Choice }
 import ./views/dance_card { DanceCard }
 import ./views/house { House }
 import ./views/narration { Narration }
+import ./views/newspaper { Newspaper }
 import ./views/notebook { Notebook }
 
 view Page() {
@@ -17,11 +18,11 @@ view Page() {
     </header>
     <main>
       <div class="column">
-        <House ball={session.scene.ball}/>
+        if session.phase != :over { <House ball={session.scene.ball}/> }
         match session.phase {
           :reading => <Narration/>
           :choosing => <Choice/>
-          :over => {}
+          :over => <Newspaper ball={session.scene.ball}/>
         }
       </div>
       <div class="column">

@@ -66,3 +66,4 @@ pub fn play(move: Move) {
 
 pub fn read_on() { @progress.read_on() }
 pub fn skip() { @progress.skip() }
+pub fn start_again() { @progress = Progress {} }

@@ -22,11 +22,12 @@ pub type Event =
   | matched(Guest, Guest)
   | quarrelled(Guest, Guest)
   | reconciled(Guest, Guest)
+  | departed
 
 // The guests who take part in an event.
 pub fn Event.cast(self) -> List<Guest> {
   match self {
-    :arrived => []
+    :arrived | :departed => []
     :began(dance) => match dance.news {
       :no_news => []
       :introduced(a, b) | :quarrelled(a, b) | :seen_together(a, b) => [a, b]

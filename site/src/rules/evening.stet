@@ -58,6 +58,7 @@ pub fn Evening.play(edit self, move: Move) {
     turn.record(turn.ball.begin(dance))
     turn.settle()
   } else {
+    turn.record(:departed)
     @is_over = true
   }
 

@@ -7,6 +7,11 @@ pub const arrival = """
   But a thing that is dropped must be returned, and its finder must be introduced.
   """
 
+pub const departure = """
+  Mr Usher holds up his watch, and the band stops in the middle of a bar. You are carried home in
+  a chair, with the satisfaction of knowing that you have not put yourself forward in any way.
+  """
+
 // These don't say how the news turns out, since that depends on what you've done by then.
 pub table announcement(dance: Dance) -> Str {
   :minuet    => """

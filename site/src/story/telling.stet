@@ -33,6 +33,7 @@ pub fn tell(scenes: [Scene]) -> Passage {
     :matched(a, b) => tell_match(a, b, before)
     :quarrelled(a, b) => tell_quarrel(a, b, before)
     :reconciled(a, b) => tell_reconciliation(a, b)
+    :departed => Passage { heading: "Midnight: carriages", text: news.departure }
   }
 }
 

@@ -52,7 +52,7 @@ view Letter(ball: Ball) {
   <Checklist ball={ball}/>
 }
 
-pub view Checklist(ball: Ball) {
+view Checklist(ball: Ball) {
   <ul class="checklist">
     for commission in Commission.all {
       is_met = commission.is_met(ball)

@@ -16,6 +16,7 @@ fn two(left: Guest, right: Guest, token: Token) -> Tableau {
 fn tableau_for(event: Event) -> Tableau {
   match event {
     :arrived => Tableau { left: your_look, right: none, token: :belonging(:handkerchief) }
+    :departed => Tableau { left: your_look, right: none, token: :nothing }
     :began(dance) => match dance.news {
       :no_news => two(:lady_pounce, :dither, :nothing)
       :introduced(a, b) | :seen_together(a, b) => two(a, b, :nothing)

@@ -1,0 +1,59 @@
+import test_tabs { css }
+import ./steps { arrive, play, sit_out }
+
+with test_tabs
+
+test "a perfect evening is reported in full" {
+  tab = arrive()
+  play(tab, "Book", "Card Room")
+  play(tab, "Handkerchief", "Orangery")
+  play(tab, "Book", "Orangery")
+  play(tab, "Fan", "Card Room")
+  play(tab, "Fan", "Tea Room")
+  play(tab, "Handkerchief", "Terrace")
+  play(tab, "Book", "Tea Room")  // This introduces Mr Usher, who doesn't care for it.
+  play(tab, "Book", "Terrace")   // You know the Admiral already.
+  expect tab.has_text(
+    css(".lead"),
+    "had 8 accidents at last night’s Assembly, and obtained 7 introductions.",
+  )
+  expect tab.texts(css(".matches b")).sorted()
+    == ["Miss Pounce and Miss Flint", "Mr Lamb and Miss Wren", "The Captain and Mrs Vapour"]
+  expect tab.texts(css(".friends b")) == [
+    "The Duchess of Quell",
+    "Admiral Broadside",
+    "Mrs Vapour",
+    "Mr Lamb",
+    "Miss Flint",
+    "Miss Wren",
+  ]
+  expect tab.is_visible("Your aunt replies: 6 of 6") and tab.count(css(".lost")) == 0
+}
+
+test "a wallflower's evening ends with no friends, and a fan left behind" {
+  tab = arrive()
+  sit_out(tab, 7)
+  play(tab, "Fan", "Terrace")
+  expect tab.has_text(
+    css(".lead"),
+    "had 1 accident at last night’s Assembly, and obtained 0 introductions.",
+  )
+  expect tab.texts(css(".matches b")) == ["Lord Dither and Miss Pounce"]
+  expect tab.texts(css(".friends p")) == ["This space is available to advertisers."]
+  expect tab.texts(css(".lost p"))
+    == ["A fan, by the Admiral, who knows whose it is but cannot say so."]
+  expect tab.texts(css(".quarrels p")) == [
+    "The Duchess and Lord Dither. The Admiral and the Captain. Dr Bolus and Miss Flint. "
+      + "The Admiral and Mrs Broadside.",
+  ]
+  expect tab.is_visible("Your aunt replies: 0 of 6")
+}
+
+test "another ball begins from nothing" {
+  tab = arrive()
+  play(tab, "Book", "Ballroom")
+  sit_out(tab, 7)
+  tab.click("Attend another ball")
+  expect tab.is_visible("You do not know a soul")
+  expect tab.texts(css(".sitter.entitled")) == ["Mr Usher"]
+}

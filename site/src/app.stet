@@ -6,6 +6,7 @@ import ./views/house { House }
 import ./views/narration { Narration }
 import ./views/newspaper { Newspaper }
 import ./views/notebook { Notebook }
+import ./views/toolbar { Toolbar }
 
 view Page() {
   <div class="page light">
@@ -14,6 +15,7 @@ view Page() {
         <h1>"I Believe You Dropped This"</h1>
         <p>"An evening at the Assembly Rooms, Much Ailing"</p>
       </hgroup>
+      <Toolbar/>
       <DanceCard/>
     </header>
     <main>

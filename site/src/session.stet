@@ -1,4 +1,5 @@
 // The page's state.
+import storage
 import ./rules/ball { Item }
 import ./rules/evening { Move, trail }
 import ./rules/guests { Guest }
@@ -8,10 +9,13 @@ import ./rules/progress { Progress }
 // A drop that you're considering. It has no chain if the item would be stranded.
 pub data Plan { item: Item, room: Room, finder: Guest, chain: List<Guest>? }
 
-var progress = Progress {}
 var preferred_item = Item.handkerchief
 var chosen_room: Room? = none
 
+live saved = storage.slot("evening", Progress {}, on.outside_change: @chosen_room = none)
+live progress = @saved.value
+
+pub live has_moved = not @progress.moves.is_empty()
 pub live evening = @progress.evening()
 pub live phase = @progress.phase()
 
@@ -57,13 +61,22 @@ pub fn choose_room(room: Room) {
   if @phase == :choosing { @chosen_room = room }
 }
 
-pub fn play(move: Move) {
-  @progress.play(move)
+pub fn read_on() { @saved.change(it => it.read_on()) }
+pub fn skip() { @saved.change(it => it.skip()) }
 
-  // The company moves between dances, so the last choice of room means nothing now.
+// Each of these changes the dance. The company moves, so a room that was chosen means nothing.
+
+pub fn play(move: Move) {
+  @saved.change(it => it.play(move))
   @chosen_room = none
 }
 
-pub fn read_on() { @progress.read_on() }
-pub fn skip() { @progress.skip() }
-pub fn start_again() { @progress = Progress {} }
+pub fn undo() {
+  @saved.change(it => it.undo())
+  @chosen_room = none
+}
+
+pub fn start_again() {
+  @saved.set(Progress {})
+  @chosen_room = none
+}

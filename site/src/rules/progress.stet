@@ -1,9 +1,11 @@
 // How far you've got. An evening follows from its moves, so they're all that has to be kept.
+import json { Json }
 import ./evening { Evening, Move }
 
 pub type Phase = reading | choosing | over
 
 pub data Progress { moves: List<Move> = [], scenes_read: Size = 0 }
+pub Progress is Json
 
 pub fn Progress.evening(self) -> Evening { Evening.after(@moves) }
 
@@ -19,7 +21,11 @@ pub fn Progress.phase(self) -> Phase {
 }
 
 pub fn Progress.play(edit self, move: Move) {
-  if @phase() == :choosing and @evening().allows(move) { @moves.push(move) }
+  if @phase() != :choosing or not @evening().allows(move) { return }
+
+  // A save from another version may count too many scenes as read, which would hide the new ones.
+  @skip()
+  @moves.push(move)
 }
 
 pub fn Progress.read_on(edit self) {
@@ -27,3 +33,8 @@ pub fn Progress.read_on(edit self) {
 }
 
 pub fn Progress.skip(edit self) { @scenes_read = @evening().scenes.size }
+
+// Goes back to the moment before the latest move.
+pub fn Progress.undo(edit self) {
+  if @moves.pop() is not none { @skip() }
+}

@@ -7,3 +7,17 @@ test "you can't move until you've read what has happened, nor read past it" {
   progress.play(:sit_out)
   expect progress.moves == [:sit_out] and progress.phase() == :reading
 }
+
+test "undo puts back everything, however much of the move you've read" {
+  var progress = Progress { scenes_read: 2 }
+  progress.play(:drop(:fan, :tea_room))
+  for _ in 0..each(0, 3, 20) { progress.read_on() }
+  progress.undo()
+  expect progress == Progress { scenes_read: 2 }
+}
+
+test "a move's scenes are shown even if the saved count ran ahead" {
+  var progress = Progress { scenes_read: 900 }
+  progress.play(:sit_out)
+  expect progress.phase() == :reading
+}

@@ -1,0 +1,50 @@
+import test_tabs { css, open_tab }
+import ./steps { arrive, let_fall, play }
+
+with test_tabs
+
+test "a reload comes back to the same scene" {
+  tab = arrive()
+  let_fall(tab, "Fan", "Tea Room")
+  tab.click("Go on")
+  tab.reload()
+  expect tab.is_visible("The Duchess hands the fan to Lord Dither")
+}
+
+test "undo takes back a match that you didn't intend" {
+  tab = arrive()
+  expect tab.is_disabled("Undo")
+  play(tab, "Book", "Tea Room")
+  expect tab.count(css(".tie .terms-matched")) == 1 and tab.count(css(".sitter .seal")) == 5
+  tab.click("Terrace")
+  tab.click("Undo")
+  expect tab.count(css(".tie .terms-matched")) == 0 and tab.count(css(".sitter .seal")) == 0
+  expect tab.is_disabled("Let it fall") and tab.is_disabled("Undo")
+}
+
+test "starting again asks first" {
+  tab = arrive()
+  play(tab, "Book", "Ballroom")
+  tab.click("Start again")
+  tab.click("Stay")
+  expect tab.count(css(".sitter.entitled")) == 2
+  tab.click("Start again")
+  tab.click("Call the carriage")
+  expect tab.count(css(".sitter.entitled")) == 1
+}
+
+test "a move in another tab cancels the one that you were considering" {
+  tab = arrive()
+  tab.click("Ballroom")
+  play(open_tab("/"), "Handkerchief", "Terrace")
+  expect tab.is_visible("Still with Mr Gloam.") and tab.is_disabled("Let it fall")
+}
+
+test "a save that can't be read starts a new evening" {
+  tab = arrive()
+  tab.store(:local, "evening", `{"moves":["elope"]}`)
+  tab.reload()
+  expect tab.is_visible("You do not know a soul")
+}
+
+test "clicking about at random breaks nothing" { arrive().run_random_steps(150) }

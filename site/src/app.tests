@@ -157,3 +157,12 @@ test "the diary keeps the scenes that you skip, and none that are still to come"
     "8.30: the Gavotte.",
   ]
 }
+
+test "reading the rules doesn't disturb a move that's half made" {
+  tab = arrive()
+  tab.click("Terrace")
+  tab.click("Rules")
+  expect tab.count(css("dialog li")) == 8
+  tab.click("Quite so")
+  expect tab.count(css("dialog li")) == 0 and tab.is_visible("Mr Gloam would find it")
+}

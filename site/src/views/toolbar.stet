@@ -2,9 +2,15 @@
 import icons { Icon }
 import widgets/dialog
 import ../session
+import ./by_laws { ByLaws }
 
 pub view Toolbar() {
+  var shows_rules = false
+
   <div class="toolbar">
+    <button class="ghost small" on.click={@shows_rules = true}>
+      <Icon name={icons.scroll_text}/>"Rules"
+    </button>
     <button class="ghost small" disabled={not session.has_moved} on.click={session.undo()}>
       <Icon name={icons.undo_2}/>"Undo"
     </button>
@@ -16,6 +22,7 @@ pub view Toolbar() {
       <Icon name={icons.rotate_ccw}/>"Start again"
     </button>
   </div>
+  if @shows_rules { <ByLaws on.close={@shows_rules = false}/> }
   <dialog.ConfirmDialog/>
 }
 

@@ -1,0 +1,44 @@
+// The rules of the game, as Mr Usher has posted them in the vestibule.
+import widgets/dialog
+
+const by_laws: List<Text> = [
+  """
+    That a stranger shall address nobody. She may be addressed by the Master of Ceremonies, and by
+    those who have been introduced to her.
+    """,
+  """
+    That she may drop one article in each dance, and that whoever stands nearest shall find it.
+    """,
+  """
+    That it shall go back to her by the shortest chain of persons who have been introduced and are
+    on speaking terms. Where two ways are equal, it is handed to the higher rank.
+    """,
+  """
+    That upon its return, the finder shall be introduced to her.
+    """,
+  """
+    That if there be no way back, the holder shall keep it until there is.
+    """,
+  """
+    That all shall judge her by the last thing of hers that they held. An acquaintance who thinks
+    well of her is a friend.
+    """,
+  """
+    That two unattached persons seen passing an article shall be talked of; and if they are talked
+    of already, or it be a handkerchief, it is a match.
+    """,
+  """
+    That the finder of a fan shall quarrel with the next to take it, match or no match; and that
+    the finder of a book shall forgive everybody.
+    """,
+]
+
+pub view ByLaws(on.close) {
+  <dialog.Dialog class="by-laws paper" aria-label="Rules of the Assembly" on.close={on.close()}>
+    <h2 tabindex="-1" autofocus>"Rules of the Assembly"</h2>
+    <ol>
+      for by_law in by_laws { <li>{by_law}</li> }
+    </ol>
+    <button class="primary" on.click={on.close()}>"Quite so"</button>
+  </dialog.Dialog>
+}

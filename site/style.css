@@ -23,7 +23,8 @@
 
 body { background: radial-gradient(ellipse at 35% 0, #2c3a63, var(--night) 70%) no-repeat var(--night); }
 
-.page { max-width: 96rem; min-height: 100dvh; margin: auto; padding: 0.7rem 1.25rem 1.25rem; background: none; color: var(--ink); }
+/* A short window gets a narrower page, so that the house and the story both fit in it. */
+.page { max-width: clamp(72rem, 190dvh, 100rem); min-height: 100dvh; margin: auto; padding: 0.7rem 1.25rem 1.25rem; background: none; color: var(--ink); }
 .page > main { display: grid; grid-template-columns: minmax(0, 62fr) minmax(0, 38fr); gap: 1rem; }
 .column { display: flex; flex-direction: column; gap: 0.75rem; }
 
@@ -39,6 +40,12 @@ body { background: radial-gradient(ellipse at 35% 0, #2c3a63, var(--night) 70%) 
 .tone-warm { color: var(--leaf); }
 .tone-cold { color: var(--frost); }
 .tone-tender { color: var(--rose); }
+
+@media (max-width: 62rem) {
+  .page { padding-inline: 0.5rem; }
+  .page > main { grid-template-columns: minmax(0, 1fr); gap: 0.75rem; }
+  .masthead { justify-content: center; gap: 0.1rem 1.5rem; text-align: center; }
+}
 
 @media (prefers-reduced-motion: reduce) {
   .page * { animation: none !important; transition: none !important; }

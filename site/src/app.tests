@@ -166,3 +166,14 @@ test "reading the rules doesn't disturb a move that's half made" {
   tab.click("Quite so")
   expect tab.count(css("dialog li")) == 0 and tab.is_visible("Mr Gloam would find it")
 }
+
+test "the page fits a phone from the first scene to the newspaper" {
+  tab = open_tab("/")
+  tab.resize(360, 740)
+  expect not tab.overflows_horizontally(css("html"))
+  tab.click("Skip ahead")
+  tab.click("Tea Room")
+  expect not tab.overflows_horizontally(css("html"))
+  sit_out(tab, 8)
+  expect not tab.overflows_horizontally(css("html"))
+}

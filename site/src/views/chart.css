@@ -1,5 +1,5 @@
 .chart { padding: 0.7rem 0.9rem; }
-.chart > svg { display: block; width: 100%; margin-top: 0.3rem; }
+.chart > svg { display: block; width: 100%; margin-top: 0.3rem; overflow: visible; }
 
 line, path { stroke: currentColor; stroke-width: 2; stroke-linecap: round; }
 .terms-civil { color: #8d7b5c; }
@@ -47,3 +47,7 @@ line, path { stroke: currentColor; stroke-width: 2; stroke-linecap: round; }
 .legend li { display: flex; align-items: center; gap: 0.3rem; margin: 0; }
 .legend svg { height: 0.9rem; width: auto; }
 .gilt { fill: none; stroke: var(--gold); stroke-width: 3.5; }
+
+@media (max-width: 40rem) {
+  .sitter text { font-size: 18px; }
+}

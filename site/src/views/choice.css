@@ -25,3 +25,9 @@ h3 { margin: 0; font-size: 1.2rem; font-style: italic; font-weight: normal; colo
 p { margin: 0.1rem 0 0; line-height: 1.3; }
 .upshot { font-size: 0.95rem; }
 footer { display: flex; flex-direction: column; align-self: end; gap: 0.3rem; }
+
+@media (max-width: 40rem) {
+  .choice { grid-template: auto 1fr auto / minmax(0, 1fr); min-height: 22rem; padding-inline: 0.8rem; }
+  .belonging { grid-template-columns: 1fr; align-content: start; justify-items: center; padding-inline: 0.2rem; text-align: center; }
+  footer { flex-direction: row; justify-content: space-between; }
+}

@@ -4,3 +4,8 @@ small { font-size: 0.75rem; color: inherit; }
 .past { color: #959bb8; }
 .past span { text-decoration: line-through; }
 li[aria-current="step"] { background: var(--candle); color: var(--ink); }
+
+@media (max-width: 40rem) {
+  li { padding-inline: 0.2rem; font-size: 3.1vw; }
+  small { font-size: 0.9em; }
+}

@@ -27,3 +27,9 @@ text { text-anchor: middle; }
 
 .prop { scale: 0.8; pointer-events: none; filter: drop-shadow(0 1px 2px #0008); transition: translate 1.2s ease-in-out; }
 .put-away { scale: 0; transition: translate 1.2s ease-in-out, scale 1.2s cubic-bezier(0.9, 0, 1, 0.4); }
+
+/* On a phone the names would be too small to read, and the forecast names the finder anyway. */
+@media (max-width: 40rem) {
+  .person text { display: none; }
+  .plaque, .room text { scale: 1.9; translate: -10px -10px; }
+}

@@ -17,3 +17,10 @@ footer { display: flex; flex-direction: column; justify-content: space-between; 
 @keyframes appear {
   from { opacity: 0; }
 }
+
+@media (max-width: 40rem) {
+  .narration { position: relative; grid-template: 5.2rem 1fr auto / minmax(0, 1fr); align-items: start; min-height: 22rem; }
+  .narration > :global(svg) { width: auto; height: 100%; }
+  .ghost { position: absolute; top: 1rem; right: 0.8rem; }
+  footer { justify-self: end; }
+}

@@ -21,3 +21,10 @@ footer p { font-size: 1.1rem; font-style: italic; }
 @keyframes deliver {
   from { opacity: 0; transform: rotate(-2deg) scale(0.96); }
 }
+
+@media (max-width: 40rem) {
+  .newspaper { padding-inline: 1rem; }
+  .reports { grid-template-columns: 1fr; }
+  .friends { padding-left: 0; border-left: none; }
+  .matches .notice { flex-direction: column; gap: 0.3rem; }
+}

@@ -177,3 +177,13 @@ test "the page fits a phone from the first scene to the newspaper" {
   sit_out(tab, 8)
   expect not tab.overflows_horizontally(css("html"))
 }
+
+test "a double click drops one thing, and skips no scene" {
+  tab = arrive()
+  tab.click("Ballroom")
+
+  // Asking for a box moves the test to a real browser, where the second click hits the new button.
+  _ = tab.bounding_box("Let it fall")
+  tab.double_click("Let it fall")
+  expect tab.is_visible("Lady Pounce finds your handkerchief")
+}

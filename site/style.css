@@ -36,6 +36,8 @@ body { background: radial-gradient(ellipse at 35% 0, #2c3a63, var(--night) 70%) 
 .paper { padding: 1rem 1.25rem; border-radius: 3px; background: var(--paper); box-shadow: inset 0 0 0 4px var(--paper), inset 0 0 0 5px var(--rule), 0 4px 18px #0006; }
 .paper h2 { margin: 0; font-size: 0.8rem; font-weight: bold; letter-spacing: 0.14em; text-align: center; text-transform: uppercase; color: var(--primary-text); }
 
+dialog.confirm { background: var(--paper); }
+
 .upshot { font-weight: bold; }
 .tone-warm { color: var(--leaf); }
 .tone-cold { color: var(--frost); }

@@ -77,7 +77,7 @@ view Hair(headdress: Headdress) {
       <circle class="ink" cx="-16" cy="-20" r="9"/>
       <path class="curls" d="M12 -14Q2 -22 -8 -19M-23 -14L-22 0"/>
       <path class="pearls" d="M-19 -8Q-8 -12 -6 -23"/>
-      <path class="linen" d="M-6 -22C-4 -40 -18 -48 -30 -38C-18 -38 -12 -32 -6 -22Z"/>
+      <path class="linen" d="M-5 -22C6 -38 -6 -46 -18 -36C-10 -36 -6 -31 -5 -22Z"/>
     </g>
     :quiff => <path
       class="ink"

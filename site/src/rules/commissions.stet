@@ -5,7 +5,7 @@ import ./opinions
 pub const friends_wanted = 6
 
 pub table Commission | request: Str {
-  make_friends       | "Make six friends. Acquaintances who dislike you do not count."
+  make_friends       | "Make six friends. They must both know you and like you."
   charm_duchess      | "Let one of them be the Duchess."
   mend_broadsides    | "Get the Broadsides speaking again."
   match_wren         | "See that poor Miss Wren has her curate."

@@ -5,7 +5,7 @@ pub table sketch(guest: Guest) -> Str {
   :duchess       => "A great flirt in the last reign. Despises illness and print."
   :dither        => "Nine thousand a year. In awe of books, and afraid of flirts."
   :lady_pounce   => "Has a daughter to marry off. Approves only of bluestockings."
-  :admiral       => "Has not spoken to his wife since Trafalgar. Hates a white flag."
+  :admiral       => "Fell out with his wife in the year of Trafalgar. Hates a white flag."
   :mrs_broadside => "Likes plain sewing and a grim story. Does not hold with frippery."
   :captain       => "Handsome, and owes for it. Fears only a woman who reads."
   :miss_pounce   => "Would rather be playing cricket. Is sick of dainty things."

@@ -10,11 +10,12 @@ line, path { stroke: currentColor; stroke-width: 2; stroke-linecap: round; }
 .terms-matched { color: var(--rose); fill: var(--rose); }
 .terms-matched line { stroke-width: 4; }
 
-.route { fill: #f8d777; }
-.route polyline { fill: none; stroke: #f8d777; stroke-width: 13; }
+.route { color: #b4ddd2; fill: currentColor; }
+.route polyline { fill: none; stroke: currentColor; stroke-width: 13; }
 .token { pointer-events: none; transition: translate 0.8s ease-in-out; }
 
 .sitter { cursor: pointer; }
+.sitter:focus:not(:focus-visible) { outline: none; }
 .sitter:hover text { fill: var(--rose); }
 .sitter.entitled { --frame: var(--gold); --frame-width: 8; }
 .sitter text {

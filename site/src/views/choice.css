@@ -1,4 +1,4 @@
-.choice { display: grid; grid-template: auto 1fr / minmax(0, 1fr) auto; gap: 0.6rem 1rem; min-height: 13rem; }
+.choice { display: grid; flex: 1; grid-template: auto 1fr / minmax(0, 1fr) auto; gap: 0.6rem 1rem; min-height: 13rem; }
 
 .belongings { display: grid; grid-column: 1 / -1; grid-template-columns: repeat(3, minmax(0, 1fr)); gap: 0.5rem; }
 .belonging {

@@ -21,6 +21,14 @@ text { text-anchor: middle; }
 .house .room[aria-pressed="true"] .outline { stroke: var(--primary); }
 .house .room:focus-visible .outline { stroke: var(--ink); stroke-dasharray: 10 5; }
 
+.dancing { animation: sway 2.4s ease-in-out infinite; }
+.person:nth-child(odd) .dancing { animation-direction: reverse; }
+
+@keyframes sway {
+  25% { rotate: 2.5deg; translate: 2px -1.5px; }
+  75% { rotate: -2.5deg; translate: -2px -1.5px; }
+}
+
 .limelight { opacity: 0; transition: opacity 0.5s; }
 .lit .limelight { opacity: 0.9; }
 .lit text { font-weight: bold; fill: var(--candle); }

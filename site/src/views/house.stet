@@ -21,6 +21,7 @@ pub view House(ball: Ball) {
         look={look_of(guest)}
         spot={floor_plan.spot_of(ball.dance, guest)}
         is_lit={session.spotlit.has(guest)}
+        is_dancing={ball.dance != :interval and programme.company(ball.dance, :ballroom).has(guest)}
       />
     }
     <Person
@@ -75,10 +76,10 @@ view Chamber(room: Room) {
   </g>
 }
 
-view Person(name: Str, look: Look, spot: Spot, is_lit: Bool) {
+view Person(name: Str, look: Look, spot: Spot, is_lit: Bool, is_dancing: Bool = false) {
   <g class="person" class.lit={is_lit} style.translate="{spot.x}px {spot.y}px">
-    <ellipse class="limelight" cy="-64" rx="58" ry="92" fill="url(#limelight)"/>
-    <g transform="scale({spot.facing.sign} 1)"><Figure look={look}/></g>
+    <ellipse class="limelight" cy="-70" rx="54" ry="80" fill="url(#limelight)"/>
+    <g class.dancing={is_dancing} transform="scale({spot.facing.sign} 1)"><Figure look={look}/></g>
     <text y="18">{name}</text>
   </g>
 }

@@ -1,7 +1,8 @@
 /* The height is steady from scene to scene, so that the button stays under the pointer. */
 .narration {
   display: grid;
-  grid-template-columns: 13rem minmax(0, 1fr) auto;
+  flex: 1;
+  grid-template-columns: 24% minmax(0, 1fr) auto;
   align-items: center;
   gap: 0.5rem 1.25rem;
   min-height: 13rem;
@@ -12,7 +13,7 @@ h3 { margin: 0; font-size: 1.3rem; font-style: italic; font-weight: normal; colo
 p { margin: 0.35rem 0 0; font-size: 1.08rem; line-height: 1.4; }
 
 /* Skip goes at the top, or a double click on it would land on "Sit this one out". */
-footer { display: flex; flex-direction: column; justify-content: space-between; align-self: stretch; min-width: 7.5rem; }
+footer { display: flex; flex-direction: column; justify-content: space-between; align-self: stretch; min-width: 6.5rem; }
 
 @keyframes appear {
   from { opacity: 0; }

@@ -12,7 +12,7 @@ article { animation: appear 0.4s; }
 h3 { margin: 0; font-size: 1.3rem; font-style: italic; font-weight: normal; color: var(--primary-text); }
 p { margin: 0.35rem 0 0; font-size: 1.08rem; line-height: 1.4; }
 
-/* Skip goes at the top, or a double click on it would land on "Sit this one out". */
+/* Skip goes at the top, so that a hasty second press doesn't land on "Sit this one out". */
 footer { display: flex; flex-direction: column; justify-content: space-between; align-self: stretch; min-width: 6.5rem; }
 
 @keyframes appear {

@@ -19,13 +19,7 @@ pub view Narration() {
     </div>
     <footer>
       <button class="ghost" on.click={session.skip()}>"Skip ahead"</button>
-      <button class="primary" autofocus on.click={go_on(event)}>"Go on"</button>
+      <button class="primary" autofocus on.click={session.read_on()}>"Go on"</button>
     </footer>
   </section>
-}
-
-// This button takes the place of "Let it fall", so a double click there would skip the finder.
-fn go_on(click: PointerEvent) {
-  if click.click_count > 1 and session.scene.event is :found(_, _) { return }
-  session.read_on()
 }

@@ -86,10 +86,6 @@ view Verdict(met: Int) {
       <h3>"Your aunt replies: {met} of {Commission.all.size}"</h3>
       <p>"“{aunts_reply(met)}”"</p>
     </div>
-
-    // A double click on the last "Go on" could land here, and sweep the paper away unread.
-    <button class="primary" on.click={if event.click_count < 2 { session.start_again() }}>
-      "Attend another ball"
-    </button>
+    <button class="primary" on.click={session.start_again()}>"Attend another ball"</button>
   </footer>
 }

@@ -64,6 +64,9 @@ pub fn Ball.drop(edit self, item: Item, room: Room) -> Event {
     and @errands.get(item) == Errand { finder, holder: finder }
     and @last_held.get(finder) == item
   claim identical(@society, old @society)
+  claim every other: Item {
+    other == item or @errands.get(other) == (old @errands).get(other)
+  }
 
   finder = programme.finder(@dance, room)
   @your_room = room
@@ -128,6 +131,8 @@ spec fn gains_acquaintance(before: Society, after: Society, guest: Guest) -> Boo
 }
 
 pub fn Ball.begin(edit self, dance: Dance) -> Event {
+  claim leaves_your_affairs_alone(old self, self)
+
   @dance = dance
   match dance.news {
     :no_news => {}
@@ -141,6 +146,8 @@ pub fn Ball.begin(edit self, dance: Dance) -> Event {
 
 // Returns what the town makes of seeing this item change hands, if anything.
 pub fn Ball.gossip(edit self, item: Item, from: Guest, to: Guest) -> Event? {
+  claim leaves_your_affairs_alone(old self, self)
+
   before = @society.terms(from, to)
   @society.see_together(from, to, has_token: item == :handkerchief)
   after = @society.terms(from, to)
@@ -149,11 +156,21 @@ pub fn Ball.gossip(edit self, item: Item, from: Guest, to: Guest) -> Event? {
 }
 
 pub fn Ball.quarrel(edit self, offender: Guest, offended: Guest) -> Event {
+  claim leaves_your_affairs_alone(old self, self)
+
   @society.quarrel(offender, offended)
   :quarrelled(offender, offended)
 }
 
 pub fn Ball.reconcile(edit self, penitent: Guest, other: Guest) -> Event {
+  claim leaves_your_affairs_alone(old self, self)
+
   @society.reconcile(penitent, other)
   :reconciled(penitent, other)
+}
+
+// No item moves, and nobody is introduced to you.
+spec fn leaves_your_affairs_alone(before: Ball, after: Ball) -> Bool {
+  identical(after.errands, before.errands)
+    and after.society.acquaintances == before.society.acquaintances
 }

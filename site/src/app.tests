@@ -187,3 +187,16 @@ test "a double click drops one thing, and skips no scene" {
   tab.double_click("Let it fall")
   expect tab.is_visible("Lady Pounce finds your handkerchief")
 }
+
+test "you walk to the room that you choose, and the item lands with its finder" {
+  tab = arrive()
+  tab.click("Fan")
+  tab.click("Terrace")
+
+  // The Terrace's door is at 728 across, and its floor at 456 down.
+  expect tab.texts(css(`.person[style*="728px 456px"]`)) == ["You"]
+  expect tab.texts(css(`.person.lit[style*="801px 456px"]`)) == ["Mr Gloam"]
+  tab.click("Let it fall")
+  expect tab.texts(css(`.person[style*="728px 456px"]`)) == ["You"]
+  expect tab.count(css(`.prop:not(.put-away)[style*="775px 391px"]`)) == 1
+}

@@ -47,4 +47,7 @@ test "a save that can't be read starts a new evening" {
   expect tab.is_visible("You do not know a soul")
 }
 
-test "clicking about at random breaks nothing" { arrive().run_random_steps(150) }
+test "clicking about at random breaks nothing" {
+  set_time_limit(120s)
+  arrive().run_random_steps(150)
+}

@@ -200,3 +200,11 @@ test "you walk to the room that you choose, and the item lands with its finder" 
   expect tab.texts(css(`.person[style*="728px 456px"]`)) == ["You"]
   expect tab.count(css(`.prop:not(.put-away)[style*="775px 391px"]`)) == 1
 }
+
+test "your aunt's list doesn't run ahead of the story" {
+  tab = arrive()
+  let_fall(tab, "Book", "Card Room")
+  expect not tab.texts(css(".checklist .met")).has("Get the Broadsides speaking again.")
+  tab.click("Go on")
+  expect tab.texts(css(".checklist .met")).has("Get the Broadsides speaking again.")
+}

@@ -47,6 +47,7 @@ test "a wallflower's evening ends with no friends, and a fan left behind" {
       + "The Admiral and Mrs Broadside.",
   ]
   expect tab.is_visible("Your aunt replies: 0 of 6")
+  expect tab.has_text(css(".newspaper footer"), "I am altering my will")
 }
 
 test "another ball begins from nothing" {

@@ -22,3 +22,20 @@ test "all six commissions can be done in one evening" {
   expect opinions.friends(evening.ball) == [:duchess, :admiral, :vapour, :lamb, :flint, :wren]
   expect evening.is_over and met(evening.ball) == Commission.all
 }
+
+test "five friends aren't six" {
+  ball = Evening.after([
+    :drop(:book, :card_room), :drop(:handkerchief, :orangery), :drop(:book, :orangery),
+    :drop(:fan, :card_room), :drop(:fan, :tea_room),
+  ]).ball
+  expect opinions.friends(ball).size == 5 and not Commission.make_friends.is_met(ball)
+}
+
+test "Miss Wren hasn't got her curate while they're only talked of" {
+  var ball = Ball()
+  _ = ball.begin(:interval)
+  _ = ball.gossip(:book, :lamb, :wren)
+  expect not Commission.match_wren.is_met(ball)
+  _ = ball.gossip(:book, :lamb, :wren)
+  expect Commission.match_wren.is_met(ball)
+}

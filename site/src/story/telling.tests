@@ -49,3 +49,14 @@ test "the Waltz is told as it turns out" {
   expect waltz_after([:sit_out, :drop(:fan, :card_room), :sit_out, :drop(:book, :ballroom)])
     == "Lord Dither and Miss Pounce are talked of, but no more."
 }
+
+test "the bearer speaks, and the finder is presented" {
+  text = passages([:drop(:book, :ballroom)])[4].text
+  expect text.contains("says Mr Usher") and text.contains("Lady Pounce hopes")
+}
+
+test "a match is blamed on the right evidence" {
+  expect passages([:drop(:handkerchief, :pump_room)])[4].text
+    .starts_with("Mrs Vapour has given Dr Bolus a handkerchief")
+  expect passages([:drop(:book, :tea_room)])[5].text.starts_with("That is the second time")
+}

@@ -26,8 +26,4 @@
 .crystal { stroke: white; stroke-width: 3; stroke-dasharray: 0 5; }
 .stars { stroke: #fffaec; stroke-width: 2.5; }
 .stripes { stroke: #fff4; stroke-width: 134; stroke-dasharray: 9 12; }
-.spray { stroke: #eefcff; stroke-width: 2.5; stroke-dasharray: 3 6; animation: flow 0.7s linear infinite; }
-
-@keyframes flow {
-  to { stroke-dashoffset: -9; }
-}
+.spray { stroke: #eefcff; stroke-width: 2.5; stroke-dasharray: 3 6; }

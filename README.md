@@ -33,6 +33,8 @@ tested**:
 
 - The search for a chain, and every journey, comes to an end.
 - The guest nearest to you is the finder. Of two equally short ways, the higher rank is taken.
+- The item that you've just dropped goes first. Items that are freed together go back one at a time,
+  in the order that they were dropped.
 - The chain that's forecast before a drop is the one that's taken, and the scenes report each step
   truly. Both are tried on generated evenings.
 - Every carrier has a scene, and judges you by the last thing of yours that they held. A friend is

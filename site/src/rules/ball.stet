@@ -39,7 +39,7 @@ pub fn Event.cast(self) -> List<Guest> {
 }
 
 // An item that you've dropped and haven't yet had back.
-pub data Errand { finder: Guest, holder: Guest }
+pub data Errand { finder: Guest, holder: Guest, dropped_in: Dance }
 
 pub type Ball {
   pub readonly dance: Dance = :minuet,
@@ -61,7 +61,7 @@ pub fn Ball.is_in_hand(self, item: Item) -> Bool { not @errands.has(item) }
 pub fn Ball.drop(edit self, item: Item, room: Room) -> Event {
   proved require @is_in_hand(item)
   claim result is :found(_, finder)
-    and @errands.get(item) == Errand { finder, holder: finder }
+    and @errands.get(item) == Errand { finder, holder: finder, dropped_in: @dance }
     and @last_held.get(finder) == item
   claim identical(@society, old @society)
   claim every other: Item {
@@ -70,7 +70,7 @@ pub fn Ball.drop(edit self, item: Item, room: Room) -> Event {
 
   finder = programme.finder(@dance, room)
   @your_room = room
-  @errands[item] = Errand { finder, holder: finder }
+  @errands[item] = Errand { finder, holder: finder, dropped_in: @dance }
   @last_held[finder] = item
   :found(item, finder)
 }
@@ -82,10 +82,10 @@ pub fn Ball.carry(edit self, item: Item) -> Event {
   claim match result {
     :passed(_, from, to) => from == errand.holder
       and is_next_on_shortest_chain(old @society, from, to)
-      and @errands.get(item) == Errand { finder: errand.finder, holder: to }
+      and @errands.get(item) == Errand { ..errand, holder: to }
       and @last_held.get(to) == item
       and identical(@society, old @society)
-    :returned(_, bearer, finder) => errand == Errand { finder, holder: bearer }
+    :returned(_, bearer, finder) => errand == Errand { ..errand, finder, holder: bearer }
       and (old @society).may_address_you(bearer)
       and @is_in_hand(item)
       and gains_acquaintance(old @society, @society, finder)
@@ -104,10 +104,10 @@ pub fn Ball.carry(edit self, item: Item) -> Event {
     other == item or @errands.get(other) == (old @errands).get(other)
   }
 
-  Errand { finder, holder } = @errands[item]
+  Errand { finder, holder, .. } = @errands[item]
   chain = shortest_chain(@society, holder) else return :kept(item, holder)
   if chain.get(1) is some(next) {
-    @errands[item] = Errand { finder, holder: next }
+    @errands[item].holder = next
     @last_held[next] = item
     return :passed(item, holder, next)
   }

@@ -133,12 +133,18 @@ fn Turn.settle(edit self) {
   while next_to_move(@ball) is some(item) { @send_back(item) }
 }
 
+// Of the items that have a way back, the one that has waited longest.
 fn next_to_move(ball: Ball) -> Item? {
   claim if result is none { is_settled(ball) }
 
+  var next: Item? = none
   for item, errand in ball.errands {
-    if shortest_chain(ball.society, errand.holder) is not none { return item }
+    if next is some(other) and Int(ball.errands[other].dropped_in) < Int(errand.dropped_in) {
+      continue
+    }
+
+    if shortest_chain(ball.society, errand.holder) is not none { next = item }
   }
 
-  none
+  next
 }

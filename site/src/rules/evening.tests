@@ -50,6 +50,31 @@ test "an introduction in the news frees an item before your next move" {
   expect events.first() == :began(:reel) and events.last() == :returned(:book, :usher, :gloam)
 }
 
+// The items that come home during the last of these moves, in order.
+fn homecomings(moves: [Move]) -> List<Item> {
+  events_of_last(moves)
+    .filter_map(event => if event is :returned(item, _, _) { item } else { none })
+}
+
+test "of two items that are freed together, the one dropped earlier goes first" {
+  (first, second) = (each(Item.all), each(Item.all))
+  if first == second { return }
+  expect homecomings([:drop(first, :terrace), :drop(second, :terrace), :sit_out]) == [first, second]
+}
+
+test "which item was dropped first decides whether there's a match" {
+  book_first = Evening.after([:drop(:book, :terrace), :drop(:handkerchief, :terrace), :sit_out])
+  book_last = Evening.after([:drop(:handkerchief, :terrace), :drop(:book, :terrace), :sit_out])
+  expect book_first.ball.society.terms(:gloam, :vapour) == :talked_of
+  expect book_last.ball.society.terms(:gloam, :vapour) == :matched
+}
+
+test "three items that are freed together come home in the order that they were dropped" {
+  expect homecomings([
+    :drop(:handkerchief, :orangery), :drop(:fan, :tea_room), :sit_out, :drop(:book, :orangery),
+  ]) == [:handkerchief, :fan, :book]
+}
+
 test "the Master of Ceremonies hands back what he finds, and presents himself" {
   expect events_of_last([:sit_out, :sit_out, :drop(:fan, :pump_room)])
     == [:found(:fan, :usher), :returned(:fan, :usher, :usher), :began(:reel)]

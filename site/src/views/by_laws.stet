@@ -17,7 +17,8 @@ const by_laws: List<Text> = [
     That upon its return, the finder shall be introduced to her.
     """,
   """
-    That if there be no way back, the holder shall keep it until there is.
+    That if there be no way back, the holder shall keep it until there is; and that articles which
+    are freed together shall go back in the order that they were dropped.
     """,
   """
     That all shall judge her by the last thing of hers that they held. An acquaintance who thinks

@@ -1,0 +1,170 @@
+// A slow, plain evening, written from the by-laws, to compare with the real one. It shares only the
+// programme's tables and the opening ties with it. Keep it that way, or one slip would be in both.
+import ./ball { Ball, Event, Item }
+import ./evening { Evening, Move }
+import ./guests { Guest }
+import ./programme { Dance, Room }
+import ./society { Terms }
+
+// An item that's out. Nothing is ever stranded halfway, so it's still with its finder.
+data Lost { item: Item, finder: Guest }
+
+type Model {
+  terms: List<List<Terms>>,
+  dances_done: Int = 0,
+  known: Set<Guest> = Set(),
+  last_held: Map<Guest, Item> = Map(),
+  // The one that was dropped earliest is first.
+  lost: List<Lost> = [],
+  events: List<Event> = [:arrived, :began(:minuet)],
+}
+
+fn Model.new() -> Model {
+  society = Ball().society
+  Model { terms: Guest.all.map(a => Guest.all.map(b => society.terms(a, b))) }
+}
+
+fn Model.between(self, a: Guest, b: Guest) -> Terms { @terms[Int(a)][Int(b)] }
+
+fn Model.set(edit self, a: Guest, b: Guest, terms: Terms) {
+  @terms[Int(a)][Int(b)] = terms
+  @terms[Int(b)][Int(a)] = terms
+}
+
+fn Model.speak(self, a: Guest, b: Guest) -> Bool {
+  @between(a, b) is :civil | :talked_of | :matched
+}
+
+fn Model.is_free(self, guest: Guest) -> Bool {
+  guest.is_single and not @terms[Int(guest)].has(:matched)
+}
+
+// Tries every way of at most this many hands, higher ranks first, and gives the first that works.
+fn Model.way_on(self, so_far: List<Guest>, most_hands: Int) -> List<Guest>? {
+  holder = so_far[so_far.size - 1]
+  if holder == :usher or @known.has(holder) { return so_far }
+  if so_far.size == most_hands { return none }
+  for next in Guest.all {
+    if not @speak(holder, next) or so_far.has(next) { continue }
+    if @way_on(so_far + [next], most_hands) is some(way) { return way }
+  }
+
+  none
+}
+
+fn Model.way_back(self, finder: Guest) -> List<Guest>? {
+  for hands in 1..=Guest.all.size {
+    if @way_on([finder], hands) is some(way) { return way }
+  }
+
+  none
+}
+
+// Returns their new terms, if being seen together changes them.
+fn Model.see(edit self, a: Guest, b: Guest, has_handkerchief: Bool) -> Terms? {
+  if not (@speak(a, b) and @is_free(a) and @is_free(b)) { return none }
+  @set(a, b, if has_handkerchief or @between(a, b) == :talked_of { :matched } else { :talked_of })
+  @between(a, b)
+}
+
+// Returns false if there's no way back.
+fn Model.bring_home(edit self, lost: Lost) -> Bool {
+  Lost { item, finder } = lost
+  way = @way_back(finder) else return false
+  for at in 1..way.size {
+    (from, to) = (way[at - 1], way[at])
+    @events.push(:passed(item, from, to))
+    @last_held[to] = item
+    if item == :fan and at == 1 {
+      @set(from, to, :quarrelled)
+      @events.push(:quarrelled(from, to))
+    } else if @see(from, to, item == :handkerchief) is some(terms) {
+      @events.push(if terms == :matched { :matched(from, to) } else { :talked_of(from, to) })
+    }
+  }
+
+  @events.push(:returned(item, way[way.size - 1], finder))
+  @known.add(finder)
+  @lost.retain(other => other != lost)
+  true
+}
+
+fn Model.free_the_stranded(edit self) {
+  for lost in copy @lost { _ = @bring_home(lost) }
+}
+
+fn Model.drop(edit self, item: Item, room: Room) {
+  finder = programme.company(Dance.all[@dances_done], room)[0]
+  @events.push(:found(item, finder))
+  @last_held[finder] = item
+  @lost.push(Lost { item, finder })
+  for other in Guest.all {
+    if item == :book and @between(finder, other) == :quarrelled {
+      @set(finder, other, :civil)
+      @events.push(:reconciled(finder, other))
+    }
+  }
+
+  if not @bring_home(Lost { item, finder }) { @events.push(:kept(item, finder)) }
+}
+
+fn Model.play(edit self, move: Move) {
+  if @dances_done == 8 { return }
+  if move is :drop(item, room) {
+    if @lost.any(lost => lost.item == item) { return }
+    @drop(item, room)
+  }
+
+  @free_the_stranded()
+  @dances_done += 1
+  if @dances_done == 8 {
+    @events.push(:departed)
+    return
+  }
+
+  dance = Dance.all[@dances_done]
+  @events.push(:began(dance))
+  match dance.news {
+    :no_news => {}
+    :introduced(a, b) => @set(a, b, :civil)
+    :quarrelled(a, b) => @set(a, b, :quarrelled)
+    :seen_together(a, b) => _ = @see(a, b, false)
+  }
+
+  @free_the_stranded()
+}
+
+// Makes these moves in both, and compares them after each.
+fn compare(moves: [Move]) {
+  var evening = Evening(), model = Model()
+  for move in moves {
+    evening.play(move)
+    model.play(move)
+    ball = evening.ball
+    expect evening.scenes.map(scene => scene.event) == model.events
+    expect Guest.all.map(a => Guest.all.map(b => ball.society.terms(a, b))) == model.terms
+    expect ball.society.acquaintances == model.known and ball.last_held == model.last_held
+    expect Map.of(ball.errands.keys(), item => (item, ball.errands[item].holder))
+      == Map.of(model.lost, lost => (lost.item, lost.finder))
+    expect evening.is_over == (model.dances_done == 8)
+  }
+}
+
+test "any moves make the evening that the by-laws call for" (moves: [Move; 10]) { compare(moves) }
+
+test "so does an evening with a drop in every dance" (drops: [(Item, Room); 10]) {
+  compare(drops.map(((item, room)) => Move.drop(item, room)))
+}
+
+// Generated moves seldom strand more than one item. These rooms strand them in the opening dances.
+test "so does an evening that strands several items" {
+  (first, second, third) = (each(Item.all), each(Item.all), each(Item.all))
+  if first == second or first == third or second == third { return }
+  compare([
+    :drop(first, each(Room.orangery, :terrace)),
+    :drop(second, each(Room.tea_room, :terrace)),
+    :sit_out,
+    :drop(third, each(Room.all)),
+    :sit_out,
+  ])
+}

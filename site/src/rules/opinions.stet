@@ -11,7 +11,12 @@ pub fn opinion_held(ball: Ball, guest: Guest) -> Opinion? {
 
 // A friend is someone who has been introduced to you, and who thinks well of you.
 pub fn friends(ball: Ball) -> List<Guest> {
-  claim every friend in result { ball.society.acquaintances.has(friend) }
+  claim every guest: Guest {
+    result.has(guest)
+      == (ball.society.acquaintances.has(guest)
+        and ball.last_held.get(guest) is some(item)
+        and opinion(guest, item).is_warm)
+  }
 
   Guest.all.filter(guest => {
     ball.society.acquaintances.has(guest) and opinion_held(ball, guest)?.is_warm == true

@@ -40,14 +40,37 @@ const old_acquaintances: List<(Guest, Guest)> = [
 
 pub fn society_on_arrival() -> Society {
   claim result.acquaintances.size == 0
+  claim has_introduced_only(result, old_acquaintances)
 
-  var society = Society()
-  for (a, b) in old_acquaintances { society.introduce(a, b) }
+  var society = introduce_all(old_acquaintances)
   society.quarrel(:admiral, :mrs_broadside)
   society.quarrel(:doctor, :flint)
   society.see_together(:dither, :miss_pounce)
   society.see_together(:captain, :vapour)
   society
+}
+
+fn introduce_all(pairs: [(Guest, Guest)]) -> Society {
+  claim result.acquaintances.size == 0 and has_introduced_only(result, pairs)
+
+  var society = Society()
+  for at, (a, b) in pairs {
+    invariant has_introduced_only(society, pairs[..at])
+
+    society.introduce(a, b)
+  }
+
+  society
+}
+
+// These pairs have been introduced, and no others have.
+spec fn has_introduced_only(society: Society, pairs: [(Guest, Guest)]) -> Bool {
+  opaque
+  every a: Guest {
+    every b: Guest {
+      (society.terms(a, b) != :strangers) == (pairs.has((a, b)) or pairs.has((b, a)))
+    }
+  }
 }
 
 // Each room's company, beginning with the guest who is nearest the door.

@@ -10,6 +10,7 @@ pub table Terms | are_speaking: Bool {
 }
 
 pub type Society { ties: Map<(Guest, Guest), Terms>, pub readonly acquaintances: Set<Guest> }
+  claim every key, _ in @ties { Int(key.0) <= Int(key.1) }
   // Nobody is promised to two people at once.
   claim every a: Guest {
     every b: Guest {
@@ -25,7 +26,14 @@ pub type Society { ties: Map<(Guest, Guest), Terms>, pub readonly acquaintances:
     }
   }
 
-pub fn Society.new() -> Society { Society { ties: Map(), acquaintances: Set() } }
+pub fn Society.new() -> Society {
+  claim result.acquaintances.size == 0
+  claim every a: Guest {
+    every b: Guest { result.terms(a, b) == :strangers }
+  }
+
+  Society { ties: Map(), acquaintances: Set() }
+}
 
 // A tie is kept under one key, so two people can't disagree about how they stand.
 fn pair(a: Guest, b: Guest) -> (Guest, Guest) {
@@ -34,6 +42,10 @@ fn pair(a: Guest, b: Guest) -> (Guest, Guest) {
 
 pub fn Society.terms(self, a: Guest, b: Guest) -> Terms { @ties.get(pair(a, b)) else :strangers }
 
+pub proof fn terms_are_mutual(society: Society, a: Guest, b: Guest) {
+  claim society.terms(a, b) == society.terms(b, a)
+}
+
 pub fn Society.are_speaking(self, a: Guest, b: Guest) -> Bool {
   claim result == (@terms(a, b) != :strangers and @terms(b, a) != :quarrelled)
 
@@ -41,32 +53,54 @@ pub fn Society.are_speaking(self, a: Guest, b: Guest) -> Bool {
 }
 
 pub fn Society.may_address_you(self, guest: Guest) -> Bool {
+  claim result == (guest == :usher or @acquaintances.has(guest))
+
   guest == master_of_ceremonies or @acquaintances.has(guest)
 }
 
 pub fn Society.is_unattached(self, guest: Guest) -> Bool {
+  claim result == (guest.is_single and every other: Guest { @terms(guest, other) != :matched })
+
   guest.is_single and Guest.all.all(other => @terms(guest, other) != :matched)
 }
 
 // Every pair who are on these terms, once each, with the higher rank first.
 pub fn Society.pairs(self, terms: Terms) -> List<(Guest, Guest)> {
+  claim every (a, b) in result { @terms(a, b) == terms and Int(a) <= Int(b) }
+  claim every a: Guest {
+    every b: Guest {
+      if terms != :strangers and @terms(a, b) == terms and Int(a) <= Int(b) { result.has((a, b)) }
+    }
+  }
+
   @ties.keys().filter(((a, b)) => @terms(a, b) == terms)
 }
 
-pub fn Society.introduce_to_you(edit self, guest: Guest) { @acquaintances.add(guest) }
+pub fn Society.introduce_to_you(edit self, guest: Guest) {
+  claim has_same_terms(old self, self)
+
+  @acquaintances.add(guest)
+}
 
 pub fn Society.introduce(edit self, a: Guest, b: Guest) {
+  spec were = old @terms(a, b)
+  claim puts_on_terms(old self, self, a, b, if were == :strangers { :civil } else { were })
+
   if @terms(a, b) == :strangers { @ties[pair(a, b)] = :civil }
 }
 
 // A quarrel ends any talk of a match, and any match.
 pub fn Society.quarrel(edit self, a: Guest, b: Guest) {
+  spec were = old @terms(a, b)
+  claim puts_on_terms(old self, self, a, b, if were == :strangers { were } else { :quarrelled })
   claim has_same_introductions(self, old self)
 
   if @are_speaking(a, b) { @ties[pair(a, b)] = :quarrelled }
 }
 
 pub fn Society.reconcile(edit self, a: Guest, b: Guest) {
+  spec were = old @terms(a, b)
+  claim puts_on_terms(old self, self, a, b, if were == :quarrelled { :civil } else { were })
   claim has_same_introductions(self, old self)
 
   if @terms(a, b) == :quarrelled { @ties[pair(a, b)] = :civil }
@@ -75,10 +109,42 @@ pub fn Society.reconcile(edit self, a: Guest, b: Guest) {
 // Two unattached people who are seen together once are talked of, and twice is a match. If a love
 // token passes between them, once is enough.
 pub fn Society.see_together(edit self, a: Guest, b: Guest, has_token: Bool = false) {
+  claim puts_on_terms(old self, self, a, b, terms_once_seen(old self, a, b, has_token))
   claim has_same_introductions(self, old self)
 
   if a == b or not (@are_speaking(a, b) and @is_unattached(a) and @is_unattached(b)) { return }
   @ties[pair(a, b)] = if has_token or @terms(a, b) == :talked_of { :matched } else { :talked_of }
+}
+
+pub spec fn terms_once_seen(society: Society, a: Guest, b: Guest, has_token: Bool) -> Terms {
+  are_free = a != b and society.is_unattached(a) and society.is_unattached(b)
+  match society.terms(a, b) {
+    :civil if are_free and not has_token => :talked_of
+    :civil | :talked_of if are_free => :matched
+    else => society.terms(a, b)
+  }
+}
+
+// These two end up on these terms, and no other pair's change.
+pub spec fn puts_on_terms(
+  before: Society,
+  after: Society,
+  a: Guest,
+  b: Guest,
+  terms: Terms,
+) -> Bool {
+  every c: Guest {
+    every d: Guest {
+      is_the_pair = (c == a and d == b) or (c == b and d == a)
+      after.terms(c, d) == if is_the_pair { terms } else { before.terms(c, d) }
+    }
+  }
+}
+
+pub spec fn has_same_terms(one: Society, other: Society) -> Bool {
+  every a: Guest {
+    every b: Guest { one.terms(a, b) == other.terms(a, b) }
+  }
 }
 
 spec fn has_same_introductions(one: Society, other: Society) -> Bool {

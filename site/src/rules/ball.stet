@@ -1,6 +1,6 @@
-// The ball at one instant, and the single steps by which it changes. No other file can move an
-// item, so what's claimed of `drop` and `carry` holds all evening.
-import ./chain { has_no_chain, is_shortest_chain, shortest_chain }
+// The ball at one instant, and the single steps by which it changes.
+import ./chain { shortest_chain }
+import ./etiquette { is_proper }
 import ./guests { Guest }
 import ./programme { Dance, Room }
 import ./society { Society }
@@ -60,13 +60,8 @@ pub fn Ball.is_in_hand(self, item: Item) -> Bool { not @errands.has(item) }
 
 pub fn Ball.drop(edit self, item: Item, room: Room) -> Event {
   proved require @is_in_hand(item)
-  claim result is :found(_, finder)
-    and @errands.get(item) == Errand { finder, holder: finder, dropped_in: @dance }
-    and @last_held.get(finder) == item
-  claim identical(@society, old @society)
-  claim every other: Item {
-    other == item or @errands.get(other) == (old @errands).get(other)
-  }
+  claim result is :found(found, _) and found == item and @your_room == room
+  claim is_proper(old self, result, self) and identical(@society, old @society)
 
   finder = programme.finder(@dance, room)
   @your_room = room
@@ -79,29 +74,16 @@ pub fn Ball.drop(edit self, item: Item, room: Room) -> Event {
 pub fn Ball.carry(edit self, item: Item) -> Event {
   require not @is_in_hand(item)
   spec errand = old @errands[item]
+  claim is_proper(old self, result, self)
   claim match result {
-    :passed(_, from, to) => from == errand.holder
-      and is_next_on_shortest_chain(old @society, from, to)
-      and @errands.get(item) == Errand { ..errand, holder: to }
-      and @last_held.get(to) == item
-      and identical(@society, old @society)
-    :returned(_, bearer, finder) => errand == Errand { ..errand, finder, holder: bearer }
-      and (old @society).may_address_you(bearer)
-      and @is_in_hand(item)
-      and gains_acquaintance(old @society, @society, finder)
-    :kept(_, holder) =>
-      holder == errand.holder and has_no_chain(@society, holder) and identical(self, old self)
+    :passed(moved, _, _) | :kept(moved, _) => moved == item and identical(@society, old @society)
+    :returned(moved, _, _) => moved == item
     else => false
   }
 
   // Nothing is ever handed to a stranger, or across a quarrel.
   claim if @errands.get(item) is some(now) and now.holder != errand.holder {
     (old @society).terms(errand.holder, now.holder) is not (:strangers | :quarrelled)
-  }
-
-  // Your other belongings stay where they are.
-  claim every other: Item {
-    other == item or @errands.get(other) == (old @errands).get(other)
   }
 
   Errand { finder, holder, .. } = @errands[item]
@@ -117,20 +99,8 @@ pub fn Ball.carry(edit self, item: Item) -> Event {
   :returned(item, holder, finder)
 }
 
-spec fn is_next_on_shortest_chain(society: Society, from: Guest, to: Guest) -> Bool {
-  any chain: List<Guest> {
-    is_shortest_chain(society, from, chain) and chain.get(1) == to
-  }
-}
-
-// You know everyone you knew before, and this guest, and nobody else.
-spec fn gains_acquaintance(before: Society, after: Society, guest: Guest) -> Bool {
-  every other: Guest {
-    after.acquaintances.has(other) == (other == guest or before.acquaintances.has(other))
-  }
-}
-
 pub fn Ball.begin(edit self, dance: Dance) -> Event {
+  claim result == :began(dance) and is_proper(old self, result, self)
   claim leaves_your_affairs_alone(old self, self)
 
   @dance = dance
@@ -146,6 +116,12 @@ pub fn Ball.begin(edit self, dance: Dance) -> Event {
 
 // Returns what the town makes of seeing this item change hands, if anything.
 pub fn Ball.gossip(edit self, item: Item, from: Guest, to: Guest) -> Event? {
+  claim match result {
+    some(talk) => (talk == :talked_of(from, to) or talk == :matched(from, to))
+      and is_proper(old self, talk, self)
+    none => identical(self, old self)
+  }
+
   claim leaves_your_affairs_alone(old self, self)
 
   before = @society.terms(from, to)
@@ -156,6 +132,8 @@ pub fn Ball.gossip(edit self, item: Item, from: Guest, to: Guest) -> Event? {
 }
 
 pub fn Ball.quarrel(edit self, offender: Guest, offended: Guest) -> Event {
+  claim result == :quarrelled(offender, offended)
+  claim if old @society.are_speaking(offender, offended) { is_proper(old self, result, self) }
   claim leaves_your_affairs_alone(old self, self)
 
   @society.quarrel(offender, offended)
@@ -163,6 +141,8 @@ pub fn Ball.quarrel(edit self, offender: Guest, offended: Guest) -> Event {
 }
 
 pub fn Ball.reconcile(edit self, penitent: Guest, other: Guest) -> Event {
+  claim result == :reconciled(penitent, other)
+  claim if old @society.terms(penitent, other) == :quarrelled { is_proper(old self, result, self) }
   claim leaves_your_affairs_alone(old self, self)
 
   @society.reconcile(penitent, other)

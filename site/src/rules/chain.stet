@@ -16,6 +16,12 @@ pub spec fn is_shortest_chain(society: Society, from: Guest, chain: [Guest]) -> 
   }
 }
 
+pub spec fn is_next_on_shortest_chain(society: Society, from: Guest, to: Guest) -> Bool {
+  any chain: List<Guest> {
+    is_shortest_chain(society, from, chain) and chain.get(1) == to
+  }
+}
+
 pub spec fn has_no_chain(society: Society, from: Guest) -> Bool {
   every chain: List<Guest> { not is_chain(society, from, chain) }
 }

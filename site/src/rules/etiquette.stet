@@ -1,0 +1,94 @@
+// What one scene may do to the ball. Nothing here runs: it's the wording of the rules, which each
+// step in ball.stet and every scene of an evening is proved to keep.
+import ./ball { Ball, Errand, Event, Item }
+import ./chain { has_no_chain, is_next_on_shortest_chain }
+import ./guests { Guest }
+import ./programme { company }
+import ./society { Society, has_same_terms, puts_on_terms, terms_once_seen }
+
+pub spec fn is_proper(before: Ball, event: Event, after: Ball) -> Bool {
+  opaque
+  moves_items_properly(before, event, after)
+    and introduces_you_properly(before.society, event, after.society)
+    and changes_terms_properly(before.society, event, after.society)
+    and forms_opinions_properly(before, event, after)
+    and after.dance == if event is :began(dance) { dance } else { before.dance }
+}
+
+spec fn moves_items_properly(before: Ball, event: Event, after: Ball) -> Bool {
+  match event {
+    :found(item, finder) => not before.errands.has(item)
+      and company(before.dance, after.your_room).first() == finder
+      and moves_only(before, after, item, Errand {
+        finder,
+        holder: finder,
+        dropped_in: before.dance,
+      })
+    :passed(item, from, to) => before.errands.get(item) is some(errand)
+      and errand.holder == from
+      and is_next_on_shortest_chain(before.society, from, to)
+      and moves_only(before, after, item, Errand { ..errand, holder: to })
+    :returned(item, bearer, finder) => before.errands.get(item) is some(errand)
+      and errand.holder == bearer
+      and errand.finder == finder
+      and before.society.may_address_you(bearer)
+      and moves_only(before, after, item, none)
+    :kept(item, holder) => before.errands.get(item) is some(errand)
+      and errand.holder == holder
+      and has_no_chain(before.society, holder)
+      and identical(after, before)
+    else => identical(after.errands, before.errands)
+  }
+}
+
+spec fn moves_only(before: Ball, after: Ball, item: Item, errand: Errand?) -> Bool {
+  every other: Item {
+    after.errands.get(other) == if other == item { errand } else { before.errands.get(other) }
+  }
+}
+
+// You know everyone you knew before, and the finder of what has just come back, and nobody else.
+spec fn introduces_you_properly(before: Society, event: Event, after: Society) -> Bool {
+  every guest: Guest {
+    after.acquaintances.has(guest)
+      == (before.acquaintances.has(guest) or (event is :returned(_, _, finder) and finder == guest))
+  }
+}
+
+// How two guests stand changes only in a scene that says so, and only the news introduces them.
+spec fn changes_terms_properly(before: Society, event: Event, after: Society) -> Bool {
+  match event {
+    :began(dance) => match dance.news {
+      :no_news => has_same_terms(before, after)
+      :introduced(a, b) if before.terms(a, b) == :strangers =>
+        puts_on_terms(before, after, a, b, :civil)
+      :quarrelled(a, b) if before.terms(a, b) != :strangers =>
+        puts_on_terms(before, after, a, b, :quarrelled)
+      :introduced(_, _) | :quarrelled(_, _) => has_same_terms(before, after)
+      :seen_together(a, b) =>
+        puts_on_terms(before, after, a, b, terms_once_seen(before, a, b, false))
+    }
+    :talked_of(a, b) => may_court(before, a, b) and puts_on_terms(before, after, a, b, :talked_of)
+    :matched(a, b) => may_court(before, a, b) and puts_on_terms(before, after, a, b, :matched)
+    :quarrelled(a, b) =>
+      before.are_speaking(a, b) and puts_on_terms(before, after, a, b, :quarrelled)
+    :reconciled(a, b) =>
+      before.terms(a, b) == :quarrelled and puts_on_terms(before, after, a, b, :civil)
+    else => has_same_terms(before, after)
+  }
+}
+
+spec fn may_court(society: Society, a: Guest, b: Guest) -> Bool {
+  society.are_speaking(a, b) and society.is_unattached(a) and society.is_unattached(b)
+}
+
+// Whoever takes an item judges you by it from then on, and nobody else's opinion changes.
+spec fn forms_opinions_properly(before: Ball, event: Event, after: Ball) -> Bool {
+  match event {
+    :found(item, carrier) | :passed(item, _, carrier) => every guest: Guest {
+      after.last_held.get(guest)
+        == if guest == carrier { item } else { before.last_held.get(guest) }
+    }
+    else => identical(after.last_held, before.last_held)
+  }
+}

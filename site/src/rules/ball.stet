@@ -51,9 +51,18 @@ pub type Ball {
 }
 
 pub fn Ball.new() -> Ball {
-  claim result.errands.size == 0 and result.society.acquaintances.size == 0
+  claim is_opening(result)
 
   Ball { society: programme.society_on_arrival() }
+}
+
+// You have all your belongings, and know nobody. The guests know just their old acquaintances.
+pub spec fn is_opening(ball: Ball) -> Bool {
+  ball.dance == :minuet
+    and ball.errands.size == 0
+    and ball.last_held.size == 0
+    and ball.society.acquaintances.size == 0
+    and programme.has_only_old_ties(ball.society)
 }
 
 pub fn Ball.is_in_hand(self, item: Item) -> Bool { not @errands.has(item) }

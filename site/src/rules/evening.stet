@@ -1,8 +1,9 @@
 // A whole evening: one move for each dance, and the scenes that follow from it.
-import ./ball { Ball, Event, Item }
+import ./ball { Ball, Event, Item, is_opening }
 import ./chain { has_no_chain, shortest_chain }
+import ./etiquette { is_proper }
 import ./guests { Guest }
-import ./programme { Room }
+import ./programme { Dance, Room }
 
 pub type Move = drop(item: Item, room: Room) | sit_out
 
@@ -14,8 +15,28 @@ pub type Evening {
   pub readonly scenes: List<Scene>,
   pub readonly is_over: Bool = false,
 }
+  // It begins as the programme says, each scene follows properly from the one before, and nothing
+  // happens between scenes or after the last.
+  claim @scenes.size > 0 and @scenes[0].event == :arrived and is_opening(@scenes[0].ball)
+  claim leads_to(@scenes[0].ball, @scenes[1..], @ball)
   // Nobody goes on holding a thing of yours once there's a way to send it back.
   claim is_settled(@ball)
+
+spec fn leads_to(start: Ball, scenes: [Scene], end: Ball) -> Bool {
+  identical(end, ball_after(start, scenes, scenes.size)) and every at, scene in scenes {
+    is_proper(ball_after(start, scenes, at), scene.event, scene.ball)
+  }
+}
+
+spec fn ball_after(start: Ball, scenes: [Scene], count: Int) -> Ball {
+  require 0 <= count <= scenes.size
+
+  if count == 0 { start } else { scenes[count - 1].ball }
+}
+
+spec fn begins_with(scenes: [Scene], earlier: [Scene]) -> Bool {
+  earlier.size <= scenes.size and every at, scene in earlier { identical(scenes[at], scene) }
+}
 
 spec fn is_settled(ball: Ball) -> Bool {
   every _, errand in ball.errands { has_no_chain(ball.society, errand.holder) }
@@ -36,6 +57,8 @@ pub fn Evening.after(moves: [Move]) -> Evening {
 }
 
 pub fn Evening.allows(self, move: Move) -> Bool {
+  claim result == (not @is_over and not (move is :drop(item, _) and @ball.errands.has(item)))
+
   match move {
     :drop(item, _) => not @is_over and @ball.is_in_hand(item)
     :sit_out => not @is_over
@@ -44,10 +67,33 @@ pub fn Evening.allows(self, move: Move) -> Bool {
 
 // Plays out a move, and strikes up the next dance. A move that isn't allowed does nothing.
 pub fn Evening.play(edit self, move: Move) {
+  spec played = old @ball.dance
+  spec first_new = old @scenes.size
   claim if not old @allows(move) { identical(self, old self) }
 
+  // What has happened stays as it was.
+  claim begins_with(@scenes, old @scenes)
+
+  // What you chose falls where you chose, and nothing else falls.
+  claim if old @allows(move) and move is :drop(item, room) {
+    @scenes.get(first_new)?.event == :found(item, programme.company(played, room)[0])
+  }
+
+  claim every at in first_new..@scenes.size {
+    if @scenes[at].event is :found(_, _) { at == first_new and move != :sit_out }
+  }
+
+  // A move takes one dance, and the evening is over after the last.
+  claim if old @allows(move) {
+    if played == :boulanger {
+      @is_over
+    } else {
+      not @is_over and Int(@ball.dance) == Int(played) + 1
+    }
+  }
+
   if not @allows(move) { return }
-  var turn = Turn { ball: @ball }
+  var turn = Turn(@ball)
   if move is :drop(item, room) {
     turn.drop(item, room)
     turn.send_back(item)
@@ -55,10 +101,10 @@ pub fn Evening.play(edit self, move: Move) {
 
   turn.settle()
   if @ball.dance.next() is some(dance) {
-    turn.record(turn.ball.begin(dance))
+    turn.begin(dance)
     turn.settle()
   } else {
-    turn.record(:departed)
+    turn.depart()
     @is_over = true
   }
 
@@ -70,7 +116,7 @@ pub fn Evening.play(edit self, move: Move) {
 pub fn Evening.forecast(self, item: Item, room: Room) -> List<Guest>? {
   require @ball.is_in_hand(item)
 
-  var rehearsal = Turn { ball: @ball }
+  var rehearsal = Turn(@ball)
   rehearsal.drop(item, room)
   shortest_chain(rehearsal.ball.society, rehearsal.ball.errands[item].holder)
 }
@@ -93,21 +139,42 @@ pub fn trail(scenes: [Scene]) -> List<Guest> {
 }
 
 // The ball partway through a move, when an item may be on its way back.
-type Turn { ball: Ball, scenes: List<Scene> = [] }
+type Turn { start: ProofOnly<Ball>, ball: Ball, scenes: List<Scene> = [] }
+  claim leads_to(@start, @scenes, @ball)
+  claim every method {
+    identical(@start, old @start) and begins_with(@scenes, old @scenes)
+  }
+  claim every method except [begin] { @ball.dance == old @ball.dance }
+  claim every method except [drop] { drops_nothing(@scenes, old @scenes.size) }
 
-fn Turn.record(edit self, event: Event) { @scenes.push(Scene { event, ball: @ball }) }
+spec fn drops_nothing(scenes: [Scene], from: Int) -> Bool {
+  every at, scene in scenes { at < from or scene.event is not :found(_, _) }
+}
+
+fn Turn.new(ball: Ball) -> Turn { Turn { start: proof_only(ball), ball } }
+
+fn record(edit scenes: List<Scene>, event: Event, ball: Ball) { scenes.push(Scene { event, ball }) }
+
+fn Turn.begin(edit self, dance: Dance) { record(edit @scenes, @ball.begin(dance), @ball) }
+
+fn Turn.depart(edit self) { record(edit @scenes, :departed, @ball) }
 
 fn Turn.drop(edit self, item: Item, room: Room) {
   proved require @ball.is_in_hand(item)
+  claim @scenes.get(old @scenes.size)?.event
+    == :found(item, programme.company(@ball.dance, room)[0])
+  claim drops_nothing(@scenes, old @scenes.size + 1)
 
-  @record(@ball.drop(item, room))
+  record(edit @scenes, @ball.drop(item, room), @ball)
   if item == :book { @repent(programme.finder(@ball.dance, room)) }
 }
 
 // Whoever finds the book reads a chapter, and makes up all of their quarrels.
 fn Turn.repent(edit self, reader: Guest) {
   for other in Guest.all {
-    if @ball.society.terms(reader, other) == :quarrelled { @record(@ball.reconcile(reader, other)) }
+    if @ball.society.terms(reader, other) == :quarrelled {
+      record(edit @scenes, @ball.reconcile(reader, other), @ball)
+    }
   }
 }
 
@@ -115,13 +182,15 @@ fn Turn.repent(edit self, reader: Guest) {
 fn Turn.send_back(edit self, item: Item) {
   finder = @ball.errands[item].finder
   loop {
+    invariant leads_to(@start, @scenes, @ball)
+
     step = @ball.carry(item)
-    @record(step)
+    record(edit @scenes, step, @ball)
     :passed(_, from, to) = step else return
     if item == :fan and from == finder {
-      @record(@ball.quarrel(from, to))
+      record(edit @scenes, @ball.quarrel(from, to), @ball)
     } else if @ball.gossip(item, from, to) is some(talk) {
-      @record(talk)
+      record(edit @scenes, talk, @ball)
     }
   }
 }

@@ -40,7 +40,7 @@ const old_acquaintances: List<(Guest, Guest)> = [
 
 pub fn society_on_arrival() -> Society {
   claim result.acquaintances.size == 0
-  claim has_introduced_only(result, old_acquaintances)
+  claim has_only_old_ties(result)
 
   var society = introduce_all(old_acquaintances)
   society.quarrel(:admiral, :mrs_broadside)
@@ -61,6 +61,10 @@ fn introduce_all(pairs: [(Guest, Guest)]) -> Society {
   }
 
   society
+}
+
+pub spec fn has_only_old_ties(society: Society) -> Bool {
+  has_introduced_only(society, old_acquaintances)
 }
 
 // These pairs have been introduced, and no others have.

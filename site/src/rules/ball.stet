@@ -109,7 +109,8 @@ pub fn Ball.carry(edit self, item: Item) -> Event {
 }
 
 pub fn Ball.begin(edit self, dance: Dance) -> Event {
-  claim result == :began(dance) and is_proper(old self, result, self)
+  claim result == :began(dance)
+  claim if (old @dance).next() == dance { is_proper(old self, result, self) }
   claim leaves_your_affairs_alone(old self, self)
 
   @dance = dance

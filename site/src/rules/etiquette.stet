@@ -3,7 +3,7 @@
 import ./ball { Ball, Errand, Event, Item }
 import ./chain { has_no_chain, is_next_on_shortest_chain }
 import ./guests { Guest }
-import ./programme { company }
+import ./programme { Dance, company }
 import ./society { Society, has_same_terms, puts_on_terms, terms_once_seen }
 
 pub spec fn is_proper(before: Ball, event: Event, after: Ball) -> Bool {
@@ -12,7 +12,13 @@ pub spec fn is_proper(before: Ball, event: Event, after: Ball) -> Bool {
     and introduces_you_properly(before.society, event, after.society)
     and changes_terms_properly(before.society, event, after.society)
     and forms_opinions_properly(before, event, after)
-    and after.dance == if event is :began(dance) { dance } else { before.dance }
+    and keeps_time(before.dance, event, after.dance)
+}
+
+// The dances come in order. The ball opens in the Minuet, so that follows itself.
+spec fn keeps_time(before: Dance, event: Event, after: Dance) -> Bool {
+  :began(dance) = event else return after == before
+  after == dance and (Int(dance) == Int(before) + 1 or (dance == :minuet and before == :minuet))
 }
 
 spec fn moves_items_properly(before: Ball, event: Event, after: Ball) -> Bool {

@@ -22,6 +22,11 @@ pub type Evening {
   // Nobody goes on holding a thing of yours once there's a way to send it back.
   claim is_settled(@ball)
 
+pub proof fn scene_is_proper(evening: Evening, at: Int) {
+  require 0 < at < evening.scenes.size
+  claim is_proper(evening.scenes[at - 1].ball, evening.scenes[at].event, evening.scenes[at].ball)
+}
+
 spec fn leads_to(start: Ball, scenes: [Scene], end: Ball) -> Bool {
   identical(end, ball_after(start, scenes, scenes.size)) and every at, scene in scenes {
     is_proper(ball_after(start, scenes, at), scene.event, scene.ball)
@@ -155,7 +160,11 @@ fn Turn.new(ball: Ball) -> Turn { Turn { start: proof_only(ball), ball } }
 
 fn record(edit scenes: List<Scene>, event: Event, ball: Ball) { scenes.push(Scene { event, ball }) }
 
-fn Turn.begin(edit self, dance: Dance) { record(edit @scenes, @ball.begin(dance), @ball) }
+fn Turn.begin(edit self, dance: Dance) {
+  proved require @ball.dance.next() == dance
+
+  record(edit @scenes, @ball.begin(dance), @ball)
+}
 
 fn Turn.depart(edit self) { record(edit @scenes, :departed, @ball) }
 

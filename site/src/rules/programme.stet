@@ -63,6 +63,10 @@ fn introduce_all(pairs: [(Guest, Guest)]) -> Society {
   society
 }
 
+pub spec fn are_old_acquaintances(a: Guest, b: Guest) -> Bool {
+  old_acquaintances.has((a, b)) or old_acquaintances.has((b, a))
+}
+
 pub spec fn has_only_old_ties(society: Society) -> Bool {
   has_introduced_only(society, old_acquaintances)
 }

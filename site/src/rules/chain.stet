@@ -133,3 +133,15 @@ proof fn no_chain_is_shorter(society: Society, chains: Chains, from: Guest, chai
 
   if chain.size > 1 { no_chain_is_shorter(society, chains, chain[1], chain[1..]) }
 }
+
+// Whoever had no chain still has none, if nobody new is speaking and you've met nobody.
+pub proof fn opens_no_way(before: Society, after: Society) {
+  require after.acquaintances == before.acquaintances
+  require every a: Guest {
+    every b: Guest { before.are_speaking(a, b) or not after.are_speaking(a, b) }
+  }
+
+  claim every guest: Guest {
+    if has_no_chain(before, guest) { has_no_chain(after, guest) }
+  }
+}

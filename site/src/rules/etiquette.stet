@@ -98,3 +98,18 @@ spec fn forms_opinions_properly(before: Ball, event: Event, after: Ball) -> Bool
     else => identical(after.last_held, before.last_held)
   }
 }
+
+// An item that has been waiting doesn't move while one that was dropped earlier has a way back.
+pub spec fn is_in_turn(before: Ball, event: Event) -> Bool {
+  match event {
+    :passed(item, _, _) | :returned(item, _, _) => may_go(before, item)
+    else => true
+  }
+}
+
+pub spec fn may_go(ball: Ball, item: Item) -> Bool {
+  errand = ball.errands.get(item) else return false
+  errand.dropped_in == ball.dance or every _, other in ball.errands {
+    Int(other.dropped_in) >= Int(errand.dropped_in) or has_no_chain(ball.society, other.holder)
+  }
+}

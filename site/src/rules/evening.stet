@@ -1,7 +1,7 @@
 // A whole evening: one move for each dance, and the scenes that follow from it.
 import ./ball { Ball, Event, Item, is_opening }
-import ./chain { has_no_chain, shortest_chain }
-import ./etiquette { is_proper }
+import ./chain { has_no_chain, opens_no_way, shortest_chain }
+import ./etiquette { is_in_turn, is_proper, may_go }
 import ./guests { Guest }
 import ./programme { Dance, Room }
 
@@ -30,6 +30,7 @@ pub proof fn scene_is_proper(evening: Evening, at: Int) {
 spec fn leads_to(start: Ball, scenes: [Scene], end: Ball) -> Bool {
   identical(end, ball_after(start, scenes, scenes.size)) and every at, scene in scenes {
     is_proper(ball_after(start, scenes, at), scene.event, scene.ball)
+      and is_in_turn(ball_after(start, scenes, at), scene.event)
   }
 }
 
@@ -172,7 +173,7 @@ fn Turn.drop(edit self, item: Item, room: Room) {
   proved require @ball.is_in_hand(item)
   claim @scenes.get(old @scenes.size)?.event
     == :found(item, programme.company(@ball.dance, room)[0])
-  claim drops_nothing(@scenes, old @scenes.size + 1)
+  claim drops_nothing(@scenes, old @scenes.size + 1) and may_go(@ball, item)
 
   record(edit @scenes, @ball.drop(item, room), @ball)
   if item == :book { @repent(programme.finder(@ball.dance, room)) }
@@ -189,10 +190,13 @@ fn Turn.repent(edit self, reader: Guest) {
 
 // Carries an item as far as it can go. Whoever finds the fan gives offence in handing it on.
 fn Turn.send_back(edit self, item: Item) {
+  proved require may_go(@ball, item)
+
   finder = @ball.errands[item].finder
   loop {
-    invariant leads_to(@start, @scenes, @ball)
+    invariant leads_to(@start, @scenes, @ball) and may_go(@ball, item)
 
+    spec before = @ball.society
     step = @ball.carry(item)
     record(edit @scenes, step, @ball)
     :passed(_, from, to) = step else return
@@ -201,6 +205,8 @@ fn Turn.send_back(edit self, item: Item) {
     } else if @ball.gossip(item, from, to) is some(talk) {
       record(edit @scenes, talk, @ball)
     }
+
+    proof opens_no_way(before, @ball.society)
   }
 }
 
@@ -213,16 +219,12 @@ fn Turn.settle(edit self) {
 
 // Of the items that have a way back, the one that has waited longest.
 fn next_to_move(ball: Ball) -> Item? {
-  claim if result is none { is_settled(ball) }
-
-  var next: Item? = none
-  for item, errand in ball.errands {
-    if next is some(other) and Int(ball.errands[other].dropped_in) < Int(errand.dropped_in) {
-      continue
-    }
-
-    if shortest_chain(ball.society, errand.holder) is not none { next = item }
+  claim match result {
+    some(item) => may_go(ball, item) and not has_no_chain(ball.society, ball.errands[item].holder)
+    none => is_settled(ball)
   }
 
-  next
+  freed = ball.errands.keys()
+    .filter(item => shortest_chain(ball.society, ball.errands[item].holder) is not none)
+  freed.min_by(item => Int(ball.errands[item].dropped_in))
 }

@@ -16,9 +16,20 @@ pub spec fn is_shortest_chain(society: Society, from: Guest, chain: [Guest]) -> 
   }
 }
 
+// No chain that's as short turns first to someone of higher rank.
+pub spec fn defers_to_rank(society: Society, from: Guest, chain: [Guest]) -> Bool {
+  chain.size < 2 or every other: List<Guest> {
+    if is_chain(society, from, other) and other.size == chain.size {
+      Int(chain[1]) <= Int(other[1])
+    }
+  }
+}
+
 pub spec fn is_next_on_shortest_chain(society: Society, from: Guest, to: Guest) -> Bool {
   any chain: List<Guest> {
-    is_shortest_chain(society, from, chain) and chain.get(1) == to
+    is_shortest_chain(society, from, chain)
+      and defers_to_rank(society, from, chain)
+      and chain.get(1) == to
   }
 }
 
@@ -29,7 +40,7 @@ pub spec fn has_no_chain(society: Society, from: Guest) -> Bool {
 // Where two ways are equally short, each holder turns to the person of higher rank.
 pub fn shortest_chain(society: Society, from: Guest) -> List<Guest>? {
   claim match result {
-    some(chain) => is_shortest_chain(society, from, chain)
+    some(chain) => is_shortest_chain(society, from, chain) and defers_to_rank(society, from, chain)
     none => has_no_chain(society, from)
   }
 
@@ -40,6 +51,16 @@ pub fn shortest_chain(society: Society, from: Guest) -> List<Guest>? {
     if is_chain(society, from, other) { no_chain_is_shorter(society, chains, from, other) }
   }
 
+  prove every other: List<Guest> {
+    if is_chain(society, from, other) and other.size > 1 {
+      is_within(chains, other[1], other.size - 1)
+    }
+  } by {
+    if is_chain(society, from, other) and other.size > 1 {
+      no_chain_is_shorter(society, chains, other[1], other[1..])
+    }
+  }
+
   chains.get(from)
 }
 
@@ -48,12 +69,12 @@ type Chains = Map<Guest, List<Guest>>
 
 // This is a breadth-first search, outward from everyone who may address you.
 fn search(society: Society) -> Chains {
-  claim is_sound(society, result)
+  claim is_sound(society, result) and is_by_rank(society, result)
   claim every guest, _ in result { has_searched_round(society, result, guest) }
 
   var chains = chains_of_one(society), size = 1
   loop {
-    invariant size >= 1 and is_sound(society, chains)
+    invariant size >= 1 and is_sound(society, chains) and is_by_rank(society, chains)
     invariant every guest, chain in chains {
       chain.size <= size + 1 and (chain.size >= size or has_searched_round(society, chains, guest))
     }
@@ -84,7 +105,12 @@ fn chains_of_one(society: Society) -> Chains {
 
 // Finds someone who has no chain yet, and a neighbour of theirs who has one of this size.
 fn next_link(society: Society, chains: Chains, size: Int) -> (Guest, Guest)? {
-  claim if result is some((guest, neighbour)) { is_link(society, chains, size, guest, neighbour) }
+  claim if result is some((guest, neighbour)) {
+    is_link(society, chains, size, guest, neighbour) and every other: Guest {
+      if is_link(society, chains, size, guest, other) { Int(neighbour) <= Int(other) }
+    }
+  }
+
   claim if result is none {
     every guest: Guest {
       every neighbour: Guest { not is_link(society, chains, size, guest, neighbour) }
@@ -114,6 +140,19 @@ spec fn is_within(chains: Chains, guest: Guest, size: Int) -> Bool {
 spec fn is_sound(society: Society, chains: Chains) -> Bool {
   (every guest, chain in chains { is_chain(society, guest, chain) }) and every guest: Guest {
     if society.may_address_you(guest) { is_within(chains, guest, 1) }
+  }
+}
+
+// Each chain turns first to the highest in rank of those who are nearer to you.
+spec fn is_by_rank(society: Society, chains: Chains) -> Bool {
+  every guest, chain in chains {
+    every other: Guest {
+      if chain.size > 1
+          and society.are_speaking(guest, other)
+          and is_within(chains, other, chain.size - 1) {
+        Int(chain[1]) <= Int(other)
+      }
+    }
   }
 }
 

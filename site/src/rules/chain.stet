@@ -39,6 +39,8 @@ pub spec fn has_no_chain(society: Society, from: Guest) -> Bool {
 
 // Where two ways are equally short, each holder turns to the person of higher rank.
 pub fn shortest_chain(society: Society, from: Guest) -> List<Guest>? {
+  claim terminates
+  claim never panics
   claim match result {
     some(chain) => is_shortest_chain(society, from, chain) and defers_to_rank(society, from, chain)
     none => has_no_chain(society, from)
@@ -79,6 +81,9 @@ fn search(society: Society) -> Chains {
       chain.size <= size + 1 and (chain.size >= size or has_searched_round(society, chains, guest))
     }
 
+    decreases (Guest.all.size - chains.size, Int(any _, chain in chains { chain.size > size }))
+
+    proof pigeonhole_in_range(chains.keys(), guest => Int(guest), 0, Guest.all.size)
     if next_link(society, chains, size) is some((guest, neighbour)) {
       chains[guest] = [guest] + chains[neighbour]
     } else if chains.any((_, chain) => chain.size > size) {
@@ -182,5 +187,35 @@ pub proof fn opens_no_way(before: Society, after: Society) {
 
   claim every guest: Guest {
     if has_no_chain(before, guest) { has_no_chain(after, guest) }
+  }
+}
+
+pub spec fn has_chain_within(society: Society, from: Guest, hands: Int) -> Bool {
+  any chain: List<Guest> { is_chain(society, from, chain) and chain.size <= hands }
+}
+
+// A pass brings an item nearer, even if the giver then quarrels, since no shortest chain doubles
+// back.
+pub proof fn gets_nearer(before: Society, after: Society, from: Guest, to: Guest, hands: Int) {
+  require is_next_on_shortest_chain(before, from, to) and has_chain_within(before, from, hands)
+  require after.acquaintances == before.acquaintances
+  require every a: Guest {
+    every b: Guest {
+      a == from or b == from or after.are_speaking(a, b) == before.are_speaking(a, b)
+    }
+  }
+
+  claim has_chain_within(after, to, hands - 1)
+
+  prove every chain: List<Guest> {
+    if is_shortest_chain(before, from, chain) and chain.get(1) == to {
+      is_chain(after, to, chain[1..]) and has_chain_within(after, to, hands - 1)
+    }
+  } by {
+    prove every at in 1..chain.size { chain[at] != from } by {
+      prove is_chain(before, chain[at], chain[at..])
+    }
+
+    prove is_chain(after, to, chain[1..])
   }
 }

@@ -1,6 +1,6 @@
 // A whole evening: one move for each dance, and the scenes that follow from it.
 import ./ball { Ball, Event, Item, is_opening }
-import ./chain { has_no_chain, opens_no_way, shortest_chain }
+import ./chain { gets_nearer, has_chain_within, has_no_chain, opens_no_way, shortest_chain }
 import ./etiquette { is_in_turn, is_proper, may_go }
 import ./guests { Guest }
 import ./programme { Dance, Room }
@@ -57,6 +57,9 @@ pub fn Evening.new() -> Evening {
 }
 
 pub fn Evening.after(moves: [Move]) -> Evening {
+  claim terminates
+  claim never panics
+
   var evening = Evening()
   for move in moves { evening.play(move) }
   evening
@@ -121,6 +124,8 @@ pub fn Evening.play(edit self, move: Move) {
 // The hands that an item would go through if you dropped it now, or none if it would be stranded.
 pub fn Evening.forecast(self, item: Item, room: Room) -> List<Guest>? {
   require @ball.is_in_hand(item)
+  claim terminates
+  claim never panics
 
   var rehearsal = Turn(@ball)
   rehearsal.drop(item, room)
@@ -191,10 +196,32 @@ fn Turn.repent(edit self, reader: Guest) {
 // Carries an item as far as it can go. Whoever finds the fan gives offence in handing it on.
 fn Turn.send_back(edit self, item: Item) {
   proved require may_go(@ball, item)
+  claim if has_no_chain(old @ball.society, (old @ball.errands)[item].holder) {
+    identical(@ball, old @ball)
+  } else {
+    @ball.is_in_hand(item)
+  }
+
+  claim every other: Item {
+    other == item or @ball.errands.get(other) == (old @ball.errands).get(other)
+  }
 
   finder = @ball.errands[item].finder
+  spec var hands = Int.max_value()
   loop {
     invariant leads_to(@start, @scenes, @ball) and may_go(@ball, item)
+    invariant hands >= 0
+    invariant if has_no_chain(old @ball.society, (old @ball.errands)[item].holder) {
+      identical(@ball, old @ball)
+    } else {
+      has_chain_within(@ball.society, @ball.errands[item].holder, hands)
+    }
+
+    invariant every other: Item {
+      other == item or @ball.errands.get(other) == (old @ball.errands).get(other)
+    }
+
+    decreases hands
 
     spec before = @ball.society
     step = @ball.carry(item)
@@ -207,6 +234,8 @@ fn Turn.send_back(edit self, item: Item) {
     }
 
     proof opens_no_way(before, @ball.society)
+    proof gets_nearer(before, @ball.society, from, to, hands)
+    spec hands -= 1
   }
 }
 
@@ -214,7 +243,11 @@ fn Turn.send_back(edit self, item: Item) {
 fn Turn.settle(edit self) {
   claim is_settled(@ball)
 
-  while next_to_move(@ball) is some(item) { @send_back(item) }
+  while next_to_move(@ball) is some(item) {
+    decreases Item.all.count(other => @ball.errands.has(other))
+
+    @send_back(item)
+  }
 }
 
 // Of the items that have a way back, the one that has waited longest.

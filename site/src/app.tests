@@ -63,6 +63,7 @@ test "with two items stranded, the third is the one that falls" {
   play(tab, "Book", "Orangery")
   play(tab, "Fan", "Tea Room")
   expect tab.is_disabled("Book") and tab.is_disabled("Fan")
+  expect tab.texts(css(".forecast h3")) == ["Where will you be careless?"]
   tab.click("Orangery")
   tab.click("Let it fall")
   expect tab.is_visible("Mrs Vapour finds your handkerchief")

@@ -50,6 +50,23 @@ test "a wallflower's evening ends with no friends, and a fan left behind" {
   expect tab.has_text(css(".newspaper footer"), "I am altering my will")
 }
 
+test "the last dance can leave all three items behind" {
+  tab = arrive()
+  play(tab, "Handkerchief", "Card Room")
+  sit_out(tab, 1)
+  play(tab, "Fan", "Orangery")
+  play(tab, "Fan", "Ballroom")
+  sit_out(tab, 1)
+  play(tab, "Handkerchief", "Orangery")
+  play(tab, "Fan", "Card Room")
+  play(tab, "Book", "Orangery")
+  expect tab.texts(css(".lost p")) == [
+    "A handkerchief, by the Duchess, who knows whose it is but cannot say so.",
+    "A fan, by Mrs Broadside, who knows whose it is but cannot say so.",
+    "A book, by Mr Lamb, who knows whose it is but cannot say so.",
+  ]
+}
+
 test "another ball begins from nothing" {
   tab = arrive()
   play(tab, "Book", "Ballroom")

@@ -2,7 +2,7 @@
 import ../art/belongings { Belonging }
 import ../art/heads { Portrait }
 import ../art/looks { look_of, your_look }
-import ../rules/ball { Item }
+import ../rules/ball { Ball, Item }
 import ../session { Plan }
 import ../story/sketches { sketch }
 
@@ -57,16 +57,30 @@ view ItemButton(item: Item) {
   </button>
 }
 
+data Advice { heading: Text, text: Text }
+
+// With today's programme you always have something left, as test/never_empty_handed.stet shows.
+fn advice(ball: Ball) -> Advice {
+  if Item.all.any(item => ball.is_in_hand(item)) {
+    return Advice {
+      heading: "Where will you be careless?",
+      text: "Choose a room in the house above. Whoever stands nearest to you will be the finder.",
+    }
+  }
+
+  Advice {
+    heading: "You have nothing left to drop",
+    text: "Nothing that would be thought proper, at least. Sit this one out, and hope for news.",
+  }
+}
+
 view Prompt() {
+  Advice { heading, text } = advice(session.evening.ball)
+
   <Portrait look={your_look}/>
   <div>
-    if session.item is none {
-      <h3>"You have nothing left to drop"</h3>
-      <p>"Nothing that would be thought proper, at least. Sit this one out, and hope for news."</p>
-    } else {
-      <h3>"Where will you be careless?"</h3>
-      <p>"Choose a room in the house above. Whoever stands nearest to you will be the finder."</p>
-    }
+    <h3>{heading}</h3>
+    <p>{text}</p>
   </div>
 }
 

@@ -33,3 +33,11 @@ test "the town only gossips about the unattached" {
   expect ball.gossip(:handkerchief, :wren, :captain) == :matched(:wren, :captain)
   expect ball.gossip(:handkerchief, :captain, :vapour) is none
 }
+
+test Event.cast {
+  Event.began(:minuet)                => []
+  Event.began(:reel)                  => [:vapour, :gloam]
+  Event.kept(:fan, :gloam)            => [:gloam]
+  Event.returned(:fan, :usher, :wren) => [:usher, :wren]
+  Event.reconciled(:doctor, :flint)   => [:doctor, :flint]
+}

@@ -39,3 +39,9 @@ test "Miss Wren hasn't got her curate while they're only talked of" {
   _ = ball.gossip(:book, :lamb, :wren)
   expect Commission.match_wren.is_met(ball)
 }
+
+test "Lord Dither isn't single if the Captain has him instead" {
+  var ball = Ball()
+  _ = ball.gossip(:handkerchief, :dither, :captain)
+  expect not Commission.save_dither.is_met(ball)
+}

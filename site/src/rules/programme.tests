@@ -20,5 +20,17 @@ test "the two people in the news are in the same room" {
   }
 }
 
+test "the ball opens with two quarrels and two rumours" {
+  society = society_on_arrival()
+  expect society.pairs(:quarrelled) == [(:doctor, :flint), (:admiral, :mrs_broadside)]
+  expect society.pairs(:talked_of) == [(:dither, :miss_pounce), (:captain, :vapour)]
+  expect society.pairs(:matched) == []
+}
+
+test "a guest's chances include the present dance, and no earlier one" {
+  expect chances_to_find(:duchess, :reel) == [(:reel, :card_room), (:quadrille, :orangery)]
+  expect chances_to_find(:duchess, :interval) == [(:quadrille, :orangery)]
+}
+
 expect Dance.minuet.next() == :gavotte
 expect Dance.boulanger.next() is none

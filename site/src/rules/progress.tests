@@ -21,3 +21,16 @@ test "a move's scenes are shown even if the saved count ran ahead" {
   progress.play(:sit_out)
   expect progress.phase() == :reading
 }
+
+test "a move that isn't allowed isn't kept, so Undo always takes back a real one" {
+  var progress = Progress { moves: [:drop(:fan, :terrace)] }
+  progress.skip()
+  progress.play(:drop(:fan, :ballroom))
+  expect progress.moves == [:drop(:fan, :terrace)] and progress.phase() == :choosing
+}
+
+test "with no move to take back, undo doesn't skip the opening" {
+  var progress = Progress {}
+  progress.undo()
+  expect progress == Progress {}
+}

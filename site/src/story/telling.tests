@@ -1,4 +1,6 @@
 import ../rules/evening { Evening, Move }
+import ../rules/ball { Event }
+import ../rules/programme { Room }
 
 fn passages(moves: [Move]) -> List<Passage> {
   scenes = Evening.after(moves).scenes
@@ -59,4 +61,70 @@ test "a match is blamed on the right evidence" {
   expect passages([:drop(:handkerchief, :pump_room)])[4].text
     .starts_with("Mrs Vapour has given Dr Bolus a handkerchief")
   expect passages([:drop(:book, :tea_room)])[5].text.starts_with("That is the second time")
+}
+
+// The words that an upshot has to have, if it's to report this event truly.
+fn gist(event: Event) -> Text? {
+  match event {
+    :found(item, carrier) | :passed(item, _, carrier) =>
+      "{carrier.short_title} thinks you {opinion(carrier, item).words}."
+    :kept(item, holder) => "Your {item.name} stays with {holder.mention()} "
+    :talked_of(a, b) => "{a.short_title} and {b.mention()} are talked of."
+    :matched(a, b) => "{a.short_title} and {b.mention()} are a match."
+    :quarrelled(a, b) => "{a.short_title} and {b.mention()} are no longer speaking."
+    :reconciled(a, b) => "{a.short_title} and {b.mention()} are speaking again."
+    :arrived | :began(_) | :returned(_, _, _) | :departed => none
+  }
+}
+
+test "every scene of any evening is told truly" (drops: [(Item, Room); 8]) {
+  scenes = Evening.after(drops.map(((item, room)) => Move.drop(item, room))).scenes
+  var held = Set<(Guest, Item)>(), known = Set<Guest>()
+  for at, scene in scenes {
+    passage = tell(scenes[..at + 1])
+    if gist(scene.event) is some(words) { expect passage.upshot.starts_with(words) }
+    match scene.event {
+      :found(item, carrier) | :passed(item, _, carrier) => {
+        is_first_time = held.add((carrier, item))
+        expect passage.text
+          == if is_first_time {
+            carriers.first_sight(carrier, item)
+          } else {
+            carriers.second_sight(carrier)
+          }
+
+        expect passage.tone == if opinion(carrier, item).is_warm { :warm } else { :cold }
+      }
+      :returned(_, bearer, finder) => {
+        is_new = known.add(finder)
+        expect passage.text.starts_with(voices.on_returning(bearer))
+        expect passage.text.ends_with(voices.on_being_introduced(finder)) == is_new
+        expect passage.upshot
+          == if is_new {
+            "You are introduced to {finder.mention()}."
+          } else {
+            "You know {finder.mention()} already."
+          }
+      }
+      :kept(_, holder) => expect passage.text.ends_with(voices.on_being_stranded(holder))
+      :quarrelled(offender, offended) => {
+        were_matched = scenes[at - 1].ball.society.terms(offender, offended) == :matched
+        expect passage.upshot.ends_with("The match is off.") == were_matched
+        expect passage.text.contains(voices.fan_signal(offender))
+      }
+      else => {}
+    }
+  }
+}
+
+test "the news of an evening that you leave alone" {
+  expect upshots(List.filled(7, Move.sit_out))[2..] == [
+    "Miss Pounce and Miss Flint are now on speaking terms.",
+    "The Duchess and Lord Dither are no longer speaking.",
+    "Mrs Vapour and Mr Gloam are now on speaking terms.",
+    "Mr Lamb and Miss Wren are now on speaking terms.",
+    "The Admiral and the Captain are no longer speaking.",
+    "Lord Dither and Miss Pounce are a match.",
+    "Mr Gloam and Miss Flint are now on speaking terms.",
+  ]
 }

@@ -209,3 +209,44 @@ test "your aunt's list doesn't run ahead of the story" {
   tab.click("Go on")
   expect tab.texts(css(".checklist .met")).has("Get the Broadsides speaking again.")
 }
+
+test "the house follows an item, and the company moves only when the next dance is told" {
+  tab = arrive()
+  let_fall(tab, "Book", "Pump Room")
+
+  // The first two places in the Pump Room are at 423 and 496 across, and its floor at 456 down.
+  expect tab.texts(css(`.person[style*="423px 456px"]`)) == ["Mrs Vapour"]
+  expect tab.count(css(`.prop:not(.put-away)[style*="397px 384px"]`)) == 1
+  tab.click("Go on")
+  expect tab.texts(css(`.person[style*="496px 456px"]`)) == ["Dr Bolus"]
+  expect tab.count(css(`.prop:not(.put-away)[style*="522px 384px"]`)) == 1
+  tab.click("Skip ahead")
+  expect tab.texts(css(`.person[style*="423px 456px"]`)) == ["Dr Bolus"]
+}
+
+test "a tie is drawn between the two people whom it names" {
+  tab = arrive()
+  line = css(`.tie[aria-label="Dr Bolus and Miss Flint: not speaking"] line`)
+  expect ["x1", "y1", "x2", "y2"].filter_map(name => tab.attribute(line, name)).join(" ")
+    == "440 334 215 236"
+  expect tab.attribute("Look up Dr Bolus", "transform") == "translate(440 334)"
+  expect tab.attribute("Look up Miss Flint", "transform") == "translate(215 236)"
+}
+
+test "your aunt's ticks are read out as they're drawn" {
+  tab = arrive()
+  expect tab.count(css(`.checklist .met [aria-label="Done"]`)) == 2
+  expect tab.count(css(`.checklist li:not(.met) [aria-label="Not done"]`)) == 4
+}
+
+test "the page tells which of two freed items goes first, and the match that follows" {
+  tab = arrive()
+  tab.click("Diary")
+  play(tab, "Handkerchief", "Terrace")
+  play(tab, "Book", "Terrace")
+  sit_out(tab, 1)
+  expect tab.texts(css(".diary b")).filter(heading => heading.contains("returns"))
+    == ["Mr Usher returns your handkerchief.", "Mr Gloam returns your book."]
+  expect tab.attribute(css(".tie:has(.terms-matched)"), "aria-label")
+    == "Mrs Vapour and Mr Gloam: a match"
+}

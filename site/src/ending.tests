@@ -28,6 +28,9 @@ test "a perfect evening is reported in full" {
     "Miss Wren",
   ]
   expect tab.is_visible("Your aunt replies: 6 of 6") and tab.count(css(".lost")) == 0
+  expect tab.has_text(css(".newspaper footer"), "You may keep the fan")
+  expect tab.has_text(css(".matches"), "Mr Lamb and Miss Wren. They will have eighty pounds a year")
+  expect tab.has_text(css(".friends"), "Mr Lamb thinks her one of the meek.")
 }
 
 test "a wallflower's evening ends with no friends, and a fan left behind" {

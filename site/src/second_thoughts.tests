@@ -33,6 +33,17 @@ test "starting again asks first" {
   expect tab.count(css(".sitter.entitled")) == 1
 }
 
+test "starting again forgets the room that you had chosen" {
+  tab = arrive()
+  play(tab, "Book", "Ballroom")
+  tab.click("Terrace")
+  expect not tab.is_disabled("Let it fall")
+  tab.click("Start again")
+  tab.click("Call the carriage")
+  tab.click("Skip ahead")
+  expect tab.is_disabled("Let it fall")
+}
+
 test "a move in another tab cancels the one that you were considering" {
   tab = arrive()
   tab.click("Ballroom")

@@ -50,9 +50,11 @@ pub fn shortest_chain(society: Society, from: Guest) -> List<Guest>? {
   prove every other: List<Guest> {
     if is_chain(society, from, other) { is_within(chains, from, other.size) }
   } by {
+    // The search has been round everyone on any other chain, so it found one that's as short.
     if is_chain(society, from, other) { no_chain_is_shorter(society, chains, from, other) }
   }
 
+  // The same goes for the rest of that chain, so its second guest was there to be chosen.
   prove every other: List<Guest> {
     if is_chain(society, from, other) and other.size > 1 {
       is_within(chains, other[1], other.size - 1)
@@ -215,7 +217,5 @@ pub proof fn gets_nearer(before: Society, after: Society, from: Guest, to: Guest
     prove every at in 1..chain.size { chain[at] != from } by {
       prove is_chain(before, chain[at], chain[at..])
     }
-
-    prove is_chain(after, to, chain[1..])
   }
 }

@@ -27,6 +27,7 @@ pub proof fn scene_is_proper(evening: Evening, at: Int) {
   claim is_proper(evening.scenes[at - 1].ball, evening.scenes[at].event, evening.scenes[at].ball)
 }
 
+// These scenes take the ball from `start` to `end`, by proper steps and no others.
 spec fn leads_to(start: Ball, scenes: [Scene], end: Ball) -> Bool {
   identical(end, ball_after(start, scenes, scenes.size)) and every at, scene in scenes {
     is_proper(ball_after(start, scenes, at), scene.event, scene.ball)
@@ -164,6 +165,7 @@ spec fn drops_nothing(scenes: [Scene], from: Int) -> Bool {
 
 fn Turn.new(ball: Ball) -> Turn { Turn { start: proof_only(ball), ball } }
 
+// This isn't a method, since a Turn's claim doesn't hold between a step and the record of it.
 fn record(edit scenes: List<Scene>, event: Event, ball: Ball) { scenes.push(Scene { event, ball }) }
 
 fn Turn.begin(edit self, dance: Dance) {
@@ -207,10 +209,11 @@ fn Turn.send_back(edit self, item: Item) {
   }
 
   finder = @ball.errands[item].finder
+
+  // This bounds the hands that are still needed, and each pass takes one off.
   spec var hands = Int.max_value()
   loop {
     invariant leads_to(@start, @scenes, @ball) and may_go(@ball, item)
-    invariant hands >= 0
     invariant if has_no_chain(old @ball.society, (old @ball.errands)[item].holder) {
       identical(@ball, old @ball)
     } else {

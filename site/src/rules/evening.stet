@@ -50,6 +50,8 @@ spec fn is_settled(ball: Ball) -> Bool {
 }
 
 pub fn Evening.new() -> Evening {
+  claim is_opening(result.ball) and not result.is_over
+
   ball = Ball()
   Evening {
     ball,

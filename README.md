@@ -10,41 +10,64 @@ you, which can all be done in one evening, and the morning paper reports what yo
 Choose a portrait on the chart to learn a guest's tastes, and when they'll be placed to find things.
 
     stet run --watch    # serves the page, and prints its address
-    stet test           # some of the page tests need Chromium
+    stet test           # some of the page tests need Chromium. --scripts adds half a minute
     stet prove
 
 It's written in Stet, whose pages are experimental. It has only been tried in Chromium.
 
 ## The rules
 
-These are **proved**, for any set of ties among the guests:
+The spec doesn't say which item goes first when several have a way back, and that can decide a match.
+Here the one that you've just dropped goes first, and the rest follow in the order of dropping. Each
+goes all the way home before the next starts.
+
+These are **proved**, of every scene of an evening, whatever moves you make:
 
 - An item passes only between people who have been introduced and are on speaking terms, and each
-  pass is along a shortest chain to someone who may address you.
-- Only the Master of Ceremonies or an acquaintance hands a thing back to you.
-- Each return introduces you to the finder, and to nobody else. You begin with no acquaintances, and
-  gain them in no other way.
+  pass is along a shortest chain to someone who may address you. Of two equally short ways, the
+  higher rank is taken.
+- Two guests have been introduced just if they're old acquaintances, or a dance's news has introduced
+  them by then. Nothing that you do changes that.
+- An item comes home only when its holder hands it to you, and only the Master of Ceremonies or an
+  acquaintance does so.
+- Each return introduces you to the finder, and to nobody else. You begin with no acquaintances, gain
+  them in no other way, and never lose one.
 - An item with no way back stays with its holder. When a move has played out, nobody is holding an
   item that has one.
-- Nobody is in two matches at once, and only single guests are matched.
+- An item that has been waiting doesn't move while one that was dropped earlier has a way back.
+- Until midnight you may sit out, or drop anything that you have. Just that item falls, and the guest
+  whom the programme lists first in that room finds it. Each move takes one dance, and the evening is
+  over after the last.
+- Every carrier judges you by the last thing of yours that they held. Your friends are just the
+  acquaintances who think well of you.
+- How two guests stand changes only in a scene that says so. Nobody is in two matches at once, and
+  only single guests are matched.
+- Working out an evening or a forecast always ends, and never panics.
 
-The proofs are about calls that return, and about the rules and not the drawing. These are **only
+The proofs stop at the `Evening` that the page is given. They take the programme and the table of
+opinions as they're written, and say nothing of the prose, the drawing or the saving. They limit what
+a quarrel, a match or a reconciliation may change, but don't say when one happens. These are **only
 tested**:
 
-- The search for a chain, and every journey, comes to an end.
-- The guest nearest to you is the finder. Of two equally short ways, the higher rank is taken.
-- The item that you've just dropped goes first. Items that are freed together go back one at a time,
-  in the order that they were dropped.
-- The chain that's forecast before a drop is the one that's taken, and the scenes report each step
-  truly. Both are tried on generated evenings.
-- Every carrier has a scene, and judges you by the last thing of yours that they held. A friend is
-  an acquaintance who thinks well of you.
 - Two unattached people who pass an item are talked of. If they already were, or it's the
   handkerchief, they're a match.
-- The fan's finder quarrels with whoever takes it next, which ends any match between them. The
-  book's finder makes up all of their quarrels.
-- The house, the chart, the notebook and the newspaper show what happened.
-- The evening is kept in the browser and shared between its tabs, and Undo takes back a move.
+- The fan's finder quarrels with whoever takes it next. The book's finder makes up all of their
+  quarrels.
+- The item that you've just dropped goes first, and has a scene if it's stranded. This and the two
+  rules above are compared with a plain model of the by-laws, on generated evenings.
+- The chain that's forecast before a drop is the one that's taken. Every carrier has a scene, and the
+  words report each step truly. These are tried on generated evenings too.
+- You always have something left to drop. All three items can be out only after the last move, which
+  test/never_empty_handed.stet shows by trying every evening that could differ. So the page never
+  shows "You have nothing left to drop", and only the choice of those words is tested.
+- The ball opens with two quarrels and two rumours, and your aunt's commissions are judged rightly.
+- The finder is drawn nearest to you. The house, the chart, the notebook and the newspaper show what
+  happened.
+- The evening is the one that your moves make. It's kept in the browser and shared between its tabs,
+  and Undo takes back a move.
+
+No rule above is left to a check at run time. The newspaper would panic at a match that has no notice,
+and the house at a guest who is in no room, and a test tries every case of each.
 
 There's no chance in it, so the same moves always make the same evening.
 
@@ -53,6 +76,7 @@ There's no chance in it, so the same moves always make the same evening.
 | In site/src | What's there |
 |-|-|
 | rules/ | The game, as plain values and their claims. Read society, chain, ball and then evening |
+| rules/etiquette.stet, rules/assurances.stet | Claims alone: what one scene may change, and what can never go wrong in an evening |
 | story/ | The prose, and the choice of words for each scene |
 | art/ | The silhouettes, the rooms and the belongings, in SVG |
 | views/ | The parts of the page, each with its own styles |

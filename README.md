@@ -17,37 +17,37 @@ It's written in Stet, whose pages are experimental. It has only been tried in Ch
 
 ## The rules
 
-The spec doesn't say which item goes first when several have a way back, and that can decide a match.
-Here the one that you've just dropped goes first, and the rest follow in the order of dropping. Each
-goes all the way home before the next starts.
+The spec doesn't say which item goes first when several have a way back, and that can decide a
+match. Here the one that you've just dropped goes first, and the rest follow in the order of
+dropping. Each goes all the way home before the next starts.
 
 These are **proved**, of every scene of an evening, whatever moves you make:
 
 - An item passes only between people who have been introduced and are on speaking terms, and each
   pass is along a shortest chain to someone who may address you. Of two equally short ways, the
   higher rank is taken.
-- Two guests have been introduced just if they're old acquaintances, or a dance's news has introduced
-  them by then. Nothing that you do changes that.
+- Two guests have been introduced exactly when they're old acquaintances, or a dance's news has
+  introduced them by then. Nothing that you do changes that.
 - An item comes home only when its holder hands it to you, and only the Master of Ceremonies or an
   acquaintance does so.
-- Each return introduces you to the finder, and to nobody else. You begin with no acquaintances, gain
-  them in no other way, and never lose one.
+- Each return introduces you to the finder, and to nobody else. You begin with no acquaintances,
+  gain them in no other way, and never lose one.
 - An item with no way back stays with its holder. When a move has played out, nobody is holding an
   item that has one.
 - An item that has been waiting doesn't move while one that was dropped earlier has a way back.
-- Until midnight you may sit out, or drop anything that you have. Just that item falls, and the guest
-  whom the programme lists first in that room finds it. Each move takes one dance, and the evening is
-  over after the last.
-- Every carrier judges you by the last thing of yours that they held. Your friends are just the
+- Until midnight you may sit out, or drop anything that you have. Just that item falls, and the
+  guest whom the programme lists first in that room finds it. Each move takes one dance, and the
+  evening is over after the last.
+- Every carrier judges you by the last thing of yours that they held. Your friends are exactly the
   acquaintances who think well of you.
 - How two guests stand changes only in a scene that says so. Nobody is in two matches at once, and
   only single guests are matched.
 - Working out an evening or a forecast always ends, and never panics.
 
 The proofs stop at the `Evening` that the page is given. They take the programme and the table of
-opinions as they're written, and say nothing of the prose, the drawing or the saving. They limit what
-a quarrel, a match or a reconciliation may change, but don't say when one happens. These are **only
-tested**:
+opinions as they're written, and say nothing of the prose, the drawing or the saving. They limit
+what a quarrel, a match or a reconciliation may change, but don't say when one happens. These are
+**only tested**:
 
 - Two unattached people who pass an item are talked of. If they already were, or it's the
   handkerchief, they're a match.
@@ -55,9 +55,9 @@ tested**:
   quarrels.
 - The item that you've just dropped goes first, and has a scene if it's stranded. This and the two
   rules above are compared with a plain model of the by-laws, on generated evenings.
-- The chain that's forecast before a drop is the one that's taken. Every carrier has a scene, and the
-  words report each step truly. These are tried on generated evenings too.
-- You always have something left to drop. All three items can be out only after the last move, which
+- The chain that's forecast before a drop is the one that's taken. Every carrier has a scene, and
+  the words report each step truly. These are tried on generated evenings too.
+- You always have something left to drop. Only the last move can end with all three items out, as
   test/never_empty_handed.stet shows by trying every evening that could differ. So the page never
   shows "You have nothing left to drop", and only the choice of those words is tested.
 - The ball opens with two quarrels and two rumours, and your aunt's commissions are judged rightly.
@@ -66,8 +66,8 @@ tested**:
 - The evening is the one that your moves make. It's kept in the browser and shared between its tabs,
   and Undo takes back a move.
 
-No rule above is left to a check at run time. The newspaper would panic at a match that has no notice,
-and the house at a guest who is in no room, and a test tries every case of each.
+No rule above is left to a check at run time. The newspaper would panic at a match that has no
+notice, and the house at a guest who is in no room, and a test tries every case of each.
 
 There's no chance in it, so the same moves always make the same evening.
 

@@ -1,4 +1,4 @@
-import test_tabs { css }
+import test_tabs { css, wait }
 import ./steps { arrive, play, sit_out }
 
 with test_tabs
@@ -77,4 +77,21 @@ test "another ball begins from nothing" {
   tab.click("Attend another ball")
   expect tab.is_visible("You do not know a soul")
   expect tab.texts(css(".sitter.entitled")) == ["Mr Usher"]
+}
+
+test "one click too many on Go on doesn't erase the evening" {
+  tab = arrive()
+  play(tab, "Book", "Ballroom")
+  sit_out(tab, 6)
+  tab.click("Sit this one out")
+  tab.point_at("Go on", 50.0, 5.0)
+  for _ in 0..2 {
+    // This is too slow for a double click, which Stet would ignore.
+    wait(1s)
+    tab.pointer_down()
+    tab.pointer_up()
+  }
+
+  tab.reload()
+  expect tab.is_visible("The Much Ailing Intelligencer")
 }

@@ -1,3 +1,4 @@
+import widgets/dialog
 import ./session
 import ./views/chart { Chart }
 import ./views/choice { Choice }
@@ -7,6 +8,9 @@ import ./views/narration { Narration }
 import ./views/newspaper { Newspaper }
 import ./views/notebook { Notebook }
 import ./views/toolbar { Toolbar }
+
+// Undo can't bring an evening back, so nothing erases one without asking.
+claim before session.start_again() { dialog.confirm returned true }
 
 view Page() {
   <div class="page light">

@@ -1,5 +1,6 @@
 import test_tabs { css, open_tab }
-import ./steps { arrive, let_fall, play }
+import ./rules/evening { Move }
+import ./steps { arrive, buttons, let_fall, play, progress_after, resume, saved_progress }
 
 with test_tabs
 
@@ -31,6 +32,19 @@ test "starting again asks first" {
   tab.click("Start again")
   tab.click("Call the carriage")
   expect tab.count(css(".sitter.entitled")) == 1
+}
+
+test "no one press, on any screen, loses more than your latest move" {
+  set_time_limit(120s)
+  (dances, unread) = each((3, 1), (3, 0), (8, 0))
+  before = progress_after(List.filled(dances, Move.sit_out), unread: unread)
+  tab = open_tab("/")
+  resume(tab, before)
+  for button in buttons(tab) {
+    resume(tab, before)
+    tab.click(button)
+    expect saved_progress(tab) is some(after) and after.moves.size >= before.moves.size - 1
+  }
 }
 
 test "starting again forgets the room that you had chosen" {

@@ -1,5 +1,8 @@
 // Steps that the page tests share.
-import test_tabs { BrowserTab, open_tab }
+import json
+import test_tabs { BrowserTab, css, open_tab }
+import ./rules/evening { Move }
+import ./rules/progress { Progress }
 
 // Opens the page, and gets as far as the first move.
 pub fn arrive() -> BrowserTab {
@@ -26,4 +29,31 @@ pub fn sit_out(tab: BrowserTab, dances: Int) {
     tab.click("Sit this one out")
     tab.click("Skip ahead")
   }
+}
+
+// Makes these moves, and stops this many scenes short of the end, or just after the last move.
+pub fn progress_after(moves: [Move], unread: Int = 0) -> Progress {
+  var progress = Progress {}
+  for move in moves {
+    progress.skip()
+    progress.play(move)
+  }
+
+  while progress.scenes_read < progress.evening().scenes.size - unread { progress.read_on() }
+  progress
+}
+
+// Loads the page afresh, on an evening that was saved earlier.
+pub fn resume(tab: BrowserTab, progress: Progress) {
+  tab.store(:local, "evening", json.encode(progress))
+  tab.reload()
+}
+
+pub fn saved_progress(tab: BrowserTab) -> Progress? {
+  json.try_decode<Progress>(try tab.stored(:local, "evening"))
+}
+
+// A target for each button that can be pressed now.
+pub fn buttons(tab: BrowserTab) -> List<Text> {
+  tab.texts(css("button:enabled")).map(text => css("button", text: text))
 }

@@ -75,6 +75,7 @@ test "another ball begins from nothing" {
   play(tab, "Book", "Ballroom")
   sit_out(tab, 7)
   tab.click("Attend another ball")
+  tab.click("Call the carriage")
   expect tab.is_visible("You do not know a soul")
   expect tab.texts(css(".sitter.entitled")) == ["Mr Usher"]
 }

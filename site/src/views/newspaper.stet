@@ -7,6 +7,7 @@ import ../rules/opinions { friends, opinion_held }
 import ../session
 import ../story/epilogue { aunts_reply, notice_of_match }
 import ../story/telling { couple }
+import ./toolbar { ask_to_start_again }
 
 pub view Newspaper(ball: Ball) {
   live drops = session.scenes.count(scene => scene.event is :found(_, _))
@@ -86,6 +87,6 @@ view Verdict(met: Int) {
       <h3>"Your aunt replies: {met} of {Commission.all.size}"</h3>
       <p>"“{aunts_reply(met)}”"</p>
     </div>
-    <button class="primary" on.click={session.start_again()}>"Attend another ball"</button>
+    <button class="primary" on.click={await ask_to_start_again()}>"Attend another ball"</button>
   </footer>
 }

@@ -26,7 +26,7 @@ pub view Toolbar() {
   <dialog.ConfirmDialog/>
 }
 
-fn ask_to_start_again() {
+pub fn ask_to_start_again() {
   is_sure = await dialog.confirm(
     "Start the evening again?",
     detail: "Everyone will forget that they ever met you.",

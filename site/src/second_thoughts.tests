@@ -1,6 +1,8 @@
 import test_tabs { css, open_tab }
 import ./rules/evening { Move }
-import ./steps { arrive, buttons, let_fall, play, progress_after, resume, saved_progress }
+import ./steps {
+  arrive, buttons, let_fall, play, progress_after, resume, save_unheard, saved_progress,
+}
 
 with test_tabs
 
@@ -63,6 +65,27 @@ test "a move in another tab cancels the one that you were considering" {
   tab.click("Ballroom")
   play(open_tab("/"), "Handkerchief", "Terrace")
   expect tab.is_visible("Still with Mr Gloam.") and tab.is_disabled("Let it fall")
+}
+
+test "a tab that slept through a move doesn't drop your item in another dance" {
+  tab = arrive()
+  tab.click("Ballroom")
+  expect tab.is_visible("Lady Pounce would find it")
+  elsewhere = progress_after([:sit_out])
+  save_unheard(tab, elsewhere)
+  tab.click("Let it fall")
+  expect saved_progress(tab) == elsewhere
+  expect tab.texts(css("[aria-current=step] span")) == ["Gavotte"]
+  expect tab.is_disabled("Let it fall")
+}
+
+test "a tab that slept through a move doesn't undo it unseen" {
+  tab = arrive()
+  play(tab, "Book", "Ballroom")
+  elsewhere = progress_after([:drop(:book, :ballroom), :drop(:fan, :terrace)])
+  save_unheard(tab, elsewhere)
+  tab.click("Undo")
+  expect saved_progress(tab) == elsewhere and tab.is_visible("Still with Mr Gloam.")
 }
 
 test "a save that can't be read starts a new evening" {

@@ -49,6 +49,11 @@ pub fn resume(tab: BrowserTab, progress: Progress) {
   tab.reload()
 }
 
+// Saves as another tab does while this one is frozen, or is in the back/forward cache.
+pub fn save_unheard(tab: BrowserTab, progress: Progress) {
+  tab.store(:local, "evening", json.encode(progress), is_heard: false)
+}
+
 pub fn saved_progress(tab: BrowserTab) -> Progress? {
   json.try_decode<Progress>(try tab.stored(:local, "evening"))
 }

@@ -1,5 +1,6 @@
-import test_tabs { css, open_tab }
+import test_tabs { BrowserTab, css, open_tab }
 import ./rules/evening { Move }
+import ./rules/progress { Progress }
 import ./steps {
   arrive, buttons, let_fall, play, progress_after, resume, save_unheard, saved_progress,
 }
@@ -85,6 +86,45 @@ test "a tab that slept through a move doesn't undo it unseen" {
   elsewhere = progress_after([:drop(:book, :ballroom), :drop(:fan, :terrace)])
   save_unheard(tab, elsewhere)
   tab.click("Undo")
+  expect saved_progress(tab) == elsewhere and tab.is_visible("Still with Mr Gloam.")
+}
+
+// A dialog needs Chromium, which is too slow for generated evenings.
+const dialog_openers: List<Text> = ["Rules", "Start again", "Attend another ball"]
+
+fn resume_with_a_plan(tab: BrowserTab, progress: Progress) {
+  resume(tab, progress)
+  if progress.phase() == :choosing { tab.click("Ballroom") }
+}
+
+test "no press changes an evening that the tab hasn't shown" (
+  mine: [Move; 8],
+  theirs: [Move; 8],
+  dances: (u8, u8),
+  unread: (Bool, Bool),
+) {
+  set_time_limit(120s)
+  shown = progress_after(mine[..dances.0 % 9], unread: Int(unread.0))
+  elsewhere = progress_after(theirs[..dances.1 % 9], unread: Int(unread.1))
+  if shown == elsewhere { return }
+  tab = open_tab("/")
+  resume_with_a_plan(tab, shown)
+  for button in buttons(tab) {
+    if dialog_openers.any(name => button == css("button", text: name)) { continue }
+    resume_with_a_plan(tab, shown)
+    save_unheard(tab, elsewhere)
+    tab.click(button)
+    expect saved_progress(tab) == elsewhere
+  }
+}
+
+test "nor does starting again" {
+  tab = open_tab("/")
+  resume(tab, progress_after(List.filled(8, Move.sit_out)))
+  elsewhere = progress_after([:drop(:fan, :terrace)])
+  save_unheard(tab, elsewhere)
+  tab.click(each("Start again", "Attend another ball"))
+  tab.click("Call the carriage")
   expect saved_progress(tab) == elsewhere and tab.is_visible("Still with Mr Gloam.")
 }
 

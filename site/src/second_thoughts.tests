@@ -47,6 +47,7 @@ test "no one press, on any screen, loses more than your latest move" {
     resume(tab, before)
     tab.click(button)
     expect saved_progress(tab) is some(after) and after.moves.size >= before.moves.size - 1
+    tab.press("escape")
   }
 }
 
@@ -89,7 +90,7 @@ test "a tab that slept through a move doesn't undo it unseen" {
   expect saved_progress(tab) == elsewhere and tab.is_visible("Still with Mr Gloam.")
 }
 
-// A dialog needs Chromium, which is too slow for generated evenings.
+// A dialog needs Chromium, which is too slow for so many presses.
 const dialog_openers: List<Text> = ["Rules", "Start again", "Attend another ball"]
 
 fn resume_with_a_plan(tab: BrowserTab, progress: Progress) {
@@ -97,16 +98,17 @@ fn resume_with_a_plan(tab: BrowserTab, progress: Progress) {
   if progress.phase() == :choosing { tab.click("Ballroom") }
 }
 
-test "no press changes an evening that the tab hasn't shown" (
-  mine: [Move; 8],
-  theirs: [Move; 8],
-  dances: (u8, u8),
-  unread: (Bool, Bool),
-) {
+test "no press changes an evening that the tab hasn't shown" {
   set_time_limit(120s)
-  shown = progress_after(mine[..dances.0 % 9], unread: Int(unread.0))
-  elsewhere = progress_after(theirs[..dances.1 % 9], unread: Int(unread.1))
-  if shown == elsewhere { return }
+  moves: List<Move> = [:drop(:book, :ballroom), :drop(:fan, :terrace)]
+  (dances_sat_out, unread) = each((0, 2), (0, 0), (6, 0))
+  shown = progress_after(moves + List.filled(dances_sat_out, Move.sit_out), unread: unread)
+  elsewhere = each(
+    progress_after(moves[..1]),
+    progress_after(moves + [Move.sit_out]),
+    progress_after(moves.reversed(), unread: unread),
+    progress_after(shown.moves, unread: 1),
+  )
   tab = open_tab("/")
   resume_with_a_plan(tab, shown)
   for button in buttons(tab) {
@@ -126,6 +128,20 @@ test "nor does starting again" {
   tab.click(each("Start again", "Attend another ball"))
   tab.click("Call the carriage")
   expect saved_progress(tab) == elsewhere and tab.is_visible("Still with Mr Gloam.")
+}
+
+test "the evening goes on when it can't be saved, and is saved once it can be" {
+  tab = arrive()
+  play(tab, "Book", "Ballroom")
+  tab.set_storage_full(true)
+  play(tab, "Fan", "Terrace")
+  play(tab, "Book", "Ballroom")
+  tab.click("Undo")
+  expect tab.is_visible("Still with Mr Gloam.") and tab.has_text(css("body"), "couldn't be saved")
+  tab.set_storage_full(false)
+  play(tab, "Book", "Tea Room")
+  expect saved_progress(tab)
+    == progress_after([:drop(:book, :ballroom), :drop(:fan, :terrace), :drop(:book, :tea_room)])
 }
 
 test "a save that can't be read starts a new evening" {

@@ -61,22 +61,29 @@ pub fn choose_room(room: Room) {
   if @phase == :choosing { @chosen_room = room }
 }
 
-pub fn read_on() { @saved.change(it => it.read_on()) }
-pub fn skip() { @saved.change(it => it.skip()) }
+// A tab that was frozen may have missed another's saves. A press there was meant for what it was
+// showing, so it only brings the tab up to date.
+fn change(step: pure fn(edit Progress)) {
+  shown = @progress
+  @saved.change(newest => if newest == shown { step(edit newest) })
+}
+
+pub fn read_on() { change(it => it.read_on()) }
+pub fn skip() { change(it => it.skip()) }
 
 // Each of these changes the dance. The company moves, so a room that was chosen means nothing.
 
 pub fn play(move: Move) {
-  @saved.change(it => it.play(move))
+  change(it => it.play(move))
   @chosen_room = none
 }
 
 pub fn undo() {
-  @saved.change(it => it.undo())
+  change(it => it.undo())
   @chosen_room = none
 }
 
 pub fn start_again() {
-  @saved.set(Progress {})
+  change(it => it = Progress {})
   @chosen_room = none
 }

@@ -43,10 +43,9 @@ pub fn progress_after(moves: [Move], unread: Int = 0) -> Progress {
   progress
 }
 
-// Loads the page afresh, on an evening that was saved earlier.
+// Saves as another tab does, so that this one takes up the evening from there.
 pub fn resume(tab: BrowserTab, progress: Progress) {
   tab.store(:local, "evening", json.encode(progress))
-  tab.reload()
 }
 
 // Saves as another tab does while this one is frozen, or is in the back/forward cache.

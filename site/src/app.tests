@@ -145,6 +145,24 @@ test "a guest's entry says what they think of you, and when they can be reached"
   expect tab.is_visible("Will not be placed to find anything again tonight.")
 }
 
+test "a guest's entry doesn't offer a dance that you've already used" {
+  tab = arrive()
+  tab.click("Look up the Duchess")
+  sit_out(tab, 3)
+  let_fall(tab, "Book", "Tea Room")
+  expect tab.texts(css(".chances"))
+    == ["Placed to find things in the Orangery during the Quadrille."]
+}
+
+test "nobody is placed to find anything the morning after" {
+  tab = arrive()
+  tab.click("Look up Mr Lamb")
+  sit_out(tab, 7)
+  expect tab.is_visible("Placed to find things in the Orangery during the Boulanger.")
+  sit_out(tab, 1)
+  expect tab.texts(css(".chances")) == ["Will not be placed to find anything again tonight."]
+}
+
 test "the diary keeps the scenes that you skip, and none that are still to come" {
   tab = arrive()
   tab.click("Diary")

@@ -1,5 +1,7 @@
 import test_tabs { css, open_tab }
-import ./steps { arrive, let_fall, play, sit_out }
+import ./rules/evening { Move }
+import ./rules/programme { Dance, Room }
+import ./steps { arrive, let_fall, play, progress_after, resume, sit_out }
 
 with test_tabs
 
@@ -161,6 +163,33 @@ test "nobody is placed to find anything the morning after" {
   expect tab.is_visible("Placed to find things in the Orangery during the Boulanger.")
   sit_out(tab, 1)
   expect tab.texts(css(".chances")) == ["Will not be placed to find anything again tonight."]
+}
+
+test "at every scene, an entry offers exactly the drops that you could still make" {
+  set_time_limit(120s)
+
+  // The handkerchief is freed as the Reel begins, so some scenes come before that dance's move.
+  moves =
+    [Move.drop(:handkerchief, :terrace), :sit_out] + List.filled(6, Move.drop(:book, :ballroom))
+  made = each(0..=moves.size)
+  tab = open_tab("/")
+  resume(tab, progress_after(moves[..made], unread: 99))
+
+  // One of these two had a chance in the dance that you've just used, and the other has one next.
+  guest = programme.finder(Dance.all[each(made - 1, made).clamp(0, 7)], :card_room)
+  tab.click("Look up {guest.mention()}")
+  loop {
+    entry = tab.texts(css(".chances"))[0]
+    for at, dance in Dance.all {
+      for room in Room.all {
+        expect entry.contains("{room.place} during the {dance.title}")
+          == (at >= made and programme.finder(dance, room) == guest)
+      }
+    }
+
+    if not tab.is_visible("Go on") { break }
+    tab.click("Go on")
+  }
 }
 
 test "the diary keeps the scenes that you skip, and none that are still to come" {

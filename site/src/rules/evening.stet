@@ -135,6 +135,11 @@ pub fn Evening.forecast(self, item: Item, room: Room) -> List<Guest>? {
   shortest_chain(rehearsal.ball.society, rehearsal.ball.errands[item].holder)
 }
 
+// When and where a guest could be the finder, in the moves that you have left.
+pub fn Evening.chances_to_find(self, guest: Guest) -> List<(Dance, Room)> {
+  if @is_over { [] } else { programme.chances_to_find(guest, @ball.dance) }
+}
+
 // The hands that the latest item to move has been through, since the dance began.
 pub fn trail(scenes: [Scene]) -> List<Guest> {
   var hands = List<Guest>(), moving: Item? = none

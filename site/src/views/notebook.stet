@@ -4,10 +4,9 @@ import ../art/heads { Portrait }
 import ../art/looks { look_of }
 import ../rules/ball { Ball }
 import ../rules/commissions { Commission }
-import ../rules/evening { Scene }
+import ../rules/evening { Evening, Scene }
 import ../rules/guests { Guest }
 import ../rules/opinions { friends, opinion_held }
-import ../rules/programme
 import ../session
 import ../story/sketches { sketch }
 import ../story/telling { tell }
@@ -74,7 +73,7 @@ view Entry(ball: Ball, guest: Guest) {
       <h3>{guest.title}</h3>
       <p>{sketch(guest)}</p>
       <p class="upshot">{standing(ball, guest)}</p>
-      <p class="chances">{chances(ball, guest)}</p>
+      <p class="chances">{chances(session.evening, guest)}</p>
       <p class="aside">"Choose any portrait on the chart to look someone up."</p>
     </div>
   </div>
@@ -93,8 +92,8 @@ fn standing(ball: Ball, guest: Guest) -> Text {
   "{relation}, who thinks you {opinion.words}."
 }
 
-fn chances(ball: Ball, guest: Guest) -> Text {
-  found = programme.chances_to_find(guest, ball.dance)
+fn chances(evening: Evening, guest: Guest) -> Text {
+  found = evening.chances_to_find(guest)
   if found.is_empty() { return "Will not be placed to find anything again tonight." }
   "Placed to find things {found.map(((dance, room)) => "{room.place} during the {dance.title}").join("; ")}."
 }

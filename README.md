@@ -32,8 +32,8 @@ These are **proved**, of every scene of an evening, whatever moves you make:
   acquaintance does so.
 - Each return introduces you to the finder, and to nobody else. You begin with no acquaintances,
   gain them in no other way, and never lose one.
-- An item with no way back stays with its holder. When a move has played out, nobody is holding an
-  item that has one.
+- An item with no way back stays with its holder. No dance ends, and you're never asked to move,
+  while anyone is holding an item that has one.
 - An item that has been waiting doesn't move while one that was dropped earlier has a way back.
 - Until midnight you may sit out, or drop anything that you have. Just that item falls, and the
   guest whom the programme lists first in that room finds it. Each move takes one dance, and the

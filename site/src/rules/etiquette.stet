@@ -99,12 +99,18 @@ spec fn forms_opinions_properly(before: Ball, event: Event, after: Ball) -> Bool
   }
 }
 
-// An item that has been waiting doesn't move while one that was dropped earlier has a way back.
+// An item that has been waiting doesn't move while one that was dropped earlier has a way back. And
+// no dance ends while any has one, since the next one's news might close it again.
 pub spec fn is_in_turn(before: Ball, event: Event) -> Bool {
   match event {
     :passed(item, _, _) | :returned(item, _, _) => may_go(before, item)
+    :began(_) | :departed => is_settled(before)
     else => true
   }
+}
+
+pub spec fn is_settled(ball: Ball) -> Bool {
+  every _, errand in ball.errands { has_no_chain(ball.society, errand.holder) }
 }
 
 pub spec fn may_go(ball: Ball, item: Item) -> Bool {

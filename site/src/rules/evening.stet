@@ -1,7 +1,7 @@
 // A whole evening: one move for each dance, and the scenes that follow from it.
 import ./ball { Ball, Event, Item, is_opening }
 import ./chain { gets_nearer, has_chain_within, has_no_chain, opens_no_way, shortest_chain }
-import ./etiquette { is_in_turn, is_proper, may_go }
+import ./etiquette { is_in_turn, is_proper, is_settled, may_go }
 import ./guests { Guest }
 import ./programme { Dance, Room }
 
@@ -43,10 +43,6 @@ spec fn ball_after(start: Ball, scenes: [Scene], count: Int) -> Ball {
 
 spec fn begins_with(scenes: [Scene], earlier: [Scene]) -> Bool {
   earlier.size <= scenes.size and every at, scene in earlier { identical(scenes[at], scene) }
-}
-
-spec fn is_settled(ball: Ball) -> Bool {
-  every _, errand in ball.errands { has_no_chain(ball.society, errand.holder) }
 }
 
 pub fn Evening.new() -> Evening {
@@ -176,12 +172,16 @@ fn Turn.new(ball: Ball) -> Turn { Turn { start: proof_only(ball), ball } }
 fn record(edit scenes: List<Scene>, event: Event, ball: Ball) { scenes.push(Scene { event, ball }) }
 
 fn Turn.begin(edit self, dance: Dance) {
-  proved require @ball.dance.next() == dance
+  proved require @ball.dance.next() == dance and is_settled(@ball)
 
   record(edit @scenes, @ball.begin(dance), @ball)
 }
 
-fn Turn.depart(edit self) { record(edit @scenes, :departed, @ball) }
+fn Turn.depart(edit self) {
+  proved require is_settled(@ball)
+
+  record(edit @scenes, :departed, @ball)
+}
 
 fn Turn.drop(edit self, item: Item, room: Room) {
   proved require @ball.is_in_hand(item)

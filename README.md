@@ -42,19 +42,17 @@ These are **proved**, of every scene of an evening, whatever moves you make:
   acquaintances who think well of you.
 - How two guests stand changes only in a scene that says so. Nobody is in two matches at once, and
   only single guests are matched.
+- The fan's finder quarrels with the guest who takes it next. The book's finder makes up all of their
+  quarrels. Any other two unattached guests who pass an item are talked of, and if they already
+  were, or it's the handkerchief, they're a match. Only these and the news change how guests stand.
 - Working out an evening or a forecast always ends, and never panics.
 
 The proofs stop at the `Evening` that the page is given. They take the programme and the table of
-opinions as they're written, and say nothing of the prose, the drawing or the saving. They limit
-what a quarrel, a match or a reconciliation may change, but don't say when one happens. These are
+opinions as they're written, and say nothing of the prose, the drawing or the saving. These are
 **only tested**:
 
-- Two unattached people who pass an item are talked of. If they already were, or it's the
-  handkerchief, they're a match.
-- The fan's finder quarrels with whoever takes it next. The book's finder makes up all of their
-  quarrels.
-- The item that you've just dropped goes first, and has a scene if it's stranded. This and the two
-  rules above are compared with a plain model of the by-laws, on generated evenings.
+- The item that you've just dropped goes first, and has a scene if it's stranded. This is compared
+  with a plain model of the by-laws, on generated evenings.
 - The chain that's forecast before a drop is the one that's taken. Every carrier has a scene, and
   the words report each step truly. These are tried on generated evenings too.
 - You always have something left to drop. Only the last move can end with all three items out, as

@@ -85,7 +85,7 @@ spec fn changes_terms_properly(before: Society, event: Event, after: Society) ->
 }
 
 spec fn may_court(society: Society, a: Guest, b: Guest) -> Bool {
-  society.are_speaking(a, b) and society.is_unattached(a) and society.is_unattached(b)
+  a != b and society.are_speaking(a, b) and society.is_unattached(a) and society.is_unattached(b)
 }
 
 // Whoever takes an item judges you by it from then on, and nobody else's opinion changes.
@@ -97,6 +97,28 @@ spec fn forms_opinions_properly(before: Ball, event: Event, after: Ball) -> Bool
     }
     else => identical(after.last_held, before.last_held)
   }
+}
+
+// The mischief that each item does is told in the very next scene, and nothing else does any.
+// `ball` is as it stood between the two.
+pub spec fn follows_from(cause: Event, ball: Ball, next: Event) -> Bool {
+  match cause {
+    :passed(:fan, from, to) if ball.errands.get(:fan)?.finder == from =>
+      next == :quarrelled(from, to)
+    :passed(item, from, to) if may_court(ball.society, from, to) => if item == :handkerchief
+        or ball.society.terms(from, to) == :talked_of {
+      next == :matched(from, to)
+    } else {
+      next == :talked_of(from, to)
+    }
+    :found(:book, reader) | :reconciled(reader, _) if has_a_quarrel(ball.society, reader) =>
+      next is :reconciled(penitent, _) and penitent == reader
+    else => next is not (:talked_of(_, _) | :matched(_, _) | :quarrelled(_, _) | :reconciled(_, _))
+  }
+}
+
+spec fn has_a_quarrel(society: Society, guest: Guest) -> Bool {
+  any other: Guest { society.terms(guest, other) == :quarrelled }
 }
 
 // An item that has been waiting doesn't move while one that was dropped earlier has a way back. And

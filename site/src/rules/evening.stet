@@ -1,7 +1,7 @@
 // A whole evening: one move for each dance, and the scenes that follow from it.
 import ./ball { Ball, Event, Item, is_opening }
 import ./chain { gets_nearer, has_chain_within, has_no_chain, opens_no_way, shortest_chain }
-import ./etiquette { is_in_turn, is_proper, is_settled, may_go }
+import ./etiquette { follows_from, is_in_turn, is_proper, is_settled, may_go }
 import ./guests { Guest }
 import ./programme { Dance, Room }
 
@@ -18,7 +18,7 @@ pub type Evening {
   // It begins as the programme says, each scene follows properly from the one before, and nothing
   // happens between scenes or after the last.
   claim @scenes.size > 0 and @scenes[0].event == :arrived and is_opening(@scenes[0].ball)
-  claim leads_to(@scenes[0].ball, @scenes[1..], @ball)
+  claim leads_to(@scenes[0].ball, @scenes[1..], @ball) and owes_no_scene(@scenes[1..], @ball)
   // Nobody goes on holding a thing of yours once there's a way to send it back.
   claim is_settled(@ball)
 
@@ -32,7 +32,19 @@ spec fn leads_to(start: Ball, scenes: [Scene], end: Ball) -> Bool {
   identical(end, ball_after(start, scenes, scenes.size)) and every at, scene in scenes {
     is_proper(ball_after(start, scenes, at), scene.event, scene.ball)
       and is_in_turn(ball_after(start, scenes, at), scene.event)
+      and follows_from(event_after(scenes, at), ball_after(start, scenes, at), scene.event)
   }
+}
+
+// No quarrel, match or reconciliation is still to be told, so the evening could end here.
+spec fn owes_no_scene(scenes: [Scene], end: Ball) -> Bool {
+  follows_from(event_after(scenes, scenes.size), end, :departed)
+}
+
+spec fn event_after(scenes: [Scene], count: Int) -> Event {
+  require 0 <= count <= scenes.size
+
+  if count == 0 { :arrived } else { scenes[count - 1].event }
 }
 
 spec fn ball_after(start: Ball, scenes: [Scene], count: Int) -> Ball {
@@ -155,7 +167,7 @@ pub fn trail(scenes: [Scene]) -> List<Guest> {
 
 // The ball partway through a move, when an item may be on its way back.
 type Turn { start: ProofOnly<Ball>, ball: Ball, scenes: List<Scene> = [] }
-  claim leads_to(@start, @scenes, @ball)
+  claim leads_to(@start, @scenes, @ball) and owes_no_scene(@scenes, @ball)
   claim every method {
     identical(@start, old @start) and begins_with(@scenes, old @scenes)
   }
@@ -190,12 +202,16 @@ fn Turn.drop(edit self, item: Item, room: Room) {
   claim drops_nothing(@scenes, old @scenes.size + 1) and may_go(@ball, item)
 
   record(edit @scenes, @ball.drop(item, room), @ball)
-  if item == :book { @repent(programme.finder(@ball.dance, room)) }
-}
+  if item != :book { return }
 
-// Whoever finds the book reads a chapter, and makes up all of their quarrels.
-fn Turn.repent(edit self, reader: Guest) {
-  for other in Guest.all {
+  // Whoever finds the book reads a chapter, and makes up all of their quarrels.
+  reader = programme.finder(@ball.dance, room)
+  for at, other in Guest.all {
+    invariant leads_to(@start, @scenes, @ball)
+    invariant event_after(@scenes, @scenes.size) is :found(:book, last) | :reconciled(last, _)
+      and last == reader
+    invariant every done in Guest.all[..at] { @ball.society.terms(reader, done) != :quarrelled }
+
     if @ball.society.terms(reader, other) == :quarrelled {
       record(edit @scenes, @ball.reconcile(reader, other), @ball)
     }
@@ -220,7 +236,8 @@ fn Turn.send_back(edit self, item: Item) {
   // This bounds the hands that are still needed, and each pass takes one off.
   spec var hands = Int.max_value()
   loop {
-    invariant leads_to(@start, @scenes, @ball) and may_go(@ball, item)
+    invariant leads_to(@start, @scenes, @ball) and owes_no_scene(@scenes, @ball)
+    invariant may_go(@ball, item) and @ball.errands[item].finder == finder
     invariant if has_no_chain(old @ball.society, (old @ball.errands)[item].holder) {
       identical(@ball, old @ball)
     } else {

@@ -38,8 +38,8 @@ These are **proved**, of every scene of an evening, whatever moves you make:
 - Until midnight you may sit out, or drop anything that you have. Just that item falls, and the
   guest whom the programme lists first in that room finds it. Each move takes one dance, and the
   evening is over after the last.
-- Every carrier judges you by the last thing of yours that they held. Your friends are exactly the
-  acquaintances who think well of you.
+- Every carrier judges you by the last thing of yours that came into their hands. Your friends are
+  exactly the acquaintances who think well of you.
 - How two guests stand changes only in a scene that says so. Nobody is in two matches at once, and
   only single guests are matched.
 - The fan's finder quarrels with the guest who takes it next. The book's finder makes up all of their

@@ -46,7 +46,7 @@ pub type Ball {
   pub readonly your_room: Room = :ballroom,
   pub readonly society: Society,
   pub readonly errands: Map<Item, Errand> = Map(),
-  // A guest judges you by the last thing of yours that they held.
+  // A guest judges you by the last thing of yours that came into their hands.
   pub readonly last_held: Map<Guest, Item> = Map(),
 }
 

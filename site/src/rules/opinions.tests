@@ -17,3 +17,14 @@ test "a friend is lost by handing her the wrong thing" {
   ball = Evening.after([:drop(:handkerchief, :pump_room), :drop(:fan, :ballroom)]).ball
   expect friends(ball) == [:captain]
 }
+
+test "a guest judges you by what they took last, and not by what they parted with last" {
+  // Mrs Broadside has the fan before the handkerchief reaches her, and still has it afterward.
+  evening =
+    Evening.after([:drop(:handkerchief, :orangery), :drop(:fan, :tea_room), :drop(:book, :terrace)])
+  handed_on = evening.scenes.filter_map(
+    scene => if scene.event is :passed(item, :mrs_broadside, _) { item } else { none }
+  )
+  expect handed_on == [:handkerchief, :fan]
+  expect opinion_held(evening.ball, :mrs_broadside) == opinion(:mrs_broadside, :handkerchief)
+}

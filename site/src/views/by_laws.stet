@@ -18,11 +18,12 @@ const by_laws: List<Text> = [
     """,
   """
     That if there be no way back, the holder shall keep it until there is; and that articles which
-    are freed together shall go back in the order that they were dropped.
+    are freed together shall go back in the order that they were dropped, but after the one that she
+    has just let fall.
     """,
   """
-    That all shall judge her by the last thing of hers that they held. An acquaintance who thinks
-    well of her is a friend.
+    That all shall judge her by the last thing of hers that came into their hands. An acquaintance
+    who thinks well of her is a friend.
     """,
   """
     That two unattached persons seen passing an article shall be talked of; and if they are talked

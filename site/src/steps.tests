@@ -31,10 +31,12 @@ pub fn sit_out(tab: BrowserTab, dances: Int) {
   }
 }
 
-// Makes these moves, and stops this many scenes short of the end, or just after the last move.
+// Makes those of these moves that are allowed, and leaves up to this many of the last one's scenes
+// unread.
 pub fn progress_after(moves: [Move], unread: Int = 0) -> Progress {
   var progress = Progress {}
   for move in moves {
+    if not progress.evening().allows(move) { continue }
     progress.skip()
     progress.play(move)
   }

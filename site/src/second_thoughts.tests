@@ -144,6 +144,13 @@ test "the evening goes on when it can't be saved, and is saved once it can be" {
     == progress_after([:drop(:book, :ballroom), :drop(:fan, :terrace), :drop(:book, :tea_room)])
 }
 
+test "a save as the first version wrote it opens at the same scene" {
+  tab = arrive()
+  tab.store(:local, "evening", `{"moves":["sit_out",{"drop":["fan","ballroom"]}],"scenes_read":3}`)
+  tab.reload()
+  expect tab.is_visible("Captain Rakewell finds your fan")
+}
+
 test "a save that can't be read starts a new evening" {
   tab = arrive()
   tab.store(:local, "evening", `{"moves":["elope"]}`)

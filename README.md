@@ -42,14 +42,16 @@ These are **proved**, of every scene of an evening, whatever moves you make:
   exactly the acquaintances who think well of you.
 - How two guests stand changes only in a scene that says so. Nobody is in two matches at once, and
   only single guests are matched.
-- The fan's finder quarrels with the guest who takes it next. The book's finder makes up all of their
-  quarrels. Any other two unattached guests who pass an item are talked of, and if they already
-  were, or it's the handkerchief, they're a match. Only these and the news change how guests stand.
+- The fan's finder quarrels with the guest who takes it next, if there is one. At any other pass,
+  two unattached guests are talked of, and if they already were, or it's the handkerchief, they're a
+  match. The book's finder makes up all of their quarrels. Only these and the news change how guests
+  stand.
 - Working out an evening or a forecast always ends, and never panics.
 
-The proofs stop at the `Evening` that the page is given. They take the programme and the table of
-opinions as they're written, and say nothing of the prose, the drawing or the saving. These are
-**only tested**:
+Of the page itself, one thing is proved: it starts a new evening only after you've said yes to a
+question. The other proofs stop at the `Evening` that the page is given. They take the programme and
+the table of opinions as they're written, and say nothing of the prose, the drawing or the saving.
+These are **only tested**:
 
 - The item that you've just dropped goes first, and has a scene if it's stranded. This is compared
   with a plain model of the by-laws, on generated evenings.
@@ -60,9 +62,11 @@ opinions as they're written, and say nothing of the prose, the drawing or the sa
   shows "You have nothing left to drop", and only the choice of those words is tested.
 - The ball opens with two quarrels and two rumours, and your aunt's commissions are judged rightly.
 - The finder is drawn nearest to you. The house, the chart, the notebook and the newspaper show what
-  happened.
-- The evening is the one that your moves make. It's kept in the browser and shared between its tabs,
-  and Undo takes back a move.
+  happened. A guest's entry lists just the chances that you have moves left for.
+- The evening is the one that your moves make. It's kept in the browser and shared between its tabs.
+  Undo takes back a move, and no single press loses more than that.
+- In a tab that has missed another's changes, a press that would change the evening only brings the
+  tab up to date.
 
 No rule above is left to a check at run time. The newspaper would panic at a match that has no
 notice, and the house at a guest who is in no room, and a test tries every case of each.

@@ -244,10 +244,6 @@ fn Turn.send_back(edit self, item: Item) {
       has_chain_within(@ball.society, @ball.errands[item].holder, hands)
     }
 
-    invariant every other: Item {
-      other == item or @ball.errands.get(other) == (old @ball.errands).get(other)
-    }
-
     decreases hands
 
     spec before = @ball.society

@@ -39,7 +39,8 @@ pub view ByLaws(on.close) {
   <dialog.Dialog class="by-laws paper" aria-label="Rules of the Assembly" on.close={on.close()}>
     <h2 tabindex="-1" autofocus>"Rules of the Assembly"</h2>
     <ol>
-      for by_law in by_laws { <li>{by_law}</li> }
+      // The span hugs the words, so a test can see where they start.
+      for by_law in by_laws { <li><span>{by_law}</span></li> }
     </ol>
     <button class="primary" on.click={on.close()}>"Quite so"</button>
   </dialog.Dialog>

@@ -1,0 +1,21 @@
+import test_tabs { BrowserTab, css }
+import ./steps { arrive }
+
+with test_tabs
+
+fn open_rules(width: Int) -> BrowserTab {
+  tab = arrive()
+  tab.set_reduced_motion(true)
+  tab.resize(width, 800)
+  tab.click("Rules")
+  tab
+}
+
+fn left_edges(tab: BrowserTab, selector: Str) -> List<F64> {
+  tab.bounding_boxes(css(selector)).map(box => box.x)
+}
+
+test "on a phone, the by-laws all start at the same left edge" {
+  edges = left_edges(open_rules(390), ".by-laws li span")
+  expect edges == List.filled(edges.size, edges[0])
+}

@@ -19,3 +19,14 @@ test "on a phone, the by-laws all start at the same left edge" {
   edges = left_edges(open_rules(390), ".by-laws li span")
   expect edges == List.filled(edges.size, edges[0])
 }
+
+// These lie on both sides of each width at which the page is rearranged.
+const widths: List<Int> = [320, 390, 640, 641, 800, 992, 993, 1440, 2560]
+
+test "at any width, every entry in the Rules starts beside its numeral" {
+  tab = open_rules(widths[0])
+  for width in widths {
+    tab.resize(width, 800)
+    expect left_edges(tab, ".by-laws li span") == left_edges(tab, ".by-laws li")
+  }
+}

@@ -46,7 +46,10 @@ dialog.confirm { background: var(--paper); }
 @media (max-width: 62rem) {
   .page { padding-inline: 0.5rem; }
   .page > main { grid-template-columns: minmax(0, 1fr); gap: 0.75rem; }
-  .masthead { justify-content: center; gap: 0.1rem 1.5rem; text-align: center; }
+  .masthead { justify-content: center; gap: 0.1rem 1.5rem; }
+
+  /* Only the title is centred, since the dialogs are drawn inside the masthead too. */
+  .masthead hgroup { text-align: center; }
 }
 
 @media (prefers-reduced-motion: reduce) {

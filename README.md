@@ -7,7 +7,9 @@ In each of eight dances, choose a belonging and a room, and let it fall. The nea
 and it comes back from hand to hand, with a scene for each carrier. On the way, the handkerchief
 makes matches, the fan starts quarrels and the book mends them. Your aunt has six commissions for
 you, which can all be done in one evening, and the morning paper reports what you really did.
-Choose a portrait on the chart to learn a guest's tastes, and when they'll be placed to find things.
+The chart marks the guests who are unattached. Choose a portrait there to learn a guest's tastes,
+their rank, whom they're matched or talked of with, and when they'll be placed to find things. The
+Rules give the whole order of precedence.
 
     stet run --watch    # serves the page, and prints its address
     stet test           # some of the page tests need Chromium. --scripts adds half a minute
@@ -17,9 +19,15 @@ It's written in Stet, whose pages are experimental. It has only been tried in Ch
 
 ## The rules
 
-The spec doesn't say which item goes first when several have a way back, and that can decide a
-match. Here the one that you've just dropped goes first, and the rest follow in the order of
-dropping. Each goes all the way home before the next starts.
+When several items have a way back, the one that you've just dropped goes first, and the rest follow
+in the order of dropping. Each goes all the way home before the next starts.
+
+A guest is unattached if they're single and not in a match, and two guests are talked of only while
+both are unattached. So a match, by a pass or by the news, ends every other rumour about either
+partner. Those pairs are left on speaking terms, and the match's scene names each of them. Breaking
+the match doesn't bring the talk back.
+
+A saved evening is its moves, so one that was saved under an earlier rule is played by today's.
 
 These are **proved**, of every scene of an evening, whatever moves you make:
 

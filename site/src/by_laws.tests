@@ -30,3 +30,8 @@ test "at any width, every entry in the Rules starts beside its numeral" {
     expect left_edges(tab, ".by-laws li span") == left_edges(tab, ".by-laws li")
   }
 }
+
+test "the by-laws say that a match ends the gossip" {
+  expect open_rules(1440)
+    .has_text(css(".by-laws"), "a match shall end all other talk of either party")
+}

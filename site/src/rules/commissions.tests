@@ -1,4 +1,5 @@
 import ./evening { Evening, Move }
+import ./guests { Guest }
 
 test "if you do nothing, Lady Pounce gets Lord Dither" {
   expect met(Evening().ball) == [:save_dither, :lose_nothing]
@@ -21,6 +22,9 @@ test "all six commissions can be done in one evening" {
   ])
   expect opinions.friends(evening.ball) == [:duchess, :admiral, :vapour, :lamb, :flint, :wren]
   expect evening.is_over and met(evening.ball) == Commission.all
+  society = evening.ball.society
+  expect society.pairs(:matched).size == 3 and society.pairs(:talked_of) == []
+  expect Guest.all.filter(guest => society.is_unattached(guest)) == [:dither, :doctor, :gloam]
 }
 
 test "five friends aren't six" {

@@ -29,6 +29,31 @@ test "the fan parts only the first two hands, and can match a later pair" {
   ]
 }
 
+fn rumours_after(moves: [Move]) -> List<(Guest, Guest)> {
+  Evening.after(moves).ball.society.pairs(:talked_of)
+}
+
+test "a match ends the talk of either partner, and of nobody else" {
+  expect rumours_after([:drop(:handkerchief, :pump_room)]) == [(:dither, :miss_pounce)]
+  expect rumours_after([:drop(:handkerchief, :ballroom), :drop(:handkerchief, :ballroom)]) == []
+}
+
+test "so does a match that the news makes" {
+  moves: List<Move> = [:drop(:handkerchief, :ballroom), :drop(:book, :orangery)]
+  expect rumours_after(moves + List.filled(3, Move.sit_out))
+    == [(:dither, :miss_pounce), (:captain, :vapour), (:miss_pounce, :flint)]
+  expect rumours_after(moves + List.filled(4, Move.sit_out)) == [(:captain, :vapour)]
+}
+
+test "after a broken match, an old rumour's pair are talked of before they're matched" {
+  moves: List<Move> = [
+    :drop(:handkerchief, :pump_room), :drop(:fan, :pump_room), :drop(:fan, :tea_room),
+  ]
+  expect Evening.after(moves[..2]).ball.society.terms(:captain, :vapour) == :civil
+  expect events_of_last(moves)[3..5]
+    == [:passed(:fan, :captain, :vapour), :talked_of(:captain, :vapour)]
+}
+
 test "the book mends a quarrel, and frees what was stranded behind it" {
   moves: List<Move> = [:drop(:fan, :orangery), :drop(:book, :tea_room)]
   expect events_of_last(moves[..1]) == [:found(:fan, :lamb), :kept(:fan, :lamb), :began(:gavotte)]

@@ -64,6 +64,14 @@ fn Model.way_back(self, finder: Guest) -> List<Guest>? {
 fn Model.see(edit self, a: Guest, b: Guest, has_handkerchief: Bool) -> Terms? {
   if not (@speak(a, b) and @is_free(a) and @is_free(b)) { return none }
   @set(a, b, if has_handkerchief or @between(a, b) == :talked_of { :matched } else { :talked_of })
+  if @between(a, b) == :matched {
+    for partner in [a, b] {
+      for other in Guest.all {
+        if @between(partner, other) == :talked_of { @set(partner, other, :civil) }
+      }
+    }
+  }
+
   @between(a, b)
 }
 

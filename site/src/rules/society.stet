@@ -25,6 +25,14 @@ pub type Society { ties: Map<(Guest, Guest), Terms>, pub readonly acquaintances:
       if @terms(a, b) == :matched { a != b and a.is_single and b.is_single }
     }
   }
+  // Two guests are talked of only while both are unattached.
+  claim every a: Guest {
+    every b: Guest {
+      every c: Guest {
+        if @terms(a, b) == :talked_of { a != b and a.is_single and @terms(a, c) != :matched }
+      }
+    }
+  }
 
 pub fn Society.new() -> Society {
   claim result.acquaintances.size == 0
@@ -107,13 +115,22 @@ pub fn Society.reconcile(edit self, a: Guest, b: Guest) {
 }
 
 // Two unattached people who are seen together once are talked of, and twice is a match. If a love
-// token passes between them, once is enough.
+// token passes between them, once is enough. A match ends all other talk of either of them.
 pub fn Society.see_together(edit self, a: Guest, b: Guest, has_token: Bool = false) {
   claim puts_on_terms(old self, self, a, b, terms_once_seen(old self, a, b, has_token))
   claim has_same_introductions(self, old self)
 
   if a == b or not (@are_speaking(a, b) and @is_unattached(a) and @is_unattached(b)) { return }
-  @ties[pair(a, b)] = if has_token or @terms(a, b) == :talked_of { :matched } else { :talked_of }
+  if not has_token and @terms(a, b) == :civil {
+    @ties[pair(a, b)] = :talked_of
+    return
+  }
+
+  for (c, d), edit terms in @ties {
+    if terms == :talked_of and (c == a or c == b or d == a or d == b) { terms = :civil }
+  }
+
+  @ties[pair(a, b)] = :matched
 }
 
 pub spec fn terms_once_seen(society: Society, a: Guest, b: Guest, has_token: Bool) -> Terms {
@@ -125,7 +142,8 @@ pub spec fn terms_once_seen(society: Society, a: Guest, b: Guest, has_token: Boo
   }
 }
 
-// These two end up on these terms, and no other pair's change.
+// These two end up on these terms. If that's a match, anyone else who was talked of with either of
+// them is left on speaking terms. No other pair's terms change.
 pub spec fn puts_on_terms(
   before: Society,
   after: Society,
@@ -136,7 +154,15 @@ pub spec fn puts_on_terms(
   every c: Guest {
     every d: Guest {
       is_the_pair = (c == a and d == b) or (c == b and d == a)
-      after.terms(c, d) == if is_the_pair { terms } else { before.terms(c, d) }
+      is_rival_talk = before.terms(c, d) == :talked_of and (c == a or c == b or d == a or d == b)
+      after.terms(c, d)
+        == if is_the_pair {
+          terms
+        } else if terms == :matched and is_rival_talk {
+          :civil
+        } else {
+          before.terms(c, d)
+        }
     }
   }
 }

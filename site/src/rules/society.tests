@@ -38,6 +38,27 @@ test "a match keeps off rivals until a quarrel ends it" {
   expect society.pairs(:matched) == [(:lamb, :wren)]
 }
 
+test "someone may be talked of with several people, until a match ends the rest of the talk" {
+  var society = triangle()
+  society.see_together(:wren, :lamb)
+  society.see_together(:wren, :captain)
+  expect society.pairs(:talked_of) == [(:lamb, :wren), (:captain, :wren)]
+  (a, b) = each((Guest.wren, Guest.lamb), (Guest.lamb, Guest.wren))
+  society.see_together(a, b)
+  expect society.pairs(:talked_of) == [] and society.pairs(:civil) == [(:captain, :wren)]
+}
+
+test "a broken match doesn't bring the talk back, and the pair start afresh" {
+  var society = triangle()
+  society.see_together(:wren, :lamb)
+  society.see_together(:wren, :captain, has_token: true)
+  society.quarrel(:wren, :captain)
+  expect society.terms(:wren, :lamb) == :civil
+  has_token = each(false, true)
+  society.see_together(:wren, :lamb, has_token: has_token)
+  expect society.terms(:wren, :lamb) == if has_token { :matched } else { :talked_of }
+}
+
 test "the married aren't talked of" {
   var society = Society()
   society.introduce(:admiral, :wren)

@@ -30,6 +30,10 @@ const by_laws: List<Text> = [
     of already, or it be a handkerchief, it is a match.
     """,
   """
+    That a match shall end all other talk of either party, and leave those concerned on speaking
+    terms; and that if the match be broken off, the talk shall not revive, but must be earned afresh.
+    """,
+  """
     That the finder of a fan shall quarrel with the next to take it, match or no match; and that
     the finder of a book shall forgive everybody.
     """,

@@ -206,6 +206,15 @@ test "the diary keeps the scenes that you skip, and none that are still to come"
   ]
 }
 
+test "the diary keeps the talk that a match ended" {
+  tab = arrive()
+  tab.click("Diary")
+  play(tab, "Handkerchief", "Pump Room")
+  play(tab, "Fan", "Pump Room")
+  expect tab.texts(css(".diary i")).filter(upshot => upshot.contains("The talk"))
+    == ["Mrs Vapour and Dr Bolus are a match. The talk of the Captain and Mrs Vapour has ended."]
+}
+
 test "reading the rules doesn't disturb a move that's half made" {
   tab = arrive()
   tab.click("Terrace")

@@ -84,6 +84,18 @@ pub fn Society.pairs(self, terms: Terms) -> List<(Guest, Guest)> {
   @ties.keys().filter(((a, b)) => @terms(a, b) == terms)
 }
 
+// The pairs who were talked of before, and are now simply on speaking terms.
+pub fn ended_talk(before: Society, after: Society) -> List<(Guest, Guest)> {
+  claim every a: Guest {
+    every b: Guest {
+      result.has((a, b))
+        == (Int(a) < Int(b) and before.terms(a, b) == :talked_of and after.terms(a, b) == :civil)
+    }
+  }
+
+  before.pairs(:talked_of).filter(((a, b)) => after.terms(a, b) == :civil)
+}
+
 pub fn Society.introduce_to_you(edit self, guest: Guest) {
   claim has_same_terms(old self, self)
 

@@ -4,14 +4,14 @@ import ../rules/evening { Scene }
 import ../rules/guests { Guest }
 import ../rules/opinions { opinion }
 import ../rules/programme { Dance }
-import ../rules/society { Society }
+import ../rules/society { Society, ended_talk }
 import ./carriers
 import ./news
 import ./voices
 
 pub type Tone = plain | warm | cold | tender
 
-// The upshot says in one line what the scene has changed.
+// The upshot says briefly what the scene has changed.
 pub data Passage { heading: Text, text: Text, upshot: Text = "", tone: Tone = :plain }
 
 // Tells the last of these scenes. The earlier ones decide how it's worded.
@@ -30,7 +30,7 @@ pub fn tell(scenes: [Scene]) -> Passage {
     :kept(item, holder) => tell_stranding(item, holder)
     :returned(item, bearer, finder) => tell_return(item, bearer, finder, before)
     :talked_of(a, b) => tell_talk(a, b)
-    :matched(a, b) => tell_match(a, b, before)
+    :matched(a, b) => tell_match(a, b, before, scene.ball.society)
     :quarrelled(a, b) => tell_quarrel(a, b, before)
     :reconciled(a, b) => tell_reconciliation(a, b)
     :departed => Passage { heading: "Midnight: carriages", text: news.departure }
@@ -49,7 +49,7 @@ fn tell_news(dance: Dance, before: Society, after: Society) -> Passage {
       ("Luckily, {a.mention()} and {b.mention()} were not speaking anyway.", :plain)
     :seen_together(a, b) => match (before.terms(a, b), after.terms(a, b)) {
       (:matched, _) => ("{couple(a, b)} were a match already.", :plain)
-      (_, :matched) => ("{couple(a, b)} are a match.", :tender)
+      (_, :matched) => (announce_match(a, b, before, after), :tender)
       (:civil, :talked_of) => ("{couple(a, b)} are talked of, but no more.", :tender)
       else => ("Thanks to you, nothing comes of it.", :warm)
     }
@@ -113,7 +113,7 @@ fn tell_talk(a: Guest, b: Guest) -> Passage {
   }
 }
 
-fn tell_match(a: Guest, b: Guest, before: Society) -> Passage {
+fn tell_match(a: Guest, b: Guest, before: Society, after: Society) -> Passage {
   evidence = if before.terms(a, b) == :talked_of {
     "That is the second time that {a.mention()} and {b.mention()} have been seen together."
   } else {
@@ -123,9 +123,17 @@ fn tell_match(a: Guest, b: Guest, before: Society) -> Passage {
   Passage {
     heading: "There can be only one explanation",
     text: "{evidence} They try to say whose it is, but cannot be heard for the congratulations.",
-    upshot: "{couple(a, b)} are a match.",
+    upshot: announce_match(a, b, before, after),
     tone: :tender,
   }
+}
+
+fn announce_match(a: Guest, b: Guest, before: Society, after: Society) -> Text {
+  banns = "{couple(a, b)} are a match."
+  ended = ended_talk(before, after).map(((c, d)) => "of {c.mention()} and {d.mention()}")
+  first = ended.first() else return banns
+  rest = if ended.size > 1 { ", and so has that {ended[1..].join(", and ")}" } else { "" }
+  "{banns} The talk {first} has ended{rest}."
 }
 
 fn tell_quarrel(offender: Guest, offended: Guest, before: Society) -> Passage {

@@ -1,6 +1,7 @@
 import ../rules/evening { Evening, Move }
 import ../rules/ball { Event }
 import ../rules/programme { Room }
+import ../rules/society { Terms }
 
 fn passages(moves: [Move]) -> List<Passage> {
   scenes = Evening.after(moves).scenes
@@ -50,6 +51,21 @@ test "the Waltz is told as it turns out" {
   expect waltz_after([:sit_out, :drop(:fan, :card_room)]) == "Thanks to you, nothing comes of it."
   expect waltz_after([:sit_out, :drop(:fan, :card_room), :sit_out, :drop(:book, :ballroom)])
     == "Lord Dither and Miss Pounce are talked of, but no more."
+}
+
+test "a match names each pair whose talk it ends" {
+  expect upshots([:drop(:handkerchief, :pump_room)])[4]
+    == "Mrs Vapour and Dr Bolus are a match. The talk of the Captain and Mrs Vapour has ended."
+  expect upshots([:drop(:handkerchief, :ballroom), :drop(:handkerchief, :ballroom)]).has(
+    "The Captain and Lord Dither are a match. The talk of Lord Dither and Miss Pounce has ended, "
+      + "and so has that of the Captain and Mrs Vapour."
+  )
+  expect waltz_after([:drop(:handkerchief, :ballroom), :drop(:book, :orangery)])
+    == "Lord Dither and Miss Pounce are a match. The talk of Miss Pounce and Miss Flint has ended."
+}
+
+test "a match that ends no other talk says nothing of it" {
+  expect upshots([:drop(:book, :tea_room)])[5] == "Lord Dither and Miss Pounce are a match."
 }
 
 test "the bearer speaks, and the finder is presented" {
@@ -114,6 +130,42 @@ test "every scene of any evening is told truly" (drops: [(Item, Room); 8]) {
       }
       else => {}
     }
+  }
+}
+
+// The words that have to follow a pair's names, when their terms change like this.
+table news_of(before: Terms, after: Terms) -> Str {
+  :strangers  | :civil      => "are now on speaking terms"
+  :quarrelled | :civil      => "are speaking again"
+  _           | :quarrelled => "are no longer speaking"
+  _           | :talked_of  => "are talked of"
+  _           | :matched    => "are a match"
+  _           | _           => "can't come to this"
+}
+
+test "how two guests stand changes only in a scene that says so" (drops: [(Item, Room); 8]) {
+  scenes = Evening.after(drops.map(((item, room)) => Move.drop(item, room))).scenes
+  for at in 1..scenes.size {
+    upshot = tell(scenes[..at + 1]).upshot
+    (_, gossip) = upshot.cut_text("The talk ")
+    var talk_ended = 0
+    for rank, a in Guest.all {
+      for b in Guest.all[rank + 1..] {
+        (were, are) = (scenes[at - 1].ball.society.terms(a, b), scenes[at].ball.society.terms(a, b))
+        if were == are { continue }
+        if (were, are) == (:talked_of, :civil) {
+          expect gossip is some(words) and words.contains("of {a.mention()} and {b.mention()}")
+          talk_ended += 1
+        } else {
+          expect [couple(a, b), couple(b, a)].any(
+            names => upshot.starts_with("{names} {news_of(were, are)}")
+          )
+        }
+      }
+    }
+
+    expect gossip.map(words => words.split_text("of ").list().size - 1)
+      == if talk_ended > 0 { some(talk_ended) } else { none }
   }
 }
 

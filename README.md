@@ -27,7 +27,8 @@ both are unattached. So a match, by a pass or by the news, ends every other rumo
 partner. Those pairs are left on speaking terms, and the match's scene names each of them. Breaking
 the match doesn't bring the talk back.
 
-A saved evening is its moves, so one that was saved under an earlier rule is played by today's.
+A saved evening is its moves, so one that was saved under an earlier rule is played by today's. If
+that adds a scene or two, it opens that many scenes back.
 
 These are **proved**, of every scene of an evening, whatever moves you make:
 

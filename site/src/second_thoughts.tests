@@ -1,4 +1,4 @@
-import test_tabs { BrowserTab, css, open_tab }
+import test_tabs { BrowserTab, css, open_tab, role }
 import ./rules/evening { Move }
 import ./rules/progress { Progress }
 import ./steps {
@@ -149,6 +149,35 @@ test "a save as the first version wrote it opens at the same scene" {
   tab.store(:local, "evening", `{"moves":["sit_out",{"drop":["fan","ballroom"]}],"scenes_read":3}`)
   tab.reload()
   expect tab.is_visible("Captain Rakewell finds your fan")
+}
+
+// The handkerchief makes a match, and the fan breaks it off.
+const broken_match = `{"drop":["handkerchief","pump_room"]},{"drop":["fan","pump_room"]}`
+
+fn open_old_save(moves: Str, scenes_read: Int) -> BrowserTab {
+  tab = arrive()
+  tab.store(:local, "evening", `{"moves":[` + moves + `],"scenes_read":` + "{scenes_read}" + `}`)
+  tab.reload()
+  tab
+}
+
+test "a save from before a match ended the gossip is played by the new rule" {
+  tab = open_old_save(broken_match + `,{"drop":["fan","tea_room"]}`, 20)
+  expect tab.texts(css("[aria-current=step] span")) == ["Reel"] and tab.is_visible("Let it fall")
+  expect tab.is_visible(role(:img, "Captain Rakewell and Mrs Vapour: talked of"))
+  tab.click("Undo")
+  expect tab.texts(css("[aria-current=step] span")) == ["Cotillion"]
+  expect tab.is_visible(role(:img, "Captain Rakewell and Mrs Vapour: speaking"))
+}
+
+test "if the new rule gives that save one more scene, it opens one scene back with every move" {
+  tab = open_old_save(
+    broken_match + `,{"drop":["book","tea_room"]},{"drop":["book","pump_room"]}`,
+    24,
+  )
+  expect tab.is_visible("10.00: the Interval")
+  tab.click("Go on")
+  expect tab.is_visible("Let it fall") and saved_progress(tab)?.moves.size == 4
 }
 
 test "a save that can't be read starts a new evening" {

@@ -1,26 +1,18 @@
 // Reads the page back, and compares it with the ball that it's meant to show.
-import test_tabs { BrowserTab, css, open_blank_tab }
+import test_tabs { BrowserTab, css }
 import ./art/looks { look_of }
 import ./rules/ball { Item }
 import ./rules/evening { Move }
 import ./rules/guests { Guest }
 import ./rules/opinions { friends, opinion_held }
 import ./rules/programme { Room }
-import ./rules/progress { Progress }
 import ./rules/society { Terms }
-import ./steps { arrive, play, progress_after, resume }
+import ./steps { arrive, open_at, play, progress_after }
 import ./story/sketches { sketch }
 import ./story/telling { couple }
 import ./rules/commissions
 
 with test_tabs
-
-fn open_at(progress: Progress) -> BrowserTab {
-  tab = open_blank_tab()
-  resume(tab, progress)
-  tab.visit("/")
-  tab
-}
 
 fn as_moves(drops: [(Item, Room)]) -> List<Move> {
   drops.map(((item, room)) => Move.drop(item, room))
@@ -31,7 +23,12 @@ const captions: List<(Terms, Text)> = [
   (:matched, "a match"),
 ]
 
-test "the chart shows any scene truly" (drops: [(Item, Room); 8], dances: u8, unread: u8) {
+test "the chart and the who's who show any scene truly" (
+  drops: [(Item, Room); 8],
+  dances: u8,
+  unread: u8,
+  subject: Guest,
+) {
   progress = progress_after(as_moves(drops[..dances % 8 + 1]), unread: unread % 8 + 1)
   ball = progress.evening().scenes[progress.scenes_read].ball
   tab = open_at(progress)
@@ -53,6 +50,13 @@ test "the chart shows any scene truly" (drops: [(Item, Room); 8], dances: u8, un
   for item, errand in ball.errands {
     expect tab.count(css(".token[aria-label='{errand.holder.title} has your {item.name}']")) == 1
   }
+
+  tab.click("Look up {subject.mention()}")
+  entry = tab.texts(css(".attachment"))[0]
+  expect entry.starts_with("Unattached") == ball.society.is_unattached(subject)
+  expect (entry == "Not to be matched.") == not subject.is_single
+  expect names(other => entry.contains(other.mention()))
+    == names(other => ball.society.terms(subject, other) is :talked_of | :matched)
 }
 
 fn names(is_wanted: fn(Guest) -> Bool) -> List<Text> {

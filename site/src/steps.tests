@@ -1,6 +1,6 @@
 // Steps that the page tests share.
 import json
-import test_tabs { BrowserTab, css, open_tab }
+import test_tabs { BrowserTab, css, open_blank_tab, open_tab }
 import ./rules/evening { Move }
 import ./rules/progress { Progress }
 
@@ -48,6 +48,14 @@ pub fn progress_after(moves: [Move], unread: Int = 0) -> Progress {
 // Saves as another tab does, so that this one takes up the evening from there.
 pub fn resume(tab: BrowserTab, progress: Progress) {
   tab.store(:local, "evening", json.encode(progress))
+}
+
+// Opens the page partway through an evening.
+pub fn open_at(progress: Progress) -> BrowserTab {
+  tab = open_blank_tab()
+  resume(tab, progress)
+  tab.visit("/")
+  tab
 }
 
 // Saves as another tab does while this one is frozen, or is in the back/forward cache.

@@ -9,6 +9,8 @@ pub table Terms | are_speaking: Bool {
   matched       | true
 }
 
+pub type Attachment = unattached(talked_of_with: List<Guest>) | matched(Guest) | not_to_be_matched
+
 pub type Society { ties: Map<(Guest, Guest), Terms>, pub readonly acquaintances: Set<Guest> }
   claim every key, _ in @ties { Int(key.0) <= Int(key.1) }
   // Nobody is promised to two people at once.
@@ -70,6 +72,23 @@ pub fn Society.is_unattached(self, guest: Guest) -> Bool {
   claim result == (guest.is_single and every other: Guest { @terms(guest, other) != :matched })
 
   guest.is_single and Guest.all.all(other => @terms(guest, other) != :matched)
+}
+
+pub fn Society.attachment(self, guest: Guest) -> Attachment {
+  claim match result {
+    :unattached(others) => @is_unattached(guest) and every other: Guest {
+      others.has(other) == (@terms(guest, other) == :talked_of)
+    }
+    :matched(partner) => @terms(guest, partner) == :matched
+    :not_to_be_matched => not guest.is_single
+  }
+
+  if not guest.is_single { return :not_to_be_matched }
+  if Guest.all.first_where(other => @terms(guest, other) == :matched) is some(partner) {
+    return :matched(partner)
+  }
+
+  :unattached(Guest.all.filter(other => @terms(guest, other) == :talked_of))
 }
 
 // Every pair who are on these terms, once each, with the higher rank first.

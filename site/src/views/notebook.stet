@@ -7,6 +7,7 @@ import ../rules/commissions { Commission }
 import ../rules/evening { Evening, Scene }
 import ../rules/guests { Guest }
 import ../rules/opinions { friends, opinion_held }
+import ../rules/society { Attachment }
 import ../session
 import ../story/sketches { sketch }
 import ../story/telling { tell }
@@ -72,11 +73,37 @@ view Entry(ball: Ball, guest: Guest) {
     <div>
       <h3>{guest.title}</h3>
       <p>{sketch(guest)}</p>
+      <p>
+        <span class="rank">"{ordinals[Int(guest)]} in precedence."</span>
+        " "
+        <span class="attachment">{describe(ball.society.attachment(guest))}</span>
+      </p>
       <p class="upshot">{standing(ball, guest)}</p>
       <p class="chances">{chances(session.evening, guest)}</p>
       <p class="aside">"Choose any portrait on the chart to look someone up."</p>
     </div>
   </div>
+}
+
+const ordinals: List<Text> = [
+  "First", "Second", "Third", "Fourth", "Fifth", "Sixth", "Seventh", "Eighth", "Ninth", "Tenth",
+  "Eleventh", "Twelfth", "Thirteenth", "Fourteenth",
+]
+
+fn describe(attachment: Attachment) -> Text {
+  match attachment {
+    :unattached(others) if others.is_empty() => "Unattached."
+    :unattached(others) => "Unattached, and talked of with {mention_all(others)}."
+    :matched(partner) => "Matched with {partner.mention()}."
+    :not_to_be_matched => "Not to be matched."
+  }
+}
+
+fn mention_all(company: [Guest]) -> Text {
+  require not company.is_empty()
+
+  (names, last) = (company.map(guest => guest.mention()), company.size - 1)
+  if last == 0 { names[0] } else { "{names[..last].join(", ")} and {names[last]}" }
 }
 
 fn standing(ball: Ball, guest: Guest) -> Text {

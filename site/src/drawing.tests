@@ -7,7 +7,7 @@ import ./rules/guests { Guest }
 import ./rules/opinions { friends, opinion_held }
 import ./rules/programme { Room }
 import ./rules/society { Terms }
-import ./steps { arrive, open_at, play, progress_after }
+import ./steps { arrive, marked_unattached, open_at, play, progress_after }
 import ./story/sketches { sketch }
 import ./story/telling { couple }
 import ./rules/commissions
@@ -46,6 +46,7 @@ test "the chart and the who's who show any scene truly" (
     == names(guest => opinion_held(ball, guest)?.is_warm == true)
   expect tab.texts(css(".sitter:has(.cold)"))
     == names(guest => opinion_held(ball, guest)?.is_warm == false)
+  expect marked_unattached(tab) == Guest.all.filter(guest => ball.society.is_unattached(guest))
   expect tab.count(css(".token")) == ball.errands.size
   for item, errand in ball.errands {
     expect tab.count(css(".token[aria-label='{errand.holder.title} has your {item.name}']")) == 1
@@ -92,6 +93,7 @@ test "the legend names each mark, and a good opinion is the one with a plus" {
     expect tab.texts(css(".legend li:has(.terms-{terms.name})")) == [caption]
   }
 
+  expect tab.texts(css(".legend li:has(.lozenge)")) == ["unattached"]
   expect tab.texts(css(".legend li:has(.warm)")) == ["thinks well of you"]
   expect tab.texts(css(".legend li:has(.cold)")) == ["does not"]
   expect tab.attribute(css(".legend .warm path"), "d") == "M-4 0H4M0 -4V4"

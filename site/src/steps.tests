@@ -2,6 +2,7 @@
 import json
 import test_tabs { BrowserTab, css, open_blank_tab, open_tab }
 import ./rules/evening { Move }
+import ./rules/guests { Guest }
 import ./rules/progress { Progress }
 
 // Opens the page, and gets as far as the first move.
@@ -70,4 +71,9 @@ pub fn saved_progress(tab: BrowserTab) -> Progress? {
 // A target for each button that can be pressed now.
 pub fn buttons(tab: BrowserTab) -> List<Text> {
   tab.texts(css("button:enabled")).map(text => css("button", text: text))
+}
+
+// The guests who have a lozenge on the chart, by what a screen reader is told of it.
+pub fn marked_unattached(tab: BrowserTab) -> List<Guest> {
+  Guest.all.filter(guest => tab.count(css("[role=img][aria-label='{guest.title} is unattached'] .lozenge")) > 0)
 }

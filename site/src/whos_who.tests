@@ -1,6 +1,10 @@
 // What the page says of each guest's rank, and of who can be matched.
-import test_tabs { BrowserTab, css }
-import ./steps { arrive, let_fall, open_at, play, progress_after, sit_out }
+import test_tabs { BrowserTab, css, role }
+import ./rules/evening { Move }
+import ./rules/guests { Guest }
+import ./steps {
+  arrive, let_fall, marked_unattached, open_at, play, progress_after, resume, sit_out,
+}
 
 with test_tabs
 
@@ -66,4 +70,72 @@ test "an entry can name three rumours" {
   ]))
   expect attachment_of(tab, "the Captain")
     == "Unattached, and talked of with Lord Dither, Mrs Vapour and Miss Wren."
+}
+
+const singles: List<Guest> = [
+  :dither, :captain, :miss_pounce, :doctor, :vapour, :lamb, :gloam, :flint, :wren,
+]
+
+test "the chart's marks follow the scene that's showing" {
+  tab = arrive()
+  expect marked_unattached(tab) == singles
+  let_fall(tab, "Handkerchief", "Pump Room")
+  tab.click("Go on")
+  expect marked_unattached(tab) == singles
+  expect tab.is_visible(role(:img, "Captain Rakewell and Mrs Vapour: talked of"))
+  tab.click("Go on")
+  expect tab.has_text(css(".narration"), "The talk of the Captain and Mrs Vapour has ended.")
+  expect marked_unattached(tab) == [:dither, :captain, :miss_pounce, :lamb, :gloam, :flint, :wren]
+  expect tab.is_visible(role(:img, "Captain Rakewell and Mrs Vapour: speaking"))
+  expect tab.is_visible(role(:img, "Lord Dither and Miss Pounce: talked of"))
+  tab.click("Undo")
+  expect marked_unattached(tab) == singles
+  expect tab.is_visible(role(:img, "Captain Rakewell and Mrs Vapour: talked of"))
+}
+
+test "a broken match brings back the marks, and not the talk" {
+  tab = open_at(progress_after([:drop(:handkerchief, :pump_room), :drop(:fan, :pump_room)]))
+  expect marked_unattached(tab) == singles
+  expect tab.is_visible(role(:img, "Captain Rakewell and Mrs Vapour: speaking"))
+}
+
+test "a portrait is described by its mark, for as long as it has one" {
+  tab = arrive()
+  mark = tab.attribute("Look up Mrs Vapour", "aria-describedby") else panic("no description")
+  expect tab.name_of(css("#{mark}")) == "Mrs Vapour is unattached"
+  play(tab, "Handkerchief", "Pump Room")
+  expect tab.attribute("Look up Mrs Vapour", "aria-describedby") is none
+}
+
+test "each mark is on its guest's portrait, and on no other" {
+  tab = arrive()
+  portraits = tab.bounding_boxes(css(".sitter .frame"))
+  for guest in singles {
+    mark = tab.bounding_box(role(:img, "{guest.title} is unattached"))
+    expect Guest.all.filter(other => portraits[Int(other)].overlaps(mark)) == [guest]
+  }
+}
+
+test "no mark covers a name, a seal, a belonging or a heart, on a desktop or a phone" {
+  set_time_limit(120s)
+
+  // Each belonging goes through unattached hands, and leaves a seal there.
+  moves: List<Move> = [
+    :drop(:book, :tea_room), :drop(:fan, :orangery), :drop(:book, :tea_room),
+    :drop(:book, :pump_room), :drop(:handkerchief, :tea_room),
+  ]
+  tab = arrive()
+  tab.set_reduced_motion(true)
+  tab.resize(each(320, 390, 1440), 900)
+  for made in 1..=moves.size {
+    resume(tab, progress_after(moves[..made], unread: 99))
+    while tab.is_visible("Go on") {
+      others = tab.bounding_boxes(css(".sitter text, .sitter .seal, .token, .tie path"))
+      for mark in tab.bounding_boxes(css(".unattached")) {
+        expect others.filter(other => other.overlaps(mark)) == []
+      }
+
+      tab.click("Go on")
+    }
+  }
 }

@@ -34,6 +34,9 @@ line, path { stroke: currentColor; stroke-width: 2; stroke-linecap: round; }
 .seal.warm { fill: var(--leaf); }
 .seal.cold { fill: var(--frost); }
 
+.unattached { pointer-events: none; }
+.lozenge { fill: var(--ink); stroke: var(--paper); stroke-width: 1.5; }
+
 .legend {
   display: flex;
   flex-wrap: wrap;

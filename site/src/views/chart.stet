@@ -56,7 +56,10 @@ pub view Chart(ball: Ball) {
           </g>
         }
       }
-      for guest in Guest.all { <Sitter ball={ball} guest={guest}/> }
+      for guest in Guest.all {
+        <Sitter ball={ball} guest={guest}/>
+        if ball.society.is_unattached(guest) { <Unattached guest={guest}/> }
+      }
       for item in Item.all {
         if ball.errands.get(item) is some(errand) { <Token item={item} holder={errand.holder}/> }
       }
@@ -109,6 +112,7 @@ view Sitter(ball: Ball, guest: Guest) {
     role="button"
     tabindex="0"
     aria-label="Look up {guest.mention()}"
+    aria-describedby={if ball.society.is_unattached(guest) { "unattached-{guest.name}" } else { none }}
     on.click={notebook.look_up(guest)}
     on.keydown.enter={notebook.look_up(guest)}
     on.keydown.space.prevent={notebook.look_up(guest)}
@@ -122,6 +126,24 @@ view Sitter(ball: Ball, guest: Guest) {
     }
   </g>
 }
+
+// This isn't in the Sitter, since a screen reader skips what's inside a button. It has the one
+// corner of the portrait that's clear of the name, the seal and the belongings.
+view Unattached(guest: Guest) {
+  (x, y) = position(guest)
+
+  <g
+    class="unattached"
+    id="unattached-{guest.name}"
+    transform="translate({x + 24} {y + 17})"
+    role="img"
+    aria-label="{guest.title} is unattached"
+  >
+    <Lozenge/>
+  </g>
+}
+
+view Lozenge() { <path class="lozenge" d="M0 -11L8.5 0L0 11L-8.5 0Z"/> }
 
 view Seal(is_warm: Bool) {
   <g class="seal" class.warm={is_warm} class.cold={not is_warm}>
@@ -140,6 +162,10 @@ view Legend() {
         {describe(terms)}
       </li>
     }
+    <li>
+      <svg viewBox="-12 -12 24 24" aria-hidden="true"><Lozenge/></svg>
+      "unattached"
+    </li>
     <li>
       <svg viewBox="-10 -10 20 20" aria-hidden="true"><ellipse class="gilt" rx="6.5" ry="8"/></svg>
       "may address you"

@@ -219,7 +219,7 @@ test "reading the rules doesn't disturb a move that's half made" {
   tab = arrive()
   tab.click("Terrace")
   tab.click("Rules")
-  expect tab.count(css("dialog li")) == 9
+  expect tab.count(css("dialog ol:not(.precedence) li")) == 9
   tab.click("Quite so")
   expect tab.count(css("dialog li")) == 0 and tab.is_visible("Mr Gloam would find it")
 }

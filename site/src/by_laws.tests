@@ -16,7 +16,7 @@ fn left_edges(tab: BrowserTab, selector: Str) -> List<F64> {
 }
 
 test "on a phone, the by-laws all start at the same left edge" {
-  edges = left_edges(open_rules(390), ".by-laws li span")
+  edges = left_edges(open_rules(390), ".by-laws ol:not(.precedence) span")
   expect edges == List.filled(edges.size, edges[0])
 }
 
@@ -34,4 +34,22 @@ test "at any width, every entry in the Rules starts beside its numeral" {
 test "the by-laws say that a match ends the gossip" {
   expect open_rules(1440)
     .has_text(css(".by-laws"), "a match shall end all other talk of either party")
+}
+
+test "the Rules give the whole order of precedence" {
+  expect open_rules(1440).texts(css("ol.precedence li")) == [
+    "The Duchess of Quell", "Lord Dither", "Lady Pounce", "Admiral Broadside", "Mrs Broadside",
+    "Captain Rakewell", "Miss Pounce", "Dr Bolus", "Mrs Vapour", "Mr Lamb", "Mr Gloam",
+    "Miss Flint", "Miss Wren", "Mr Usher",
+  ]
+}
+
+test "at any width, the Rules can be read without scrolling sideways" {
+  tab = open_rules(widths[0])
+  for width in widths {
+    tab.resize(width, 800)
+    sheet = tab.bounding_box(css(".by-laws"))
+    expect sheet.x >= 0.0 and sheet.x + sheet.width <= F64(width)
+    expect not tab.overflows_horizontally(css(".by-laws, .precedence"))
+  }
 }

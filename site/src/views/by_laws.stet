@@ -1,5 +1,6 @@
 // The rules of the game, as Mr Usher has posted them in the vestibule.
 import widgets/dialog
+import ../rules/guests { Guest }
 
 const by_laws: List<Text> = [
   """
@@ -45,6 +46,10 @@ pub view ByLaws(on.close) {
     <ol>
       // The span hugs the words, so a test can see where they start.
       for by_law in by_laws { <li><span>{by_law}</span></li> }
+    </ol>
+    <h2>"Order of precedence"</h2>
+    <ol class="precedence">
+      for guest in Guest.all { <li><span>{guest.title}</span></li> }
     </ol>
     <button class="primary" on.click={on.close()}>"Quite so"</button>
   </dialog.Dialog>

@@ -75,5 +75,7 @@ pub fn buttons(tab: BrowserTab) -> List<Text> {
 
 // The guests who have a lozenge on the chart, by what a screen reader is told of it.
 pub fn marked_unattached(tab: BrowserTab) -> List<Guest> {
-  Guest.all.filter(guest => tab.count(css("[role=img][aria-label='{guest.title} is unattached'] .lozenge")) > 0)
+  Guest.all.filter(
+    guest => tab.count(css("[role=img][aria-label='{guest.title} is unattached'] .lozenge")) > 0
+  )
 }

@@ -4,6 +4,7 @@ import ./ball { Item }
 import ./evening { Evening, scene_is_proper }
 import ./guests { Guest }
 import ./programme { Dance, are_old_acquaintances }
+import ./society { ended_talk, terms_are_mutual }
 
 // Nobody is handed a thing by someone whom the programme hasn't introduced to them by then.
 pub proof fn nobody_is_accosted(evening: Evening, at: Int) {
@@ -64,4 +65,47 @@ pub proof fn nothing_comes_home_by_itself(evening: Evening, at: Int, item: Item)
     scene.event == :returned(item, errand.holder, errand.finder)
       and (errand.holder == :usher or before.society.acquaintances.has(errand.holder))
   }
+}
+
+// No heart on the chart promises a match that can't be made.
+pub proof fn no_rumour_is_hopeless(evening: Evening, at: Int, a: Guest, b: Guest) {
+  require 0 <= at < evening.scenes.size
+
+  spec society = evening.scenes[at].ball.society
+  claim if society.terms(a, b) == :talked_of {
+    a != b and society.is_unattached(a) and society.is_unattached(b)
+  }
+
+  terms_are_mutual(society, a, b)
+}
+
+// Nobody is matched who wasn't unattached in the scene before.
+pub proof fn only_the_unattached_are_matched(evening: Evening, at: Int, a: Guest, b: Guest) {
+  require 0 < at < evening.scenes.size
+
+  spec before = evening.scenes[at - 1].ball.society
+  spec after = evening.scenes[at].ball.society
+  claim if after.terms(a, b) == :matched and before.terms(a, b) != :matched {
+    before.is_unattached(a) and before.is_unattached(b)
+  }
+
+  scene_is_proper(evening, at)
+}
+
+// Nothing changes behind your back. Two guests' terms change only in a scene that's about them
+// both, or in one that matches one of them and has them among the talk that it ends.
+pub proof fn no_change_goes_untold(evening: Evening, at: Int, a: Guest, b: Guest) {
+  require 0 < at < evening.scenes.size and Int(a) < Int(b)
+
+  spec before = evening.scenes[at - 1].ball.society
+  spec after = evening.scenes[at].ball.society
+  spec cast = evening.scenes[at].event.cast()
+  claim if after.terms(a, b) != before.terms(a, b) and not (cast.has(a) and cast.has(b)) {
+    ended_talk(before, after).has((a, b))
+      and (cast.has(a) or cast.has(b))
+      and before.terms(cast[0], cast[1]) != :matched
+      and after.terms(cast[0], cast[1]) == :matched
+  }
+
+  scene_is_proper(evening, at)
 }

@@ -1,9 +1,9 @@
 // The ball at one instant, and the single steps by which it changes.
 import ./chain { shortest_chain }
-import ./etiquette { is_proper }
+import ./etiquette { is_proper, may_court }
 import ./guests { Guest }
 import ./programme { Dance, Room }
-import ./society { Society }
+import ./society { Society, has_same_ways }
 
 pub table Item | title: Str {
   handkerchief | "Handkerchief"
@@ -132,7 +132,13 @@ pub fn Ball.gossip(edit self, item: Item, from: Guest, to: Guest) -> Event? {
     none => identical(self, old self)
   }
 
-  claim leaves_your_affairs_alone(old self, self)
+  claim (result is none) == not may_court(old @society, from, to)
+  claim if result is some(talk) {
+    (talk == :matched(from, to))
+      == (item == :handkerchief or old @society.terms(from, to) == :talked_of)
+  }
+
+  claim leaves_your_affairs_alone(old self, self) and has_same_ways(@society, old @society)
 
   before = @society.terms(from, to)
   @society.see_together(from, to, has_token: item == :handkerchief)

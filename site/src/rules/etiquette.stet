@@ -4,7 +4,7 @@ import ./ball { Ball, Errand, Event, Item }
 import ./chain { has_no_chain, is_next_on_shortest_chain }
 import ./guests { Guest }
 import ./programme { Dance, company }
-import ./society { Society, has_same_terms, puts_on_terms, terms_once_seen }
+import ./society { Society, has_same_terms, makes_match, puts_on_terms, sees_together }
 
 pub spec fn is_proper(before: Ball, event: Event, after: Ball) -> Bool {
   opaque
@@ -71,11 +71,10 @@ spec fn changes_terms_properly(before: Society, event: Event, after: Society) ->
       :quarrelled(a, b) if before.terms(a, b) != :strangers =>
         puts_on_terms(before, after, a, b, :quarrelled)
       :introduced(_, _) | :quarrelled(_, _) => has_same_terms(before, after)
-      :seen_together(a, b) =>
-        puts_on_terms(before, after, a, b, terms_once_seen(before, a, b, false))
+      :seen_together(a, b) => sees_together(before, after, a, b, false)
     }
     :talked_of(a, b) => may_court(before, a, b) and puts_on_terms(before, after, a, b, :talked_of)
-    :matched(a, b) => may_court(before, a, b) and puts_on_terms(before, after, a, b, :matched)
+    :matched(a, b) => may_court(before, a, b) and makes_match(before, after, a, b)
     :quarrelled(a, b) =>
       before.are_speaking(a, b) and puts_on_terms(before, after, a, b, :quarrelled)
     :reconciled(a, b) =>
@@ -84,7 +83,7 @@ spec fn changes_terms_properly(before: Society, event: Event, after: Society) ->
   }
 }
 
-spec fn may_court(society: Society, a: Guest, b: Guest) -> Bool {
+pub spec fn may_court(society: Society, a: Guest, b: Guest) -> Bool {
   a != b and society.are_speaking(a, b) and society.is_unattached(a) and society.is_unattached(b)
 }
 

@@ -249,13 +249,17 @@ fn Turn.send_back(edit self, item: Item) {
     spec before = @ball.society
     step = @ball.carry(item)
     record(edit @scenes, step, @ball)
+    prove leads_to(@start, @scenes, @ball)
     :passed(_, from, to) = step else return
     if item == :fan and from == finder {
       record(edit @scenes, @ball.quarrel(from, to), @ball)
+      prove leads_to(@start, @scenes, @ball)
     } else if @ball.gossip(item, from, to) is some(talk) {
       record(edit @scenes, talk, @ball)
+      prove leads_to(@start, @scenes, @ball)
     }
 
+    prove owes_no_scene(@scenes, @ball)
     proof opens_no_way(before, @ball.society)
     proof gets_nearer(before, @ball.society, from, to, hands)
     spec hands -= 1

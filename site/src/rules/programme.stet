@@ -1,7 +1,7 @@
 // What would happen if you'd stayed at home: who knows whom, where they stand during each dance,
 // and the one piece of news that each dance brings.
 import ./guests { Guest }
-import ./society { Society }
+import ./society { Society, has_same_introductions }
 
 pub table Room | title: Str  | place: Str {
   card_room    | "Card Room" | "in the Card Room"
@@ -43,11 +43,19 @@ pub fn society_on_arrival() -> Society {
   claim has_only_old_ties(result)
 
   var society = introduce_all(old_acquaintances)
+  spec introduced = society
   society.quarrel(:admiral, :mrs_broadside)
   society.quarrel(:doctor, :flint)
   society.see_together(:dither, :miss_pounce)
   society.see_together(:captain, :vapour)
+  proof stays_introduced(introduced, society, old_acquaintances)
   society
+}
+
+// This is said of any list, which spares the prover going through the real one.
+proof fn stays_introduced(before: Society, after: Society, pairs: [(Guest, Guest)]) {
+  require has_introduced_only(before, pairs) and has_same_introductions(after, before)
+  claim has_introduced_only(after, pairs)
 }
 
 fn introduce_all(pairs: [(Guest, Guest)]) -> Society {

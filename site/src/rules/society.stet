@@ -27,14 +27,19 @@ pub type Society { ties: Map<(Guest, Guest), Terms>, pub readonly acquaintances:
       if @terms(a, b) == :matched { a != b and a.is_single and b.is_single }
     }
   }
-  // Two guests are talked of only while both are unattached.
-  claim every a: Guest {
+  claim @talks_only_of_the_unattached()
+
+// Terms are mutual, so this says as much of b as of a.
+spec fn Society.talks_only_of_the_unattached(self) -> Bool {
+  opaque
+  every a: Guest {
     every b: Guest {
       every c: Guest {
         if @terms(a, b) == :talked_of { a != b and a.is_single and @terms(a, c) != :matched }
       }
     }
   }
+}
 
 pub fn Society.new() -> Society {
   claim result.acquaintances.size == 0
@@ -76,9 +81,8 @@ pub fn Society.is_unattached(self, guest: Guest) -> Bool {
 
 pub fn Society.attachment(self, guest: Guest) -> Attachment {
   claim match result {
-    :unattached(others) => @is_unattached(guest) and every other: Guest {
-      others.has(other) == (@terms(guest, other) == :talked_of)
-    }
+    :unattached(others) => @is_unattached(guest)
+      and every other: Guest { others.has(other) == (@terms(guest, other) == :talked_of) }
     :matched(partner) => @terms(guest, partner) == :matched
     :not_to_be_matched => not guest.is_single
   }
@@ -148,8 +152,8 @@ pub fn Society.reconcile(edit self, a: Guest, b: Guest) {
 // Two unattached people who are seen together once are talked of, and twice is a match. If a love
 // token passes between them, once is enough. A match ends all other talk of either of them.
 pub fn Society.see_together(edit self, a: Guest, b: Guest, has_token: Bool = false) {
-  claim puts_on_terms(old self, self, a, b, terms_once_seen(old self, a, b, has_token))
-  claim has_same_introductions(self, old self)
+  claim sees_together(old self, self, a, b, has_token)
+  claim has_same_introductions(self, old self) and has_same_ways(self, old self)
 
   if a == b or not (@are_speaking(a, b) and @is_unattached(a) and @is_unattached(b)) { return }
   if not has_token and @terms(a, b) == :civil {
@@ -157,24 +161,53 @@ pub fn Society.see_together(edit self, a: Guest, b: Guest, has_token: Bool = fal
     return
   }
 
-  for (c, d), edit terms in @ties {
-    if terms == :talked_of and (c == a or c == b or d == a or d == b) { terms = :civil }
+  @end_talk_of(a)
+  @end_talk_of(b)
+  spec hushed = self
+  prove every c: Guest {
+    every d: Guest {
+      were = (old self).terms(c, d)
+      @terms(c, d)
+        == if were == :talked_of and (c == a or c == b or d == a or d == b) { :civil } else { were }
+    }
   }
 
+  prove @is_unattached(a) and @is_unattached(b)
   @ties[pair(a, b)] = :matched
+  prove puts_on_terms(hushed, self, a, b, :matched)
+  prove makes_match(old self, self, a, b)
 }
 
-pub spec fn terms_once_seen(society: Society, a: Guest, b: Guest, has_token: Bool) -> Terms {
-  are_free = a != b and society.is_unattached(a) and society.is_unattached(b)
-  match society.terms(a, b) {
-    :civil if are_free and not has_token => :talked_of
-    :civil | :talked_of if are_free => :matched
-    else => society.terms(a, b)
+fn Society.end_talk_of(edit self, guest: Guest) {
+  claim every a: Guest {
+    every b: Guest {
+      were = (old self).terms(a, b)
+      @terms(a, b) == if were == :talked_of and (a == guest or b == guest) { :civil } else { were }
+    }
+  }
+
+  for (a, b), edit terms in @ties {
+    if terms == :talked_of and (a == guest or b == guest) { terms = :civil }
   }
 }
 
-// These two end up on these terms. If that's a match, anyone else who was talked of with either of
-// them is left on speaking terms. No other pair's terms change.
+pub spec fn sees_together(
+  before: Society,
+  after: Society,
+  a: Guest,
+  b: Guest,
+  has_token: Bool,
+) -> Bool {
+  opaque
+  are_free = a != b and before.is_unattached(a) and before.is_unattached(b)
+  match before.terms(a, b) {
+    :civil if are_free and not has_token => puts_on_terms(before, after, a, b, :talked_of)
+    :civil | :talked_of if are_free => makes_match(before, after, a, b)
+    else => has_same_terms(before, after)
+  }
+}
+
+// These two end up on these terms, and no other pair's change.
 pub spec fn puts_on_terms(
   before: Society,
   after: Society,
@@ -185,11 +218,21 @@ pub spec fn puts_on_terms(
   every c: Guest {
     every d: Guest {
       is_the_pair = (c == a and d == b) or (c == b and d == a)
-      is_rival_talk = before.terms(c, d) == :talked_of and (c == a or c == b or d == a or d == b)
+      after.terms(c, d) == if is_the_pair { terms } else { before.terms(c, d) }
+    }
+  }
+}
+
+// These two end up a match, and anyone else who was talked of with either is left on speaking
+// terms. No other pair's terms change.
+pub spec fn makes_match(before: Society, after: Society, a: Guest, b: Guest) -> Bool {
+  opaque
+  every c: Guest {
+    every d: Guest {
       after.terms(c, d)
-        == if is_the_pair {
-          terms
-        } else if terms == :matched and is_rival_talk {
+        == if (c == a and d == b) or (c == b and d == a) {
+          :matched
+        } else if before.terms(c, d) == :talked_of and (c == a or c == b or d == a or d == b) {
           :civil
         } else {
           before.terms(c, d)
@@ -204,10 +247,17 @@ pub spec fn has_same_terms(one: Society, other: Society) -> Bool {
   }
 }
 
-spec fn has_same_introductions(one: Society, other: Society) -> Bool {
+pub spec fn has_same_introductions(one: Society, other: Society) -> Bool {
   one.acquaintances == other.acquaintances and every a: Guest {
     every b: Guest {
       (one.terms(a, b) == :strangers) == (other.terms(a, b) == :strangers)
     }
+  }
+}
+
+// The same people are speaking, so an item would go by the same way.
+pub spec fn has_same_ways(one: Society, other: Society) -> Bool {
+  every a: Guest {
+    every b: Guest { one.are_speaking(a, b) == other.are_speaking(a, b) }
   }
 }

@@ -112,7 +112,9 @@ view Sitter(ball: Ball, guest: Guest) {
     role="button"
     tabindex="0"
     aria-label="Look up {guest.mention()}"
-    aria-describedby={if ball.society.is_unattached(guest) { "unattached-{guest.name}" } else { none }}
+    aria-describedby={
+      if ball.society.is_unattached(guest) { "unattached-{guest.name}" } else { none }
+    }
     on.click={notebook.look_up(guest)}
     on.keydown.enter={notebook.look_up(guest)}
     on.keydown.space.prevent={notebook.look_up(guest)}

@@ -27,8 +27,8 @@ both are unattached. So a match, by a pass or by the news, ends every other rumo
 partner. Those pairs are left on speaking terms, and the match's scene names each of them. Breaking
 the match doesn't bring the talk back.
 
-A saved evening is its moves, so one that was saved under an earlier rule is played by today's. If
-that adds a scene or two, it opens that many scenes back.
+A saved evening is its moves, so one that was saved under an earlier rule is played by today's.
+Your place in it is a count of scenes, so if it now has more of them, it opens that many earlier.
 
 These are **proved**, of every scene of an evening, whatever moves you make:
 
@@ -49,8 +49,12 @@ These are **proved**, of every scene of an evening, whatever moves you make:
   evening is over after the last.
 - Every carrier judges you by the last thing of yours that came into their hands. Your friends are
   exactly the acquaintances who think well of you.
-- How two guests stand changes only in a scene that says so. Nobody is in two matches at once, and
-  only single guests are matched.
+- How two guests stand changes only in a scene that's about them both, or in one that matches one of
+  them and so ends their talk. That the scene's words say so is only tested.
+- Nobody is in two matches at once, and only those who were unattached are matched.
+- Two guests are talked of only while both are unattached. A match ends every other rumour about
+  either partner, leaves those pairs on speaking terms, and changes nothing else between guests. A
+  quarrel changes only its own pair, so breaking a match brings no talk back.
 - The fan's finder quarrels with the guest who takes it next, if there is one. At any other pass,
   two unattached guests are talked of, and if they already were, or it's the handkerchief, they're a
   match. The book's finder makes up all of their quarrels. Only these and the news change how guests
@@ -65,13 +69,19 @@ These are **only tested**:
 - The item that you've just dropped goes first, and has a scene if it's stranded. This is compared
   with a plain model of the by-laws, on generated evenings.
 - The chain that's forecast before a drop is the one that's taken. Every carrier has a scene, and
-  the words report each step truly. These are tried on generated evenings too.
+  the words report each step truly, naming each pair whose talk has ended and no others. These are
+  tried on generated evenings too.
 - You always have something left to drop. Only the last move can end with all three items out, as
   test/never_empty_handed.stet shows by trying every evening that could differ. So the page never
   shows "You have nothing left to drop", and only the choice of those words is tested.
 - The ball opens with two quarrels and two rumours, and your aunt's commissions are judged rightly.
 - The finder is drawn nearest to you. The house, the chart, the notebook and the newspaper show what
   happened. A guest's entry lists just the chances that you have moves left for.
+- As of the scene that's showing, the chart marks exactly the unattached, and an entry gives the
+  guest's rank, and their partner or their rumours. The answers that the page is given for who is
+  unattached, matched or talked of are proved, and the showing of them is tested.
+- The mark of the unattached doesn't cover a name, a seal or a belonging, in five dances at three
+  widths. The by-laws start beside their numerals and the Rules don't scroll sideways, at nine.
 - The evening is the one that your moves make. It's kept in the browser and shared between its tabs.
   Undo takes back a move, and no single press loses more than that.
 - In a tab that has missed another's changes, a press that would change the evening only brings the

@@ -246,6 +246,7 @@ fn Turn.send_back(edit self, item: Item) {
 
     decreases hands
 
+    // The prover is shown that each scene follows as it's recorded, since all at once is too much.
     spec before = @ball.society
     step = @ball.carry(item)
     record(edit @scenes, step, @ball)

@@ -27,6 +27,7 @@ pub type Society { ties: Map<(Guest, Guest), Terms>, pub readonly acquaintances:
       if @terms(a, b) == :matched { a != b and a.is_single and b.is_single }
     }
   }
+  // Two guests are talked of only while both are unattached.
   claim @talks_only_of_the_unattached()
 
 // Terms are mutual, so this says as much of b as of a.
@@ -163,6 +164,8 @@ pub fn Society.see_together(edit self, a: Guest, b: Guest, has_token: Bool = fal
 
   @end_talk_of(a)
   @end_talk_of(b)
+
+  // Only their own talk has ended, so both are still free to be matched.
   spec hushed = self
   prove every c: Guest {
     every d: Guest {

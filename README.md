@@ -11,6 +11,9 @@ The chart marks the guests who are unattached. Choose a portrait there to learn 
 their rank, whom they're matched or talked of with, and when they'll be placed to find things. The
 Rules give the whole order of precedence.
 
+That's the Assembly. Its paper invites you to a Masquerade a week later, which starts from what you
+did, and for which your aunt writes six new commissions. The two balls make a season.
+
     stet run --watch    # serves the page, and prints its address
     stet test           # some of the page tests need Chromium. --scripts adds half a minute
     stet prove
@@ -27,6 +30,27 @@ both are unattached. So a match, by a pass or by the news, ends every other rumo
 partner. Those pairs are left on speaking terms, and the match's scene names each of them. Breaking
 the match doesn't bring the talk back.
 
+### The Masquerade
+
+- You're masked, and so a stranger again. You tell your costume to one confidant, who is a friend at
+  midnight or Mr Usher, and who is your only acquaintance as it opens. Mr Usher may address you only
+  as an acquaintance.
+- Every pair of guests stands as at midnight, and opinions last until a guest next holds something.
+- An item that's still out stays with its holder until a way opens, and counts as dropped before any
+  at the Masquerade. Its return introduces you to whoever found it at the Assembly.
+- The Minuet has the Assembly's places and no news. The other dances have their own of both.
+- Your aunt's letter follows from the Assembly and the confidant alone. Its six commissions are all
+  different, and her eight moves meet them all. Over random seasons, fewer than 1 in 100 Masquerades
+  meet all six, whether they're played at random or sat out.
+- Its paper tells new matches from those that lasted, names those that are off, and shows both
+  scores. A match that was broken off and made again that night didn't last, so it's with the new.
+- In both papers, your aunt names each commission that you missed, and gives her moves if you ask.
+- Undo before its first move takes back the confidant. "Start again" asks, and goes back to the
+  Assembly's paper. "A new season", in the last paper, asks and clears both balls.
+
+### Saving
+
+The whole season is saved, and a save from before there was a Masquerade opens as an Assembly.
 A saved evening is its moves, so one that was saved under an earlier rule is played by today's.
 Your place in it is a count of scenes, so if it now has more of them, it opens that many earlier.
 

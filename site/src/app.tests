@@ -176,14 +176,14 @@ test "at every scene, an entry offers exactly the drops that you could still mak
   resume(tab, progress_after(moves[..made], unread: 99))
 
   // One of these two had a chance in the dance that you've just used, and the other has one next.
-  guest = programme.finder(Dance.all[each(made - 1, made).clamp(0, 7)], :card_room)
+  guest = programme.finder(:assembly, Dance.all[each(made - 1, made).clamp(0, 7)], :card_room)
   tab.click("Look up {guest.mention()}")
   loop {
     entry = tab.texts(css(".chances"))[0]
     for at, dance in Dance.all {
       for room in Room.all {
         expect entry.contains("{room.place} during the {dance.title}")
-          == (at >= made and programme.finder(dance, room) == guest)
+          == (at >= made and programme.finder(:assembly, dance, room) == guest)
       }
     }
 

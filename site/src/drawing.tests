@@ -111,7 +111,7 @@ test "the room that you choose is marked, and its finder is described" {
   tab = arrive()
   for room in Room.all {
     tab.click(room.title)
-    finder = programme.finder(:minuet, room)
+    finder = programme.finder(:assembly, :minuet, room)
     expect tab.attribute(css(".room[aria-pressed=true]"), "aria-label") == room.title
     expect tab.texts(css(".forecast .sketch")) == [sketch(finder)]
     expect shows_likeness(tab, ".forecast", finder)

@@ -37,7 +37,7 @@ pub live plan: Plan? = if @phase == :choosing
   Plan {
     item,
     room,
-    finder: programme.finder(@evening.ball.dance, room),
+    finder: programme.finder(@evening.ball.occasion(), @evening.ball.dance, room),
     chain: @evening.forecast(item, room),
   }
 } else {
@@ -50,7 +50,7 @@ pub live route: List<Guest> = if @phase == :reading { trail(@scenes) } else { @p
 pub live spotlit: List<Guest> = if @plan is some(plan) {
   [plan.finder]
 } else if @phase == :reading {
-  @scene.event.cast()
+  @scene.event.cast(@scene.ball.occasion())
 } else {
   []
 }

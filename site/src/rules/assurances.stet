@@ -1,9 +1,10 @@
 // What can never go wrong in an evening, said of the whole of it and in a guest's own terms. These
 // don't use the wording in etiquette.stet, so a loophole there would show up here.
-import ./ball { Item }
+import ./ball { Ball, Item }
 import ./evening { Evening, scene_is_proper }
 import ./guests { Guest }
-import ./programme { Dance, are_old_acquaintances }
+import ./occasion { Occasion }
+import ./programme { Dance, are_old_acquaintances, news_of }
 import ./society { ended_talk, terms_are_mutual }
 
 // Nobody is handed a thing by someone whom the programme hasn't introduced to them by then.
@@ -12,7 +13,7 @@ pub proof fn nobody_is_accosted(evening: Evening, at: Int) {
 
   spec scene = evening.scenes[at]
   claim if scene.event is :passed(_, from, to) {
-    have_met(from, to, scene.ball.dance) and scene.ball.society.terms(from, to) != :quarrelled
+    have_met(from, to, scene.ball) and scene.ball.society.terms(from, to) != :quarrelled
   }
 
   if scene.event is :passed(_, from, to) {
@@ -28,7 +29,7 @@ pub proof fn only_the_programme_introduces(evening: Evening, at: Int, a: Guest, 
   require 0 <= at < evening.scenes.size
 
   spec ball = evening.scenes[at].ball
-  claim (ball.society.terms(a, b) != :strangers) == have_met(a, b, ball.dance)
+  claim (ball.society.terms(a, b) != :strangers) == have_met(a, b, ball)
 
   if at > 0 {
     scene_is_proper(evening, at)
@@ -36,9 +37,16 @@ pub proof fn only_the_programme_introduces(evening: Evening, at: Int, a: Guest, 
   }
 }
 
-spec fn have_met(a: Guest, b: Guest, now: Dance) -> Bool {
-  are_old_acquaintances(a, b) or any dance: Dance {
-    Int(dance) <= Int(now) and (dance.news == :introduced(a, b) or dance.news == :introduced(b, a))
+spec fn have_met(a: Guest, b: Guest, now: Ball) -> Bool {
+  are_old_acquaintances(a, b)
+    or is_introduction(a, b, now.occasion(), now.dance)
+    or (now.occasion() == :masquerade and is_introduction(a, b, :assembly, :boulanger))
+}
+
+spec fn is_introduction(a: Guest, b: Guest, occasion: Occasion, latest: Dance) -> Bool {
+  any dance: Dance {
+    news = news_of(occasion, dance)
+    Int(dance) <= Int(latest) and (news == :introduced(a, b) or news == :introduced(b, a))
   }
 }
 
@@ -99,7 +107,7 @@ pub proof fn no_change_goes_untold(evening: Evening, at: Int, a: Guest, b: Guest
 
   spec before = evening.scenes[at - 1].ball.society
   spec after = evening.scenes[at].ball.society
-  spec cast = evening.scenes[at].event.cast()
+  spec cast = evening.scenes[at].event.cast(before.occasion)
   claim if after.terms(a, b) != before.terms(a, b) and not (cast.has(a) and cast.has(b)) {
     ended_talk(before, after).has((a, b))
       and (cast.has(a) or cast.has(b))

@@ -2,7 +2,8 @@
 import ./chain { shortest_chain }
 import ./etiquette { is_proper, may_court }
 import ./guests { Guest }
-import ./programme { Dance, Room }
+import ./occasion { Occasion }
+import ./programme { Dance, Room, news_of }
 import ./society { Society, has_same_ways }
 
 pub table Item | title: Str {
@@ -25,10 +26,10 @@ pub type Event =
   | departed
 
 // The guests who take part in an event.
-pub fn Event.cast(self) -> List<Guest> {
+pub fn Event.cast(self, occasion: Occasion) -> List<Guest> {
   match self {
     :arrived | :departed => []
-    :began(dance) => match dance.news {
+    :began(dance) => match news_of(occasion, dance) {
       :no_news => []
       :introduced(a, b) | :quarrelled(a, b) | :seen_together(a, b) => [a, b]
     }
@@ -58,12 +59,15 @@ pub fn Ball.new() -> Ball {
 
 // You have all your belongings, and know nobody. The guests know just their old acquaintances.
 pub spec fn is_opening(ball: Ball) -> Bool {
-  ball.dance == :minuet
+  ball.occasion() == :assembly
+    and ball.dance == :minuet
     and ball.errands.size == 0
     and ball.last_held.size == 0
     and ball.society.acquaintances.size == 0
     and programme.has_only_old_ties(ball.society)
 }
+
+pub fn Ball.occasion(self) -> Occasion { @society.occasion }
 
 pub fn Ball.is_in_hand(self, item: Item) -> Bool { not @errands.has(item) }
 
@@ -72,7 +76,7 @@ pub fn Ball.drop(edit self, item: Item, room: Room) -> Event {
   claim result is :found(found, _) and found == item and @your_room == room
   claim is_proper(old self, result, self) and identical(@society, old @society)
 
-  finder = programme.finder(@dance, room)
+  finder = programme.finder(@occasion(), @dance, room)
   @your_room = room
   @errands[item] = Errand { finder, holder: finder, dropped_in: @dance }
   @last_held[finder] = item
@@ -114,7 +118,7 @@ pub fn Ball.begin(edit self, dance: Dance) -> Event {
   claim leaves_your_affairs_alone(old self, self)
 
   @dance = dance
-  match dance.news {
+  match news_of(@occasion(), dance) {
     :no_news => {}
     :introduced(a, b) => @society.introduce(a, b)
     :quarrelled(a, b) => @society.quarrel(a, b)

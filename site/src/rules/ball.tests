@@ -35,9 +35,10 @@ test "the town only gossips about the unattached" {
 }
 
 test Event.cast {
-  Event.began(:minuet)                => []
-  Event.began(:reel)                  => [:vapour, :gloam]
-  Event.kept(:fan, :gloam)            => [:gloam]
-  Event.returned(:fan, :usher, :wren) => [:usher, :wren]
-  Event.reconciled(:doctor, :flint)   => [:doctor, :flint]
+  Event.began(:minuet), :assembly                => []
+  Event.began(:reel), :assembly                  => [:vapour, :gloam]
+  Event.began(:reel), :masquerade                => [:duchess, :miss_pounce]
+  Event.kept(:fan, :gloam), :assembly            => [:gloam]
+  Event.returned(:fan, :usher, :wren), :assembly => [:usher, :wren]
+  Event.reconciled(:doctor, :flint), :assembly   => [:doctor, :flint]
 }

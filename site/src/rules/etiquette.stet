@@ -3,7 +3,7 @@
 import ./ball { Ball, Errand, Event, Item }
 import ./chain { has_no_chain, is_next_on_shortest_chain }
 import ./guests { Guest }
-import ./programme { Dance, company }
+import ./programme { Dance, company, news_of }
 import ./society { Society, has_same_terms, makes_match, puts_on_terms, sees_together }
 
 pub spec fn is_proper(before: Ball, event: Event, after: Ball) -> Bool {
@@ -13,6 +13,7 @@ pub spec fn is_proper(before: Ball, event: Event, after: Ball) -> Bool {
     and changes_terms_properly(before.society, event, after.society)
     and forms_opinions_properly(before, event, after)
     and keeps_time(before.dance, event, after.dance)
+    and after.occasion() == before.occasion()
 }
 
 // The dances come in order. The ball opens in the Minuet, so that follows itself.
@@ -24,7 +25,7 @@ spec fn keeps_time(before: Dance, event: Event, after: Dance) -> Bool {
 spec fn moves_items_properly(before: Ball, event: Event, after: Ball) -> Bool {
   match event {
     :found(item, finder) => not before.errands.has(item)
-      and company(before.dance, after.your_room).first() == finder
+      and company(before.occasion(), before.dance, after.your_room).first() == finder
       and moves_only(before, after, item, Errand {
         finder,
         holder: finder,
@@ -64,7 +65,7 @@ spec fn introduces_you_properly(before: Society, event: Event, after: Society) -
 // How two guests stand changes only in a scene that says so, and only the news introduces them.
 spec fn changes_terms_properly(before: Society, event: Event, after: Society) -> Bool {
   match event {
-    :began(dance) => match dance.news {
+    :began(dance) => match news_of(before.occasion, dance) {
       :no_news => has_same_terms(before, after)
       :introduced(a, b) if before.terms(a, b) == :strangers =>
         puts_on_terms(before, after, a, b, :civil)

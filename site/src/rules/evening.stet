@@ -96,7 +96,8 @@ pub fn Evening.play(edit self, move: Move) {
 
   // What you chose falls where you chose, and nothing else falls.
   claim if old @allows(move) and move is :drop(item, room) {
-    @scenes.get(first_new)?.event == :found(item, programme.company(played, room)[0])
+    @scenes.get(first_new)?.event
+      == :found(item, programme.company(@ball.occasion(), played, room)[0])
   }
 
   claim every at in first_new..@scenes.size {
@@ -145,7 +146,11 @@ pub fn Evening.forecast(self, item: Item, room: Room) -> List<Guest>? {
 
 // When and where a guest could be the finder, in the moves that you have left.
 pub fn Evening.chances_to_find(self, guest: Guest) -> List<(Dance, Room)> {
-  if @is_over { [] } else { programme.chances_to_find(guest, @ball.dance) }
+  if @is_over {
+    []
+  } else {
+    programme.chances_to_find(guest, @ball.occasion(), @ball.dance)
+  }
 }
 
 // The hands that the latest item to move has been through, since the dance began.
@@ -169,7 +174,9 @@ pub fn trail(scenes: [Scene]) -> List<Guest> {
 type Turn { start: ProofOnly<Ball>, ball: Ball, scenes: List<Scene> = [] }
   claim leads_to(@start, @scenes, @ball) and owes_no_scene(@scenes, @ball)
   claim every method {
-    identical(@start, old @start) and begins_with(@scenes, old @scenes)
+    identical(@start, old @start)
+      and begins_with(@scenes, old @scenes)
+      and @ball.occasion() == old @ball.occasion()
   }
   claim every method except [begin] { @ball.dance == old @ball.dance }
   claim every method except [drop] { drops_nothing(@scenes, old @scenes.size) }
@@ -198,14 +205,14 @@ fn Turn.depart(edit self) {
 fn Turn.drop(edit self, item: Item, room: Room) {
   proved require @ball.is_in_hand(item)
   claim @scenes.get(old @scenes.size)?.event
-    == :found(item, programme.company(@ball.dance, room)[0])
+    == :found(item, programme.company(@ball.occasion(), @ball.dance, room)[0])
   claim drops_nothing(@scenes, old @scenes.size + 1) and may_go(@ball, item)
 
   record(edit @scenes, @ball.drop(item, room), @ball)
   if item != :book { return }
 
   // Whoever finds the book reads a chapter, and makes up all of their quarrels.
-  reader = programme.finder(@ball.dance, room)
+  reader = programme.finder(@ball.occasion(), @ball.dance, room)
   for at, other in Guest.all {
     invariant leads_to(@start, @scenes, @ball)
     invariant event_after(@scenes, @scenes.size) is :found(:book, last) | :reconciled(last, _)

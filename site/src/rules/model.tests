@@ -102,7 +102,7 @@ fn Model.free_the_stranded(edit self) {
 }
 
 fn Model.drop(edit self, item: Item, room: Room) {
-  finder = programme.company(Dance.all[@dances_done], room)[0]
+  finder = programme.company(:assembly, Dance.all[@dances_done], room)[0]
   @events.push(:found(item, finder))
   @last_held[finder] = item
   @lost.push(Lost { item, finder })
@@ -132,7 +132,7 @@ fn Model.play(edit self, move: Move) {
 
   dance = Dance.all[@dances_done]
   @events.push(:began(dance))
-  match dance.news {
+  match programme.news_of(:assembly, dance) {
     :no_news => {}
     :introduced(a, b) => @set(a, b, :civil)
     :quarrelled(a, b) => @set(a, b, :quarrelled)

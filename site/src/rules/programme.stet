@@ -1,6 +1,7 @@
 // What would happen if you'd stayed at home: who knows whom, where they stand during each dance,
 // and the one piece of news that each dance brings.
 import ./guests { Guest }
+import ./occasion { Occasion }
 import ./society { Society, has_same_introductions }
 
 pub table Room | title: Str  | place: Str {
@@ -18,15 +19,33 @@ pub type News =
   | quarrelled(Guest, Guest)
   | seen_together(Guest, Guest)
 
-pub table Dance | title: Str  | hour: Str | news: News {
-  minuet        | "Minuet"    | "8.00"    | :no_news
-  gavotte       | "Gavotte"   | "8.30"    | :introduced(:miss_pounce, :flint)
-  cotillion     | "Cotillion" | "9.00"    | :quarrelled(:duchess, :dither)
-  reel          | "Reel"      | "9.30"    | :introduced(:vapour, :gloam)
-  interval      | "Interval"  | "10.00"   | :introduced(:lamb, :wren)
-  quadrille     | "Quadrille" | "10.30"   | :quarrelled(:admiral, :captain)
-  waltz         | "Waltz"     | "11.00"   | :seen_together(:dither, :miss_pounce)
-  boulanger     | "Boulanger" | "11.30"   | :introduced(:gloam, :flint)
+pub table Dance | title: Str  | hour: Str {
+  minuet        | "Minuet"    | "8.00"
+  gavotte       | "Gavotte"   | "8.30"
+  cotillion     | "Cotillion" | "9.00"
+  reel          | "Reel"      | "9.30"
+  interval      | "Interval"  | "10.00"
+  quadrille     | "Quadrille" | "10.30"
+  waltz         | "Waltz"     | "11.00"
+  boulanger     | "Boulanger" | "11.30"
+}
+
+pub table news_of(occasion: Occasion, dance: Dance) -> News {
+  _           | :minuet    => :no_news
+  :assembly   | :gavotte   => :introduced(:miss_pounce, :flint)
+  :assembly   | :cotillion => :quarrelled(:duchess, :dither)
+  :assembly   | :reel      => :introduced(:vapour, :gloam)
+  :assembly   | :interval  => :introduced(:lamb, :wren)
+  :assembly   | :quadrille => :quarrelled(:admiral, :captain)
+  :assembly   | :waltz     => :seen_together(:dither, :miss_pounce)
+  :assembly   | :boulanger => :introduced(:gloam, :flint)
+  :masquerade | :gavotte   => :introduced(:mrs_broadside, :vapour)
+  :masquerade | :cotillion => :seen_together(:gloam, :flint)
+  :masquerade | :reel      => :introduced(:duchess, :miss_pounce)
+  :masquerade | :interval  => :introduced(:captain, :lamb)
+  :masquerade | :quadrille => :quarrelled(:doctor, :vapour)
+  :masquerade | :waltz     => :seen_together(:captain, :wren)
+  :masquerade | :boulanger => :quarrelled(:duchess, :wren)
 }
 
 pub fn Dance.next(self) -> Dance? { Dance.all.get(Int(self) + 1) }
@@ -39,7 +58,7 @@ const old_acquaintances: List<(Guest, Guest)> = [
 ]
 
 pub fn society_on_arrival() -> Society {
-  claim result.acquaintances.size == 0
+  claim result.acquaintances.size == 0 and result.occasion == :assembly
   claim has_only_old_ties(result)
 
   var society = introduce_all(old_acquaintances)
@@ -59,7 +78,8 @@ proof fn stays_introduced(before: Society, after: Society, pairs: [(Guest, Guest
 }
 
 fn introduce_all(pairs: [(Guest, Guest)]) -> Society {
-  claim result.acquaintances.size == 0 and has_introduced_only(result, pairs)
+  claim result.acquaintances.size == 0 and result.occasion == :assembly
+  claim has_introduced_only(result, pairs)
 
   var society = Society()
   for at, (a, b) in pairs {
@@ -90,63 +110,107 @@ spec fn has_introduced_only(society: Society, pairs: [(Guest, Guest)]) -> Bool {
 }
 
 // Each room's company, beginning with the guest who is nearest the door.
-pub table company(dance: Dance, room: Room) -> List<Guest> {
-  :minuet    | :card_room => [:admiral, :captain]
-  :minuet    | :ballroom  => [:lady_pounce, :miss_pounce, :dither]
-  :minuet    | :tea_room  => [:duchess, :wren]
-  :minuet    | :orangery  => [:lamb, :mrs_broadside]
-  :minuet    | :pump_room => [:vapour, :doctor, :usher]
-  :minuet    | :terrace   => [:gloam, :flint]
-  :gavotte   | :card_room => [:dither, :admiral]
-  :gavotte   | :ballroom  => [:captain, :wren, :usher, :lady_pounce]
-  :gavotte   | :tea_room  => [:mrs_broadside, :lamb, :duchess]
-  :gavotte   | :orangery  => [:flint, :miss_pounce]
-  :gavotte   | :pump_room => [:doctor, :vapour]
-  :gavotte   | :terrace   => [:gloam]
-  :cotillion | :card_room => [:lady_pounce, :mrs_broadside]
-  :cotillion | :ballroom  => [:miss_pounce, :captain, :dither, :duchess]
-  :cotillion | :tea_room  => [:wren, :lamb]
-  :cotillion | :orangery  => [:vapour, :doctor]
-  :cotillion | :pump_room => [:usher, :flint]
-  :cotillion | :terrace   => [:admiral, :gloam]
-  :reel      | :card_room => [:duchess, :lady_pounce, :wren]
-  :reel      | :ballroom  => [:dither, :miss_pounce, :usher]
-  :reel      | :tea_room  => [:doctor, :admiral]
-  :reel      | :orangery  => [:lamb, :mrs_broadside]
-  :reel      | :pump_room => [:gloam, :vapour]
-  :reel      | :terrace   => [:captain, :flint]
-  :interval  | :card_room => [:captain, :dither]
-  :interval  | :ballroom  => [:usher, :gloam]
-  :interval  | :tea_room  => [:wren, :lamb, :duchess]
-  :interval  | :orangery  => [:miss_pounce, :lady_pounce]
-  :interval  | :pump_room => [:mrs_broadside, :vapour, :doctor]
-  :interval  | :terrace   => [:flint, :admiral]
-  :quadrille | :card_room => [:admiral, :captain]
-  :quadrille | :ballroom  => [:lady_pounce, :usher, :dither, :miss_pounce]
-  :quadrille | :tea_room  => [:vapour, :gloam]
-  :quadrille | :orangery  => [:duchess, :wren]
-  :quadrille | :pump_room => [:doctor, :flint]
-  :quadrille | :terrace   => [:lamb, :mrs_broadside]
-  :waltz     | :card_room => [:mrs_broadside, :duchess]
-  :waltz     | :ballroom  => [:dither, :miss_pounce, :lady_pounce]
-  :waltz     | :tea_room  => [:usher, :admiral, :lamb]
-  :waltz     | :orangery  => [:wren, :captain]
-  :waltz     | :pump_room => [:vapour, :doctor]
-  :waltz     | :terrace   => [:gloam, :flint]
-  :boulanger | :card_room => [:doctor, :vapour]
-  :boulanger | :ballroom  => [:miss_pounce, :dither, :captain, :usher]
-  :boulanger | :tea_room  => [:lady_pounce, :duchess]
-  :boulanger | :orangery  => [:lamb, :wren]
-  :boulanger | :pump_room => [:flint, :gloam]
-  :boulanger | :terrace   => [:admiral, :mrs_broadside]
+pub table company(occasion: Occasion, dance: Dance, room: Room) -> List<Guest> {
+  _           | :minuet    | :card_room => [:admiral, :captain]
+  _           | :minuet    | :ballroom  => [:lady_pounce, :miss_pounce, :dither]
+  _           | :minuet    | :tea_room  => [:duchess, :wren]
+  _           | :minuet    | :orangery  => [:lamb, :mrs_broadside]
+  _           | :minuet    | :pump_room => [:vapour, :doctor, :usher]
+  _           | :minuet    | :terrace   => [:gloam, :flint]
+  :assembly   | :gavotte   | :card_room => [:dither, :admiral]
+  :assembly   | :gavotte   | :ballroom  => [:captain, :wren, :usher, :lady_pounce]
+  :assembly   | :gavotte   | :tea_room  => [:mrs_broadside, :lamb, :duchess]
+  :assembly   | :gavotte   | :orangery  => [:flint, :miss_pounce]
+  :assembly   | :gavotte   | :pump_room => [:doctor, :vapour]
+  :assembly   | :gavotte   | :terrace   => [:gloam]
+  :assembly   | :cotillion | :card_room => [:lady_pounce, :mrs_broadside]
+  :assembly   | :cotillion | :ballroom  => [:miss_pounce, :captain, :dither, :duchess]
+  :assembly   | :cotillion | :tea_room  => [:wren, :lamb]
+  :assembly   | :cotillion | :orangery  => [:vapour, :doctor]
+  :assembly   | :cotillion | :pump_room => [:usher, :flint]
+  :assembly   | :cotillion | :terrace   => [:admiral, :gloam]
+  :assembly   | :reel      | :card_room => [:duchess, :lady_pounce, :wren]
+  :assembly   | :reel      | :ballroom  => [:dither, :miss_pounce, :usher]
+  :assembly   | :reel      | :tea_room  => [:doctor, :admiral]
+  :assembly   | :reel      | :orangery  => [:lamb, :mrs_broadside]
+  :assembly   | :reel      | :pump_room => [:gloam, :vapour]
+  :assembly   | :reel      | :terrace   => [:captain, :flint]
+  :assembly   | :interval  | :card_room => [:captain, :dither]
+  :assembly   | :interval  | :ballroom  => [:usher, :gloam]
+  :assembly   | :interval  | :tea_room  => [:wren, :lamb, :duchess]
+  :assembly   | :interval  | :orangery  => [:miss_pounce, :lady_pounce]
+  :assembly   | :interval  | :pump_room => [:mrs_broadside, :vapour, :doctor]
+  :assembly   | :interval  | :terrace   => [:flint, :admiral]
+  :assembly   | :quadrille | :card_room => [:admiral, :captain]
+  :assembly   | :quadrille | :ballroom  => [:lady_pounce, :usher, :dither, :miss_pounce]
+  :assembly   | :quadrille | :tea_room  => [:vapour, :gloam]
+  :assembly   | :quadrille | :orangery  => [:duchess, :wren]
+  :assembly   | :quadrille | :pump_room => [:doctor, :flint]
+  :assembly   | :quadrille | :terrace   => [:lamb, :mrs_broadside]
+  :assembly   | :waltz     | :card_room => [:mrs_broadside, :duchess]
+  :assembly   | :waltz     | :ballroom  => [:dither, :miss_pounce, :lady_pounce]
+  :assembly   | :waltz     | :tea_room  => [:usher, :admiral, :lamb]
+  :assembly   | :waltz     | :orangery  => [:wren, :captain]
+  :assembly   | :waltz     | :pump_room => [:vapour, :doctor]
+  :assembly   | :waltz     | :terrace   => [:gloam, :flint]
+  :assembly   | :boulanger | :card_room => [:doctor, :vapour]
+  :assembly   | :boulanger | :ballroom  => [:miss_pounce, :dither, :captain, :usher]
+  :assembly   | :boulanger | :tea_room  => [:lady_pounce, :duchess]
+  :assembly   | :boulanger | :orangery  => [:lamb, :wren]
+  :assembly   | :boulanger | :pump_room => [:flint, :gloam]
+  :assembly   | :boulanger | :terrace   => [:admiral, :mrs_broadside]
+  :masquerade | :gavotte   | :card_room => [:wren, :duchess]
+  :masquerade | :gavotte   | :ballroom  => [:miss_pounce, :dither, :lady_pounce]
+  :masquerade | :gavotte   | :tea_room  => [:usher, :admiral]
+  :masquerade | :gavotte   | :orangery  => [:captain, :lamb]
+  :masquerade | :gavotte   | :pump_room => [:mrs_broadside, :vapour, :doctor]
+  :masquerade | :gavotte   | :terrace   => [:flint, :gloam]
+  :masquerade | :cotillion | :card_room => [:doctor, :usher]
+  :masquerade | :cotillion | :ballroom  => [:dither, :captain, :miss_pounce, :vapour]
+  :masquerade | :cotillion | :tea_room  => [:admiral, :mrs_broadside]
+  :masquerade | :cotillion | :orangery  => [:gloam, :flint]
+  :masquerade | :cotillion | :pump_room => [:lady_pounce, :duchess]
+  :masquerade | :cotillion | :terrace   => [:lamb, :wren]
+  :masquerade | :reel      | :card_room => [:captain, :admiral]
+  :masquerade | :reel      | :ballroom  => [:duchess, :miss_pounce, :lady_pounce]
+  :masquerade | :reel      | :tea_room  => [:vapour, :gloam]
+  :masquerade | :reel      | :orangery  => [:wren, :lamb, :mrs_broadside]
+  :masquerade | :reel      | :pump_room => [:flint, :doctor]
+  :masquerade | :reel      | :terrace   => [:usher, :dither]
+  :masquerade | :interval  | :card_room => [:lamb, :captain]
+  :masquerade | :interval  | :ballroom  => [:mrs_broadside, :admiral]
+  :masquerade | :interval  | :tea_room  => [:dither, :duchess, :wren]
+  :masquerade | :interval  | :orangery  => [:doctor, :vapour]
+  :masquerade | :interval  | :pump_room => [:gloam, :usher, :flint]
+  :masquerade | :interval  | :terrace   => [:miss_pounce, :lady_pounce]
+  :masquerade | :quadrille | :card_room => [:lady_pounce, :usher]
+  :masquerade | :quadrille | :ballroom  => [:flint, :miss_pounce, :gloam, :dither]
+  :masquerade | :quadrille | :tea_room  => [:duchess, :wren]
+  :masquerade | :quadrille | :orangery  => [:admiral, :lamb]
+  :masquerade | :quadrille | :pump_room => [:vapour, :doctor]
+  :masquerade | :quadrille | :terrace   => [:captain, :mrs_broadside]
+  :masquerade | :waltz     | :card_room => [:gloam, :vapour]
+  :masquerade | :waltz     | :ballroom  => [:wren, :captain, :usher]
+  :masquerade | :waltz     | :tea_room  => [:miss_pounce, :flint]
+  :masquerade | :waltz     | :orangery  => [:mrs_broadside, :admiral, :lamb]
+  :masquerade | :waltz     | :pump_room => [:dither, :lady_pounce]
+  :masquerade | :waltz     | :terrace   => [:doctor, :duchess]
+  :masquerade | :boulanger | :card_room => [:admiral, :captain]
+  :masquerade | :boulanger | :ballroom  => [:duchess, :wren, :dither, :miss_pounce]
+  :masquerade | :boulanger | :tea_room  => [:lamb, :mrs_broadside]
+  :masquerade | :boulanger | :orangery  => [:lady_pounce, :gloam]
+  :masquerade | :boulanger | :pump_room => [:usher, :doctor]
+  :masquerade | :boulanger | :terrace   => [:vapour, :flint]
 }
 
 // You stand by the door, so whoever is nearest to it finds what you drop.
-pub fn finder(dance: Dance, room: Room) -> Guest { company(dance, room)[0] }
+pub fn finder(occasion: Occasion, dance: Dance, room: Room) -> Guest {
+  company(occasion, dance, room)[0]
+}
 
 // When and where a guest would be the finder, from this dance on.
-pub fn chances_to_find(guest: Guest, from: Dance) -> List<(Dance, Room)> {
+pub fn chances_to_find(guest: Guest, occasion: Occasion, from: Dance) -> List<(Dance, Room)> {
   Dance.all[Int(from)..].filter_map(dance => {
-    Room.all.first_where(room => finder(dance, room) == guest).map(room => (dance, room))
+    Room.all.first_where(room => finder(occasion, dance, room) == guest).map(room => (dance, room))
   })
 }

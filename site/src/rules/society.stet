@@ -1,5 +1,6 @@
 // How the guests stand with each other, and which of them have been introduced to you.
 import ./guests { Guest, master_of_ceremonies }
+import ./occasion { Occasion }
 
 pub table Terms | are_speaking: Bool {
   strangers     | false
@@ -11,7 +12,11 @@ pub table Terms | are_speaking: Bool {
 
 pub type Attachment = unattached(talked_of_with: List<Guest>) | matched(Guest) | not_to_be_matched
 
-pub type Society { ties: Map<(Guest, Guest), Terms>, pub readonly acquaintances: Set<Guest> }
+pub type Society {
+  ties: Map<(Guest, Guest), Terms>,
+  pub readonly acquaintances: Set<Guest>,
+  pub readonly occasion: Occasion = :assembly,
+}
   claim every key, _ in @ties { Int(key.0) <= Int(key.1) }
   // Nobody is promised to two people at once.
   claim every a: Guest {
@@ -43,7 +48,7 @@ spec fn Society.talks_only_of_the_unattached(self) -> Bool {
 }
 
 pub fn Society.new() -> Society {
-  claim result.acquaintances.size == 0
+  claim result.acquaintances.size == 0 and result.occasion == :assembly
   claim every a: Guest {
     every b: Guest { result.terms(a, b) == :strangers }
   }

@@ -3,7 +3,7 @@ import ../rules/ball { Item }
 import ../rules/evening { Scene }
 import ../rules/guests { Guest }
 import ../rules/opinions { opinion }
-import ../rules/programme { Dance }
+import ../rules/programme { Dance, news_of }
 import ../rules/society { Society, ended_talk }
 import ./carriers
 import ./news
@@ -40,7 +40,7 @@ pub fn tell(scenes: [Scene]) -> Passage {
 pub fn couple(a: Guest, b: Guest) -> Text { "{a.short_title} and {b.mention()}" }
 
 fn tell_news(dance: Dance, before: Society, after: Society) -> Passage {
-  (upshot, tone): (Text, Tone) = match dance.news {
+  (upshot, tone): (Text, Tone) = match news_of(after.occasion, dance) {
     :no_news => ("", :plain)
     :introduced(a, b) => ("{couple(a, b)} are now on speaking terms.", :warm)
     :quarrelled(a, b) if before.are_speaking(a, b) =>

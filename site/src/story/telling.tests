@@ -134,7 +134,7 @@ test "every scene of any evening is told truly" (drops: [(Item, Room); 8]) {
 }
 
 // The words that have to follow a pair's names, when their terms change like this.
-table news_of(before: Terms, after: Terms) -> Str {
+table news_in_words(before: Terms, after: Terms) -> Str {
   :strangers  | :civil      => "are now on speaking terms"
   :quarrelled | :civil      => "are speaking again"
   _           | :quarrelled => "are no longer speaking"
@@ -158,7 +158,7 @@ test "how two guests stand changes only in a scene that says so" (drops: [(Item,
           talk_ended += 1
         } else {
           expect [couple(a, b), couple(b, a)].any(
-            names => upshot.starts_with("{names} {news_of(were, are)}")
+            names => upshot.starts_with("{names} {news_in_words(were, are)}")
           )
         }
       }

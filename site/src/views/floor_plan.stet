@@ -1,5 +1,6 @@
 // Where the rooms and the people in them are drawn.
 import ../art/scenery { floor_level }
+import ../rules/occasion { Occasion }
 import ../rules/guests { Guest }
 import ../rules/programme { Dance, Room }
 
@@ -30,9 +31,9 @@ pub fn doorway(room: Room) -> Spot {
 }
 
 // The company line up from the door and face it, except that the second turns to talk to a third.
-pub fn spot_of(dance: Dance, guest: Guest) -> Spot {
+pub fn spot_of(occasion: Occasion, dance: Dance, guest: Guest) -> Spot {
   for room in Room.all {
-    company = programme.company(dance, room)
+    company = programme.company(occasion, dance, room)
     place = company.find(guest) else continue
     door = doorway(room)
     facing: Facing = if place == 1 and company.size > 2 { :right } else { :left }

@@ -19,9 +19,12 @@ pub view House(ball: Ball) {
       <Person
         name={guest.short_title}
         look={look_of(guest)}
-        spot={floor_plan.spot_of(ball.dance, guest)}
+        spot={floor_plan.spot_of(ball.occasion(), ball.dance, guest)}
         is_lit={session.spotlit.has(guest)}
-        is_dancing={ball.dance != :interval and programme.company(ball.dance, :ballroom).has(guest)}
+        is_dancing={
+          ball.dance != :interval
+            and programme.company(ball.occasion(), ball.dance, :ballroom).has(guest)
+        }
       />
     }
     <Person
@@ -34,7 +37,10 @@ pub view House(ball: Ball) {
       holder = ball.errands.get(item)?.holder
       <Prop
         item={item}
-        spot={holder.map(guest => floor_plan.spot_of(ball.dance, guest)) else @your_spot}
+        spot={
+          holder.map(guest => floor_plan.spot_of(ball.occasion(), ball.dance, guest))
+            else @your_spot
+        }
         is_shown={holder is not none or session.phase == :choosing and session.item == item}
       />
     }

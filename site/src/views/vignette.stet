@@ -4,6 +4,8 @@ import ../art/heads { Cameo }
 import ../art/looks { Look, look_of, your_look }
 import ../rules/ball { Event, Item }
 import ../rules/guests { Guest }
+import ../rules/occasion { Occasion }
+import ../rules/programme { news_of }
 
 type Token = nothing | belonging(Item) | rumour | heart | offence
 
@@ -13,11 +15,11 @@ fn two(left: Guest, right: Guest, token: Token) -> Tableau {
   Tableau { left: look_of(left), right: look_of(right), token }
 }
 
-fn tableau_for(event: Event) -> Tableau {
+fn tableau_for(event: Event, occasion: Occasion) -> Tableau {
   match event {
     :arrived => Tableau { left: your_look, right: none, token: :belonging(:handkerchief) }
     :departed => Tableau { left: your_look, right: none, token: :nothing }
-    :began(dance) => match dance.news {
+    :began(dance) => match news_of(occasion, dance) {
       :no_news => two(:lady_pounce, :dither, :nothing)
       :introduced(a, b) | :seen_together(a, b) => two(a, b, :nothing)
       :quarrelled(a, b) => two(a, b, :offence)
@@ -40,8 +42,8 @@ fn tableau_for(event: Event) -> Tableau {
   }
 }
 
-pub view Vignette(event: Event) {
-  live tableau = tableau_for(event)
+pub view Vignette(event: Event, occasion: Occasion) {
+  live tableau = tableau_for(event, occasion)
 
   // People who have quarrelled turn their backs.
   live facing = if @tableau.token == :offence { -1 } else { 1 }

@@ -1,5 +1,6 @@
-// Tries every evening, to show that you always have something to drop when it's your move.
-// If this fails, the programme has changed so that "You have nothing left to drop" can be seen.
+// Tries every Assembly, to show that you always have something to drop when it's your move.
+// If this fails, the programme has changed so that "You have nothing left to drop" can be seen
+// there.
 // That's allowed: give the moves that it prints a page test, and correct README.md.
 import /site/src/rules/ball { Ball, Item }
 import /site/src/rules/evening { Evening, Move }
@@ -25,7 +26,7 @@ fn position(ball: Ball) -> Position {
       .sorted(),
     acquaintances: Guest.all.filter(guest => ball.society.acquaintances.has(guest)),
     errands: ball.errands.keys()
-      .sorted_by(item => Int(ball.errands[item].dropped_in))
+      .sorted_by(item => ball.errands[item].dropped_at)
       .map(item => (item, ball.errands[item].finder, ball.errands[item].holder)),
   }
 }

@@ -50,12 +50,17 @@ spec fn is_introduction(a: Guest, b: Guest, occasion: Occasion, latest: Dance) -
   }
 }
 
-// Your acquaintances are the finders of what has come back so far. None is forgotten.
+// Your acquaintances are the finders of what has come back so far, and at the Masquerade the one
+// whom it opened with. None is forgotten.
 pub proof fn you_know_just_the_finders(evening: Evening, at: Int, guest: Guest) {
   require 0 <= at < evening.scenes.size
-  claim evening.scenes[at].ball.society.acquaintances.has(guest) == any earlier in 0..=at {
-    evening.scenes[earlier].event is :returned(_, _, finder) and finder == guest
-  }
+
+  spec opening = evening.scenes[0].ball.society
+  spec is_confidant = opening.occasion == :masquerade and opening.acquaintances.has(guest)
+  claim evening.scenes[at].ball.society.acquaintances.has(guest)
+    == (is_confidant or any earlier in 0..=at {
+      evening.scenes[earlier].event is :returned(_, _, finder) and finder == guest
+    })
 
   if at > 0 {
     scene_is_proper(evening, at)
@@ -71,7 +76,8 @@ pub proof fn nothing_comes_home_by_itself(evening: Evening, at: Int, item: Item)
   spec scene = evening.scenes[at]
   claim if before.errands.get(item) is some(errand) and not scene.ball.errands.has(item) {
     scene.event == :returned(item, errand.holder, errand.finder)
-      and (errand.holder == :usher or before.society.acquaintances.has(errand.holder))
+      and (before.society.acquaintances.has(errand.holder)
+        or (errand.holder == :usher and before.occasion() == :assembly))
   }
 }
 

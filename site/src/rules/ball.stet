@@ -4,7 +4,7 @@ import ./etiquette { is_proper, may_court }
 import ./guests { Guest }
 import ./occasion { Occasion }
 import ./programme { Dance, Room, news_of }
-import ./society { Society, has_same_ways }
+import ./society { Society, has_same_terms, has_same_ways }
 
 pub table Item | title: Str {
   handkerchief | "Handkerchief"
@@ -39,8 +39,8 @@ pub fn Event.cast(self, occasion: Occasion) -> List<Guest> {
   }
 }
 
-// An item that you've dropped and haven't yet had back.
-pub data Errand { finder: Guest, holder: Guest, dropped_in: Dance }
+// An item that you've dropped and haven't yet had back. `dropped_at` is as `Ball.now` gave it.
+pub data Errand { finder: Guest, holder: Guest, dropped_at: Int }
 
 pub type Ball {
   pub readonly dance: Dance = :minuet,
@@ -52,13 +52,13 @@ pub type Ball {
 }
 
 pub fn Ball.new() -> Ball {
-  claim is_opening(result)
+  claim opens_assembly(result)
 
   Ball { society: programme.society_on_arrival() }
 }
 
 // You have all your belongings, and know nobody. The guests know just their old acquaintances.
-pub spec fn is_opening(ball: Ball) -> Bool {
+pub spec fn opens_assembly(ball: Ball) -> Bool {
   ball.occasion() == :assembly
     and ball.dance == :minuet
     and ball.errands.size == 0
@@ -66,6 +66,28 @@ pub spec fn is_opening(ball: Ball) -> Bool {
     and ball.society.acquaintances.size == 0
     and programme.has_only_old_ties(ball.society)
 }
+
+// The ball as the Masquerade opens, if this is how the Assembly ended.
+pub fn Ball.masked(self, confidant: Guest) -> Ball {
+  claim carries_over(self, confidant, result)
+
+  Ball { society: @society.masked(confidant), errands: @errands, last_held: @last_held }
+}
+
+// Nothing changes among the guests, no item changes hands, and you know just your confidant.
+pub spec fn carries_over(midnight: Ball, confidant: Guest, opening: Ball) -> Bool {
+  opening.occasion() == :masquerade
+    and opening.dance == :minuet
+    and has_same_terms(midnight.society, opening.society)
+    and identical(opening.errands, midnight.errands)
+    and identical(opening.last_held, midnight.last_held)
+    and every guest: Guest {
+      opening.society.acquaintances.has(guest) == (guest == confidant)
+    }
+}
+
+// How many of the season's dances have gone before this one.
+pub fn Ball.now(self) -> Int { Int(@occasion()) * Dance.all.size + Int(@dance) }
 
 pub fn Ball.occasion(self) -> Occasion { @society.occasion }
 
@@ -78,7 +100,7 @@ pub fn Ball.drop(edit self, item: Item, room: Room) -> Event {
 
   finder = programme.finder(@occasion(), @dance, room)
   @your_room = room
-  @errands[item] = Errand { finder, holder: finder, dropped_in: @dance }
+  @errands[item] = Errand { finder, holder: finder, dropped_at: @now() }
   @last_held[finder] = item
   :found(item, finder)
 }
@@ -173,4 +195,5 @@ pub fn Ball.reconcile(edit self, penitent: Guest, other: Guest) -> Event {
 spec fn leaves_your_affairs_alone(before: Ball, after: Ball) -> Bool {
   identical(after.errands, before.errands)
     and after.society.acquaintances == before.society.acquaintances
+    and after.occasion() == before.occasion()
 }

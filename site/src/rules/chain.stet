@@ -182,7 +182,7 @@ proof fn no_chain_is_shorter(society: Society, chains: Chains, from: Guest, chai
 
 // Whoever had no chain still has none, if nobody new is speaking and you've met nobody.
 pub proof fn opens_no_way(before: Society, after: Society) {
-  require after.acquaintances == before.acquaintances
+  require after.acquaintances == before.acquaintances and after.occasion == before.occasion
   require every a: Guest {
     every b: Guest { before.are_speaking(a, b) or not after.are_speaking(a, b) }
   }
@@ -200,7 +200,7 @@ pub spec fn has_chain_within(society: Society, from: Guest, hands: Int) -> Bool 
 // back.
 pub proof fn gets_nearer(before: Society, after: Society, from: Guest, to: Guest, hands: Int) {
   require is_next_on_shortest_chain(before, from, to) and has_chain_within(before, from, hands)
-  require after.acquaintances == before.acquaintances
+  require after.acquaintances == before.acquaintances and after.occasion == before.occasion
   require every a: Guest {
     every b: Guest {
       a == from or b == from or after.are_speaking(a, b) == before.are_speaking(a, b)

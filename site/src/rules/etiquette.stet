@@ -29,7 +29,7 @@ spec fn moves_items_properly(before: Ball, event: Event, after: Ball) -> Bool {
       and moves_only(before, after, item, Errand {
         finder,
         holder: finder,
-        dropped_in: before.dance,
+        dropped_at: before.now(),
       })
     :passed(item, from, to) => before.errands.get(item) is some(errand)
       and errand.holder == from
@@ -137,7 +137,7 @@ pub spec fn is_settled(ball: Ball) -> Bool {
 
 pub spec fn may_go(ball: Ball, item: Item) -> Bool {
   errand = ball.errands.get(item) else return false
-  errand.dropped_in == ball.dance or every _, other in ball.errands {
-    Int(other.dropped_in) >= Int(errand.dropped_in) or has_no_chain(ball.society, other.holder)
+  errand.dropped_at == ball.now() or every _, other in ball.errands {
+    other.dropped_at >= errand.dropped_at or has_no_chain(ball.society, other.holder)
   }
 }

@@ -1,8 +1,9 @@
 // A whole evening: one move for each dance, and the scenes that follow from it.
-import ./ball { Ball, Event, Item, is_opening }
+import ./ball { Ball, Event, Item, carries_over, opens_assembly }
 import ./chain { gets_nearer, has_chain_within, has_no_chain, opens_no_way, shortest_chain }
 import ./etiquette { follows_from, is_in_turn, is_proper, is_settled, may_go }
-import ./guests { Guest }
+import ./guests { Guest, master_of_ceremonies }
+import ./opinions { friends }
 import ./programme { Dance, Room }
 
 pub type Move = drop(item: Item, room: Room) | sit_out
@@ -21,6 +22,9 @@ pub type Evening {
   claim leads_to(@scenes[0].ball, @scenes[1..], @ball) and owes_no_scene(@scenes[1..], @ball)
   // Nobody goes on holding a thing of yours once there's a way to send it back.
   claim is_settled(@ball)
+
+// The Masquerade opens from whatever the Assembly left, as `Evening.masquerade` says.
+spec fn is_opening(ball: Ball) -> Bool { opens_assembly(ball) or ball.occasion() == :masquerade }
 
 pub proof fn scene_is_proper(evening: Evening, at: Int) {
   require 0 < at < evening.scenes.size
@@ -58,20 +62,54 @@ spec fn begins_with(scenes: [Scene], earlier: [Scene]) -> Bool {
 }
 
 pub fn Evening.new() -> Evening {
-  claim is_opening(result.ball) and not result.is_over
+  claim opens_assembly(result.ball) and not result.is_over
 
-  ball = Ball()
+  open(Ball())
+}
+
+fn open(ball: Ball) -> Evening {
   Evening {
     ball,
     scenes: [Scene { event: :arrived, ball }, Scene { event: :began(ball.dance), ball }],
   }
 }
 
+// Those whom you may tell your costume. There are none until the Assembly is over.
+pub fn Evening.confidants(self) -> List<Guest> {
+  claim every guest: Guest {
+    result.has(guest)
+      == (@is_over
+        and @ball.occasion() == :assembly
+        and (guest == :usher or friends(@ball).has(guest)))
+  }
+
+  if not @is_over or @ball.occasion() != :assembly { return [] }
+  liked = friends(@ball)
+  Guest.all.filter(guest => guest == master_of_ceremonies or liked.has(guest))
+}
+
+// The Masquerade that follows this Assembly, as it opens.
+pub fn Evening.masquerade(self, confidant: Guest) -> Evening {
+  proved require @confidants().has(confidant)
+  claim carries_over(@ball, confidant, result.ball) and not result.is_over
+  claim every scene in result.scenes { identical(scene.ball, result.ball) }
+
+  open(@ball.masked(confidant))
+}
+
+// The Assembly that these moves make.
 pub fn Evening.after(moves: [Move]) -> Evening {
   claim terminates
   claim never panics
 
-  var evening = Evening()
+  Evening().followed_by(moves)
+}
+
+pub fn Evening.followed_by(self, moves: [Move]) -> Evening {
+  claim terminates
+  claim never panics
+
+  var evening = copy self
   for move in moves { evening.play(move) }
   evening
 }
@@ -294,5 +332,5 @@ fn next_to_move(ball: Ball) -> Item? {
 
   freed = ball.errands.keys()
     .filter(item => shortest_chain(ball.society, ball.errands[item].holder) is not none)
-  freed.min_by(item => Int(ball.errands[item].dropped_in))
+  freed.min_by(item => ball.errands[item].dropped_at)
 }

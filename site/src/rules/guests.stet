@@ -16,7 +16,8 @@ pub table Guest | title: Str             | short_title: Str | is_single: Bool {
   usher         | "Mr Usher"             | "Mr Usher"       | false
 }
 
-// His office entitles him to address a stranger. Without him, nothing could ever come back.
+// At the Assembly, his office entitles him to address a stranger. Without him, nothing could ever
+// come back.
 pub const master_of_ceremonies = Guest.usher
 
 // A guest's name as it's written in the middle of a sentence.

@@ -3,7 +3,9 @@
 import ./ball { Ball, Event, Item }
 import ./evening { Evening, Move }
 import ./guests { Guest }
+import ./occasion { Occasion }
 import ./programme { Dance, Room }
+import ./seasons { Season, as_moves, one_left_behind, three_left_behind }
 import ./society { Terms }
 
 // An item that's out. Nothing is ever stranded halfway, so it's still with its finder.
@@ -11,6 +13,7 @@ data Lost { item: Item, finder: Guest }
 
 type Model {
   terms: List<List<Terms>>,
+  occasion: Occasion = :assembly,
   dances_done: Int = 0,
   known: Set<Guest> = Set(),
   last_held: Map<Guest, Item> = Map(),
@@ -22,6 +25,15 @@ type Model {
 fn Model.new() -> Model {
   society = Ball().society
   Model { terms: Guest.all.map(a => Guest.all.map(b => society.terms(a, b))) }
+}
+
+// A week passes, and you're a stranger to all but one.
+fn Model.put_on_mask(edit self, confidant: Guest) {
+  @occasion = :masquerade
+  @dances_done = 0
+  @known = Set.of([confidant])
+  @events = [:arrived, :began(:minuet)]
+  @free_the_stranded()
 }
 
 fn Model.between(self, a: Guest, b: Guest) -> Terms { @terms[Int(a)][Int(b)] }
@@ -42,7 +54,7 @@ fn Model.is_free(self, guest: Guest) -> Bool {
 // Tries every way of at most this many hands, higher ranks first, and gives the first that works.
 fn Model.way_on(self, so_far: List<Guest>, most_hands: Int) -> List<Guest>? {
   holder = so_far[so_far.size - 1]
-  if holder == :usher or @known.has(holder) { return so_far }
+  if (holder == :usher and @occasion == :assembly) or @known.has(holder) { return so_far }
   if so_far.size == most_hands { return none }
   for next in Guest.all {
     if not @speak(holder, next) or so_far.has(next) { continue }
@@ -102,7 +114,7 @@ fn Model.free_the_stranded(edit self) {
 }
 
 fn Model.drop(edit self, item: Item, room: Room) {
-  finder = programme.company(:assembly, Dance.all[@dances_done], room)[0]
+  finder = programme.company(@occasion, Dance.all[@dances_done], room)[0]
   @events.push(:found(item, finder))
   @last_held[finder] = item
   @lost.push(Lost { item, finder })
@@ -132,7 +144,7 @@ fn Model.play(edit self, move: Move) {
 
   dance = Dance.all[@dances_done]
   @events.push(:began(dance))
-  match programme.news_of(:assembly, dance) {
+  match programme.news_of(@occasion, dance) {
     :no_news => {}
     :introduced(a, b) => @set(a, b, :civil)
     :quarrelled(a, b) => @set(a, b, :quarrelled)
@@ -143,8 +155,7 @@ fn Model.play(edit self, move: Move) {
 }
 
 // Makes these moves in both, and compares them after each.
-fn compare(moves: [Move]) {
-  var evening = Evening(), model = Model()
+fn compare_from(edit evening: Evening, edit model: Model, moves: [Move]) {
   for move in moves {
     evening.play(move)
     model.play(move)
@@ -158,10 +169,23 @@ fn compare(moves: [Move]) {
   }
 }
 
+fn compare(moves: [Move]) {
+  var evening = Evening(), model = Model()
+  compare_from(edit evening, edit model, moves)
+}
+
+fn compare_season(assembly: [Move], confidant: Guest, masquerade: [Move]) {
+  var evening = Evening(), model = Model()
+  compare_from(edit evening, edit model, assembly)
+  evening = evening.masquerade(confidant)
+  model.put_on_mask(confidant)
+  compare_from(edit evening, edit model, masquerade)
+}
+
 test "any moves make the evening that the by-laws call for" (moves: [Move; 10]) { compare(moves) }
 
 test "so does an evening with a drop in every dance" (drops: [(Item, Room); 10]) {
-  compare(drops.map(((item, room)) => Move.drop(item, room)))
+  compare(as_moves(drops))
 }
 
 // Generated moves seldom strand more than one item. These rooms strand them in the opening dances.
@@ -175,4 +199,13 @@ test "so does an evening that strands several items" {
     :drop(third, each(Room.all)),
     :sit_out,
   ])
+}
+
+test "so does any Masquerade" (season: Season) {
+  compare_season(season.assembly_moves(), season.chosen(), season.masquerade_moves())
+}
+
+test "so does one that opens with items still out" (moves: [Move; 10]) {
+  compare_season(one_left_behind, :usher, moves)
+  for confidant in [Guest.admiral, :usher] { compare_season(three_left_behind, confidant, moves) }
 }

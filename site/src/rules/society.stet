@@ -56,6 +56,14 @@ pub fn Society.new() -> Society {
   Society { ties: Map(), acquaintances: Set() }
 }
 
+// The same town at the Masquerade, where only your confidant knows you.
+pub fn Society.masked(self, confidant: Guest) -> Society {
+  claim has_same_terms(self, result) and result.occasion == :masquerade
+  claim every guest: Guest { result.acquaintances.has(guest) == (guest == confidant) }
+
+  Society { ties: @ties, acquaintances: Set.of([confidant]), occasion: :masquerade }
+}
+
 // A tie is kept under one key, so two people can't disagree about how they stand.
 fn pair(a: Guest, b: Guest) -> (Guest, Guest) {
   if Int(a) <= Int(b) { (a, b) } else { (b, a) }
@@ -74,9 +82,9 @@ pub fn Society.are_speaking(self, a: Guest, b: Guest) -> Bool {
 }
 
 pub fn Society.may_address_you(self, guest: Guest) -> Bool {
-  claim result == (guest == :usher or @acquaintances.has(guest))
+  claim result == (@acquaintances.has(guest) or (guest == :usher and @occasion != :masquerade))
 
-  guest == master_of_ceremonies or @acquaintances.has(guest)
+  (guest == master_of_ceremonies and @occasion == :assembly) or @acquaintances.has(guest)
 }
 
 pub fn Society.is_unattached(self, guest: Guest) -> Bool {
@@ -256,7 +264,7 @@ pub spec fn has_same_terms(one: Society, other: Society) -> Bool {
 }
 
 pub spec fn has_same_introductions(one: Society, other: Society) -> Bool {
-  one.acquaintances == other.acquaintances and every a: Guest {
+  one.occasion == other.occasion and one.acquaintances == other.acquaintances and every a: Guest {
     every b: Guest {
       (one.terms(a, b) == :strangers) == (other.terms(a, b) == :strangers)
     }

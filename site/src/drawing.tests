@@ -2,21 +2,18 @@
 import test_tabs { BrowserTab, css }
 import ./art/looks { look_of }
 import ./rules/ball { Item }
+import ./rules/commissions { assembly_letter }
 import ./rules/evening { Move }
 import ./rules/guests { Guest }
 import ./rules/opinions { friends, opinion_held }
 import ./rules/programme { Room }
+import ./rules/seasons { as_moves }
 import ./rules/society { Terms }
 import ./steps { arrive, marked_unattached, open_at, play, progress_after }
 import ./story/sketches { sketch }
 import ./story/telling { couple }
-import ./rules/commissions
 
 with test_tabs
-
-fn as_moves(drops: [(Item, Room)]) -> List<Move> {
-  drops.map(((item, room)) => Move.drop(item, room))
-}
 
 const captions: List<(Terms, Text)> = [
   (:civil, "speaking"), (:quarrelled, "not speaking"), (:talked_of, "talked of"),
@@ -73,7 +70,7 @@ test "the newspaper reports any evening truly" (drops: [(Item, Room); 8]) {
     == ball.society.pairs(:quarrelled).map(((a, b)) => "{couple(a, b)}.").join(" ")
   expect tab.texts(css(".friends b")) == friends(ball).map(friend => friend.title.text())
   expect tab.count(css(".lost p")) == ball.errands.size
-  expect tab.is_visible("Your aunt replies: {commissions.met(ball).size} of 6")
+  expect tab.is_visible("Your aunt replies: {assembly_letter.met(ball).size} of 6")
 }
 
 test "a stranded item and a route are drawn on the right portraits" {

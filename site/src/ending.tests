@@ -1,5 +1,5 @@
 import test_tabs { css, wait }
-import ./steps { arrive, play, sit_out }
+import ./steps { arrive, ask_for_moves, obey, play, sit_out }
 
 with test_tabs
 
@@ -68,6 +68,28 @@ test "the last dance can leave all three items behind" {
     "A fan, by Mrs Broadside, who knows whose it is but cannot say so.",
     "A book, by Mr Lamb, who knows whose it is but cannot say so.",
   ]
+}
+
+test "your aunt names what you missed, and gives her moves only when she's asked" {
+  tab = arrive()
+  sit_out(tab, 8)
+  expect tab.is_visible("Your aunt replies: 1 of 6")
+  expect tab.texts(css(".missed li")) == [
+    "Make six friends.",
+    "Make a friend of the Duchess.",
+    "Get the Broadsides speaking again.",
+    "See that poor Miss Wren has her curate.",
+    "Keep my godson Dither single.",
+  ]
+  expect tab.count(css(".moves li")) == 0 and not tab.has_text(css("main"), "Minuet:")
+  moves = ask_for_moves(tab)
+  expect moves.size == 8 and tab.has_text(css("main"), "Minuet: the book in the Card Room.")
+  tab.click("Start again")
+  tab.click("Call the carriage")
+  tab.click("Skip ahead")
+  obey(tab, moves)
+  expect tab.is_visible("Your aunt replies: 6 of 6")
+  expect tab.count(css(".missed")) == 0 and tab.count(css(".moves")) == 0
 }
 
 test "another ball begins from nothing" {

@@ -1,6 +1,7 @@
 // The page's state.
 import storage
 import ./rules/ball { Item }
+import ./rules/commissions { assembly_letter }
 import ./rules/evening { Move, trail }
 import ./rules/guests { Guest }
 import ./rules/programme { Room }
@@ -17,6 +18,7 @@ live progress = @saved.value
 
 pub live has_moved = not @progress.moves.is_empty()
 pub live evening = @progress.evening()
+pub live letter = assembly_letter
 pub live phase = @progress.phase()
 
 // The scenes up to the one that's showing. The views draw from these, so they give nothing away.

@@ -1,8 +1,10 @@
 // Steps that the page tests share.
 import json
 import test_tabs { BrowserTab, css, open_blank_tab, open_tab }
+import ./rules/ball { Item }
 import ./rules/evening { Move }
 import ./rules/guests { Guest }
+import ./rules/programme { Room }
 import ./rules/progress { Progress }
 
 // Opens the page, and gets as far as the first move.
@@ -78,4 +80,26 @@ pub fn marked_unattached(tab: BrowserTab) -> List<Guest> {
   Guest.all.filter(
     guest => tab.count(css("[role=img][aria-label='{guest.title} is unattached'] .lozenge")) > 0
   )
+}
+
+// Asks your aunt for her moves, and reads them off the page.
+pub fn ask_for_moves(tab: BrowserTab) -> List<Text> {
+  tab.click("Ask what she would have done")
+  tab.texts(css(".moves li"))
+}
+
+// Makes moves as your aunt words them, such as "Reel: the fan in the Card Room."
+pub fn obey(tab: BrowserTab, instructions: [Text]) {
+  for instruction in instructions {
+    dance = tab.texts(css(".dance-card [aria-current=step] span"))[0]
+    words = instruction.strip_prefix("{dance}: ") else panic("that's for another dance")
+    if words == "sit out." {
+      sit_out(tab, 1)
+      continue
+    }
+
+    item = Item.all.first_where(item => words.contains(item.name)) else panic("no item")
+    room = Room.all.first_where(room => words.contains(room.title)) else panic("no room")
+    play(tab, item.title, room.title)
+  }
 }

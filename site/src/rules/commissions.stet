@@ -1,16 +1,30 @@
-// What Aunt Agatha has asked of you. All six can be done in one evening.
+// What Aunt Agatha asks of you.
 import ./ball { Ball }
+import ./evening { Move }
 import ./opinions
 
 pub const friends_wanted = 6
 
-pub table Commission | request: Str {
-  make_friends       | "Make six friends. They must both know you and like you."
-  charm_duchess      | "Let one of them be the Duchess."
-  mend_broadsides    | "Get the Broadsides speaking again."
-  match_wren         | "See that poor Miss Wren has her curate."
-  save_dither        | "Keep my godson Dither single. Lady Pounce will strike at the Waltz."
-  lose_nothing       | "Bring all three things home. They are mine."
+pub type Commission =
+  | make_friends
+  | charm_duchess
+  | mend_broadsides
+  | match_wren
+  | save_dither
+  | lose_nothing
+
+// The moves are her own way of doing all that she asks, one to a dance.
+pub data Letter { commissions: List<Commission>, moves: List<Move> }
+
+pub const assembly_letter = Letter {
+  commissions: [
+    :make_friends, :charm_duchess, :mend_broadsides, :match_wren, :save_dither, :lose_nothing,
+  ],
+  moves: [
+    :drop(:book, :card_room), :drop(:handkerchief, :orangery), :drop(:book, :orangery),
+    :drop(:fan, :card_room), :drop(:fan, :tea_room), :drop(:handkerchief, :terrace), :sit_out,
+    :sit_out,
+  ],
 }
 
 pub fn Commission.is_met(self, ball: Ball) -> Bool {
@@ -24,6 +38,10 @@ pub fn Commission.is_met(self, ball: Ball) -> Bool {
   }
 }
 
-pub fn met(ball: Ball) -> List<Commission> {
-  Commission.all.filter(commission => commission.is_met(ball))
+pub fn Letter.met(self, ball: Ball) -> List<Commission> {
+  @commissions.filter(commission => commission.is_met(ball))
+}
+
+pub fn Letter.missed(self, ball: Ball) -> List<Commission> {
+  @commissions.filter(commission => not commission.is_met(ball))
 }

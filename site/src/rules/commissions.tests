@@ -1,5 +1,7 @@
-import ./evening { Evening, Move }
+import ./evening { Evening }
 import ./guests { Guest }
+
+fn met(ball: Ball) -> List<Commission> { assembly_letter.met(ball) }
 
 test "if you do nothing, Lady Pounce gets Lord Dither" {
   expect met(Evening().ball) == [:save_dither, :lose_nothing]
@@ -21,10 +23,16 @@ test "all six commissions can be done in one evening" {
     :sit_out,
   ])
   expect opinions.friends(evening.ball) == [:duchess, :admiral, :vapour, :lamb, :flint, :wren]
-  expect evening.is_over and met(evening.ball) == Commission.all
+  expect evening.is_over and met(evening.ball) == assembly_letter.commissions
   society = evening.ball.society
   expect society.pairs(:matched).size == 3 and society.pairs(:talked_of) == []
   expect Guest.all.filter(guest => society.is_unattached(guest)) == [:dither, :doctor, :gloam]
+}
+
+test "your aunt's moves for the Assembly meet all six" {
+  evening = Evening.after(assembly_letter.moves)
+  expect assembly_letter.moves.size == 8 and evening.is_over
+  expect Set.of(met(evening.ball)).size == 6 and assembly_letter.missed(evening.ball) == []
 }
 
 test "five friends aren't six" {

@@ -45,11 +45,3 @@ pub table notice_of_match(a: Guest, b: Guest) -> Str? {
     """
   _            | _            => none
 }
-
-pub table aunts_reply(commissions_met: Int) -> Str {
-  0..=1 => "I have read the paper. I am altering my will, and have sent for a larger pen."
-  2..=3 => "You appear to have dropped things at random. I did not send you there to moult."
-  4     => "Tolerable. At your age I had settled two counties with a glove, but tolerable."
-  5     => "Very nearly all that I asked. I shall dwell on the remainder at Christmas."
-  else  => "Everything, and without a word out of turn. You may keep the fan. Next year, Bath."
-}

@@ -14,9 +14,8 @@ p { margin: 0; line-height: 1.3; }
 .couple { display: flex; --portrait-width: 3.3rem; }
 .couple > :global(:last-child) { scale: -1 1; }
 
-footer { display: flex; flex-wrap: wrap; align-items: center; gap: 0.7rem 1.2rem; padding-top: 0.8rem; border-top: 4px double var(--ink); }
-footer div { flex: 1 1 16rem; }
-footer p { font-size: 1.1rem; font-style: italic; }
+footer { display: grid; gap: 0.8rem; padding-top: 0.8rem; border-top: 4px double var(--ink); }
+footer > button { justify-self: end; }
 
 @keyframes deliver {
   from { opacity: 0; transform: rotate(-2deg) scale(0.96); }

@@ -2,11 +2,11 @@
 import ../art/heads { Portrait }
 import ../art/looks { look_of }
 import ../rules/ball { Ball }
-import ../rules/commissions { Commission }
 import ../rules/opinions { friends, opinion_held }
 import ../session
-import ../story/epilogue { aunts_reply, notice_of_match }
+import ../story/epilogue { notice_of_match }
 import ../story/telling { couple }
+import ./reply { Reply }
 import ./toolbar { ask_to_start_again }
 
 pub view Newspaper(ball: Ball) {
@@ -25,7 +25,10 @@ pub view Newspaper(ball: Ball) {
       <div><Matches ball={ball}/><Quarrels ball={ball}/><LostProperty ball={ball}/></div>
       <Friends ball={ball}/>
     </div>
-    <Verdict met={commissions.met(ball).size}/>
+    <footer>
+      <Reply ball={ball}/>
+      <button class="primary" on.click={await ask_to_start_again()}>"Attend another ball"</button>
+    </footer>
   </article>
 }
 
@@ -79,14 +82,4 @@ view Friends(ball: Ball) {
       </div>
     }
   </section>
-}
-
-view Verdict(met: Int) {
-  <footer>
-    <div>
-      <h3>"Your aunt replies: {met} of {Commission.all.size}"</h3>
-      <p>"“{aunts_reply(met)}”"</p>
-    </div>
-    <button class="primary" on.click={await ask_to_start_again()}>"Attend another ball"</button>
-  </footer>
 }

@@ -3,12 +3,12 @@ import widgets/tabs
 import ../art/heads { Portrait }
 import ../art/looks { look_of }
 import ../rules/ball { Ball }
-import ../rules/commissions { Commission }
 import ../rules/evening { Evening, Scene }
 import ../rules/guests { Guest }
 import ../rules/opinions { friends, opinion_held }
 import ../rules/society { Attachment }
 import ../session
+import ../story/aunt
 import ../story/sketches { sketch }
 import ../story/telling { tell }
 
@@ -54,12 +54,12 @@ view Letter(ball: Ball) {
 
 view Checklist(ball: Ball) {
   <ul class="checklist">
-    for commission in Commission.all {
+    for at, commission in session.letter.commissions key at {
       is_met = commission.is_met(ball)
       <li class.met={is_met}>
         <span class="mark" role="img" aria-label={if is_met { "Done" } else { "Not done" }}></span>
         <span>
-          {commission.request}
+          {aunt.request(commission)}
           if commission == :make_friends { <i>" (You have {friends(ball).size}.)"</i> }
         </span>
       </li>

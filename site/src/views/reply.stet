@@ -1,0 +1,32 @@
+// What your aunt says of the evening, at the foot of the newspaper.
+import ../rules/ball { Ball }
+import ../rules/programme { Dance }
+import ../session
+import ../story/aunt
+
+pub view Reply(ball: Ball) {
+  live met = session.letter.met(ball).size
+  live missed = session.letter.missed(ball)
+  var shows_moves = false
+
+  <section class="reply">
+    <h3>"Your aunt replies: {@met} of {session.letter.commissions.size}"</h3>
+    <p class="verdict">"“{aunt.aunts_reply(@met)}”"</p>
+    if not @missed.is_empty() {
+      <p>"She has underlined what you left undone:"</p>
+      <ul class="missed">
+        for at, commission in @missed key at { <li>{aunt.demand(commission)}</li> }
+      </ul>
+    }
+    <button class="small" aria-expanded={@shows_moves} on.click={@shows_moves = not @shows_moves}>
+      "Ask what she would have done"
+    </button>
+    if @shows_moves {
+      <ol class="moves" aria-label="Your aunt’s moves">
+        for at, move in session.letter.moves key at {
+          <li>{aunt.instruction(Dance.all[at], move)}</li>
+        }
+      </ol>
+    }
+  </section>
+}

@@ -37,7 +37,7 @@ test "the town only gossips about the unattached" {
 test Event.cast {
   Event.began(:minuet), :assembly                => []
   Event.began(:reel), :assembly                  => [:vapour, :gloam]
-  Event.began(:reel), :masquerade                => [:duchess, :miss_pounce]
+  Event.began(:reel), :masquerade                => [:gloam, :flint]
   Event.kept(:fan, :gloam), :assembly            => [:gloam]
   Event.returned(:fan, :usher, :wren), :assembly => [:usher, :wren]
   Event.reconciled(:doctor, :flint), :assembly   => [:doctor, :flint]

@@ -1,10 +1,13 @@
 // What Aunt Agatha asks of you.
-import ./ball { Ball }
+import ./ball { Ball, Item }
 import ./evening { Move }
+import ./guests { Guest }
 import ./opinions
 
 pub const friends_wanted = 6
 
+// The first six are the Assembly's. The rest are the kinds that she chooses from for the
+// Masquerade.
 pub type Commission =
   | make_friends
   | charm_duchess
@@ -12,6 +15,12 @@ pub type Commission =
   | match_wren
   | save_dither
   | lose_nothing
+  | befriend(Guest)
+  | make_match(Guest, Guest)
+  | break_match(Guest, Guest)
+  | start_quarrel(Guest, Guest)
+  | mend_quarrel(Guest, Guest)
+  | bring_home(Item)
 
 // The moves are her own way of doing all that she asks, one to a dance.
 pub data Letter { commissions: List<Commission>, moves: List<Move> }
@@ -35,6 +44,12 @@ pub fn Commission.is_met(self, ball: Ball) -> Bool {
     :match_wren => ball.society.terms(:wren, :lamb) == :matched
     :save_dither => ball.society.is_unattached(:dither)
     :lose_nothing => ball.errands.size == 0
+    :befriend(guest) => opinions.friends(ball).has(guest)
+    :make_match(a, b) => ball.society.terms(a, b) == :matched
+    :break_match(a, b) => ball.society.terms(a, b) != :matched
+    :start_quarrel(a, b) => ball.society.terms(a, b) == :quarrelled
+    :mend_quarrel(a, b) => ball.society.are_speaking(a, b)
+    :bring_home(item) => ball.is_in_hand(item)
   }
 }
 

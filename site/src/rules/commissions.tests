@@ -1,5 +1,5 @@
 import ./evening { Evening }
-import ./guests { Guest }
+import ./seasons { good_assembly }
 
 fn met(ball: Ball) -> List<Commission> { assembly_letter.met(ball) }
 
@@ -56,4 +56,30 @@ test "Lord Dither isn't single if the Captain has him instead" {
   var ball = Ball()
   _ = ball.gossip(:handkerchief, :dither, :captain)
   expect not Commission.save_dither.is_met(ball)
+}
+
+test "each kind of Masquerade commission is judged by how things stand" {
+  // Mr Lamb hands Miss Wren the fan, which breaks their match.
+  opening = Evening.after(good_assembly).masquerade(:wren)
+  (before, after) = (opening.ball, opening.followed_by([:drop(:fan, :orangery)]).ball)
+  verdicts: List<(Commission, Bool, Bool)> = [
+    (:befriend(:wren), true, true),
+    (:befriend(:lamb), false, false),
+    (:befriend(:admiral), false, false),
+    (:make_match(:lamb, :wren), true, false),
+    (:make_match(:gloam, :flint), false, false),
+    (:break_match(:lamb, :wren), false, true),
+    (:start_quarrel(:lamb, :wren), false, true),
+    (:start_quarrel(:admiral, :lamb), false, false),
+    (:mend_quarrel(:lamb, :wren), true, false),
+    (:mend_quarrel(:admiral, :lamb), false, false),
+  ]
+  for (commission, was_met, is_met) in verdicts {
+    expect (commission.is_met(before), commission.is_met(after)) == (was_met, is_met)
+  }
+}
+
+test "only the item that's stranded isn't home" {
+  ball = Evening.after([:drop(:fan, :terrace)]).ball
+  expect not Commission.bring_home(:fan).is_met(ball) and Commission.bring_home(:book).is_met(ball)
 }

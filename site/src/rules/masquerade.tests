@@ -80,11 +80,16 @@ test "an item from the Assembly waits for a way, and goes after the one that ope
 }
 
 test "the Assembly's last dance comes before the Masquerade's first, for items freed together" {
-  // The Admiral is left with a second thing in the Minuet, and finds the book in the Cotillion.
-  waiting = Evening.after(one_left_behind)
-    .masquerade(:usher)
-    .followed_by([:drop(:fan, :card_room), :sit_out])
-  expect events_of(waiting, :drop(:book, :tea_room))
+  // The Admiral is left with a second thing in the Minuet, and the Cotillion's news frees them
+  // both.
+  waiting = Evening.after(one_left_behind).masquerade(:usher).followed_by([:drop(:fan, :card_room)])
+  expect events_of(waiting, :sit_out)
       .filter_map(event => if event is :returned(item, _, _) { item } else { none })
-    == [:book, :handkerchief, :fan]
+    == [:handkerchief, :fan]
+}
+
+test "a confidant who is speaking to nobody doesn't leave you empty-handed all night" {
+  opening = Evening.after(three_left_behind).masquerade(:admiral)
+  expect opening.followed_by([:sit_out]).ball.errands.size == 3
+  expect opening.followed_by([:sit_out, :sit_out]).ball.errands.size == 0
 }

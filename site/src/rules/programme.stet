@@ -2,7 +2,7 @@
 // and the one piece of news that each dance brings.
 import ./guests { Guest }
 import ./occasion { Occasion }
-import ./society { Society, has_same_introductions }
+import ./society { Society, has_same_introductions, pair }
 
 pub table Room | title: Str  | place: Str {
   card_room    | "Card Room" | "in the Card Room"
@@ -30,6 +30,8 @@ pub table Dance | title: Str  | hour: Str {
   boulanger     | "Boulanger" | "11.30"
 }
 
+// The Masquerade's introductions are chosen so that something comes home even if you arrive with
+// nothing to drop, whomever you confide in. slow/never_a_dead_evening.stet tries every case.
 pub table news_of(occasion: Occasion, dance: Dance) -> News {
   _           | :minuet    => :no_news
   :assembly   | :gavotte   => :introduced(:miss_pounce, :flint)
@@ -40,12 +42,12 @@ pub table news_of(occasion: Occasion, dance: Dance) -> News {
   :assembly   | :waltz     => :seen_together(:dither, :miss_pounce)
   :assembly   | :boulanger => :introduced(:gloam, :flint)
   :masquerade | :gavotte   => :introduced(:mrs_broadside, :vapour)
-  :masquerade | :cotillion => :seen_together(:gloam, :flint)
-  :masquerade | :reel      => :introduced(:duchess, :miss_pounce)
-  :masquerade | :interval  => :introduced(:captain, :lamb)
-  :masquerade | :quadrille => :quarrelled(:doctor, :vapour)
-  :masquerade | :waltz     => :seen_together(:captain, :wren)
-  :masquerade | :boulanger => :quarrelled(:duchess, :wren)
+  :masquerade | :cotillion => :introduced(:admiral, :lamb)
+  :masquerade | :reel      => :seen_together(:gloam, :flint)
+  :masquerade | :interval  => :introduced(:duchess, :miss_pounce)
+  :masquerade | :quadrille => :introduced(:dither, :flint)
+  :masquerade | :waltz     => :quarrelled(:doctor, :vapour)
+  :masquerade | :boulanger => :seen_together(:captain, :wren)
 }
 
 pub fn Dance.next(self) -> Dance? { Dance.all.get(Int(self) + 1) }
@@ -56,6 +58,14 @@ const old_acquaintances: List<(Guest, Guest)> = [
   (:captain, :admiral), (:captain, :vapour), (:vapour, :doctor), (:doctor, :flint),
   (:admiral, :mrs_broadside), (:mrs_broadside, :lamb),
 ]
+
+const introduced_by_news: List<(Guest, Guest)> = Occasion.all
+  .flat_map(occasion => Dance.all.map(dance => news_of(occasion, dance)))
+  .filter_map(news => if news is :introduced(a, b) { (a, b) } else { none })
+
+// Every pair who have met by the end of the season, with the higher rank first.
+pub const pairs_ever_introduced: List<(Guest, Guest)> =
+  (old_acquaintances + introduced_by_news).map(((a, b)) => pair(a, b))
 
 pub fn society_on_arrival() -> Society {
   claim result.acquaintances.size == 0 and result.occasion == :assembly
@@ -167,36 +177,36 @@ pub table company(occasion: Occasion, dance: Dance, room: Room) -> List<Guest> {
   :masquerade | :gavotte   | :terrace   => [:flint, :gloam]
   :masquerade | :cotillion | :card_room => [:doctor, :usher]
   :masquerade | :cotillion | :ballroom  => [:dither, :captain, :miss_pounce, :vapour]
-  :masquerade | :cotillion | :tea_room  => [:admiral, :mrs_broadside]
+  :masquerade | :cotillion | :tea_room  => [:admiral, :lamb, :mrs_broadside]
   :masquerade | :cotillion | :orangery  => [:gloam, :flint]
   :masquerade | :cotillion | :pump_room => [:lady_pounce, :duchess]
-  :masquerade | :cotillion | :terrace   => [:lamb, :wren]
+  :masquerade | :cotillion | :terrace   => [:wren]
   :masquerade | :reel      | :card_room => [:captain, :admiral]
   :masquerade | :reel      | :ballroom  => [:duchess, :miss_pounce, :lady_pounce]
-  :masquerade | :reel      | :tea_room  => [:vapour, :gloam]
+  :masquerade | :reel      | :tea_room  => [:vapour, :doctor]
   :masquerade | :reel      | :orangery  => [:wren, :lamb, :mrs_broadside]
-  :masquerade | :reel      | :pump_room => [:flint, :doctor]
+  :masquerade | :reel      | :pump_room => [:flint, :gloam]
   :masquerade | :reel      | :terrace   => [:usher, :dither]
   :masquerade | :interval  | :card_room => [:lamb, :captain]
   :masquerade | :interval  | :ballroom  => [:mrs_broadside, :admiral]
-  :masquerade | :interval  | :tea_room  => [:dither, :duchess, :wren]
+  :masquerade | :interval  | :tea_room  => [:dither, :lady_pounce, :wren]
   :masquerade | :interval  | :orangery  => [:doctor, :vapour]
   :masquerade | :interval  | :pump_room => [:gloam, :usher, :flint]
-  :masquerade | :interval  | :terrace   => [:miss_pounce, :lady_pounce]
+  :masquerade | :interval  | :terrace   => [:miss_pounce, :duchess]
   :masquerade | :quadrille | :card_room => [:lady_pounce, :usher]
-  :masquerade | :quadrille | :ballroom  => [:flint, :miss_pounce, :gloam, :dither]
+  :masquerade | :quadrille | :ballroom  => [:flint, :dither, :miss_pounce, :gloam]
   :masquerade | :quadrille | :tea_room  => [:duchess, :wren]
   :masquerade | :quadrille | :orangery  => [:admiral, :lamb]
   :masquerade | :quadrille | :pump_room => [:vapour, :doctor]
   :masquerade | :quadrille | :terrace   => [:captain, :mrs_broadside]
-  :masquerade | :waltz     | :card_room => [:gloam, :vapour]
+  :masquerade | :waltz     | :card_room => [:gloam, :duchess]
   :masquerade | :waltz     | :ballroom  => [:wren, :captain, :usher]
   :masquerade | :waltz     | :tea_room  => [:miss_pounce, :flint]
   :masquerade | :waltz     | :orangery  => [:mrs_broadside, :admiral, :lamb]
   :masquerade | :waltz     | :pump_room => [:dither, :lady_pounce]
-  :masquerade | :waltz     | :terrace   => [:doctor, :duchess]
-  :masquerade | :boulanger | :card_room => [:admiral, :captain]
-  :masquerade | :boulanger | :ballroom  => [:duchess, :wren, :dither, :miss_pounce]
+  :masquerade | :waltz     | :terrace   => [:doctor, :vapour]
+  :masquerade | :boulanger | :card_room => [:admiral, :dither]
+  :masquerade | :boulanger | :ballroom  => [:duchess, :wren, :captain, :miss_pounce]
   :masquerade | :boulanger | :tea_room  => [:lamb, :mrs_broadside]
   :masquerade | :boulanger | :orangery  => [:lady_pounce, :gloam]
   :masquerade | :boulanger | :pump_room => [:usher, :doctor]

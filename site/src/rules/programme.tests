@@ -47,7 +47,7 @@ test "each of its other dances has a new finder in every room, and news that's n
   expect Dance.all.all(other => news_of(:assembly, other) != news_of(:masquerade, dance))
 }
 
-test "the news introduces only strangers, three pairs of them at the Masquerade" {
+test "the news introduces only strangers, four pairs of them at the Masquerade" {
   var society = society_on_arrival(), new_pairs = 0
   for occasion in Occasion.all {
     for dance in Dance.all {
@@ -63,7 +63,7 @@ test "the news introduces only strangers, three pairs of them at the Masquerade"
     }
   }
 
-  expect new_pairs == 3
+  expect new_pairs == 4
 }
 
 expect Dance.minuet.next() == :gavotte

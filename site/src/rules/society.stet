@@ -65,7 +65,7 @@ pub fn Society.masked(self, confidant: Guest) -> Society {
 }
 
 // A tie is kept under one key, so two people can't disagree about how they stand.
-fn pair(a: Guest, b: Guest) -> (Guest, Guest) {
+pub fn pair(a: Guest, b: Guest) -> (Guest, Guest) {
   if Int(a) <= Int(b) { (a, b) } else { (b, a) }
 }
 

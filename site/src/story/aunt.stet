@@ -12,6 +12,12 @@ pub fn demand(commission: Commission) -> Text {
     :match_wren => "See that poor Miss Wren has her curate."
     :save_dither => "Keep my godson Dither single."
     :lose_nothing => "Bring all three things home."
+    :befriend(guest) => "Make a friend of {guest.mention()}."
+    :make_match(a, b) => "Make a match of {a.mention()} and {b.mention()}."
+    :break_match(a, b) => "Break off the match of {a.mention()} and {b.mention()}."
+    :start_quarrel(a, b) => "Set {a.mention()} and {b.mention()} quarrelling."
+    :mend_quarrel(a, b) => "Get {a.mention()} and {b.mention()} speaking again."
+    :bring_home(item) => "Bring home the {item.name}."
   }
 }
 
@@ -22,7 +28,7 @@ pub fn request(commission: Commission) -> Text {
     :charm_duchess => "Let one of them be the Duchess."
     :save_dither => "{demand(commission)} Lady Pounce will strike at the Waltz."
     :lose_nothing => "{demand(commission)} They are mine."
-    :mend_broadsides | :match_wren => demand(commission)
+    else => demand(commission)
   }
 }
 

@@ -1,0 +1,128 @@
+// How your aunt writes her letter for the Masquerade. She plays the evening through in her head,
+// and asks for six of the things that came of it, so she can't ask the impossible.
+import random { Rng }
+import ./ball { Ball, Item }
+import ./commissions { Commission, Letter, assembly_letter }
+import ./evening { Evening, Move }
+import ./guests { Guest }
+import ./opinions { friends }
+import ./programme { Dance, Room }
+
+const commissions_wanted = 6
+const drafts_written = 6
+
+// The letter for an evening that's about to begin.
+pub fn letter_for(opening: Evening) -> Letter {
+  if opening.ball.occasion() == :assembly { assembly_letter } else { compose(opening) }
+}
+
+// She sends the least dull of several drafts, and of those the most varied.
+fn compose(opening: Evening) -> Letter {
+  var rng = random.new(seed(opening.ball))
+  idle = opening.followed_by(List.filled(Dance.all.size, Move.sit_out)).ball
+  var best = draft(opening, idle, edit rng)
+  for _ in 1..drafts_written {
+    next = draft(opening, idle, edit rng)
+    if faults(next, opening.ball, idle) < faults(best, opening.ball, idle) { best = next }
+  }
+
+  best
+}
+
+fn faults(letter: Letter, start: Ball, idle: Ball) -> (Int, Int) {
+  (
+    letter.commissions.sum(commission => dullness(commission, start, idle)),
+    Topic.all.count(topic => letter.commissions.all(commission => topic_of(commission) != topic)),
+  )
+}
+
+// `idle` is how the evening would end if you sat it out.
+fn draft(opening: Evening, idle: Ball, edit rng: Rng) -> Letter {
+  moves = rehearse(opening, edit rng)
+  var pool = outcomes(opening.ball, opening.followed_by(moves).ball)
+  rng.shuffle(edit pool)
+  Letter { commissions: choose(pool, opening.ball, idle), moves }
+}
+
+// Takes the least dull, and goes round the topics among those that are equal.
+fn choose(pool: [Commission], start: Ball, idle: Ball) -> List<Commission> {
+  var chosen = List<Commission>()
+  while chosen.size < commissions_wanted {
+    best = pool
+      .filter(commission => not chosen.has(commission))
+      .min_by(
+        commission => (
+          dullness(commission, start, idle),
+          chosen.count(other => topic_of(other) == topic_of(commission)),
+        )
+      )
+    chosen.push(best else panic("an evening has too few outcomes"))
+  }
+
+  chosen
+}
+
+// This has to follow from the opening alone, since the letter isn't saved.
+fn seed(ball: Ball) -> u64 {
+  var seed = u64(0)
+  for guest in Guest.all {
+    seed = seed *% 31 +% u64(Int(ball.society.acquaintances.has(guest)))
+    seed = seed *% 31 +% u64(ball.last_held.get(guest).map(item => Int(item) + 1) else 0)
+  }
+
+  seed
+}
+
+const every_drop: List<(Item, Room)> = Item.all.flat_map(item => Room.all.map(room => (item, room)))
+
+// In each dance she drops something that will come back, if anything would.
+fn rehearse(opening: Evening, edit rng: Rng) -> List<Move> {
+  var evening = copy opening, moves = List<Move>(), drops = copy every_drop
+  for _ in Dance.all {
+    rng.shuffle(edit drops)
+    found = drops.first_where(((item, room)) => {
+      evening.ball.is_in_hand(item) and evening.forecast(item, room) is not none
+    })
+
+    move: Move = if found is some((item, room)) { :drop(item, room) } else { :sit_out }
+    evening.play(move)
+    moves.push(move)
+  }
+
+  moves
+}
+
+// All that she could ask for and find done at the end, with one commission for each pair.
+fn outcomes(start: Ball, end: Ball) -> List<Commission> {
+  programme.pairs_ever_introduced.map(((a, b)) => outcome_for(a, b, start, end))
+    + friends(end).map(guest => Commission.befriend(guest))
+    + Item.all.filter(item => end.is_in_hand(item)).map(item => Commission.bring_home(item))
+}
+
+fn outcome_for(a: Guest, b: Guest, start: Ball, end: Ball) -> Commission {
+  match (start.society.terms(a, b), end.society.terms(a, b)) {
+    (_, :matched) => :make_match(a, b)
+    (:matched, _) | (_, :strangers) => :break_match(a, b)
+    (_, :quarrelled) => :start_quarrel(a, b)
+    (_, :civil | :talked_of) => :mend_quarrel(a, b)
+  }
+}
+
+// She would rather ask for what isn't so already, and wouldn't come about if you sat still. But she
+// wants her things back however it's done.
+fn dullness(commission: Commission, start: Ball, idle: Ball) -> Int {
+  is_free =
+    commission.is_met(idle) and (commission is not :bring_home(_) or commission.is_met(start))
+  2 * Int(is_free) + Int(commission.is_met(start))
+}
+
+type Topic = friends | matches | quarrels | belongings
+
+fn topic_of(commission: Commission) -> Topic {
+  match commission {
+    :make_friends | :charm_duchess | :befriend(_) => :friends
+    :match_wren | :save_dither | :make_match(_, _) | :break_match(_, _) => :matches
+    :mend_broadsides | :start_quarrel(_, _) | :mend_quarrel(_, _) => :quarrels
+    :lose_nothing | :bring_home(_) => :belongings
+  }
+}

@@ -1,0 +1,65 @@
+import ./seasons { Season, all_sat_out, good_assembly, one_left_behind, three_left_behind }
+
+// Whom or what a commission is about.
+fn subject(commission: Commission) -> Text {
+  match commission {
+    :befriend(guest) => guest.name
+    :bring_home(item) => item.name
+    :make_match(a, b) | :break_match(a, b) | :start_quarrel(a, b) | :mend_quarrel(a, b) =>
+      [a.name, b.name].sorted().join(" ")
+    else => panic("that's for the Assembly")
+  }
+}
+
+fn expect_fair_letter(opening: Evening) {
+  letter = letter_for(opening)
+  expect letter.commissions.size == 6 and Set.of(letter.commissions.map(subject)).size == 6
+  expect letter.moves.size == 8
+  var evening = copy opening
+  for move in letter.moves {
+    expect evening.allows(move)
+    evening.play(move)
+  }
+
+  expect evening.is_over and letter.met(evening.ball) == letter.commissions
+}
+
+test "any letter is about six different things, and her moves do them all" (season: Season) {
+  expect_fair_letter(season.opening())
+}
+
+test "so are the letters that follow the ticket's Assemblies, and none is met by sitting out" {
+  assembly = Evening.after(each(good_assembly, all_sat_out, one_left_behind, three_left_behind))
+  for confidant in assembly.confidants() {
+    opening = assembly.masquerade(confidant)
+    expect_fair_letter(opening)
+    letter = letter_for(opening)
+    expect letter.met(opening.ball) == []
+    expect letter.missed(opening.followed_by(all_sat_out).ball) != []
+  }
+}
+
+test "she asks for what you left behind" {
+  letter = letter_for(Evening.after(one_left_behind).masquerade(:usher))
+  expect letter.commissions.has(:bring_home(:handkerchief))
+}
+
+test "each confidant brings a different letter" {
+  assembly = Evening.after(good_assembly)
+  letters = assembly.confidants().map(guest => letter_for(assembly.masquerade(guest)).commissions)
+  expect Set.of(letters).size == 7
+}
+
+// A letter isn't saved, so a change here would alter it under someone who is halfway through.
+test "the same Assembly and confidant give the letter that they always have" {
+  expect letter_for(Evening.after(good_assembly).masquerade(:flint)).commissions == [
+    :mend_quarrel(:doctor, :flint), :break_match(:captain, :vapour), :befriend(:usher),
+    :start_quarrel(:doctor, :usher), :befriend(:mrs_broadside), :befriend(:captain),
+  ]
+}
+
+test "she has six things to ask even of an evening in which nothing happens" (season: Season) {
+  ball = season.opening().ball
+  chosen = choose(outcomes(ball, ball), ball, ball)
+  expect Set.of(chosen.map(subject)).size == 6 and chosen.all(commission => commission.is_met(ball))
+}

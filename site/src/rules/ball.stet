@@ -86,6 +86,11 @@ pub spec fn carries_over(midnight: Ball, confidant: Guest, opening: Ball) -> Boo
     }
 }
 
+// As the Masquerade opens, your confidant is your one acquaintance.
+pub fn Ball.confidant(self) -> Guest? {
+  Guest.all.first_where(guest => @society.acquaintances.has(guest))
+}
+
 // How many of the season's dances have gone before this one.
 pub fn Ball.now(self) -> Int { Int(@occasion()) * Dance.all.size + Int(@dance) }
 

@@ -1,5 +1,5 @@
-// The small scene that each guest has with each of your belongings. A scene has to suit any room
-// and any hour, and a finder as well as someone who is handed the thing.
+// The small scene that each guest has with each of your belongings at the Assembly. A scene has to
+// suit any room and any hour, and a finder as well as someone who is handed the thing.
 import ../rules/ball { Item }
 import ../rules/guests { Guest }
 

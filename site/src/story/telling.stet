@@ -1,11 +1,13 @@
 // Puts a scene into words.
-import ../rules/ball { Item }
+import ../rules/ball { Ball, Item }
 import ../rules/evening { Scene }
 import ../rules/guests { Guest }
+import ../rules/occasion { Occasion }
 import ../rules/opinions { opinion }
 import ../rules/programme { Dance, news_of }
 import ../rules/society { Society, ended_talk }
 import ./carriers
+import ./maskers
 import ./news
 import ./voices
 
@@ -20,56 +22,98 @@ pub fn tell(scenes: [Scene]) -> Passage {
 
   (earlier, scene) = (scenes[..scenes.size - 1], scenes[scenes.size - 1])
   before = (earlier.last() else scene).ball.society
+  occasion = scene.ball.occasion()
   match scene.event {
+    :arrived if occasion == :masquerade => tell_masked_arrival(scene.ball)
     :arrived => Passage { heading: "You do not know a soul", text: news.arrival }
     :began(dance) => tell_news(dance, before, scene.ball.society)
     :found(item, finder) =>
-      tell_carrier("{finder.title} finds your {item.name}", finder, item, earlier)
-    :passed(item, from, to) =>
-      tell_carrier("{from.short_title} hands the {item.name} to {to.mention()}", to, item, earlier)
+      tell_carrier("{finder.title} finds your {item.name}", finder, item, occasion, earlier)
+    :passed(item, from, to) => tell_carrier(
+      "{from.short_title} hands the {item.name} to {to.mention()}",
+      to,
+      item,
+      occasion,
+      earlier,
+    )
     :kept(item, holder) => tell_stranding(item, holder)
     :returned(item, bearer, finder) => tell_return(item, bearer, finder, before)
     :talked_of(a, b) => tell_talk(a, b)
     :matched(a, b) => tell_match(a, b, before, scene.ball.society)
     :quarrelled(a, b) => tell_quarrel(a, b, before)
     :reconciled(a, b) => tell_reconciliation(a, b)
-    :departed => Passage { heading: "Midnight: carriages", text: news.departure }
+    :departed => Passage { heading: "Midnight: carriages", text: news.departure(occasion) }
   }
 }
 
 pub fn couple(a: Guest, b: Guest) -> Text { "{a.short_title} and {b.mention()}" }
 
+fn tell_masked_arrival(ball: Ball) -> Passage {
+  confidant = ball.confidant() else panic("a Masquerade opens with no confidant")
+  holders =
+    ball.errands.map((item, errand) => " {errand.holder.short_title} still has your {item.name}.")
+  Passage {
+    heading: "Nobody knows who you are",
+    text: "{news.masked_arrival} You have told your costume to one person, who has sworn not to breathe it.",
+    upshot: "{confidant.short_title} is your confidant, and alone may address you.{holders.join("")}",
+  }
+}
+
 fn tell_news(dance: Dance, before: Society, after: Society) -> Passage {
   (upshot, tone): (Text, Tone) = match news_of(after.occasion, dance) {
     :no_news => ("", :plain)
     :introduced(a, b) => ("{couple(a, b)} are now on speaking terms.", :warm)
-    :quarrelled(a, b) if before.are_speaking(a, b) =>
-      ("{couple(a, b)} are no longer speaking.", :cold)
+    :quarrelled(a, b) if before.are_speaking(a, b) => (announce_quarrel(a, b, before), :cold)
     :quarrelled(a, b) =>
       ("Luckily, {a.mention()} and {b.mention()} were not speaking anyway.", :plain)
     :seen_together(a, b) => match (before.terms(a, b), after.terms(a, b)) {
       (:matched, _) => ("{couple(a, b)} were a match already.", :plain)
       (_, :matched) => (announce_match(a, b, before, after), :tender)
       (:civil, :talked_of) => ("{couple(a, b)} are talked of, but no more.", :tender)
+      _ if after.occasion == :masquerade => (excuse(a, b, before), :plain)
       else => ("Thanks to you, nothing comes of it.", :warm)
     }
   }
 
   Passage {
     heading: "{dance.hour}: the {dance.title}",
-    text: news.announcement(dance),
+    text: news.announcement(after.occasion, dance),
     upshot,
     tone,
   }
 }
 
-fn tell_carrier(heading: Str, carrier: Guest, item: Item, earlier: [Scene]) -> Passage {
-  has_held_it = earlier.any(scene => scene.ball.last_held.get(carrier) == item)
+// Why nothing comes of two guests being seen together. By the Masquerade, it may not be your doing.
+fn excuse(a: Guest, b: Guest, society: Society) -> Text {
+  for guest in [a, b] {
+    if society.attachment(guest) is :matched(partner) and society.are_speaking(a, b) {
+      return "Nothing comes of it, since {guest.mention()} is matched with {partner.mention()}."
+    }
+  }
+
+  "Nothing comes of it, since {a.mention()} and {b.mention()} are not speaking."
+}
+
+fn tell_carrier(
+  heading: Str,
+  carrier: Guest,
+  item: Item,
+  occasion: Occasion,
+  earlier: [Scene],
+) -> Passage {
+  has_held_it = earlier.any(scene => {
+    scene.event is :found(held, guest) | :passed(held, _, guest)
+      and held == item
+      and guest == carrier
+  })
+
   verdict = opinion(carrier, item)
   Passage {
     heading,
     text: if has_held_it {
       carriers.second_sight(carrier)
+    } else if occasion == :masquerade {
+      maskers.masked_sight(carrier, item)
     } else {
       carriers.first_sight(carrier, item)
     },
@@ -93,9 +137,14 @@ fn tell_return(item: Item, bearer: Guest, finder: Guest, before: Society) -> Pas
     return Passage { heading, text: speech, upshot: "You know {finder.mention()} already." }
   }
 
+  greeting = match before.occasion {
+    :assembly => voices.on_being_introduced(finder)
+    :masquerade => voices.on_meeting_a_mask(finder)
+  }
+
   Passage {
     heading,
-    text: "{speech} The finder must of course be presented. {voices.on_being_introduced(finder)}",
+    text: "{speech} The finder must of course be presented. {greeting}",
     upshot: "You are introduced to {finder.mention()}.",
     tone: :warm,
   }
@@ -136,15 +185,19 @@ fn announce_match(a: Guest, b: Guest, before: Society, after: Society) -> Text {
   "{banns} The talk {first} has ended{rest}."
 }
 
+fn announce_quarrel(a: Guest, b: Guest, before: Society) -> Text {
+  jilting = if before.terms(a, b) == :matched { " The match is off." } else { "" }
+  "{couple(a, b)} are no longer speaking.{jilting}"
+}
+
 fn tell_quarrel(offender: Guest, offended: Guest, before: Society) -> Passage {
-  jilting = if before.terms(offender, offended) == :matched { " The match is off." } else { "" }
   Passage {
     heading: "Something is said with the fan",
     text: """
       In handing it over, {offender.mention()} gives it an unlucky twirl. In the language of the
       fan this means “{voices.fan_signal(offender)}.” {offended.short_title} is fluent.
       """,
-    upshot: "{couple(offender, offended)} are no longer speaking.{jilting}",
+    upshot: announce_quarrel(offender, offended, before),
     tone: :cold,
   }
 }

@@ -1,6 +1,6 @@
 import ../rules/evening { Evening, Move }
 import ../rules/ball { Event }
-import ../rules/programme { Room }
+import ../rules/seasons { Season, all_sat_out, good_assembly, three_left_behind }
 import ../rules/society { Terms }
 
 fn passages(moves: [Move]) -> List<Passage> {
@@ -93,9 +93,13 @@ fn gist(event: Event) -> Text? {
   }
 }
 
-test "every scene of any evening is told truly" (drops: [(Item, Room); 8]) {
-  scenes = Evening.after(drops.map(((item, room)) => Move.drop(item, room))).scenes
-  var held = Set<(Guest, Item)>(), known = Set<Guest>()
+test "every scene of any season is told truly" (season: Season) {
+  for evening in season.both_balls() { expect_true_scenes(evening.scenes) }
+}
+
+fn expect_true_scenes(scenes: [Scene]) {
+  is_masked = scenes[0].ball.occasion() == :masquerade
+  var held = Set<(Guest, Item)>(), known = copy scenes[0].ball.society.acquaintances
   for at, scene in scenes {
     passage = tell(scenes[..at + 1])
     if gist(scene.event) is some(words) { expect passage.upshot.starts_with(words) }
@@ -103,7 +107,9 @@ test "every scene of any evening is told truly" (drops: [(Item, Room); 8]) {
       :found(item, carrier) | :passed(item, _, carrier) => {
         is_first_time = held.add((carrier, item))
         expect passage.text
-          == if is_first_time {
+          == if is_first_time and is_masked {
+            maskers.masked_sight(carrier, item)
+          } else if is_first_time {
             carriers.first_sight(carrier, item)
           } else {
             carriers.second_sight(carrier)
@@ -114,7 +120,13 @@ test "every scene of any evening is told truly" (drops: [(Item, Room); 8]) {
       :returned(_, bearer, finder) => {
         is_new = known.add(finder)
         expect passage.text.starts_with(voices.on_returning(bearer))
-        expect passage.text.ends_with(voices.on_being_introduced(finder)) == is_new
+        greeting = if is_masked {
+          voices.on_meeting_a_mask(finder)
+        } else {
+          voices.on_being_introduced(finder)
+        }
+
+        expect passage.text.ends_with(greeting) == is_new
         expect passage.upshot
           == if is_new {
             "You are introduced to {finder.mention()}."
@@ -143,8 +155,11 @@ table news_in_words(before: Terms, after: Terms) -> Str {
   _           | _           => "can't come to this"
 }
 
-test "how two guests stand changes only in a scene that says so" (drops: [(Item, Room); 8]) {
-  scenes = Evening.after(drops.map(((item, room)) => Move.drop(item, room))).scenes
+test "how two guests stand changes only in a scene that says so" (season: Season) {
+  for evening in season.both_balls() { expect_changes_told(evening.scenes) }
+}
+
+fn expect_changes_told(scenes: [Scene]) {
   for at in 1..scenes.size {
     upshot = tell(scenes[..at + 1]).upshot
     (_, gossip) = upshot.cut_text("The talk ")
@@ -179,4 +194,83 @@ test "the news of an evening that you leave alone" {
     "Lord Dither and Miss Pounce are a match.",
     "Mr Gloam and Miss Flint are now on speaking terms.",
   ]
+}
+
+fn masked_upshots(assembly: [Move], confidant: Guest, moves: [Move]) -> List<Text> {
+  scenes = Evening.after(assembly).masquerade(confidant).followed_by(moves).scenes
+  List.filled_by(scenes.size, at => tell(scenes[..at + 1]).upshot)
+}
+
+test "the Masquerade opens by naming your confidant, and whoever still holds something" {
+  expect masked_upshots(good_assembly, :flint, [])[0]
+    == "Miss Flint is your confidant, and alone may address you."
+  expect masked_upshots(three_left_behind, :admiral, [])[0]
+    == "The Admiral is your confidant, and alone may address you. The Duchess still has your "
+      + "handkerchief. Mrs Broadside still has your fan. Mr Lamb still has your book."
+}
+
+test "the news of a Masquerade that you leave alone" {
+  expect masked_upshots(good_assembly, :flint, all_sat_out[..7])[1..] == [
+    "",
+    "Mrs Broadside and Mrs Vapour are now on speaking terms.",
+    "The Admiral and Mr Lamb are now on speaking terms.",
+    "Nothing comes of it, since Miss Flint is matched with Miss Pounce.",
+    "The Duchess and Miss Pounce are now on speaking terms.",
+    "Lord Dither and Miss Flint are now on speaking terms.",
+    "Dr Bolus and Mrs Vapour are no longer speaking.",
+    "Nothing comes of it, since the Captain and Miss Wren are not speaking.",
+  ]
+}
+
+test "the Masquerade's news is told truly, however its pair stands" {
+  dance = each(Dance.all[1..].list())
+  (a, b) = match news_of(:masquerade, dance) {
+    :quarrelled(a, b) | :seen_together(a, b) => (a, b)
+    :no_news | :introduced(_, _) => return
+  }
+
+  var society = Society()
+  for guest in [b, :dither] { society.introduce(a, guest) }
+  society.introduce(b, :dither)
+  (were, jilt) = (each(Terms.civil, :quarrelled, :talked_of, :matched), each(a, b, Guest.usher))
+  match were {
+    :quarrelled => society.quarrel(a, b)
+    :talked_of | :matched => society.see_together(a, b, has_token: were == :matched)
+    :strangers | :civil => {}
+  }
+
+  // One of them may have been matched with Lord Dither.
+  society.see_together(jilt, :dither, has_token: true)
+  is_taken = jilt != :usher and were != :matched
+  before = society.masked(:usher)
+  var after = copy before
+  names = "{a.mention()} and {b.mention()}"
+  expected = if news_of(:masquerade, dance) is :quarrelled(_, _) {
+    after.quarrel(a, b)
+    match were {
+      :quarrelled => "Luckily, {names} were not speaking anyway."
+      :matched => "{couple(a, b)} are no longer speaking. The match is off."
+      else => "{couple(a, b)} are no longer speaking."
+    }
+  } else {
+    after.see_together(a, b)
+    match were {
+      :quarrelled => "Nothing comes of it, since {names} are not speaking."
+      :matched => "{couple(a, b)} were a match already."
+      _ if is_taken => "Nothing comes of it, since {jilt.mention()} is matched with Lord Dither."
+      :talked_of => "{couple(a, b)} are a match."
+      else => "{couple(a, b)} are talked of, but no more."
+    }
+  }
+
+  expect tell_news(dance, before, after).upshot == expected
+}
+
+test "a guest who held the same thing last week still has their new scene" {
+  // Lady Pounce last held the handkerchief, and finds it again.
+  scenes = Evening.after(good_assembly)
+    .masquerade(:flint)
+    .followed_by([:drop(:handkerchief, :ballroom)]).scenes
+  expect scenes[0].ball.last_held.get(:lady_pounce) == :handkerchief
+  expect tell(scenes[..3]).text == maskers.masked_sight(:lady_pounce, :handkerchief)
 }

@@ -35,6 +35,24 @@ pub table on_being_introduced(guest: Guest) -> Str {
   :usher         => "Mr Usher, having nobody to present him, walks round and does it himself."
 }
 
+// These have to suit someone who met you last week, as well as someone who didn't.
+pub table on_meeting_a_mask(guest: Guest) -> Str {
+  :duchess       => "The Duchess knights you, absently, with a spoon."
+  :dither        => "Lord Dither tells you who he is, and then asks you to guess."
+  :lady_pounce   => "Lady Pounce looks through your mask as if it were a shop window."
+  :admiral       => "The Admiral dips his trident, and asks what colours you are sailing under."
+  :mrs_broadside => "Mrs Broadside asks whether you have anything to say for yourself."
+  :captain       => "The Captain asks for your money or your life, and is in earnest about the first."
+  :miss_pounce   => "Miss Pounce shakes hands, and asks whether you have seen a sheep."
+  :doctor        => "Dr Bolus says that he will call for you, and then that he means on you."
+  :vapour        => "Mrs Vapour is sorry that you could not have known her when she was alive."
+  :lamb          => "Mr Lamb raises his horns."
+  :gloam         => "Mr Gloam thinks your mask the first sincere face that he has seen."
+  :flint         => "Miss Flint offers you a flipper."
+  :wren          => "Miss Wren permits you to approach, and then begs your pardon."
+  :usher         => "Mr Usher knows perfectly well who you are, and would die rather than show it."
+}
+
 pub table on_being_stranded(guest: Guest) -> Str {
   :duchess       => "The Duchess waits for the difficulty to apologize."
   :dither        => "Lord Dither stands holding it, like a hat stand of good family."

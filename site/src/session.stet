@@ -1,9 +1,9 @@
 // The page's state.
 import storage
 import ./rules/ball { Item }
-import ./rules/commissions { assembly_letter }
-import ./rules/evening { Move, trail }
+import ./rules/evening { Evening, Move, trail }
 import ./rules/guests { Guest }
+import ./rules/letters { letter_for }
 import ./rules/programme { Room }
 import ./rules/progress { Progress }
 
@@ -18,8 +18,11 @@ live progress = @saved.value
 
 pub live has_moved = not @progress.moves.is_empty()
 pub live evening = @progress.evening()
-pub live letter = assembly_letter
 pub live phase = @progress.phase()
+
+pub live opening = Evening()
+pub live occasion = @opening.ball.occasion()
+pub live letter = letter_for(@opening)
 
 // The scenes up to the one that's showing. The views draw from these, so they give nothing away.
 pub live scenes = @evening.scenes[..min(@progress.scenes_read + 1, @evening.scenes.size)].list()

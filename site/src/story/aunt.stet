@@ -1,10 +1,20 @@
 // Your aunt's own words.
+import ../rules/ball { Ball }
 import ../rules/commissions { Commission }
 import ../rules/evening { Move }
+import ../rules/guests { Guest }
+import ../rules/occasion { Occasion }
 import ../rules/programme { Dance }
 
-// A commission in one sentence, which can stand by itself in her reply.
-pub fn demand(commission: Commission) -> Text {
+pub table salutation(occasion: Occasion) -> Str {
+  :assembly   => "My dear niece, I know that you will speak to nobody. However, by midnight:"
+  :masquerade => "My dear niece, I hear that you are to be masked. It can only help. By midnight:"
+}
+
+// A commission in one sentence, which can stand by itself in her reply. It suits how things stood
+// at the `start` of the evening.
+pub fn demand(commission: Commission, start: Ball) -> Text {
+  is_so = commission.is_met(start)
   match commission {
     :make_friends => "Make six friends."
     :charm_duchess => "Make a friend of the Duchess."
@@ -12,32 +22,94 @@ pub fn demand(commission: Commission) -> Text {
     :match_wren => "See that poor Miss Wren has her curate."
     :save_dither => "Keep my godson Dither single."
     :lose_nothing => "Bring all three things home."
+    :befriend(guest) if is_so => "Keep {guest.mention()} for a friend."
     :befriend(guest) => "Make a friend of {guest.mention()}."
-    :make_match(a, b) => "Make a match of {a.mention()} and {b.mention()}."
-    :break_match(a, b) => "Break off the match of {a.mention()} and {b.mention()}."
-    :start_quarrel(a, b) => "Set {a.mention()} and {b.mention()} quarrelling."
-    :mend_quarrel(a, b) => "Get {a.mention()} and {b.mention()} speaking again."
+    :make_match(a, b) if is_so => "Hold {both(a, b)} to their match."
+    :make_match(a, b) => "Make a match of {both(a, b)}."
+    :break_match(a, b) if is_so => "Prevent any match of {both(a, b)}."
+    :break_match(a, b) => "Break off the match of {both(a, b)}."
+    :start_quarrel(a, b) if is_so => "Keep {both(a, b)} from making it up."
+    :start_quarrel(a, b) => "Start a quarrel between {both(a, b)}."
+    :mend_quarrel(a, b) if start.society.terms(a, b) == :quarrelled =>
+      "Get {both(a, b)} speaking again."
+    :mend_quarrel(a, b) => "Leave {both(a, b)} on speaking terms."
+    :bring_home(item) if is_so => "Do not come home without the {item.name}."
     :bring_home(item) => "Bring home the {item.name}."
   }
 }
 
-// A commission as her letter has it.
-pub fn request(commission: Commission) -> Text {
+fn both(a: Guest, b: Guest) -> Text { "{a.mention()} and {b.mention()}" }
+
+// A commission as it's written at this place in her letter.
+pub fn request(commission: Commission, place: Int, start: Ball) -> Text {
+  words = demand(commission, start)
   match commission {
-    :make_friends => "{demand(commission)} They must both know you and like you."
+    :make_friends => "{words} They must both know you and like you."
     :charm_duchess => "Let one of them be the Duchess."
-    :save_dither => "{demand(commission)} Lady Pounce will strike at the Waltz."
-    :lose_nothing => "{demand(commission)} They are mine."
-    else => demand(commission)
+    :mend_broadsides | :match_wren => words
+    :save_dither => "{words} Lady Pounce will strike at the Waltz."
+    :lose_nothing => "{words} They are mine."
+    :befriend(guest) => "{words} {use_of(guest)}"
+    :bring_home(item) if start.errands.get(item) is some(errand) =>
+      "{words} I did not lend it to {errand.holder.mention()}."
+    :bring_home(_) => "{words} I have counted."
+    :make_match(_, _) => "{words} {on_matches[place]}"
+    :break_match(_, _) => "{words} {on_partings[place]}"
+    :start_quarrel(_, _) => "{words} {on_quarrels[place]}"
+    :mend_quarrel(_, _) => "{words} {on_truces[place]}"
   }
 }
 
-pub table aunts_reply(commissions_met: Int) -> Str {
-  0..=1 => "I have read the paper. I am altering my will, and have sent for a larger pen."
-  2..=3 => "You appear to have dropped things at random. I did not send you there to moult."
-  4     => "Tolerable. At your age I had settled two counties with a glove, but tolerable."
-  5     => "Very nearly all that I asked. I shall dwell on the remainder at Christmas."
-  else  => "Everything, and without a word out of turn. You may keep the fan. Next year, Bath."
+table use_of(guest: Guest) -> Str {
+  :duchess       => "I want her pew."
+  :dither        => "He is lost without someone."
+  :lady_pounce   => "She is safer seen close to."
+  :admiral       => "He knows a man with brandy."
+  :mrs_broadside => "I am after her cook."
+  :captain       => "Sign nothing."
+  :miss_pounce   => "It will vex her mother."
+  :doctor        => "He may take something off my bill."
+  :vapour        => "She has a will to make."
+  :lamb          => "I may need a word put in."
+  :gloam         => "I wish to be left out of his poems."
+  :flint         => "She is to dig my ha-ha."
+  :wren          => "She hears everything."
+  :usher         => "I will not sit by the door again."
+}
+
+// She has a remark for each place in the letter, so that she never repeats herself.
+
+const on_matches: List<Text> = [
+  "I have already bought the hat.", "It will spare two other people.", "I have five guineas on it.",
+  "They need not be consulted.", "I have told the Bishop.", "I am fond of cake.",
+]
+
+const on_partings: List<Text> = [
+  "I was not consulted.", "They will thank me at my funeral.", "I will not buy another toast rack.",
+  "I have other plans for both.", "It has gone on for days.", "It looks wrong in the paper.",
+]
+
+const on_quarrels: List<Text> = [
+  "They compare my letters.", "I cannot have both to dinner.", "It has been a quiet winter.",
+  "They know what they did.", "It will give them an interest.", "I have my reasons.",
+]
+
+const on_truces: List<Text> = [
+  "I need them both for whist.", "I am tired of hearing both sides.", "They need not mean it.",
+  "I have only the one sofa.", "Sulking is for family.", "I will not carry messages.",
+]
+
+pub table aunts_reply(occasion: Occasion, commissions_met: Int) -> Str {
+  :assembly   | 0..=1 => "I have read the paper. I am altering my will, and have sent for a larger pen."
+  :assembly   | 2..=3 => "You appear to have dropped things at random. I did not send you there to moult."
+  :assembly   | 4     => "Tolerable. At your age I had settled two counties with a glove, but tolerable."
+  :assembly   | 5     => "Very nearly all that I asked. I shall dwell on the remainder at Christmas."
+  :assembly   | _     => "Everything, and without a word out of turn. You may keep the fan. Next year, Bath."
+  :masquerade | 0..=1 => "My one comfort is that nobody knew who you were. I advise you to keep the mask."
+  :masquerade | 2..=3 => "I gather that you went as Chance. It was thought very like."
+  :masquerade | 4     => "Adequate. I once did as much in a sedan chair, with the blinds down, but adequate."
+  :masquerade | 5     => "All but one. I am having the one worked on a cushion for you."
+  :masquerade | _     => "Everything, and nobody can prove that it was you. I begin to see a likeness."
 }
 
 pub fn instruction(dance: Dance, move: Move) -> Text {

@@ -48,7 +48,7 @@ pub view Notebook() {
 }
 
 view Letter(ball: Ball) {
-  <p class="aside">"My dear niece, I know that you will speak to nobody. However, by midnight:"</p>
+  <p class="aside">{aunt.salutation(ball.occasion())}</p>
   <Checklist ball={ball}/>
 }
 
@@ -59,7 +59,7 @@ view Checklist(ball: Ball) {
       <li class.met={is_met}>
         <span class="mark" role="img" aria-label={if is_met { "Done" } else { "Not done" }}></span>
         <span>
-          {aunt.request(commission)}
+          {aunt.request(commission, at, session.opening.ball)}
           if commission == :make_friends { <i>" (You have {friends(ball).size}.)"</i> }
         </span>
       </li>

@@ -11,11 +11,13 @@ pub view Reply(ball: Ball) {
 
   <section class="reply">
     <h3>"Your aunt replies: {@met} of {session.letter.commissions.size}"</h3>
-    <p class="verdict">"“{aunt.aunts_reply(@met)}”"</p>
+    <p class="verdict">"“{aunt.aunts_reply(ball.occasion(), @met)}”"</p>
     if not @missed.is_empty() {
       <p>"She has underlined what you left undone:"</p>
       <ul class="missed">
-        for at, commission in @missed key at { <li>{aunt.demand(commission)}</li> }
+        for at, commission in @missed key at {
+          <li>{aunt.demand(commission, session.opening.ball)}</li>
+        }
       </ul>
     }
     <button class="small" aria-expanded={@shows_moves} on.click={@shows_moves = not @shows_moves}>

@@ -11,6 +11,7 @@ import ./views/toolbar { Toolbar }
 
 // Undo can't bring an evening back, so nothing erases one without asking.
 claim before session.start_again() { dialog.confirm returned true }
+claim before session.leave_masquerade() { dialog.confirm returned true }
 
 view Page() {
   <div class="page light">
@@ -28,7 +29,7 @@ view Page() {
         match session.phase {
           :reading => <Narration/>
           :choosing => <Choice/>
-          :over => <Newspaper ball={session.scene.ball}/>
+          :over => <Newspaper key={session.occasion} ball={session.scene.ball}/>
         }
       </div>
       <div class="column">

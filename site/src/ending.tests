@@ -1,5 +1,9 @@
 import test_tabs { css, wait }
-import ./steps { arrive, ask_for_moves, obey, play, sit_out }
+import ./rules/progress { Progress }
+import ./rules/seasons { all_sat_out, good_assembly }
+import ./steps {
+  arrive, ask_for_moves, masked_progress, obey, open_at, play, saved_progress, sit_out,
+}
 
 with test_tabs
 
@@ -92,13 +96,14 @@ test "your aunt names what you missed, and gives her moves only when she's asked
   expect tab.count(css(".missed")) == 0 and tab.count(css(".moves")) == 0
 }
 
-test "another ball begins from nothing" {
-  tab = arrive()
-  play(tab, "Book", "Ballroom")
-  sit_out(tab, 7)
-  tab.click("Attend another ball")
+test "a new season asks first, and begins from nothing" {
+  tab = open_at(masked_progress(good_assembly, :flint, all_sat_out))
+  tab.click("A new season")
+  tab.click("Stay")
+  expect tab.is_visible("The Much Ailing Intelligencer")
+  tab.click("A new season")
   tab.click("Call the carriage")
-  expect tab.is_visible("You do not know a soul")
+  expect tab.is_visible("You do not know a soul") and saved_progress(tab) == Progress {}
   expect tab.texts(css(".sitter.entitled")) == ["Mr Usher"]
 }
 

@@ -1,8 +1,10 @@
 import test_tabs { BrowserTab, css, open_tab, role }
 import ./rules/evening { Move }
 import ./rules/progress { Progress }
+import ./rules/seasons { all_sat_out, good_assembly }
 import ./steps {
-  arrive, buttons, let_fall, play, progress_after, resume, save_unheard, saved_progress,
+  arrive, buttons, let_fall, masked_progress, play, progress_after, resume, save_unheard,
+  saved_progress,
 }
 
 with test_tabs
@@ -51,6 +53,31 @@ test "no one press, on any screen, loses more than your latest move" {
   }
 }
 
+test "nor at the Masquerade" {
+  set_time_limit(120s)
+  (dances, unread) = each((0, 1), (3, 0), (8, 0))
+  before = masked_progress(good_assembly, :flint, all_sat_out[..dances], unread: unread)
+  tab = open_tab("/")
+  resume(tab, before)
+  for button in buttons(tab) {
+    resume(tab, before)
+    tab.click(button)
+    after = saved_progress(tab) else panic("nothing is saved")
+    expect after.moves == good_assembly
+    expect dances == 0 or after.masquerade is some(kept) and kept.moves.size >= dances - 1
+    tab.press("escape")
+  }
+}
+
+test "a yes to leaving the Masquerade spares the Assembly, if another tab has left it already" {
+  tab = open_tab("/")
+  resume(tab, masked_progress(good_assembly, :flint, [:sit_out]))
+  tab.click("Start again")
+  resume(tab, progress_after(good_assembly))
+  tab.click("Call the carriage")
+  expect saved_progress(tab) == progress_after(good_assembly)
+}
+
 test "starting again forgets the room that you had chosen" {
   tab = arrive()
   play(tab, "Book", "Ballroom")
@@ -91,7 +118,7 @@ test "a tab that slept through a move doesn't undo it unseen" {
 }
 
 // A dialog needs Chromium, which is too slow for so many presses.
-const dialog_openers: List<Text> = ["Rules", "Start again", "Attend another ball"]
+const dialog_openers: List<Text> = ["Rules", "Start again", "A new season"]
 
 fn resume_with_a_plan(tab: BrowserTab, progress: Progress) {
   resume(tab, progress)
@@ -122,10 +149,16 @@ test "no press changes an evening that the tab hasn't shown" {
 
 test "nor does starting again" {
   tab = open_tab("/")
-  resume(tab, progress_after(List.filled(8, Move.sit_out)))
+  last_paper = masked_progress(all_sat_out, :usher, all_sat_out)
+  (shown, button) = each(
+    (progress_after(all_sat_out), "Start again"),
+    (last_paper, "Start again"),
+    (last_paper, "A new season"),
+  )
+  resume(tab, shown)
   elsewhere = progress_after([:drop(:fan, :terrace)])
   save_unheard(tab, elsewhere)
-  tab.click(each("Start again", "Attend another ball"))
+  tab.click(button)
   tab.click("Call the carriage")
   expect saved_progress(tab) == elsewhere and tab.is_visible("Still with Mr Gloam.")
 }
@@ -190,4 +223,11 @@ test "a save that can't be read starts a new evening" {
 test "clicking about at random breaks nothing" {
   set_time_limit(120s)
   arrive().run_random_steps(150)
+}
+
+test "nor does it at the Masquerade" {
+  set_time_limit(120s)
+  tab = open_tab("/")
+  resume(tab, masked_progress(good_assembly, :wren, all_sat_out[..5]))
+  tab.run_random_steps(100)
 }

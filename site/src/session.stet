@@ -1,7 +1,7 @@
 // The page's state.
 import storage
 import ./rules/ball { Item }
-import ./rules/evening { Evening, Move, trail }
+import ./rules/evening { Move, trail }
 import ./rules/guests { Guest }
 import ./rules/letters { letter_for }
 import ./rules/programme { Room }
@@ -17,10 +17,11 @@ live saved = storage.slot("evening", Progress {}, on.outside_change: @chosen_roo
 live progress = @saved.value
 
 pub live has_moved = not @progress.moves.is_empty()
+pub live assembly = @progress.assembly()
 pub live evening = @progress.evening()
 pub live phase = @progress.phase()
 
-pub live opening = Evening()
+pub live opening = @progress.opening()
 pub live occasion = @opening.ball.occasion()
 pub live letter = letter_for(@opening)
 
@@ -83,11 +84,22 @@ pub fn play(move: Move) {
   @chosen_room = none
 }
 
+pub fn confide_in(guest: Guest) {
+  change(it => it.confide_in(guest))
+  @chosen_room = none
+}
+
 pub fn undo() {
   change(it => it.undo())
   @chosen_room = none
 }
 
+pub fn leave_masquerade() {
+  change(it => it.leave_masquerade())
+  @chosen_room = none
+}
+
+// Clears both balls.
 pub fn start_again() {
   change(it => it = Progress {})
   @chosen_room = none

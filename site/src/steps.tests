@@ -27,6 +27,17 @@ pub fn play(tab: BrowserTab, item: Str, room: Str) {
   tab.click("Skip ahead")
 }
 
+// Accepts the invitation, and gets as far as the Masquerade's first move.
+pub fn confide_in(tab: BrowserTab, guest: Guest) {
+  tab.click("Confide in {guest.mention()}")
+  tab.click("Skip ahead")
+}
+
+pub fn start_again(tab: BrowserTab) {
+  tab.click("Start again")
+  tab.click("Call the carriage")
+}
+
 pub fn sit_out(tab: BrowserTab, dances: Int) {
   for _ in 0..dances {
     tab.click("Sit this one out")
@@ -37,14 +48,29 @@ pub fn sit_out(tab: BrowserTab, dances: Int) {
 // Makes those of these moves that are allowed, and leaves up to this many of the last one's scenes
 // unread.
 pub fn progress_after(moves: [Move], unread: Int = 0) -> Progress {
-  var progress = Progress {}
+  carry_on(Progress {}, moves, unread)
+}
+
+// The same, at the Masquerade that follows this Assembly.
+pub fn masked_progress(
+  assembly: [Move],
+  confidant: Guest,
+  moves: [Move],
+  unread: Int = 0,
+) -> Progress {
+  var progress = progress_after(assembly)
+  progress.confide_in(confidant)
+  carry_on(progress, moves, unread)
+}
+
+fn carry_on(take progress: Progress, moves: [Move], unread: Int) -> Progress {
   for move in moves {
     if not progress.evening().allows(move) { continue }
     progress.skip()
     progress.play(move)
   }
 
-  while progress.scenes_read < progress.evening().scenes.size - unread { progress.read_on() }
+  progress.scenes_read = max(progress.scenes_read, progress.evening().scenes.size - unread)
   progress
 }
 

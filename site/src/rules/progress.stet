@@ -1,13 +1,42 @@
-// How far you've got. An evening follows from its moves, so they're all that has to be kept.
+// How far you've got. A season follows from its moves and its confidant, so they're all that has to
+// be kept.
 import json { Json }
 import ./evening { Evening, Move }
+import ./guests { Guest }
 
 pub type Phase = reading | choosing | over
 
-pub data Progress { moves: List<Move> = [], scenes_read: Size = 0 }
+pub data Masquerade { confidant: Guest, moves: List<Move> = [] }
+
+// `moves` are the Assembly's, and `scenes_read` counts those of the ball that you're at.
+pub data Progress { moves: List<Move> = [], scenes_read: Size = 0, masquerade: Masquerade? = none }
 pub Progress is Json
 
-pub fn Progress.evening(self) -> Evening { Evening.after(@moves) }
+pub fn Progress.assembly(self) -> Evening { Evening.after(@moves) }
+
+// The ball that you're at, before its first move. A save from another version may name a confidant
+// whom its Assembly doesn't offer, and then you're still at the Assembly.
+pub fn Progress.opening(self) -> Evening {
+  masquerade = @masquerade else return Evening()
+  assembly = @assembly()
+  if assembly.confidants().has(masquerade.confidant) {
+    assembly.masquerade(masquerade.confidant)
+  } else {
+    Evening()
+  }
+}
+
+// The ball that you're at.
+pub fn Progress.evening(self) -> Evening {
+  opening = @opening()
+  if opening.ball.occasion() == :masquerade and @masquerade is some(masquerade) {
+    opening.followed_by(masquerade.moves)
+  } else {
+    opening.followed_by(@moves)
+  }
+}
+
+fn Progress.is_masked(self) -> Bool { @opening().ball.occasion() == :masquerade }
 
 pub fn Progress.phase(self) -> Phase {
   evening = @evening()
@@ -21,11 +50,27 @@ pub fn Progress.phase(self) -> Phase {
 }
 
 pub fn Progress.play(edit self, move: Move) {
+  claim if old @is_masked() { @moves == old @moves }
+
   if @phase() != :choosing or not @evening().allows(move) { return }
 
   // A save from another version may count too many scenes as read, which would hide the new ones.
   @skip()
-  @moves.push(move)
+  if @is_masked() and edit @masquerade is some(masquerade) {
+    masquerade.moves.push(move)
+  } else {
+    @moves.push(move)
+    @masquerade = none
+  }
+}
+
+// Accepts the invitation in the Assembly's paper.
+pub fn Progress.confide_in(edit self, confidant: Guest) {
+  claim @moves == old @moves
+
+  if @phase() != :over or not @evening().confidants().has(confidant) { return }
+  @masquerade = Masquerade { confidant }
+  @scenes_read = 0
 }
 
 pub fn Progress.read_on(edit self) {
@@ -34,7 +79,22 @@ pub fn Progress.read_on(edit self) {
 
 pub fn Progress.skip(edit self) { @scenes_read = @evening().scenes.size }
 
-// Goes back to the moment before the latest move.
+// Goes back to the moment before the latest move, or before you chose your confidant.
 pub fn Progress.undo(edit self) {
-  if @moves.pop() is not none { @skip() }
+  claim if old @is_masked() { @moves == old @moves }
+
+  if not @is_masked() {
+    if @moves.pop() is not none { @skip() }
+  } else if edit @masquerade is some(masquerade) and masquerade.moves.pop() is not none {
+    @skip()
+  } else {
+    @leave_masquerade()
+  }
+}
+
+// Goes back to the Assembly's paper.
+pub fn Progress.leave_masquerade(edit self) {
+  claim @moves == old @moves and @masquerade is none
+
+  if @masquerade.take() is not none { @skip() }
 }

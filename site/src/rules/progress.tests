@@ -1,3 +1,5 @@
+import ./seasons { all_sat_out, good_assembly }
+
 test "you can't move until you've read what has happened, nor read past it" {
   var progress = Progress {}
   progress.play(:sit_out)
@@ -33,4 +35,58 @@ test "with no move to take back, undo doesn't skip the opening" {
   var progress = Progress {}
   progress.undo()
   expect progress == Progress {}
+}
+
+fn at_the_paper(moves: [Move]) -> Progress {
+  var progress = Progress { moves }
+  progress.skip()
+  progress
+}
+
+test "you can confide only at the Assembly's paper, and only in someone whom it offers" {
+  var unread = Progress { moves: good_assembly }, early = at_the_paper(good_assembly[..7])
+  var progress = at_the_paper(good_assembly)
+  unread.confide_in(:usher)
+  early.confide_in(:usher)
+  progress.confide_in(:lady_pounce)
+  expect [unread, early, progress].all(it => it.masquerade is none)
+  progress.confide_in(:flint)
+  expect progress == Progress { moves: good_assembly, masquerade: Masquerade { confidant: :flint } }
+  for move in all_sat_out {
+    progress.skip()
+    progress.play(move)
+  }
+
+  progress.skip()
+  progress.confide_in(:usher)
+  expect progress.masquerade == Masquerade { confidant: :flint, moves: all_sat_out }
+}
+
+test "undo goes back through the Masquerade's moves, the confidant and then the Assembly's moves" {
+  var progress = at_the_paper(good_assembly)
+  progress.confide_in(:flint)
+  progress.skip()
+  opened = progress
+  progress.play(:drop(:fan, :ballroom))
+  progress.undo()
+  expect progress == opened
+  progress.undo()
+  expect progress == at_the_paper(good_assembly)
+  progress.undo()
+  expect progress == at_the_paper(good_assembly[..7])
+}
+
+test "leaving the Masquerade does nothing at the Assembly" {
+  var progress = Progress { moves: good_assembly, scenes_read: 4 }
+  progress.leave_masquerade()
+  expect progress == Progress { moves: good_assembly, scenes_read: 4 }
+}
+
+test "a save whose confidant isn't on offer is still at the Assembly, and then forgets him" {
+  var progress = at_the_paper(good_assembly[..7])
+  progress.masquerade = Masquerade { confidant: :usher, moves: [:sit_out] }
+  expect progress.evening().ball.dance == :boulanger and progress.phase() == :choosing
+  progress.play(:sit_out)
+  progress.skip()
+  expect progress == at_the_paper(good_assembly)
 }

@@ -21,7 +21,9 @@ pub view Choice() {
       if session.plan is some(plan) { <Forecast plan={plan}/> } else { <Prompt/> }
     </div>
     <footer>
-      <button class="ghost" on.click={session.play(:sit_out)}>"Sit this one out"</button>
+      <button class="ghost" autofocus={session.item is none} on.click={session.play(:sit_out)}>
+        "Sit this one out"
+      </button>
       <button
         class="primary"
         disabled={session.plan is none}
@@ -59,7 +61,7 @@ view ItemButton(item: Item) {
 
 data Advice { heading: Text, text: Text }
 
-// With today's programme you always have something left, as test/never_empty_handed.stet shows.
+// Only the Masquerade can find you with nothing left, as test/never_empty_handed.stet shows.
 fn advice(ball: Ball) -> Advice {
   if Item.all.any(item => ball.is_in_hand(item)) {
     return Advice {

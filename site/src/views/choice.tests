@@ -1,4 +1,3 @@
-// No evening gets here, so the ball is set up by hand.
 test "you're told that there's nothing to drop only when all three items are out" {
   var ball = Ball()
   for item in Item.all {

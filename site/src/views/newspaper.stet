@@ -6,8 +6,9 @@ import ../rules/opinions { friends, opinion_held }
 import ../session
 import ../story/epilogue { notice_of_match }
 import ../story/telling { couple }
+import ./invitation { Invitation }
 import ./reply { Reply }
-import ./toolbar { ask_to_start_again }
+import ./toolbar { ask_for_new_season }
 
 pub view Newspaper(ball: Ball) {
   live drops = session.scenes.count(scene => scene.event is :found(_, _))
@@ -27,7 +28,12 @@ pub view Newspaper(ball: Ball) {
     </div>
     <footer>
       <Reply ball={ball}/>
-      <button class="primary" on.click={await ask_to_start_again()}>"Attend another ball"</button>
+      match ball.occasion() {
+        :assembly => <Invitation/>
+        :masquerade => <button class="primary" on.click={await ask_for_new_season()}>
+          "A new season"
+        </button>
+      }
     </footer>
   </article>
 }

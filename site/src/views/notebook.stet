@@ -21,6 +21,8 @@ table Leaf | title: Str {
 var leaf = Leaf.letter
 var subject = guests.master_of_ceremonies
 
+pub fn open_letter() { @leaf = :letter }
+
 pub fn look_up(guest: Guest) {
   @leaf = :whos_who
   @subject = guest

@@ -26,7 +26,34 @@ pub view Toolbar() {
   <dialog.ConfirmDialog/>
 }
 
-pub fn ask_to_start_again() {
+fn ask_to_start_again() {
+  match session.occasion {
+    :assembly => await ask_to_restart_assembly()
+    :masquerade => await ask_to_leave_masquerade()
+  }
+}
+
+fn ask_to_leave_masquerade() {
+  is_sure = await dialog.confirm(
+    "Start the Masquerade again?",
+    detail: "You will go back to the Assembly’s paper, and choose a confidant afresh.",
+    accept: "Call the carriage",
+    decline: "Stay",
+  )
+  if is_sure { session.leave_masquerade() }
+}
+
+pub fn ask_for_new_season() {
+  is_sure = await dialog.confirm(
+    "Begin a new season?",
+    detail: "Both the Assembly and the Masquerade will be forgotten.",
+    accept: "Call the carriage",
+    decline: "Stay",
+  )
+  if is_sure { session.start_again() }
+}
+
+fn ask_to_restart_assembly() {
   is_sure = await dialog.confirm(
     "Start the evening again?",
     detail: "Everyone will forget that they ever met you.",

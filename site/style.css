@@ -23,6 +23,8 @@
 
 body { background: radial-gradient(ellipse at 35% 0, #2c3a63, var(--night) 70%) no-repeat var(--night); }
 
+body:has(.masquerade) { background: radial-gradient(ellipse at 35% 0, #5a2459, #24102c 70%) no-repeat #24102c; }
+
 /* A short window gets a narrower page, so that the house and the story both fit in it. */
 .page { max-width: clamp(72rem, 190dvh, 100rem); min-height: 100dvh; margin: auto; padding: 0.7rem 1.25rem 1.25rem; background: none; color: var(--ink); }
 .page > main { display: grid; grid-template-columns: minmax(0, 62fr) minmax(0, 38fr); gap: 1rem; }

@@ -14,11 +14,16 @@ claim before session.start_again() { dialog.confirm returned true }
 claim before session.leave_masquerade() { dialog.confirm returned true }
 
 view Page() {
-  <div class="page light">
+  <div class="page light {session.occasion.name}">
     <header class="masthead">
       <hgroup>
         <h1>"I Believe You Dropped This"</h1>
-        <p>"An evening at the Assembly Rooms, Much Ailing"</p>
+        <p>
+          match session.occasion {
+            :assembly => "An evening at the Assembly Rooms, Much Ailing"
+            :masquerade => "A week later: the Masquerade at Much Ailing"
+          }
+        </p>
       </hgroup>
       <Toolbar/>
       <DanceCard/>

@@ -99,7 +99,7 @@ test "the legend names each mark, and a good opinion is the one with a plus" {
 
 // Whether the portrait in this part of the page has this guest's profile.
 fn shows_likeness(tab: BrowserTab, part: Str, guest: Guest) -> Bool {
-  look = look_of(guest)
+  look = look_of(guest, :assembly)
   outline = tab.attribute(css("{part} .portrait .mount + g > path.ink:first-child"), "d") else ""
   outline.contains(look.nose.outline) and outline.contains(look.chin.outline)
 }

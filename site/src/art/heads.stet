@@ -1,6 +1,7 @@
 // Profiles in the manner of cut-paper silhouettes. A head faces right, and is about 40 units wide
 // with its middle at the origin.
 import ./looks { Headdress, Look }
+import ./masks { Domino }
 
 const skull = "M-7 30C-6 22 -7 17 -11 12C-20 4 -20 -12 -10 -18C-2 -23 11 -20 14 -11Q15.5 -6 14.8 -3"
 const lips = "L16.8 9.6L15 11L16.2 12.6L14.6 14.4"
@@ -10,6 +11,7 @@ pub view Head(look: Look) {
     <path class="ink" d="{skull}{look.nose.outline}{lips}{look.chin.outline}L6.5 30Z"/>
     <path class="eye" d="M7.5 -1.5Q10 0.3 12.3 -1.5"/>
     <Hair headdress={look.headdress}/>
+    if look.mask is some(mask) { <Domino mask={mask}/> }
   </g>
 }
 

@@ -1,5 +1,6 @@
 // What tells one silhouette from another.
 import ../rules/guests { Guest }
+import ../rules/occasion { Occasion }
 
 // A nose and a chin are each a stretch of the outline that `Head` draws.
 pub table Nose | outline: Str {
@@ -40,15 +41,53 @@ pub table Build | wears_gown: Bool | girth: F64 {
   portly        | false            | 1.35
 }
 
-pub data Look { build: Build, nose: Nose, chin: Chin, headdress: Headdress, colour: Literal }
+// What's fixed to a mask, to go with its costume.
+pub type Ornament =
+  | no_ornament
+  | ruff
+  | lappets
+  | crescent
+  | trident
+  | blindfold
+  | kerchief
+  | posy
+  | teeth
+  | shroud
+  | horns
+  | stars
+  | spines
+  | asp
+  | bells
+
+pub data Mask { colour: Literal, ornament: Ornament }
+
+pub data Look {
+  build: Build,
+  nose: Nose,
+  chin: Chin,
+  headdress: Headdress,
+  colour: Literal,
+  mask: Mask? = none,
+}
 
 fn Look.new(build: Build, nose: Nose, chin: Chin, headdress: Headdress, colour: Literal) -> Look {
   Look { build, nose, chin, headdress, colour }
 }
 
-pub const your_look = Look(:slender, :snub, :firm, :tiara, "#fffaf0")
+// A mask leaves the profile, the headdress and the colours as they were, so anyone can be told.
+fn Look.at(self, occasion: Occasion, mask: Mask) -> Look {
+  Look { ..self, mask: if occasion == :masquerade { mask } else { none } }
+}
 
-pub table look_of(guest: Guest) -> Look {
+pub fn your_look(occasion: Occasion) -> Look {
+  Look(:slender, :snub, :firm, :tiara, "#fffaf0").at(occasion, Mask("#e8c35e", :no_ornament))
+}
+
+pub fn look_of(guest: Guest, occasion: Occasion) -> Look {
+  likeness(guest).at(occasion, mask_of(guest))
+}
+
+table likeness(guest: Guest) -> Look {
   :duchess       => Look(:stately, :roman, :double, :plumes, "#6b3a86")
   :dither        => Look(:trim, :long, :weak, :quiff, "#5f9ec4")
   :lady_pounce   => Look(:stately, :long, :firm, :turban, "#c9622b")
@@ -63,4 +102,23 @@ pub table look_of(guest: Guest) -> Look {
   :flint         => Look(:slender, :roman, :firm, :bonnet, "#62803a")
   :wren          => Look(:slender, :straight, :firm, :bun, "#b08a5a")
   :usher         => Look(:trim, :long, :firm, :wig, "#1f7050")
+}
+
+fn Mask.new(colour: Literal, ornament: Ornament) -> Mask { Mask { colour, ornament } }
+
+table mask_of(guest: Guest) -> Mask {
+  :duchess       => Mask("#f0a24a", :ruff)
+  :dither        => Mask("#e8c35e", :lappets)
+  :lady_pounce   => Mask("#dfe6f2", :crescent)
+  :admiral       => Mask("#4fc4b4", :trident)
+  :mrs_broadside => Mask("#fffdf6", :blindfold)
+  :captain       => Mask("#e2484d", :kerchief)
+  :miss_pounce   => Mask("#a9d8f0", :posy)
+  :doctor        => Mask("#f1ead4", :teeth)
+  :vapour        => Mask("#e4f3f0", :shroud)
+  :lamb          => Mask("#e2382e", :horns)
+  :gloam         => Mask("#5a72d8", :stars)
+  :flint         => Mask("#7cc24e", :spines)
+  :wren          => Mask("#38b6d4", :asp)
+  :usher         => Mask("#f08ab4", :bells)
 }

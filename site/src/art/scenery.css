@@ -27,3 +27,16 @@
 .stars { stroke: #fffaec; stroke-width: 2.5; }
 .stripes { stroke: #fff4; stroke-width: 134; stroke-dasharray: 9 12; }
 .spray { stroke: #eefcff; stroke-width: 2.5; stroke-dasharray: 3 6; }
+
+/* At the Masquerade, the rooms are dimmed and hung with lanterns. */
+.by-lantern { --floor: #3f2744; }
+.dusk { fill: #6a2f96; opacity: 0.3; }
+.cord { fill: none; stroke: #3f2744; stroke-width: 1.2; }
+.halo { fill: #fff2b8; opacity: 0.35; }
+.lantern { stroke: #fff6c8; stroke-width: 1; }
+.lantern-0 .lantern { fill: #f0566e; }
+.lantern-1 .lantern { fill: #f9c440; }
+.lantern-2 .lantern { fill: #45c4b0; }
+.by-lantern .motto { display: none; }
+.by-lantern.scenery-card_room { --wall: #8fdcb0; }
+.by-lantern.scenery-orangery { --wall: #f3ee9a; }

@@ -1,11 +1,12 @@
 // The furniture of each room, with the origin at the room's top left corner.
+import ../rules/occasion { Occasion }
 import ../rules/programme { Room }
 
 pub const room_height = 212
 pub const floor_level = 180
 
-pub view Scenery(room: Room, width: Int) {
-  <g class="scenery-{room.name}">
+pub view Scenery(room: Room, width: Int, occasion: Occasion) {
+  <g class="scenery-{room.name}" class.by-lantern={occasion == :masquerade}>
     <rect class="wall" width={width} height={floor_level}/>
     if room != :terrace {
       <rect class="plaster" y="138" width={width} height="42" opacity="0.55"/>
@@ -19,8 +20,21 @@ pub view Scenery(room: Room, width: Int) {
       :pump_room => <PumpRoom/>
       :terrace => <Terrace/>
     }
+    if occasion == :masquerade { <Festoon width={width}/> }
     <rect class="floor" y={floor_level} width={width} height={room_height - floor_level}/>
   </g>
+}
+
+// A string of paper lanterns, which starts clear of the room's name.
+view Festoon(width: Int) {
+  <rect class="dusk" width={width} height={floor_level}/>
+  for at in 0..(width - 102) / 38 {
+    <g class="lantern-{at % 3}" transform="translate({121 + 38 * at} 0)">
+      <path class="cord" d="M-19 3Q0 21 19 3M0 12V17"/>
+      <circle class="halo" cy="25" r="16"/>
+      <ellipse class="lantern" cy="25" rx="7.5" ry="9"/>
+    </g>
+  }
 }
 
 view CardRoom() {

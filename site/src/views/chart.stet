@@ -119,7 +119,7 @@ view Sitter(ball: Ball, guest: Guest) {
     on.keydown.enter={notebook.look_up(guest)}
     on.keydown.space.prevent={notebook.look_up(guest)}
   >
-    <g transform="scale(0.68)"><Cameo look={look_of(guest)}/></g>
+    <g transform="scale(0.68)"><Cameo look={look_of(guest, ball.occasion())}/></g>
     <text y={if is_on_top_row(guest) { -38 } else { 47 }}>
       {guest.short_title}
     </text>

@@ -79,7 +79,7 @@ fn advice(ball: Ball) -> Advice {
 view Prompt() {
   Advice { heading, text } = advice(session.evening.ball)
 
-  <Portrait look={your_look}/>
+  <Portrait look={your_look(session.occasion)}/>
   <div>
     <h3>{heading}</h3>
     <p>{text}</p>
@@ -87,7 +87,7 @@ view Prompt() {
 }
 
 view Forecast(plan: Plan) {
-  <Portrait look={look_of(plan.finder)}/>
+  <Portrait look={look_of(plan.finder, session.occasion)}/>
   <div>
     <h3>"{plan.finder.title} would find it"</h3>
     <p class="sketch">{sketch(plan.finder)}</p>

@@ -5,6 +5,7 @@ import ../art/looks { Look, look_of, your_look }
 import ../art/scenery { Scenery }
 import ../rules/ball { Ball, Item }
 import ../rules/guests { Guest }
+import ../rules/occasion { Occasion }
 import ../rules/programme { Room }
 import ../session
 import ./floor_plan { Spot }
@@ -13,12 +14,12 @@ pub view House(ball: Ball) {
   live your_spot = floor_plan.doorway(session.plan?.room else ball.your_room)
 
   <svg class="house" viewBox="0 0 1000 490" role="group" aria-label="The Assembly Rooms">
-    <Shell/>
+    <Shell occasion={ball.occasion()}/>
     for room in Room.all { <Chamber room={room}/> }
     for guest in Guest.all {
       <Person
         name={guest.short_title}
-        look={look_of(guest)}
+        look={look_of(guest, ball.occasion())}
         spot={floor_plan.spot_of(ball.occasion(), ball.dance, guest)}
         is_lit={session.spotlit.has(guest)}
         is_dancing={
@@ -29,7 +30,7 @@ pub view House(ball: Ball) {
     }
     <Person
       name="You"
-      look={your_look}
+      look={your_look(ball.occasion())}
       spot={@your_spot}
       is_lit={session.scene.event is :arrived | :returned(_, _, _)}
     />
@@ -47,7 +48,7 @@ pub view House(ball: Ball) {
   </svg>
 }
 
-view Shell() {
+view Shell(occasion: Occasion) {
   <g aria-hidden="true">
     <radialGradient id="limelight">
       <stop offset="0.45" stop-color="#fffbe0"/>
@@ -55,7 +56,9 @@ view Shell() {
     </radialGradient>
     <path class="roof" d="M4 38L50 14H120V2H144V14H856V2H880V14H950L996 38Z"/>
     <path class="masonry" d="M0 36H316L500 0L684 36H1000V44H996V490H4V44H0Z"/>
-    <text class="inscription" x="500" y="36">"ASSEMBLY ROOMS"</text>
+    <text class="inscription" x="500" y="36">
+      {if occasion == :masquerade { "MASQUERADE" } else { "ASSEMBLY ROOMS" }}
+    </text>
   </g>
 }
 
@@ -75,7 +78,7 @@ view Chamber(room: Room) {
     on.keydown.enter={session.choose_room(room)}
     on.keydown.space.prevent={session.choose_room(room)}
   >
-    <Scenery room={room} width={@bounds.width}/>
+    <Scenery room={room} width={@bounds.width} occasion={session.occasion}/>
     <rect class="plaque" x="8" y="8" width="92" height="21" rx="2"/>
     <text x="54" y="23.5">{room.title}</text>
     <rect class="outline" width={@bounds.width} height={scenery.room_height}/>

@@ -21,7 +21,7 @@ pub view Invitation() {
     <div class="confidants">
       for guest in session.evening.confidants() {
         <button class="plain" aria-label="Confide in {guest.mention()}" on.click={accept(guest)}>
-          <Portrait look={look_of(guest)}/>
+          <Portrait look={look_of(guest, :assembly)}/>
           <span>{guest.short_title}</span>
         </button>
       }

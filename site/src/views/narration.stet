@@ -7,11 +7,7 @@ pub view Narration() {
   live passage = tell(session.scenes)
 
   <section class="narration paper" aria-label="The story">
-    <Vignette
-      key={session.scenes.size}
-      event={session.scene.event}
-      occasion={session.scene.ball.occasion()}
-    />
+    <Vignette key={session.scenes.size} scene={session.scene}/>
     <div aria-live="polite">
       <article key={session.scenes.size}>
         <h3>{@passage.heading}</h3>

@@ -48,7 +48,10 @@ view Matches(ball: Ball) {
     }
     for i, (a, b) in @matches key i {
       <div class="notice">
-        <div class="couple"><Portrait look={look_of(a)}/><Portrait look={look_of(b)}/></div>
+        <div class="couple">
+          <Portrait look={look_of(a, ball.occasion())}/>
+          <Portrait look={look_of(b, ball.occasion())}/>
+        </div>
         <p><b>{couple(a, b)}</b> ". {notice_of_match(a, b) else panic("a match has no notice")}"</p>
       </div>
     }
@@ -83,7 +86,7 @@ view Friends(ball: Ball) {
     for friend in friends(ball) {
       opinion = opinion_held(ball, friend) else continue
       <div class="notice">
-        <Portrait look={look_of(friend)}/>
+        <Portrait look={look_of(friend, ball.occasion())}/>
         <p><b>{friend.title}</b> " thinks her {opinion.words}."</p>
       </div>
     }

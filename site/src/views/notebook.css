@@ -2,6 +2,7 @@
 .leaf { position: relative; flex: 1; min-height: 10rem; margin: 0.4rem 0 0; padding: 0; font-size: 0.95rem; line-height: 1.35; }
 h3 { margin: 0; font-size: 1.15rem; font-style: italic; font-weight: normal; color: var(--primary-text); }
 p { margin: 0 0 0.2rem; }
+.costume { font-style: italic; color: var(--primary-text); }
 .aside { font-style: italic; color: var(--faded-ink); }
 
 .checklist { margin: 0; padding: 0; }

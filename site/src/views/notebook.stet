@@ -9,6 +9,7 @@ import ../rules/opinions { friends, opinion_held }
 import ../rules/society { Attachment }
 import ../session
 import ../story/aunt
+import ../story/maskers { costume }
 import ../story/sketches { sketch }
 import ../story/telling { tell }
 
@@ -71,10 +72,11 @@ view Checklist(ball: Ball) {
 
 view Entry(ball: Ball, guest: Guest) {
   <div class="entry">
-    <Portrait look={look_of(guest)}/>
+    <Portrait look={look_of(guest, ball.occasion())}/>
     <div>
       <h3>{guest.title}</h3>
       <p>{sketch(guest)}</p>
+      if ball.occasion() == :masquerade { <p class="costume">"Has come as {costume(guest)}."</p> }
       <p>
         <span class="rank">"{ordinals[Int(guest)]} in precedence."</span>
         " "

@@ -2,7 +2,8 @@
 import ../art/belongings { Belonging }
 import ../art/heads { Cameo }
 import ../art/looks { Look, look_of, your_look }
-import ../rules/ball { Event, Item }
+import ../rules/ball { Item }
+import ../rules/evening { Scene }
 import ../rules/guests { Guest }
 import ../rules/occasion { Occasion }
 import ../rules/programme { news_of }
@@ -11,39 +12,46 @@ type Token = nothing | belonging(Item) | rumour | heart | offence
 
 data Tableau { left: Look, right: Look?, token: Token }
 
-fn two(left: Guest, right: Guest, token: Token) -> Tableau {
-  Tableau { left: look_of(left), right: look_of(right), token }
+fn two(left: Guest, right: Guest, occasion: Occasion, token: Token) -> Tableau {
+  Tableau { left: look_of(left, occasion), right: look_of(right, occasion), token }
 }
 
-fn tableau_for(event: Event, occasion: Occasion) -> Tableau {
-  match event {
-    :arrived => Tableau { left: your_look, right: none, token: :belonging(:handkerchief) }
-    :departed => Tableau { left: your_look, right: none, token: :nothing }
+fn tableau_for(scene: Scene) -> Tableau {
+  occasion = scene.ball.occasion()
+  you = your_look(occasion)
+  match scene.event {
+    :arrived if scene.ball.confidant() is some(confidant) => Tableau {
+      left: you,
+      right: look_of(confidant, occasion),
+      token: :nothing,
+    }
+    :arrived => Tableau { left: you, right: none, token: :belonging(:handkerchief) }
+    :departed => Tableau { left: you, right: none, token: :nothing }
     :began(dance) => match news_of(occasion, dance) {
-      :no_news => two(:lady_pounce, :dither, :nothing)
-      :introduced(a, b) | :seen_together(a, b) => two(a, b, :nothing)
-      :quarrelled(a, b) => two(a, b, :offence)
+      :no_news => two(:lady_pounce, :dither, occasion, :nothing)
+      :introduced(a, b) | :seen_together(a, b) => two(a, b, occasion, :nothing)
+      :quarrelled(a, b) => two(a, b, occasion, :offence)
     }
     :found(item, holder) | :kept(item, holder) => Tableau {
-      left: look_of(holder),
+      left: look_of(holder, occasion),
       right: none,
       token: :belonging(item),
     }
-    :passed(item, from, to) => two(from, to, :belonging(item))
+    :passed(item, from, to) => two(from, to, occasion, :belonging(item))
     :returned(item, bearer, _) => Tableau {
-      left: look_of(bearer),
-      right: your_look,
+      left: look_of(bearer, occasion),
+      right: you,
       token: :belonging(item),
     }
-    :talked_of(a, b) => two(a, b, :rumour)
-    :matched(a, b) => two(a, b, :heart)
-    :quarrelled(a, b) => two(a, b, :offence)
-    :reconciled(a, b) => two(a, b, :nothing)
+    :talked_of(a, b) => two(a, b, occasion, :rumour)
+    :matched(a, b) => two(a, b, occasion, :heart)
+    :quarrelled(a, b) => two(a, b, occasion, :offence)
+    :reconciled(a, b) => two(a, b, occasion, :nothing)
   }
 }
 
-pub view Vignette(event: Event, occasion: Occasion) {
-  live tableau = tableau_for(event, occasion)
+pub view Vignette(scene: Scene) {
+  live tableau = tableau_for(scene)
 
   // People who have quarrelled turn their backs.
   live facing = if @tableau.token == :offence { -1 } else { 1 }

@@ -45,6 +45,11 @@ dialog.confirm { background: var(--paper); }
 .tone-cold { color: var(--frost); }
 .tone-tender { color: var(--rose); }
 
+/* The invitation is at the foot of a long paper, and you need the chart to answer it. */
+@media (width > 62rem) {
+  .to-hand { position: sticky; top: 0.5rem; min-height: min-content; max-height: calc(100dvh - 1rem); }
+}
+
 @media (max-width: 62rem) {
   .page { padding-inline: 0.5rem; }
   .page > main { grid-template-columns: minmax(0, 1fr); gap: 0.75rem; }

@@ -37,7 +37,7 @@ view Page() {
           :over => <Newspaper key={session.occasion} ball={session.scene.ball}/>
         }
       </div>
-      <div class="column">
+      <div class="column" class.to-hand={session.phase == :over}>
         <Chart ball={session.scene.ball}/>
         <Notebook/>
       </div>

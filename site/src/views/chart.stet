@@ -30,6 +30,12 @@ table position(guest: Guest) -> (Int, Int) {
 // The top row has its names above it, out of the way of its ties.
 fn is_on_top_row(guest: Guest) -> Bool { position(guest).1 < 100 }
 
+// How far along a tie its heart or its cross goes. Halfway down this one is Lord Dither's name.
+table mark_percent(a: Guest, b: Guest) -> Int {
+  :dither | :flint => 60
+  _       | _      => 50
+}
+
 table describe(terms: Terms) -> Str {
   :strangers  => "not introduced"
   :civil      => "speaking"
@@ -52,7 +58,12 @@ pub view Chart(ball: Ball) {
             role="img"
             aria-label="{pair.0.title} and {pair.1.title}: {describe(terms)}"
           >
-            <Tie from={position(pair.0)} to={position(pair.1)} terms={terms}/>
+            <Tie
+              from={position(pair.0)}
+              to={position(pair.1)}
+              terms={terms}
+              percent={mark_percent(pair.0, pair.1)}
+            />
           </g>
         }
       }
@@ -91,10 +102,15 @@ view Token(item: Item, holder: Guest) {
   </g>
 }
 
-view Tie(from: (Int, Int), to: (Int, Int), terms: Terms) {
+view Tie(from: (Int, Int), to: (Int, Int), terms: Terms, percent: Int = 50) {
+  (x, y) = (
+    (from.0 * (100 - percent) + to.0 * percent) / 100,
+    (from.1 * (100 - percent) + to.1 * percent) / 100,
+  )
+
   <g class="terms-{terms.name}">
     <line x1={from.0} y1={from.1} x2={to.0} y2={to.1}/>
-    <g transform="translate({(from.0 + to.0) / 2} {(from.1 + to.1) / 2})">
+    <g transform="translate({x} {y})">
       match terms {
         :quarrelled => <path d="M-5 -5L5 5M5 -5L-5 5"/>
         :talked_of | :matched => <path d="M0 8C-15 -2 -6 -12 0 -4C6 -12 15 -2 0 8Z"/>

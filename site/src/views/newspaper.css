@@ -10,7 +10,7 @@ p { margin: 0; line-height: 1.3; }
 .reports > div { display: grid; align-content: start; gap: 0.7rem; }
 .friends { padding-left: 1.2rem; border-left: 1px solid var(--rule); --portrait-width: 2.3rem; }
 .notice { display: flex; align-items: center; gap: 0.7rem; margin-bottom: 0.4rem; }
-.matches .notice { margin-bottom: 0.7rem; }
+.match { margin-bottom: 0.7rem; }
 .couple { display: flex; --portrait-width: 3.3rem; }
 .couple > :global(:last-child) { scale: -1 1; }
 
@@ -25,5 +25,5 @@ footer > button { justify-self: end; }
   .newspaper { padding-inline: 1rem; }
   .reports { grid-template-columns: 1fr; }
   .friends { padding-left: 0; border-left: none; }
-  .matches .notice { flex-direction: column; gap: 0.3rem; }
+  .match { flex-direction: column; gap: 0.3rem; }
 }

@@ -2,24 +2,35 @@
 import ../art/heads { Portrait }
 import ../art/looks { look_of }
 import ../rules/ball { Ball }
+import ../rules/guests { Guest }
+import ../rules/matches { matches_of }
+import ../rules/occasion { Occasion }
 import ../rules/opinions { friends, opinion_held }
 import ../session
-import ../story/epilogue { notice_of_match }
+import ../story/epilogue { notice_a_week_on, notice_of_match }
 import ../story/telling { couple }
 import ./invitation { Invitation }
 import ./reply { Reply }
 import ./toolbar { ask_for_new_season }
 
+table who(occasion: Occasion) -> Str {
+  :assembly   => "A young lady, a stranger to the town,"
+  :masquerade => "A lady in a gold mask, whose manner of losing things seemed familiar,"
+}
+
 pub view Newspaper(ball: Ball) {
   live drops = session.scenes.count(scene => scene.event is :found(_, _))
+  live introductions =
+    ball.society.acquaintances.size - session.opening.ball.society.acquaintances.size
 
   <article class="newspaper paper" tabindex="-1" autofocus>
     <header>
       <h2>"The Much Ailing Intelligencer"</h2>
+      if ball.occasion() == :masquerade { <h3>"Masquerade Extraordinary"</h3> }
       <p class="lead">
-        "A young lady, a stranger to the town, had {@drops.with_noun("accident", "accidents")} "
-        "at last night’s Assembly, and obtained "
-        "{ball.society.acquaintances.size.with_noun("introduction", "introductions")}."
+        "{who(ball.occasion())} had {@drops.with_noun("accident", "accidents")} "
+        "at last night’s {ball.occasion().title}, and obtained "
+        "{@introductions.with_noun("introduction", "introductions")}."
       </p>
     </header>
     <div class="reports">
@@ -39,23 +50,50 @@ pub view Newspaper(ball: Ball) {
 }
 
 view Matches(ball: Ball) {
-  live matches = ball.society.pairs(:matched)
+  live matches = matches_of(session.evening)
 
   <section class="matches">
-    <h3>"Matches"</h3>
-    if @matches.is_empty() {
+    <h3>
+      if ball.occasion() == :masquerade { "New matches" } else { "Matches" }
+    </h3>
+    if @matches.made.is_empty() {
       <p>"None. The mothers of the town are to hold an inquiry."</p>
     }
-    for i, (a, b) in @matches key i {
-      <div class="notice">
-        <div class="couple">
-          <Portrait look={look_of(a, ball.occasion())}/>
-          <Portrait look={look_of(b, ball.occasion())}/>
-        </div>
-        <p><b>{couple(a, b)}</b> ". {notice_of_match(a, b) else panic("a match has no notice")}"</p>
-      </div>
+    for i, (a, b) in @matches.made key i {
+      <Notice a={a} b={b}>
+        if session.opening.ball.society.terms(a, b) == :matched {
+          "Broken off, and made afresh before midnight. "
+        }
+        {notice_of_match(a, b) else panic("a match has no notice")}
+      </Notice>
     }
   </section>
+  if not @matches.lasted.is_empty() {
+    <section class="lasted">
+      <h3>"Matches that have lasted"</h3>
+      for i, (a, b) in @matches.lasted key i {
+        <Notice a={a} b={b}>{notice_a_week_on(a, b) else panic("a match has no notice")}</Notice>
+      }
+    </section>
+  }
+  if not @matches.off.is_empty() {
+    <section class="off">
+      <h3>"Matches that are off"</h3>
+      <p>
+        "{@matches.off.map(((a, b)) => "{couple(a, b)}.").join(" ")} Presents will be returned."
+      </p>
+    </section>
+  }
+}
+
+view Notice(a: Guest, b: Guest, children: view()) {
+  <div class="notice match">
+    <div class="couple">
+      <Portrait look={look_of(a, session.occasion)}/>
+      <Portrait look={look_of(b, session.occasion)}/>
+    </div>
+    <p><b>{couple(a, b)}</b> ". " children()</p>
+  </div>
 }
 
 view Quarrels(ball: Ball) {
@@ -81,7 +119,9 @@ view LostProperty(ball: Ball) {
 
 view Friends(ball: Ball) {
   <section class="friends">
-    <h3>"Her new friends"</h3>
+    <h3>
+      if ball.occasion() == :masquerade { "Her friends" } else { "Her new friends" }
+    </h3>
     if friends(ball).is_empty() { <p>"This space is available to advertisers."</p> }
     for friend in friends(ball) {
       opinion = opinion_held(ball, friend) else continue

@@ -1,0 +1,67 @@
+// The Masquerade's own paper.
+import test_tabs { css }
+import ./rules/commissions { assembly_letter }
+import ./rules/evening { Move }
+import ./rules/guests { Guest }
+import ./rules/letters { letter_for }
+import ./rules/opinions { friends }
+import ./rules/seasons { Season, all_sat_out, good_assembly }
+import ./steps { masked_progress, open_at }
+import ./story/aunt
+import ./story/telling { couple }
+
+with test_tabs
+
+test "it tells new matches from those that lasted, and names those that are off" {
+  // Miss Pounce is parted from Miss Flint, who is then matched with Mr Gloam.
+  moves: List<Move> = [:sit_out, :drop(:fan, :ballroom), :drop(:handkerchief, :orangery)]
+  tab = open_at(masked_progress(good_assembly, :flint, moves + all_sat_out))
+  expect tab.has_text(
+    css(".lead"),
+    "had 2 accidents at last night’s Masquerade, and obtained 2 introductions.",
+  )
+  expect tab.texts(css(".matches b")) == ["Mr Gloam and Miss Flint"]
+  expect tab.has_text(css(".matches"), "Miss Flint. He will not learn until after the wedding")
+  expect tab.texts(css(".lasted b")) == ["The Captain and Mrs Vapour", "Mr Lamb and Miss Wren"]
+  expect tab.has_text(css(".lasted"), "Miss Wren. They have been engaged for a week")
+  expect tab.texts(css(".off p")) == ["Miss Pounce and Miss Flint. Presents will be returned."]
+  expect tab.texts(css(".scores")) == ["The Assembly: 6 of 6. The Masquerade: 0 of 6."]
+  expect tab.count(css(".invitation")) == 0
+}
+
+test "a match that's broken off and made again is a new one, and isn't off" {
+  moves: List<Move> = [
+    :sit_out, :sit_out, :drop(:fan, :terrace), :drop(:book, :orangery),
+    :drop(:handkerchief, :ballroom),
+  ]
+  tab = open_at(masked_progress(good_assembly, :usher, moves + all_sat_out))
+  expect tab.has_text(css(".matches"), "Mr Lamb and Miss Wren. Broken off, and made afresh")
+  expect not tab.has_text(css(".lasted"), "Mr Lamb") and tab.count(css(".off")) == 0
+}
+
+fn names(pairs: [(Guest, Guest)]) -> List<Text> { pairs.map(((a, b)) => couple(a, b)) }
+
+test "it reports any season truly, and the letter beside it is ticked truly" (season: Season) {
+  set_time_limit(120s)
+  progress = masked_progress(season.assembly_moves(), season.chosen(), season.masquerade_moves())
+  (opening, ball) = (season.opening(), progress.evening().ball)
+  (before, after) = (opening.ball.society.pairs(:matched), ball.society.pairs(:matched))
+  tab = open_at(progress)
+  lasted = tab.texts(css(".lasted b"))
+  expect (tab.texts(css(".matches b")) + lasted).sorted() == names(after).sorted()
+  expect lasted.all(pair => names(before).has(pair))
+  off = names(before.filter(pair => not after.has(pair))).map(pair => "{pair}. ").join("")
+  expect tab.texts(css(".off p")).join("").replace("Presents will be returned.", "") == off
+  expect tab.texts(css(".friends b")) == friends(ball).map(friend => friend.title.text())
+  expect tab.count(css(".lost p")) == ball.errands.size
+
+  asked = letter_for(opening).commissions
+  missed = asked.filter(it => not it.is_met(ball)).map(it => aunt.demand(it, opening.ball))
+  expect tab.texts(css(".missed li")) == missed
+  unticked = tab.texts(css(".checklist li:not(.met)"))
+  expect unticked.size == missed.size
+    and missed.all(words => unticked.any(it => it.starts_with(words)))
+  first_score = assembly_letter.met(season.midnight().ball).size
+  expect tab.texts(css(".scores"))
+    == ["The Assembly: {first_score} of 6. The Masquerade: {6 - missed.size} of 6."]
+}

@@ -1,10 +1,13 @@
 import test_tabs { BrowserTab, css }
-import ./steps { arrive }
+import ./rules/occasion { Occasion }
+import ./rules/seasons { good_assembly }
+import ./steps { arrive, masked_progress, resume }
 
 with test_tabs
 
-fn open_rules(width: Int) -> BrowserTab {
+fn open_rules(width: Int, occasion: Occasion = :assembly) -> BrowserTab {
   tab = arrive()
+  if occasion == :masquerade { resume(tab, masked_progress(good_assembly, :flint, [])) }
   tab.set_reduced_motion(true)
   tab.resize(width, 800)
   tab.click("Rules")
@@ -24,7 +27,7 @@ test "on a phone, the by-laws all start at the same left edge" {
 const widths: List<Int> = [320, 390, 640, 641, 800, 992, 993, 1440, 2560]
 
 test "at any width, every entry in the Rules starts beside its numeral" {
-  tab = open_rules(widths[0])
+  tab = open_rules(widths[0], occasion: each(Occasion.all))
   for width in widths {
     tab.resize(width, 800)
     expect left_edges(tab, ".by-laws li span") == left_edges(tab, ".by-laws li")
@@ -36,6 +39,18 @@ test "the by-laws say that a match ends the gossip" {
     .has_text(css(".by-laws"), "a match shall end all other talk of either party")
 }
 
+test "the Masquerade has three by-laws of its own, in place of the Assembly's first" {
+  selector = css(".by-laws ol:not(.precedence) li")
+  tab = open_rules(1440)
+  assembly = tab.texts(selector)
+  resume(tab, masked_progress(good_assembly, :flint, []))
+  masquerade = tab.texts(selector)
+  expect tab.is_visible("Rules of the Masquerade") and masquerade[3..] == assembly[1..]
+  expect masquerade[0].contains("by the Master of Ceremonies only if")
+  expect masquerade[1].contains("as at the close of the Assembly")
+  expect masquerade[2].contains("count as dropped before any tonight")
+}
+
 test "the Rules give the whole order of precedence" {
   expect open_rules(1440).texts(css("ol.precedence li")) == [
     "The Duchess of Quell", "Lord Dither", "Lady Pounce", "Admiral Broadside", "Mrs Broadside",
@@ -45,7 +60,7 @@ test "the Rules give the whole order of precedence" {
 }
 
 test "at any width, the Rules can be read without scrolling sideways" {
-  tab = open_rules(widths[0])
+  tab = open_rules(widths[0], occasion: each(Occasion.all))
   for width in widths {
     tab.resize(width, 800)
     sheet = tab.bounding_box(css(".by-laws"))

@@ -1,12 +1,34 @@
 // The rules of the game, as Mr Usher has posted them in the vestibule.
 import widgets/dialog
 import ../rules/guests { Guest }
+import ../rules/occasion { Occasion }
 
-const by_laws: List<Text> = [
+const for_the_assembly: List<Text> = [
   """
     That a stranger shall address nobody. She may be addressed by the Master of Ceremonies, and by
     those who have been introduced to her.
     """,
+]
+
+const for_the_masquerade: List<Text> = [
+  """
+    That a mask is a stranger, and shall address nobody. She may be addressed by her confidant, and
+    by those who are introduced to her tonight; and by the Master of Ceremonies only if he be one of
+    these.
+    """,
+  """
+    That the company shall stand with each other as at the close of the Assembly, in all their
+    introductions, quarrels, rumours and matches; and shall keep their opinions of her until they
+    next hold something of hers.
+    """,
+  """
+    That an article still out from the Assembly shall stay with its holder until a way opens, and
+    count as dropped before any tonight; and that upon its return, whoever found it there shall be
+    introduced to her.
+    """,
+]
+
+const for_both: List<Text> = [
   """
     That she may drop one article in each dance, and that whoever stands nearest shall find it.
     """,
@@ -40,12 +62,21 @@ const by_laws: List<Text> = [
     """,
 ]
 
-pub view ByLaws(on.close) {
-  <dialog.Dialog class="by-laws paper" aria-label="Rules of the Assembly" on.close={on.close()}>
-    <h2 tabindex="-1" autofocus>"Rules of the Assembly"</h2>
+table by_laws(occasion: Occasion) -> List<Text> {
+  :assembly   => for_the_assembly + for_both
+  :masquerade => for_the_masquerade + for_both
+}
+
+pub view ByLaws(occasion: Occasion, on.close) {
+  <dialog.Dialog
+    class="by-laws paper"
+    aria-label="Rules of the {occasion.title}"
+    on.close={on.close()}
+  >
+    <h2 tabindex="-1" autofocus>"Rules of the {occasion.title}"</h2>
     <ol>
       // The span hugs the words, so a test can see where they start.
-      for by_law in by_laws { <li><span>{by_law}</span></li> }
+      for by_law in by_laws(occasion) { <li><span>{by_law}</span></li> }
     </ol>
     <h2>"Order of precedence"</h2>
     <ol class="precedence">

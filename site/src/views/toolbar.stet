@@ -22,7 +22,9 @@ pub view Toolbar() {
       <Icon name={icons.rotate_ccw}/>"Start again"
     </button>
   </div>
-  if @shows_rules { <ByLaws on.close={@shows_rules = false}/> }
+  if @shows_rules {
+    <ByLaws occasion={session.occasion} on.close={@shows_rules = false}/>
+  }
   <dialog.ConfirmDialog/>
 }
 

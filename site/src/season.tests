@@ -1,0 +1,244 @@
+// A season as you'd play it, from the Assembly's paper to the Masquerade's.
+import test_tabs { BrowserTab, css, open_blank_tab, open_tab }
+import ./rules/evening { Evening }
+import ./rules/guests { Guest }
+import ./rules/seasons { all_sat_out, good_assembly, one_left_behind, three_left_behind }
+import ./steps {
+  ask_for_moves, confide_in, let_fall, masked_progress, obey, open_at, play, progress_after, resume,
+  save_unheard, saved_progress, sit_out, start_again,
+}
+
+with test_tabs
+
+fn offered(tab: BrowserTab) -> List<Text> { tab.texts(css(".confidants button")) }
+
+fn letter(tab: BrowserTab) -> List<Text> { tab.texts(css(".checklist li")) }
+
+fn has_tie(tab: BrowserTab, label: Str) -> Bool {
+  tab.count(css(".tie[aria-label='{label}']")) == 1
+}
+
+fn standing_of(tab: BrowserTab, guest: Guest) -> Text {
+  tab.click("Look up {guest.mention()}")
+  tab.texts(css(".entry .upshot"))[0]
+}
+
+fn friends_in_whos_who(tab: BrowserTab) -> List<Guest> {
+  var found = List<Guest>()
+  for guest in Guest.all {
+    if standing_of(tab, guest).starts_with("A friend") { found.push(guest) }
+  }
+
+  found
+}
+
+fn forecast(tab: BrowserTab, room: Str) -> Text {
+  tab.click(room)
+  tab.texts(css(".forecast .upshot"))[0]
+}
+
+// The upshots of the scenes that are left to read.
+fn read_on(tab: BrowserTab) -> List<Text> {
+  var upshots = List<Text>()
+  while tab.is_visible("Go on") {
+    upshots.extend(tab.texts(css(".narration .upshot")))
+    tab.click("Go on")
+  }
+
+  upshots
+}
+
+test "the good Assembly offers seven confidants, and the town is as you left it" {
+  tab = open_at(progress_after(good_assembly))
+  expect tab.is_visible("Your aunt replies: 6 of 6")
+  expect offered(tab) == [
+    "The Duchess", "The Admiral", "Mrs Vapour", "Mr Lamb", "Miss Flint", "Miss Wren", "Mr Usher",
+  ]
+  tab.click("Confide in Miss Flint")
+  expect read_on(tab) == ["Miss Flint is your confidant, and alone may address you."]
+  expect tab.texts(css(".sitter.entitled")) == ["Miss Flint"]
+  expect friends_in_whos_who(tab) == [:flint]
+  expect tab.count(css(".tie .terms-matched")) == 3
+    and tab.count(css(".tie .terms-quarrelled")) == 5
+  for label in [
+    "Captain Rakewell and Mrs Vapour: a match",
+    "Miss Pounce and Miss Flint: a match",
+    "Mr Lamb and Miss Wren: a match",
+    "The Duchess of Quell and Lord Dither: not speaking",
+    "The Duchess of Quell and Miss Wren: not speaking",
+    "Admiral Broadside and Captain Rakewell: not speaking",
+    "Captain Rakewell and Miss Wren: not speaking",
+    "Dr Bolus and Miss Flint: not speaking",
+  ] {
+    expect has_tie(tab, label)
+  }
+
+  expect standing_of(tab, :lady_pounce) == "A stranger, who thinks you a scheming creature."
+}
+
+test "things come back by your confidant, and not by Mr Usher" {
+  tab = open_at(masked_progress(good_assembly, :flint, []))
+  expect forecast(tab, "Ballroom") == "Lady Pounce → Miss Pounce → Miss Flint → you"
+  expect has_tie(tab, "Lady Pounce and Mr Usher: speaking")
+  expect forecast(tab, "Pump Room") == "Mrs Vapour → Mr Gloam → Miss Flint → you"
+  expect forecast(tab, "Tea Room") == "There is no way back yet. It would stay with the Duchess."
+  let_fall(tab, "Handkerchief", "Ballroom")
+  for _ in 0..3 { tab.click("Go on") }
+  expect tab.is_visible("Miss Flint returns your handkerchief")
+  expect tab.is_visible("You are introduced to Lady Pounce.")
+}
+
+test "undo takes back the confidant, a reload keeps your place, and starting again keeps the Assembly" {
+  tab = open_at(masked_progress(good_assembly, :flint, [:drop(:handkerchief, :ballroom)]))
+  tab.click("Undo")
+  expect tab.texts(css(".sitter.entitled")) == ["Miss Flint"]
+  tab.click("Undo")
+  expect tab.is_visible("Your aunt replies: 6 of 6")
+  confide_in(tab, :wren)
+  asked = letter(tab)
+  let_fall(tab, "Fan", "Orangery")
+  tab.click("Go on")
+  tab.reload()
+  expect tab.is_visible("Mr Lamb hands the fan to Miss Wren") and letter(tab) == asked
+  expect read_on(tab)[1..3] == [
+    "Mr Lamb and Miss Wren are no longer speaking. The match is off.",
+    "You are introduced to Mr Lamb.",
+  ]
+  expect letter(tab) == asked
+  expect standing_of(tab, :lamb) == "An acquaintance, who thinks you a snare."
+  tab.click("Start again")
+  tab.click("Stay")
+  expect tab.is_visible("Let it fall")
+  start_again(tab)
+  expect tab.is_visible("Your aunt replies: 6 of 6")
+  expect saved_progress(tab) == progress_after(good_assembly)
+}
+
+test "a wallflower has only Mr Usher, who isn't yet a friend" {
+  tab = open_at(progress_after(all_sat_out))
+  expect offered(tab) == ["Mr Usher"]
+  confide_in(tab, :usher)
+  expect standing_of(tab, :usher) == "An acquaintance, who has no opinion of you yet."
+  expect friends_in_whos_who(tab) == []
+  let_fall(tab, "Handkerchief", "Pump Room")
+  expect read_on(tab)
+    .has("Mrs Vapour and Dr Bolus are a match. The talk of the Captain and Mrs Vapour has ended.")
+}
+
+test "the Admiral keeps the handkerchief for a week, and returns it before the Gavotte" {
+  tab = open_at(progress_after(one_left_behind))
+  tab.click("Confide in Mr Usher")
+  expect tab.has_text(css(".narration"), "The Admiral still has your handkerchief.")
+  tab.click("Skip ahead")
+  expect tab.is_disabled("Handkerchief") and tab.is_visible("Still with the Admiral.")
+  tab.click("Diary")
+  play(tab, "Book", "Card Room")
+  expect tab.texts(css(".diary b"))[2..] == [
+    "Admiral Broadside finds your book.",
+    "The book does some good.",
+    "The book does some good.",
+    "The Admiral hands the book to the Captain.",
+    "The Captain hands the book to Mrs Vapour.",
+    "There can be only one explanation.",
+    "Mrs Vapour hands the book to Dr Bolus.",
+    "Dr Bolus hands the book to Mr Usher.",
+    "Mr Usher returns your book.",
+    "The Admiral returns your handkerchief.",
+    "8.30: the Gavotte.",
+  ]
+  expect tab.texts(css(".diary i")).has("You are introduced to the Admiral.")
+}
+
+test "with all three things out, you're told that you have nothing to drop, and can sit out" {
+  tab = open_at(progress_after(three_left_behind))
+  expect offered(tab) == ["The Admiral", "Mr Usher"]
+  confide_in(tab, each(Guest.admiral, :usher))
+  expect tab.texts(css(".belonging small"))
+    == ["Still with the Duchess.", "Still with Mrs Broadside.", "Still with Mr Lamb."]
+  expect tab.is_visible("You have nothing left to drop") and letter(tab).size == 6
+  expect tab.is_disabled("Let it fall") and tab.is_focused("Sit this one out")
+  sit_out(tab, 1)
+  expect tab.texts(css("[aria-current=step] span")) == ["Gavotte"]
+}
+
+test "your aunt's moves meet all six, after each of those Assemblies and with each confidant" {
+  set_time_limit(120s)
+  (assembly, score) =
+    each((good_assembly, 6), (all_sat_out, 1), (one_left_behind, 0), (three_left_behind, 0))
+  confidant = each(Evening.after(assembly).confidants())
+  tab = open_at(progress_after(assembly))
+  expect tab.is_visible("Your aunt replies: {score} of 6")
+  confide_in(tab, confidant)
+  asked = letter(tab)
+  sit_out(tab, 8)
+  expect letter(tab) == asked and tab.count(css(".moves")) == 0
+  moves = ask_for_moves(tab)
+  start_again(tab)
+  confide_in(tab, confidant)
+  expect letter(tab) == asked
+  obey(tab, moves)
+  expect tab.texts(css(".scores")) == ["The Assembly: {score} of 6. The Masquerade: 6 of 6."]
+  expect tab.count(css(".checklist .met")) == 6
+}
+
+// The old program wrote this, at the good Assembly's paper.
+const old_save = `{"moves":[{"drop":["book","card_room"]},{"drop":["handkerchief","orangery"]},`
+  + `{"drop":["book","orangery"]},{"drop":["fan","card_room"]},{"drop":["fan","tea_room"]},`
+  + `{"drop":["handkerchief","terrace"]},"sit_out","sit_out"],"scenes_read":43}`
+
+fn expect_to_fit(tab: BrowserTab, selector: Str) {
+  expect not tab.overflows_horizontally(css("html"))
+  boxes = tab.bounding_boxes(css(selector))
+  expect not boxes.is_empty() and boxes.all(box => box.x >= 0.0 and box.x + box.width <= 390.0)
+}
+
+test "an old save opens at the invitation, and the rest of the season fits a phone" {
+  tab = open_blank_tab()
+  tab.store(:local, "evening", old_save)
+  tab.visit("/")
+  tab.set_reduced_motion(true)
+  tab.resize(390, 800)
+  expect tab.is_visible("You are invited to a Masquerade, this day week")
+  expect_to_fit(tab, ".confidants button")
+  confide_in(tab, :flint)
+  expect_to_fit(tab, ".checklist li")
+  sit_out(tab, 8)
+  _ = ask_for_moves(tab)
+  expect_to_fit(tab, ".moves li")
+  expect_to_fit(tab, ".newspaper p")
+}
+
+test "a save of a Masquerade, written out by hand, opens at the same scene" {
+  tab = open_blank_tab()
+  masquerade =
+    `"scenes_read":3,"masquerade":{"confidant":"wren","moves":[{"drop":["fan","orangery"]}]}`
+  tab.store(:local, "evening", old_save.replace(`"scenes_read":43`, masquerade))
+  tab.visit("/")
+  expect tab.is_visible("Mr Lamb hands the fan to Miss Wren")
+}
+
+test "two tabs share the season, and the letter" {
+  tab = open_at(progress_after(good_assembly))
+  other = open_tab("/")
+  confide_in(other, :flint)
+  expect tab.texts(css(".sitter.entitled")) == ["Miss Flint"] and letter(tab) == letter(other)
+  tab.click("Undo")
+  confide_in(other, :wren)
+  expect tab.texts(css(".sitter.entitled")) == ["Miss Wren"] and letter(tab) == letter(other)
+}
+
+test "a tab that slept through your choice of confidant doesn't choose another" {
+  tab = open_tab("/")
+  resume(tab, progress_after(good_assembly))
+  elsewhere = masked_progress(good_assembly, :flint, [:sit_out])
+  save_unheard(tab, elsewhere)
+  tab.click("Confide in Miss Wren")
+  expect saved_progress(tab) == elsewhere
+}
+
+test "the new letter is put before you, even if you were looking someone up" {
+  tab = open_at(progress_after(good_assembly))
+  tab.click("Look up Miss Flint")
+  tab.click("Confide in Miss Flint")
+  expect letter(tab)[0] == "Get Dr Bolus and Miss Flint speaking again. I need them both for whist."
+}

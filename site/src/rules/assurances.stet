@@ -1,10 +1,9 @@
 // What can never go wrong in an evening, said of the whole of it and in a guest's own terms. These
 // don't use the wording in etiquette.stet, so a loophole there would show up here.
-import ./ball { Ball, Item }
+import ./ball { Item }
 import ./evening { Evening, scene_is_proper }
 import ./guests { Guest }
-import ./occasion { Occasion }
-import ./programme { Dance, are_old_acquaintances, news_of }
+import ./programme { have_met }
 import ./society { ended_talk, terms_are_mutual }
 
 // Nobody is handed a thing by someone whom the programme hasn't introduced to them by then.
@@ -13,7 +12,8 @@ pub proof fn nobody_is_accosted(evening: Evening, at: Int) {
 
   spec scene = evening.scenes[at]
   claim if scene.event is :passed(_, from, to) {
-    have_met(from, to, scene.ball) and scene.ball.society.terms(from, to) != :quarrelled
+    have_met(from, to, scene.ball.occasion(), scene.ball.dance)
+      and scene.ball.society.terms(from, to) != :quarrelled
   }
 
   if scene.event is :passed(_, from, to) {
@@ -29,24 +29,11 @@ pub proof fn only_the_programme_introduces(evening: Evening, at: Int, a: Guest, 
   require 0 <= at < evening.scenes.size
 
   spec ball = evening.scenes[at].ball
-  claim (ball.society.terms(a, b) != :strangers) == have_met(a, b, ball)
+  claim (ball.society.terms(a, b) != :strangers) == have_met(a, b, ball.occasion(), ball.dance)
 
   if at > 0 {
     scene_is_proper(evening, at)
     only_the_programme_introduces(evening, at - 1, a, b)
-  }
-}
-
-spec fn have_met(a: Guest, b: Guest, now: Ball) -> Bool {
-  are_old_acquaintances(a, b)
-    or is_introduction(a, b, now.occasion(), now.dance)
-    or (now.occasion() == :masquerade and is_introduction(a, b, :assembly, :boulanger))
-}
-
-spec fn is_introduction(a: Guest, b: Guest, occasion: Occasion, latest: Dance) -> Bool {
-  any dance: Dance {
-    news = news_of(occasion, dance)
-    Int(dance) <= Int(latest) and (news == :introduced(a, b) or news == :introduced(b, a))
   }
 }
 
@@ -65,6 +52,22 @@ pub proof fn you_know_just_the_finders(evening: Evening, at: Int, guest: Guest) 
   if at > 0 {
     scene_is_proper(evening, at)
     you_know_just_the_finders(evening, at - 1, guest)
+  }
+}
+
+// Nothing that's out counts as dropped later than now, so what's left from the Assembly comes
+// before anything that falls at the Masquerade.
+pub proof fn nothing_is_dropped_ahead_of_time(evening: Evening, at: Int) {
+  require 0 <= at < evening.scenes.size
+
+  spec ball = evening.scenes[at].ball
+  claim every item: Item {
+    if ball.errands.get(item) is some(errand) { errand.dropped_at <= ball.now() }
+  }
+
+  if at > 0 {
+    scene_is_proper(evening, at)
+    nothing_is_dropped_ahead_of_time(evening, at - 1)
   }
 }
 

@@ -67,6 +67,17 @@ pub spec fn opens_assembly(ball: Ball) -> Bool {
     and programme.has_only_old_ties(ball.society)
 }
 
+// The guests know just those whom they knew at the Assembly's end, and whatever is out was dropped
+// there.
+pub spec fn opens_masquerade(ball: Ball) -> Bool {
+  ball.occasion() == :masquerade
+    and ball.dance == :minuet
+    and (every item: Item {
+      if ball.errands.get(item) is some(errand) { errand.dropped_at < ball.now() }
+    })
+    and programme.has_only_assembly_ties(ball.society)
+}
+
 // The ball as the Masquerade opens, if this is how the Assembly ended.
 pub fn Ball.masked(self, confidant: Guest) -> Ball {
   claim carries_over(self, confidant, result)

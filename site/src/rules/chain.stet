@@ -180,9 +180,12 @@ proof fn no_chain_is_shorter(society: Society, chains: Chains, from: Guest, chai
   if chain.size > 1 { no_chain_is_shorter(society, chains, chain[1], chain[1..]) }
 }
 
-// Whoever had no chain still has none, if nobody new is speaking and you've met nobody.
+// Whoever had no chain still has none, if nobody new is speaking or may address you.
 pub proof fn opens_no_way(before: Society, after: Society) {
-  require after.acquaintances == before.acquaintances and after.occasion == before.occasion
+  require every guest: Guest {
+    before.may_address_you(guest) or not after.may_address_you(guest)
+  }
+
   require every a: Guest {
     every b: Guest { before.are_speaking(a, b) or not after.are_speaking(a, b) }
   }

@@ -1,5 +1,6 @@
 // A whole evening: one move for each dance, and the scenes that follow from it.
-import ./ball { Ball, Event, Item, carries_over, opens_assembly }
+import ./assurances { nothing_is_dropped_ahead_of_time, only_the_programme_introduces }
+import ./ball { Ball, Event, Item, carries_over, opens_assembly, opens_masquerade }
 import ./chain { gets_nearer, has_chain_within, has_no_chain, opens_no_way, shortest_chain }
 import ./etiquette { follows_from, is_in_turn, is_proper, is_settled, may_go }
 import ./guests { Guest, master_of_ceremonies }
@@ -22,9 +23,9 @@ pub type Evening {
   claim leads_to(@scenes[0].ball, @scenes[1..], @ball) and owes_no_scene(@scenes[1..], @ball)
   // Nobody goes on holding a thing of yours once there's a way to send it back.
   claim is_settled(@ball)
+  claim if @is_over { @ball.dance == :boulanger }
 
-// The Masquerade opens from whatever the Assembly left, as `Evening.masquerade` says.
-spec fn is_opening(ball: Ball) -> Bool { opens_assembly(ball) or ball.occasion() == :masquerade }
+spec fn is_opening(ball: Ball) -> Bool { opens_assembly(ball) or opens_masquerade(ball) }
 
 pub proof fn scene_is_proper(evening: Evening, at: Int) {
   require 0 < at < evening.scenes.size
@@ -68,6 +69,10 @@ pub fn Evening.new() -> Evening {
 }
 
 fn open(ball: Ball) -> Evening {
+  proved require is_opening(ball) and is_settled(ball)
+  claim identical(result.ball, ball) and not result.is_over
+  claim every scene in result.scenes { identical(scene.ball, ball) }
+
   Evening {
     ball,
     scenes: [Scene { event: :arrived, ball }, Scene { event: :began(ball.dance), ball }],
@@ -94,7 +99,23 @@ pub fn Evening.masquerade(self, confidant: Guest) -> Evening {
   claim carries_over(@ball, confidant, result.ball) and not result.is_over
   claim every scene in result.scenes { identical(scene.ball, result.ball) }
 
-  open(@ball.masked(confidant))
+  ball = @ball.masked(confidant)
+  spec last = @scenes.size - 1
+  prove identical(@scenes[last].ball, @ball)
+  proof nothing_is_dropped_ahead_of_time(self, last)
+  prove every a: Guest {
+    every b: Guest {
+      (@ball.society.terms(a, b) != :strangers) == programme.have_met(a, b, :assembly, :boulanger)
+    }
+  } by {
+    only_the_programme_introduces(self, last, a, b)
+  }
+
+  proof programme.keeps_assembly_ties(@ball.society, ball.society)
+
+  // The confidant could address you at midnight, so the mask gives nothing a new way back.
+  proof opens_no_way(@ball.society, ball.society)
+  open(ball)
 }
 
 // The Assembly that these moves make.

@@ -13,11 +13,30 @@ const drafts_written = 6
 
 // The letter for an evening that's about to begin.
 pub fn letter_for(opening: Evening) -> Letter {
+  claim never panics
+  claim terminates
+  claim if opening.ball.occasion() == :masquerade {
+    is_fair(result, opening)
+  } else {
+    result == assembly_letter
+  }
+
   if opening.ball.occasion() == :assembly { assembly_letter } else { compose(opening) }
+}
+
+// It has six different commissions and eight moves, and those moves meet them all.
+spec fn is_fair(letter: Letter, opening: Evening) -> Bool {
+  midnight = opening.followed_by(letter.moves)
+  letter.commissions.size == 6
+    and letter.commissions.all_distinct(commission => commission)
+    and letter.moves.size == 8
+    and every commission in letter.commissions { commission.is_met(midnight.ball) }
 }
 
 // She sends the least dull of several drafts, and of those the most varied.
 fn compose(opening: Evening) -> Letter {
+  claim is_fair(result, opening)
+
   var rng = random.new(seed(opening.ball))
   idle = opening.followed_by(List.filled(Dance.all.size, Move.sit_out)).ball
   var best = draft(opening, idle, edit rng)
@@ -38,17 +57,35 @@ fn faults(letter: Letter, start: Ball, idle: Ball) -> (Int, Int) {
 
 // `idle` is how the evening would end if you sat it out.
 fn draft(opening: Evening, idle: Ball, edit rng: Rng) -> Letter {
+  claim is_fair(result, opening)
+
   moves = rehearse(opening, edit rng)
-  var pool = outcomes(opening.ball, opening.followed_by(moves).ball)
-  rng.shuffle(edit pool)
-  Letter { commissions: choose(pool, opening.ball, idle), moves }
+  pool = outcomes(opening.ball, opening.followed_by(moves).ball)
+  Letter { commissions: choose(pool, opening.ball, idle, edit rng), moves }
 }
 
 // Takes the least dull, and goes round the topics among those that are equal.
-fn choose(pool: [Commission], start: Ball, idle: Ball) -> List<Commission> {
-  var chosen = List<Commission>()
+fn choose(pool: [Commission], start: Ball, idle: Ball, edit rng: Rng) -> List<Commission> {
+  proved require pool.size >= 6 and pool[..6].all_distinct(commission => commission)
+  claim never panics
+  claim terminates
+  claim result.size == 6
+    and result.all_distinct(commission => commission)
+    and every commission in result { pool.has(commission) }
+
+  var shuffled = pool.list(), chosen = List<Commission>()
+  rng.shuffle(edit shuffled)
   while chosen.size < commissions_wanted {
-    best = pool
+    invariant chosen.size <= 6 and chosen.all_distinct(commission => commission)
+    invariant every commission in chosen { pool.has(commission) }
+
+    prove any commission in pool[..6] { not chosen.has(commission) } by {
+      if every commission in pool[..6] { chosen.has(commission) } {
+        pigeonhole(pool[..6], commission => commission, chosen)
+      }
+    }
+
+    best = shuffled
       .filter(commission => not chosen.has(commission))
       .min_by(
         commission => (
@@ -77,6 +114,8 @@ const every_drop: List<(Item, Room)> = Item.all.flat_map(item => Room.all.map(ro
 
 // In each dance she drops something that will come back, if anything would.
 fn rehearse(opening: Evening, edit rng: Rng) -> List<Move> {
+  claim result.size == 8
+
   var evening = copy opening, moves = List<Move>(), drops = copy every_drop
   for _ in Dance.all {
     rng.shuffle(edit drops)
@@ -94,6 +133,9 @@ fn rehearse(opening: Evening, edit rng: Rng) -> List<Move> {
 
 // All that she could ask for and find done at the end, with one commission for each pair.
 fn outcomes(start: Ball, end: Ball) -> List<Commission> {
+  claim every commission in result { commission.is_met(end) }
+  claim result.size >= 6 and result[..6].all_distinct(commission => commission)
+
   programme.pairs_ever_introduced.map(((a, b)) => outcome_for(a, b, start, end))
     + friends(end).map(guest => Commission.befriend(guest))
     + Item.all.filter(item => end.is_in_hand(item)).map(item => Commission.bring_home(item))

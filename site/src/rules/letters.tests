@@ -60,6 +60,7 @@ test "the same Assembly and confidant give the letter that they always have" {
 
 test "she has six things to ask even of an evening in which nothing happens" (season: Season) {
   ball = season.opening().ball
-  chosen = choose(outcomes(ball, ball), ball, ball)
+  var rng = random.new(0)
+  chosen = choose(outcomes(ball, ball), ball, ball, edit rng)
   expect Set.of(chosen.map(subject)).size == 6 and chosen.all(commission => commission.is_met(ball))
 }

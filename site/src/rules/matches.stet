@@ -1,4 +1,5 @@
 // What an evening has done to the town's matches.
+import ./ball { Ball }
 import ./evening { Evening }
 import ./guests { Guest }
 
@@ -10,27 +11,37 @@ pub data Matches {
 }
 
 pub fn matches_of(evening: Evening) -> Matches {
-  spec start = evening.scenes[0].ball.society
-  spec end = evening.ball.society
-  claim every a: Guest {
-    every b: Guest {
-      stands = Int(a) < Int(b) and end.terms(a, b) == :matched
-      never_broke = every scene in evening.scenes { scene.ball.society.terms(a, b) == :matched }
-      result.lasted.has((a, b)) == (stands and never_broke)
-        and result.made.has((a, b)) == (stands and not never_broke)
-        and result.off.has((a, b))
-          == (Int(a) < Int(b) and start.terms(a, b) == :matched and not stands)
-    }
+  claim every pair: (Guest, Guest) {
+    stands = is_match(evening.ball, pair)
+    never_broke = every scene in evening.scenes { is_match(scene.ball, pair) }
+    result.lasted.has(pair) == (stands and never_broke)
+      and result.made.has(pair) == (stands and not never_broke)
   }
 
-  standing = evening.ball.society.pairs(:matched)
+  claim every pair: (Guest, Guest) {
+    result.off.has(pair)
+      == (is_match(evening.scenes[0].ball, pair) and not is_match(evening.ball, pair))
+  }
+
+  standing = matches_at(evening.ball)
   Matches {
-    made: standing.filter(((a, b)) => not has_lasted(evening, a, b)),
-    lasted: standing.filter(((a, b)) => has_lasted(evening, a, b)),
-    off: evening.scenes[0].ball.society.pairs(:matched).filter(pair => not standing.has(pair)),
+    made: standing.filter(pair => not has_lasted(evening, pair)),
+    lasted: standing.filter(pair => has_lasted(evening, pair)),
+    off: matches_at(evening.scenes[0].ball).filter(pair => not is_match(evening.ball, pair)),
   }
 }
 
-fn has_lasted(evening: Evening, a: Guest, b: Guest) -> Bool {
-  evening.scenes.all(scene => scene.ball.society.terms(a, b) == :matched)
+// The higher rank comes first, so that each match is counted once.
+fn is_match(ball: Ball, pair: (Guest, Guest)) -> Bool {
+  Int(pair.0) <= Int(pair.1) and ball.society.terms(pair.0, pair.1) == :matched
+}
+
+fn matches_at(ball: Ball) -> List<(Guest, Guest)> {
+  claim every pair: (Guest, Guest) { result.has(pair) == is_match(ball, pair) }
+
+  ball.society.pairs(:matched)
+}
+
+fn has_lasted(evening: Evening, pair: (Guest, Guest)) -> Bool {
+  evening.scenes.all(scene => is_match(scene.ball, pair))
 }

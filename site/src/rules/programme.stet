@@ -2,7 +2,7 @@
 // and the one piece of news that each dance brings.
 import ./guests { Guest }
 import ./occasion { Occasion }
-import ./society { Society, has_same_introductions, pair }
+import ./society { Society, has_same_introductions, has_same_terms, pair }
 
 pub table Room | title: Str  | place: Str {
   card_room    | "Card Room" | "in the Card Room"
@@ -101,12 +101,46 @@ fn introduce_all(pairs: [(Guest, Guest)]) -> Society {
   society
 }
 
-pub spec fn are_old_acquaintances(a: Guest, b: Guest) -> Bool {
+// Whether the programme has introduced two guests, once this dance of this ball has begun.
+pub spec fn have_met(a: Guest, b: Guest, occasion: Occasion, now: Dance) -> Bool {
+  are_old_acquaintances(a, b)
+    or news_has_introduced(a, b, occasion, now)
+    or (occasion == :masquerade and news_has_introduced(a, b, :assembly, :boulanger))
+}
+
+spec fn news_has_introduced(a: Guest, b: Guest, occasion: Occasion, now: Dance) -> Bool {
+  any dance: Dance {
+    news = news_of(occasion, dance)
+    Int(dance) <= Int(now) and (news == :introduced(a, b) or news == :introduced(b, a))
+  }
+}
+
+spec fn are_old_acquaintances(a: Guest, b: Guest) -> Bool {
   old_acquaintances.has((a, b)) or old_acquaintances.has((b, a))
 }
 
 pub spec fn has_only_old_ties(society: Society) -> Bool {
   has_introduced_only(society, old_acquaintances)
+}
+
+pub spec fn has_only_assembly_ties(society: Society) -> Bool {
+  opaque
+  every a: Guest {
+    every b: Guest {
+      (society.terms(a, b) != :strangers) == have_met(a, b, :assembly, :boulanger)
+    }
+  }
+}
+
+pub proof fn keeps_assembly_ties(midnight: Society, opening: Society) {
+  require has_same_terms(midnight, opening)
+  require every a: Guest {
+    every b: Guest {
+      (midnight.terms(a, b) != :strangers) == have_met(a, b, :assembly, :boulanger)
+    }
+  }
+
+  claim has_only_assembly_ties(opening)
 }
 
 // These pairs have been introduced, and no others have.

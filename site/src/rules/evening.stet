@@ -27,6 +27,10 @@ pub type Evening {
 
 spec fn is_opening(ball: Ball) -> Bool { opens_assembly(ball) or opens_masquerade(ball) }
 
+pub spec fn is_about_to_begin(evening: Evening) -> Bool {
+  evening.ball.dance == :minuet and not evening.is_over
+}
+
 pub proof fn scene_is_proper(evening: Evening, at: Int) {
   require 0 < at < evening.scenes.size
   claim is_proper(evening.scenes[at - 1].ball, evening.scenes[at].event, evening.scenes[at].ball)
@@ -100,6 +104,8 @@ pub fn Evening.masquerade(self, confidant: Guest) -> Evening {
   claim every scene in result.scenes { identical(scene.ball, result.ball) }
 
   ball = @ball.masked(confidant)
+
+  // What was true of the last scene at midnight is true under the masks.
   spec last = @scenes.size - 1
   prove identical(@scenes[last].ball, @ball)
   proof nothing_is_dropped_ahead_of_time(self, last)
@@ -130,9 +136,30 @@ pub fn Evening.followed_by(self, moves: [Move]) -> Evening {
   claim terminates
   claim never panics
 
+  claim identical(result, replayed(self, moves))
+
   var evening = copy self
-  for move in moves { evening.play(move) }
+  for at, move in moves {
+    invariant identical(evening, replayed(self, moves[..at]))
+
+    evening = evening.with_move(move)
+  }
+
   evening
+}
+
+pub fn Evening.with_move(take self, move: Move) -> Evening {
+  claim never panics
+  claim terminates
+
+  @play(move)
+  self
+}
+
+// The same as `followed_by`, in a form that a proof can follow a move at a time.
+pub spec fn replayed(evening: Evening, moves: [Move]) -> Evening {
+  last = moves.last() else return evening
+  replayed(evening, moves[..moves.size - 1]).with_move(last)
 }
 
 pub fn Evening.allows(self, move: Move) -> Bool {

@@ -3,7 +3,7 @@
 import random { Rng }
 import ./ball { Ball, Item }
 import ./commissions { Commission, Letter, assembly_letter }
-import ./evening { Evening, Move }
+import ./evening { Evening, Move, is_about_to_begin, replayed }
 import ./guests { Guest }
 import ./opinions { friends }
 import ./programme { Dance, Room }
@@ -24,14 +24,28 @@ pub fn letter_for(opening: Evening) -> Letter {
   if opening.ball.occasion() == :assembly { assembly_letter } else { compose(opening) }
 }
 
-// It has six different commissions and eight moves, and those moves meet them all.
+// It has six different commissions, and eight moves that meet them all. The moves reach midnight,
+// so each of them is allowed.
 spec fn is_fair(letter: Letter, opening: Evening) -> Bool {
   midnight = opening.followed_by(letter.moves)
   letter.commissions.size == 6
     and letter.commissions.all_distinct(commission => commission)
     and letter.moves.size == 8
+    and (midnight.is_over or not is_about_to_begin(opening))
     and every commission in letter.commissions { commission.is_met(midnight.ball) }
 }
+
+// There's only one Assembly, so the build can try its letter.
+const assembly_letter_is_fair: Bool = {
+  midnight = Evening.after(assembly_letter.moves)
+  Set.of(assembly_letter.commissions).size == 6
+    and assembly_letter.met(midnight.ball).size == 6
+    and assembly_letter.commissions.size == 6
+    and assembly_letter.moves.size == 8
+    and midnight.is_over
+}
+
+claim assembly_letter_is_fair
 
 // She sends the least dull of several drafts, and of those the most varied.
 fn compose(opening: Evening) -> Letter {
@@ -79,6 +93,7 @@ fn choose(pool: [Commission], start: Ball, idle: Ball, edit rng: Rng) -> List<Co
     invariant chosen.size <= 6 and chosen.all_distinct(commission => commission)
     invariant every commission in chosen { pool.has(commission) }
 
+    // Fewer than six are chosen, so one of the pool's first six is left.
     prove any commission in pool[..6] { not chosen.has(commission) } by {
       if every commission in pool[..6] { chosen.has(commission) } {
         pigeonhole(pool[..6], commission => commission, chosen)
@@ -115,16 +130,22 @@ const every_drop: List<(Item, Room)> = Item.all.flat_map(item => Room.all.map(ro
 // In each dance she drops something that will come back, if anything would.
 fn rehearse(opening: Evening, edit rng: Rng) -> List<Move> {
   claim result.size == 8
+  claim if is_about_to_begin(opening) { replayed(opening, result).is_over }
 
   var evening = copy opening, moves = List<Move>(), drops = copy every_drop
-  for _ in Dance.all {
+  for at, _ in Dance.all {
+    invariant moves.size == at and identical(evening, replayed(opening, moves))
+    invariant if is_about_to_begin(opening) {
+      if at == 8 { evening.is_over } else { not evening.is_over and Int(evening.ball.dance) == at }
+    }
+
     rng.shuffle(edit drops)
     found = drops.first_where(((item, room)) => {
       evening.ball.is_in_hand(item) and evening.forecast(item, room) is not none
     })
 
     move: Move = if found is some((item, room)) { :drop(item, room) } else { :sit_out }
-    evening.play(move)
+    evening = evening.with_move(move)
     moves.push(move)
   }
 

@@ -1,7 +1,8 @@
 // How far you've got. A season follows from its moves and its confidant, so they're all that has to
 // be kept.
 import json { Json }
-import ./evening { Evening, Move }
+import ./ball { carries_over }
+import ./evening { Evening, Move, is_about_to_begin }
 import ./guests { Guest }
 
 pub type Phase = reading | choosing | over
@@ -17,6 +18,13 @@ pub fn Progress.assembly(self) -> Evening { Evening.after(@moves) }
 // The ball that you're at, before its first move. A save from another version may name a confidant
 // whom its Assembly doesn't offer, and then you're still at the Assembly.
 pub fn Progress.opening(self) -> Evening {
+  claim is_about_to_begin(result)
+  claim (result.ball.occasion() == :masquerade)
+    == (@masquerade is some(chosen) and @assembly().confidants().has(chosen.confidant))
+  claim if result.ball.occasion() == :masquerade and @masquerade is some(chosen) {
+    carries_over(@assembly().ball, chosen.confidant, result.ball)
+  }
+
   masquerade = @masquerade else return Evening()
   assembly = @assembly()
   if assembly.confidants().has(masquerade.confidant) {

@@ -14,7 +14,7 @@ claim before session.start_again() { dialog.confirm returned true }
 claim before session.leave_masquerade() { dialog.confirm returned true }
 
 view Page() {
-  <div class="page light {session.occasion.name}">
+  <div id="top" class="page light {session.occasion.name}">
     <header class="masthead">
       <hgroup>
         <h1>"I Believe You Dropped This"</h1>

@@ -200,7 +200,9 @@ test "an old save opens at the invitation, and the rest of the season fits a pho
   tab.resize(390, 800)
   expect tab.is_visible("You are invited to a Masquerade, this day week")
   expect_to_fit(tab, ".confidants button")
-  confide_in(tab, :flint)
+  tab.click("Confide in Miss Flint")
+  expect tab.bounding_box(css(".narration")).y > 0.0
+  tab.click("Skip ahead")
   expect_to_fit(tab, ".checklist li")
   sit_out(tab, 8)
   _ = ask_for_moves(tab)

@@ -1,3 +1,5 @@
+import ./seasons { Season }
+
 // The events that the last of these moves leads to.
 fn events_of_last(moves: [Move]) -> List<Event> {
   before = Evening.after(moves[..moves.size - 1]).scenes.size
@@ -156,12 +158,22 @@ test "the scenes of any evening tell a lawful story" (moves: [Move; 8]) {
 }
 
 test "a forecast always comes true" (moves: [Move; 7], played: u8, item: Item, room: Room) {
-  earlier = moves[..played % 8].list()
-  evening = Evening.after(earlier)
+  expect_true_forecast(Evening.after(moves[..played % 8]), item, room)
+}
+
+test "so does one at the Masquerade" (season: Season, played: u8, item: Item, room: Room) {
+  expect_true_forecast(
+    season.opening().followed_by(season.masquerade_moves()[..played % 8]),
+    item,
+    room,
+  )
+}
+
+fn expect_true_forecast(evening: Evening, item: Item, room: Room) {
   if not evening.allows(:drop(item, room)) { return }
   var hands = List<Guest>()
-  for event in events_of_last(earlier + [Move.drop(item, room)]) {
-    match event {
+  for scene in evening.with_move(:drop(item, room)).scenes[evening.scenes.size..] {
+    match scene.event {
       :found(_, guest) | :passed(_, _, guest) => hands.push(guest)
       :returned(_, _, _) => break
       :kept(_, _) => {

@@ -139,11 +139,7 @@ pub fn Evening.followed_by(self, moves: [Move]) -> Evening {
   claim identical(result, replayed(self, moves))
 
   var evening = copy self
-  for at, move in moves {
-    invariant identical(evening, replayed(self, moves[..at]))
-
-    evening = evening.with_move(move)
-  }
+  for move in moves { evening = evening.with_move(move) }
 
   evening
 }

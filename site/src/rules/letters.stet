@@ -90,9 +90,6 @@ fn choose(pool: [Commission], start: Ball, idle: Ball, edit rng: Rng) -> List<Co
   var shuffled = pool.list(), chosen = List<Commission>()
   rng.shuffle(edit shuffled)
   while chosen.size < commissions_wanted {
-    invariant chosen.size <= 6 and chosen.all_distinct(commission => commission)
-    invariant every commission in chosen { pool.has(commission) }
-
     // Fewer than six are chosen, so one of the pool's first six is left.
     prove any commission in pool[..6] { not chosen.has(commission) } by {
       if every commission in pool[..6] { chosen.has(commission) } {

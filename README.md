@@ -17,10 +17,13 @@ did, and for which your aunt writes six new commissions. The two balls make a se
     stet run --watch    # serves the page, and prints its address
     stet test           # some of the page tests need Chromium. --scripts adds half a minute
     stet prove
+    stet run slow/never_a_dead_evening.stet    # takes minutes. Run it if you change the programme
 
 It's written in Stet, whose pages are experimental. It has only been tried in Chromium.
 
 ## The rules
+
+These hold at both balls.
 
 When several items have a way back, the one that you've just dropped goes first, and the rest follow
 in the order of dropping. Each goes all the way home before the next starts.
@@ -38,10 +41,13 @@ the match doesn't bring the talk back.
 - Every pair of guests stands as at midnight, and opinions last until a guest next holds something.
 - An item that's still out stays with its holder until a way opens, and counts as dropped before any
   at the Masquerade. Its return introduces you to whoever found it at the Assembly.
-- The Minuet has the Assembly's places and no news. The other dances have their own of both.
+- The Minuet has the Assembly's places and no news. The other dances have their own of both. The
+  news can break a match, and makes four introductions, so even if you arrive with nothing to drop,
+  something comes home in time to be dropped.
 - Your aunt's letter follows from the Assembly and the confidant alone. Its six commissions are all
   different, and her eight moves meet them all. Over random seasons, fewer than 1 in 100 Masquerades
-  meet all six, whether they're played at random or sat out.
+  meet all six, whether they're played at random or sat out. She prefers to ask for what isn't so
+  already and wouldn't happen by itself, and for things that are still out.
 - Its paper tells new matches from those that lasted, names those that are off, and shows both
   scores. A match that was broken off and made again that night didn't last, so it's with the new.
 - In both papers, your aunt names each commission that you missed, and gives her moves if you ask.
@@ -50,24 +56,30 @@ the match doesn't bring the talk back.
 
 ### Saving
 
-The whole season is saved, and a save from before there was a Masquerade opens as an Assembly.
-A saved evening is its moves, so one that was saved under an earlier rule is played by today's.
-Your place in it is a count of scenes, so if it now has more of them, it opens that many earlier.
+The whole season is saved, and a save from before there was a Masquerade opens as an Assembly. A
+saved evening is its moves, so one that was saved under an earlier rule is played by today's. Your
+place in it is a count of scenes, so if it now has more of them, it opens that many earlier. The
+Masquerade's letter isn't saved but worked out again, so a change to the programme or to
+rules/letters.stet would change it in a saved game. A test holds one letter fixed, to warn of that.
 
-These are **proved**, of every scene of an evening, whatever moves you make:
+## What's proved, and what's tested
+
+These are **proved**, of every scene of either ball, whatever moves you make:
 
 - An item passes only between people who have been introduced and are on speaking terms, and each
   pass is along a shortest chain to someone who may address you. Of two equally short ways, the
   higher rank is taken.
 - Two guests have been introduced exactly when they're old acquaintances, or a dance's news has
   introduced them by then. Nothing that you do changes that.
-- An item comes home only when its holder hands it to you, and only the Master of Ceremonies or an
-  acquaintance does so.
-- Each return introduces you to the finder, and to nobody else. You begin with no acquaintances,
-  gain them in no other way, and never lose one.
+- An item comes home only when its holder hands it to you, and only an acquaintance does so, or at
+  the Assembly the Master of Ceremonies.
+- Each return introduces you to the finder, and to nobody else. You begin the Assembly with no
+  acquaintances and the Masquerade with just your confidant. During a ball you gain them in no other
+  way, and never lose one.
 - An item with no way back stays with its holder. No dance ends, and you're never asked to move,
   while anyone is holding an item that has one.
 - An item that has been waiting doesn't move while one that was dropped earlier has a way back.
+  One that's left from the Assembly counts as dropped before any at the Masquerade.
 - Until midnight you may sit out, or drop anything that you have. Just that item falls, and the
   guest whom the programme lists first in that room finds it. Each move takes one dance, and the
   evening is over after the last.
@@ -85,20 +97,39 @@ These are **proved**, of every scene of an evening, whatever moves you make:
   stand.
 - Working out an evening or a forecast always ends, and never panics.
 
-Of the page itself, one thing is proved: it starts a new evening only after you've said yes to a
-question. The other proofs stop at the `Evening` that the page is given. They take the programme and
-the table of opinions as they're written, and say nothing of the prose, the drawing or the saving.
-These are **only tested**:
+These are **proved** of the season:
+
+- The confidants on offer are exactly your friends at the Assembly's midnight and Mr Usher.
+- Between the balls, no pair's terms change, no opinion changes, and no item changes hands.
+- Every letter can be met in full, whatever you did and whomever you chose. It has six different
+  commissions and eight moves. Played from that opening, each move is allowed, and all six are met
+  at midnight. Writing it always ends, and never panics. That each commission is judged as its words
+  say is only tested.
+- The last paper is given exactly the matches that lasted through every scene, the others that stand
+  at midnight, and those from the Assembly that don't.
+- Choosing a confidant, moving or undoing at the Masquerade, and leaving it all keep the Assembly's
+  moves as they were.
+
+Of the page itself, one thing is proved: "Start again" and "A new season" clear a ball only after
+you've said yes to a question. The other proofs stop at the `Evening` that the page is given. They
+take the programme and the table of opinions as they're written, and say nothing of the prose, the
+drawing or the saving. These are **only tested**:
 
 - The item that you've just dropped goes first, and has a scene if it's stranded. This is compared
-  with a plain model of the by-laws, on generated evenings.
+  with a plain model of the by-laws, on generated seasons.
 - The chain that's forecast before a drop is the one that's taken. Every carrier has a scene, and
   the words report each step truly, naming each pair whose talk has ended and no others. These are
-  tried on generated evenings too.
-- You always have something left to drop. Only the last move can end with all three items out, as
-  test/never_empty_handed.stet shows by trying every evening that could differ. So the page never
-  shows "You have nothing left to drop", and only the choice of those words is tested.
-- The ball opens with two quarrels and two rumours, and your aunt's commissions are judged rightly.
+  tried on generated seasons too. The Masquerade's news is tried for each way that its pair can
+  stand.
+- At the Assembly you always have something left to drop. Only its last move can end with all three
+  items out, as test/never_empty_handed.stet shows by trying every evening that could differ. If it
+  does, the Masquerade's news frees one, as slow/never_a_dead_evening.stet shows in the same way.
+- The Assembly opens with two quarrels and two rumours. Your aunt's commissions are judged rightly,
+  are worded to suit the opening, and at the Masquerade are about six different people, pairs or
+  things.
+- Her letters aren't met by luck. In test/hard_letters.stet, which plays 3,000 random seasons,
+  random moves meet 1, a random drop in every dance meets 2, and sitting out meets none.
+- Everyone is masked at the Masquerade, and nobody at the Assembly. No two ties on the chart cross.
 - The finder is drawn nearest to you. The house, the chart, the notebook and the newspaper show what
   happened. A guest's entry lists just the chances that you have moves left for.
 - As of the scene that's showing, the chart marks exactly the unattached, and an entry gives the
@@ -106,26 +137,28 @@ These are **only tested**:
   unattached, matched or talked of are proved, and the showing of them is tested.
 - The mark of the unattached doesn't cover a name, a seal or a belonging, in five dances at three
   widths. The by-laws start beside their numerals and the Rules don't scroll sideways, at nine.
-- The evening is the one that your moves make. It's kept in the browser and shared between its tabs.
-  Undo takes back a move, and no single press loses more than that.
+- The season is the one that your moves make. It's kept in the browser and shared between its tabs.
+  Undo takes back a move or the confidant, and no single press loses more than that.
 - In a tab that has missed another's changes, a press that would change the evening only brings the
   tab up to date.
 
 No rule above is left to a check at run time. The newspaper would panic at a match that has no
 notice, and the house at a guest who is in no room, and a test tries every case of each.
 
-There's no chance in it, so the same moves always make the same evening.
+There's no chance in it, so the same moves and confidant always make the same season. In Chromium,
+on one desktop, the Masquerade opened with its letter about 50 ms after the press.
 
 ## The code
 
 | In site/src | What's there |
 |-|-|
 | rules/ | The game, as plain values and their claims. Read society, chain, ball and then evening |
+| rules/letters.stet | How your aunt writes for the Masquerade: she rehearses it, and asks for what came of that |
 | rules/etiquette.stet, rules/assurances.stet | Claims alone: what one scene may change, and what can never go wrong in an evening |
 | story/ | The prose, and the choice of words for each scene |
-| art/ | The silhouettes, the rooms and the belongings, in SVG |
+| art/ | The silhouettes, the masks, the rooms and the belongings, in SVG |
 | views/ | The parts of the page, each with its own styles |
-| session.stet | The page's state. It saves the moves and your place in the story, and works out the rest |
+| session.stet | The page's state. It saves the moves, the confidant and your place in the story, and works out the rest |
 
 Of Stet's own parts, the page uses the look, icons, dialog and tabs. It leaves out these:
 

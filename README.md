@@ -54,6 +54,20 @@ the match doesn't bring the talk back.
 - Undo before its first move takes back the confidant. "Start again" asks, and goes back to the
   Assembly's paper. "A new season", in the last paper, asks and clears both balls.
 
+### Changing a move
+
+- Any dance of the present ball in which you've moved can be pressed on the dance card, at any time.
+  The page then shows it as it stood when you chose, and says what you did.
+- Looking changes nothing. It isn't saved, and other tabs don't see it. "Leave it as it was" or Undo
+  puts you back, even with a move half made. A reload, or a save in another tab, ends it too.
+- A move made there replaces just that one. The story resumes at its first scene, and the later
+  moves are played again, each in its own dance. Undo then takes back the latest dance's move.
+- A later drop is *thwarted* if its item is now still out. You sit that dance out, and the card marks
+  it. The drop is remembered, and is made after all if another change brings the item home in time,
+  so changing a move back always restores the evening. The ticket left this case open.
+- A changed evening is exactly the one that its moves make from the start.
+- At the Masquerade, a change leaves the Assembly, your confidant and your aunt's letter alone.
+
 ### Saving
 
 The whole season is saved, and a save from before there was a Masquerade opens as an Assembly. A

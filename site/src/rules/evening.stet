@@ -158,6 +158,23 @@ pub spec fn replayed(evening: Evening, moves: [Move]) -> Evening {
   replayed(evening, moves[..moves.size - 1]).with_move(last)
 }
 
+// Plays these moves one to a dance. Once an earlier move has been changed, a drop may find its item
+// still out. That dance is sat out, so that the moves after it keep their own dances.
+pub fn Evening.attempting(self, moves: [Move]) -> Evening {
+  claim terminates
+  claim never panics
+
+  var evening = copy self
+  for move in moves {
+    made = evening.making_do(move)
+    evening = evening.with_move(made)
+  }
+
+  evening
+}
+
+fn Evening.making_do(self, move: Move) -> Move { if @allows(move) { move } else { :sit_out } }
+
 pub fn Evening.allows(self, move: Move) -> Bool {
   claim result == (not @is_over and not (move is :drop(item, _) and @ball.errands.has(item)))
 

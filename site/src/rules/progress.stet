@@ -4,16 +4,19 @@ import json { Json }
 import ./ball { carries_over }
 import ./evening { Evening, Move, is_about_to_begin }
 import ./guests { Guest }
+import ./occasion { Occasion }
+import ./programme { Dance }
 
 pub type Phase = reading | choosing | over
 
 pub data Masquerade { confidant: Guest, moves: List<Move> = [] }
 
-// `moves` are the Assembly's, and `scenes_read` counts those of the ball that you're at.
+// `moves` are the Assembly's, and `scenes_read` counts those of the ball that you're at. Moves are
+// one to a dance, and are kept as you chose them, even if a change has since thwarted one.
 pub data Progress { moves: List<Move> = [], scenes_read: Size = 0, masquerade: Masquerade? = none }
 pub Progress is Json
 
-pub fn Progress.assembly(self) -> Evening { Evening.after(@moves) }
+pub fn Progress.assembly(self) -> Evening { Evening().attempting(@moves) }
 
 // The ball that you're at, before its first move. A save from another version may name a confidant
 // whom its Assembly doesn't offer, and then you're still at the Assembly.
@@ -37,10 +40,26 @@ pub fn Progress.opening(self) -> Evening {
 // The ball that you're at.
 pub fn Progress.evening(self) -> Evening {
   opening = @opening()
-  if opening.ball.occasion() == :masquerade and @masquerade is some(masquerade) {
-    opening.followed_by(masquerade.moves)
+  opening.attempting(@moves_at(opening.ball.occasion()))
+}
+
+fn Progress.moves_at(self, occasion: Occasion) -> List<Move> {
+  if occasion == :masquerade and @masquerade is some(masquerade) {
+    masquerade.moves
   } else {
-    opening.followed_by(@moves)
+    @moves
+  }
+}
+
+// Your moves at the ball that you're at.
+pub fn Progress.moves_tonight(self) -> List<Move> { @moves_at(@opening().ball.occasion()) }
+
+fn Progress.set_moves_tonight(edit self, take moves: List<Move>) {
+  if @is_masked() and edit @masquerade is some(masquerade) {
+    masquerade.moves = moves
+  } else {
+    @moves = moves
+    @masquerade = none
   }
 }
 
@@ -64,12 +83,28 @@ pub fn Progress.play(edit self, move: Move) {
 
   // A save from another version may count too many scenes as read, which would hide the new ones.
   @skip()
-  if @is_masked() and edit @masquerade is some(masquerade) {
-    masquerade.moves.push(move)
-  } else {
-    @moves.push(move)
-    @masquerade = none
-  }
+  @set_moves_tonight(@moves_tonight() + [move])
+}
+
+pub fn Progress.has_moved_in(self, dance: Dance) -> Bool { Int(dance) < @moves_tonight().size }
+
+// The season as it stood when you chose your move for this dance.
+pub fn Progress.back_at(self, dance: Dance) -> Progress {
+  var earlier = copy self, moves = @moves_tonight()
+  moves.truncate(Int(dance))
+  earlier.set_moves_tonight(moves)
+  earlier.skip()
+  earlier
+}
+
+// Replaces your move in this dance, and takes up the story from there.
+pub fn Progress.change_move(edit self, dance: Dance, move: Move) {
+  then = @back_at(dance).evening()
+  if not @has_moved_in(dance) or not then.allows(move) { return }
+  var moves = @moves_tonight()
+  moves[Int(dance)] = move
+  @set_moves_tonight(moves)
+  @scenes_read = then.scenes.size
 }
 
 // Accepts the invitation in the Assembly's paper.

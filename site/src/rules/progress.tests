@@ -1,4 +1,6 @@
-import ./seasons { all_sat_out, good_assembly }
+import ./ball { Item }
+import ./programme { Room }
+import ./seasons { Season, all_sat_out, as_moves, good_assembly }
 
 test "you can't move until you've read what has happened, nor read past it" {
   var progress = Progress {}
@@ -89,4 +91,86 @@ test "a save whose confidant isn't on offer is still at the Assembly, and then f
   progress.play(:sit_out)
   progress.skip()
   expect progress == at_the_paper(good_assembly)
+}
+
+test "a change replaces one move, and the story resumes at its first scene" {
+  var progress = at_the_paper(good_assembly)
+  progress.change_move(:gavotte, :drop(:handkerchief, :pump_room))
+  expect progress.moves
+    == good_assembly[..1] + [Move.drop(:handkerchief, :pump_room)] + good_assembly[2..]
+  expect progress.evening().scenes[progress.scenes_read].event == :found(:handkerchief, :doctor)
+}
+
+test "you can't change a move that you haven't made, nor to a drop of what you hadn't got" {
+  before = at_the_paper([:drop(:fan, :terrace), :sit_out])
+  var progress = copy before
+  progress.change_move(:cotillion, :sit_out)
+  progress.change_move(:gavotte, :drop(:fan, :ballroom))
+  expect progress == before
+}
+
+test "a thwarted drop is sat out in its own dance, and is made once the change is changed back" {
+  var progress = at_the_paper(good_assembly[..3])
+  progress.change_move(:minuet, :drop(:handkerchief, :terrace))
+  expect progress.evening()
+    == Evening.after([:drop(:handkerchief, :terrace), :sit_out, good_assembly[2]])
+  progress.change_move(:minuet, good_assembly[0])
+  progress.skip()
+  expect progress == at_the_paper(good_assembly[..3])
+}
+
+test "a change doesn't carry you off to a Masquerade whose confidant wasn't on offer" {
+  var progress = at_the_paper(good_assembly)
+  progress.change_move(:reel, :sit_out)
+  progress.masquerade = Masquerade { confidant: :duchess }
+  progress.change_move(:reel, good_assembly[3])
+  progress.skip()
+  expect progress == at_the_paper(good_assembly)
+}
+
+// Plays as a person would, who sits out when the thing that they meant to drop isn't to hand.
+fn by_hand(take progress: Progress, moves: [Move]) -> Progress {
+  for move in moves {
+    progress.skip()
+    progress.play(
+      if move is :drop(item, _) and progress.evening().ball.errands.has(item) {
+        :sit_out
+      } else {
+        move
+      }
+    )
+  }
+
+  progress.skip()
+  progress
+}
+
+test "after any changes, either ball is the one that you'd have had from the start" (
+  season: Season,
+  is_masked: Bool,
+  changes: [(Dance, Item, Room); 3],
+) {
+  var start = Progress {}
+  if is_masked {
+    start = by_hand(start, as_moves(season.assembly))
+    offered = start.evening().confidants()
+    start.confide_in(offered[Int(season.confidant) % offered.size])
+  }
+
+  var progress = by_hand(start, as_moves(season.masquerade))
+  var meant = progress.moves_tonight()
+  for (dance, item, room) in changes {
+    then = by_hand(start, meant[..Int(dance)])
+    expect progress.back_at(dance).evening() == then.evening()
+    expect progress.back_at(dance).phase() == :choosing
+    meant[Int(dance)] = if then.evening().ball.is_in_hand(item) {
+      :drop(item, room)
+    } else {
+      :sit_out
+    }
+
+    progress.change_move(dance, meant[Int(dance)])
+    expect progress.evening() == by_hand(start, meant).evening() and progress.evening().is_over
+    expect progress.scenes_read == then.scenes_read and progress.opening() == start.opening()
+  }
 }

@@ -7,6 +7,7 @@ import ./views/house { House }
 import ./views/narration { Narration }
 import ./views/newspaper { Newspaper }
 import ./views/notebook { Notebook }
+import ./views/reminder { Reminder }
 import ./views/toolbar { Toolbar }
 
 // Undo can't bring an evening back, so nothing erases one without asking.
@@ -30,6 +31,7 @@ view Page() {
     </header>
     <main>
       <div class="column">
+        if session.reconsidered is some(dance) { <Reminder key={dance} dance={dance}/> }
         if session.phase != :over { <House ball={session.scene.ball}/> }
         match session.phase {
           :reading => <Narration/>

@@ -39,6 +39,12 @@ test "starting again asks first" {
   expect tab.count(css(".sitter.entitled")) == 1
 }
 
+// Leaves the dialog or the earlier dance that a press has opened.
+fn back_out(tab: BrowserTab) {
+  tab.press("escape")
+  if tab.is_visible("Leave it as it was") { tab.click("Leave it as it was") }
+}
+
 test "no one press, on any screen, loses more than your latest move" {
   set_time_limit(120s)
   (dances, unread) = each((3, 1), (3, 0), (8, 0))
@@ -49,7 +55,7 @@ test "no one press, on any screen, loses more than your latest move" {
     resume(tab, before)
     tab.click(button)
     expect saved_progress(tab) is some(after) and after.moves.size >= before.moves.size - 1
-    tab.press("escape")
+    back_out(tab)
   }
 }
 
@@ -65,7 +71,7 @@ test "nor at the Masquerade" {
     after = saved_progress(tab) else panic("nothing is saved")
     expect after.moves == good_assembly
     expect dances == 0 or after.masquerade is some(kept) and kept.moves.size >= dances - 1
-    tab.press("escape")
+    back_out(tab)
   }
 }
 
@@ -144,6 +150,7 @@ test "no press changes an evening that the tab hasn't shown" {
     save_unheard(tab, elsewhere)
     tab.click(button)
     expect saved_progress(tab) == elsewhere
+    back_out(tab)
   }
 }
 

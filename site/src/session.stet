@@ -4,29 +4,38 @@ import ./rules/ball { Item }
 import ./rules/evening { Move, trail }
 import ./rules/guests { Guest }
 import ./rules/letters { letter_for }
-import ./rules/programme { Room }
+import ./rules/programme { Dance, Room }
 import ./rules/progress { Progress }
 
 // A drop that you're considering. It has no chain if the item would be stranded.
 pub data Plan { item: Item, room: Room, finder: Guest, chain: List<Guest>? }
 
+// A look back at an earlier dance, and the item and room that you had picked out before it.
+data Detour { dance: Dance, item: Item, room: Room? }
+
 var preferred_item = Item.handkerchief
 var chosen_room: Room? = none
+var detour: Detour? = none
 
-live saved = storage.slot("evening", Progress {}, on.outside_change: @chosen_room = none)
+live saved = storage.slot("evening", Progress {}, on.outside_change: forget_plans())
 live progress = @saved.value
 
 pub live has_moved = not @progress.moves.is_empty()
+pub live moves = @progress.moves_tonight()
 pub live assembly = @progress.assembly()
-pub live evening = @progress.evening()
-pub live phase = @progress.phase()
+
+// While you reconsider a dance, the page shows the evening as it stood then.
+pub live reconsidered: Dance? = @detour?.dance
+live in_view = if @reconsidered is some(dance) { @progress.back_at(dance) } else { @progress }
+pub live evening = @in_view.evening()
+pub live phase = @in_view.phase()
 
 pub live opening = @progress.opening()
 pub live occasion = @opening.ball.occasion()
 pub live letter = letter_for(@opening)
 
 // The scenes up to the one that's showing. The views draw from these, so they give nothing away.
-pub live scenes = @evening.scenes[..min(@progress.scenes_read + 1, @evening.scenes.size)].list()
+pub live scenes = @evening.scenes[..min(@in_view.scenes_read + 1, @evening.scenes.size)].list()
 pub live scene = @scenes[@scenes.size - 1]
 
 pub live items_in_hand = Item.all.filter(item => @evening.ball.is_in_hand(item))
@@ -67,6 +76,23 @@ pub fn choose_room(room: Room) {
   if @phase == :choosing { @chosen_room = room }
 }
 
+pub fn reconsider(dance: Dance) {
+  leave_as_it_was()
+  @detour = Detour { dance, item: @preferred_item, room: @chosen_room }
+  @chosen_room = none
+}
+
+pub fn leave_as_it_was() {
+  ended = @detour.take() else return
+  @preferred_item = ended.item
+  @chosen_room = ended.room
+}
+
+fn forget_plans() {
+  @detour = none
+  @chosen_room = none
+}
+
 // A tab that was frozen may have missed another's saves. A press there was meant for what it was
 // showing, so it only brings the tab up to date.
 fn change(step: pure fn(edit Progress)) {
@@ -80,27 +106,32 @@ pub fn skip() { change(it => it.skip()) }
 // Each of these changes the dance. The company moves, so a room that was chosen means nothing.
 
 pub fn play(move: Move) {
-  change(it => it.play(move))
-  @chosen_room = none
+  match copy @reconsidered {
+    some(dance) => change(it => it.change_move(dance, move))
+    none => change(it => it.play(move))
+  }
+
+  forget_plans()
 }
 
 pub fn confide_in(guest: Guest) {
   change(it => it.confide_in(guest))
-  @chosen_room = none
+  forget_plans()
 }
 
 pub fn undo() {
+  if @detour is not none { return leave_as_it_was() }
   change(it => it.undo())
-  @chosen_room = none
+  forget_plans()
 }
 
 pub fn leave_masquerade() {
   change(it => it.leave_masquerade())
-  @chosen_room = none
+  forget_plans()
 }
 
 // Clears both balls.
 pub fn start_again() {
   change(it => it = Progress {})
-  @chosen_room = none
+  forget_plans()
 }

@@ -33,6 +33,8 @@ pub fn confide_in(tab: BrowserTab, guest: Guest) {
   tab.click("Skip ahead")
 }
 
+pub fn reconsider(tab: BrowserTab, dance: Str) { tab.click("Reconsider the {dance}") }
+
 pub fn start_again(tab: BrowserTab) {
   tab.click("Start again")
   tab.click("Call the carriage")

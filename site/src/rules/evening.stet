@@ -173,7 +173,9 @@ pub fn Evening.attempting(self, moves: [Move]) -> Evening {
   evening
 }
 
-fn Evening.making_do(self, move: Move) -> Move { if @allows(move) { move } else { :sit_out } }
+fn Evening.making_do(self, move: Move) -> Move {
+  if @allows(move) { move } else { :sit_out }
+}
 
 pub fn Evening.allows(self, move: Move) -> Bool {
   claim result == (not @is_over and not (move is :drop(item, _) and @ball.errands.has(item)))

@@ -21,7 +21,11 @@ pub view Choice() {
       if session.plan is some(plan) { <Forecast plan={plan}/> } else { <Prompt/> }
     </div>
     <footer>
-      <button class="ghost" autofocus={session.item is none} on.click={session.play(:sit_out)}>
+      <button
+        class="ghost"
+        autofocus={session.item is none and session.reconsidered is none}
+        on.click={session.play(:sit_out)}
+      >
         "Sit this one out"
       </button>
       <button
@@ -43,7 +47,7 @@ view ItemButton(item: Item) {
     aria-label={item.title}
     aria-describedby="mischief-{item.name}"
     aria-pressed={session.item == item}
-    autofocus={session.item == item}
+    autofocus={session.item == item and session.reconsidered is none}
     disabled={@errand is not none}
     on.click={session.choose_item(item)}
   >

@@ -1,4 +1,4 @@
-// The order of the dances, with the present one picked out.
+// The order of the dances, with the present one picked out. Those that you've moved in are buttons.
 import ../rules/programme { Dance }
 import ../session
 
@@ -6,16 +6,40 @@ pub view DanceCard() {
   live now = session.scene.ball.dance
   live is_over = session.phase == :over
 
-  <ol class="dance-card" aria-label="The order of the dances">
-    for dance in Dance.all {
-      is_now = dance == @now and not @is_over
-      <li
-        class.past={@is_over or Int(dance) < Int(@now)}
-        aria-current={if is_now { "step" } else { "false" }}
-      >
-        <small>{dance.hour}</small>
-        <span>{dance.title}</span>
-      </li>
-    }
-  </ol>
+  fn go_back_to(dance: Dance) {
+    session.reconsider(dance)
+    Window.scroll_to("top")
+  }
+
+  <div class="programme">
+    <ol class="dance-card" aria-label="The order of the dances">
+      for dance in Dance.all {
+        is_now = dance == @now and not @is_over
+        <li
+          class.past={@is_over or Int(dance) < Int(@now)}
+          aria-current={if is_now { "step" } else { "false" }}
+        >
+          if Int(dance) < session.moves.size {
+            <button
+              class="plain dance"
+              aria-label="Reconsider the {dance.title}"
+              on.click={go_back_to(dance)}
+            >
+              <Billing dance={dance}/>
+            </button>
+          } else {
+            <div class="dance"><Billing dance={dance}/></div>
+          }
+        </li>
+      }
+    </ol>
+    <p class="hint">
+      if not session.moves.is_empty() { "Press a framed dance to change your move in it." }
+    </p>
+  </div>
+}
+
+view Billing(dance: Dance) {
+  <small>{dance.hour}</small>
+  <span>{dance.title}</span>
 }

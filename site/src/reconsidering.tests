@@ -198,6 +198,44 @@ test "while a change is being told, a later dance can be changed too" {
   expect saved_progress(tab) == progress_after(good_assembly)
 }
 
+fn daggered(tab: BrowserTab) -> List<Text> { tab.texts(css(".dance-card button:has(b) span")) }
+
+test "a later drop of something that's now still out is sat out, and you're told so" {
+  tab = open_at(progress_after(good_assembly[..3]))
+  tab.click("Diary")
+  reconsider(tab, "Minuet")
+  play(tab, "Handkerchief", "Terrace")
+  expect present_dance(tab) == ["Reel"] and daggered(tab) == ["Gavotte"]
+  expect tab.is_visible("† Sat out, since what you meant to drop was still out.")
+  diary = tab.texts(css(".diary li"))
+  afresh = open_tab("/", browser: "another")
+  resume(afresh, progress_after([:drop(:handkerchief, :terrace), :sit_out, good_assembly[2]]))
+  afresh.click("Diary")
+  expect afresh.texts(css(".diary li")) == diary
+  tab.reload()
+  reconsider(tab, "Gavotte")
+  expect reminder(tab) == [
+    "Reconsidering the Gavotte. You meant to drop the handkerchief in the Orangery, "
+      + "but it was still with Mr Gloam, so you sat it out.",
+  ]
+  expect tab.is_disabled("Handkerchief")
+  reconsider(tab, "Minuet")
+  play(tab, "Book", "Card Room")
+  expect saved_progress(tab) == progress_after(good_assembly[..3])
+  expect daggered(tab) == [] and tab.count(css(".footnote")) == 0
+}
+
+test "a thwarted drop is forgotten if you sit that dance out by choice, or undo it" {
+  tab = open_at(progress_after(good_assembly[..2]))
+  reconsider(tab, "Minuet")
+  play(tab, "Handkerchief", "Terrace")
+  if each(true, false) { reconsider(tab, "Gavotte") } else { tab.click("Undo") }
+  expect present_dance(tab) == ["Gavotte"]
+  sit_out(tab, 1)
+  expect saved_progress(tab) == progress_after([:drop(:handkerchief, :terrace), :sit_out])
+  expect daggered(tab) == []
+}
+
 test "a save in another tab ends your look, and so does starting again" {
   tab = open_at(progress_after(good_assembly))
   reconsider(tab, "Boulanger")

@@ -33,6 +33,7 @@ pub live phase = @in_view.phase()
 pub live opening = @progress.opening()
 pub live occasion = @opening.ball.occasion()
 pub live letter = letter_for(@opening)
+pub live thwarted = @opening.thwarted(@moves)
 
 // The scenes up to the one that's showing. The views draw from these, so they give nothing away.
 pub live scenes = @evening.scenes[..min(@in_view.scenes_read + 1, @evening.scenes.size)].list()

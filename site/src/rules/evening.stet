@@ -177,6 +177,15 @@ fn Evening.making_do(self, move: Move) -> Move {
   if @allows(move) { move } else { :sit_out }
 }
 
+// The dances that would be sat out against your will, if these moves were attempted from the Minuet.
+pub fn Evening.thwarted(self, moves: [Move]) -> List<Dance> {
+  scenes = @attempting(moves).scenes
+  Dance.all.filter(dance => {
+    moves.get(Int(dance)) is some(:drop(_, _))
+      and not scenes.any(scene => scene.ball.dance == dance and scene.event is :found(_, _))
+  })
+}
+
 pub fn Evening.allows(self, move: Move) -> Bool {
   claim result == (not @is_over and not (move is :drop(item, _) and @ball.errands.has(item)))
 

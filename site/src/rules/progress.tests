@@ -170,7 +170,11 @@ test "after any changes, either ball is the one that you'd have had from the sta
     }
 
     progress.change_move(dance, meant[Int(dance)])
-    expect progress.evening() == by_hand(start, meant).evening() and progress.evening().is_over
+    afresh = by_hand(start, meant)
+    made = afresh.moves_tonight()
+    expect progress.evening() == afresh.evening() and progress.evening().is_over
+    expect progress.opening().thwarted(meant)
+      == Dance.all.filter(it => made[Int(it)] != meant[Int(it)])
     expect progress.scenes_read == then.scenes_read and progress.opening() == start.opening()
   }
 }

@@ -9,8 +9,9 @@ button.dance { border-color: var(--gold); background: #fff1; cursor: pointer; }
 button.dance:hover { background: #fff3; }
 button.dance:focus-visible { outline-color: var(--candle); }
 
-/* It keeps its line while it's empty, so that your first move doesn't shift the page. */
-.hint { min-height: 1lh; margin: 0.1rem 0 0; font-size: 0.8rem; font-style: italic; line-height: 1.15; text-align: center; color: #c2c6da; }
+/* The hint keeps its line while it's empty, so that your first move doesn't shift the page. */
+p { min-height: 1lh; margin: 0.1rem 0 0; font-size: 0.8rem; font-style: italic; line-height: 1.15; text-align: center; color: #c2c6da; }
+.footnote { color: var(--candle); }
 
 @media (max-width: 40rem) {
   .programme { width: 100%; }

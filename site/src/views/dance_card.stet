@@ -23,6 +23,7 @@ pub view DanceCard() {
             <button
               class="plain dance"
               aria-label="Reconsider the {dance.title}"
+              aria-describedby={if session.thwarted.has(dance) { "thwarted" } else { none }}
               on.click={go_back_to(dance)}
             >
               <Billing dance={dance}/>
@@ -36,10 +37,13 @@ pub view DanceCard() {
     <p class="hint">
       if not session.moves.is_empty() { "Press a framed dance to change your move in it." }
     </p>
+    if not session.thwarted.is_empty() {
+      <p id="thwarted" class="footnote">"† Sat out, since what you meant to drop was still out."</p>
+    }
   </div>
 }
 
 view Billing(dance: Dance) {
-  <small>{dance.hour}</small>
+  <small>{dance.hour} if session.thwarted.has(dance) { <b>" †"</b> }</small>
   <span>{dance.title}</span>
 }

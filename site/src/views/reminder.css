@@ -5,4 +5,5 @@ button { flex: none; background: var(--paper); }
 @media (max-width: 40rem) {
   p { font-size: 0.92rem; }
   b { display: block; }
+  button { width: 5.6rem; height: auto; padding-block: 0.2rem; line-height: 1.15; white-space: normal; }
 }

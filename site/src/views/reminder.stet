@@ -1,11 +1,14 @@
 // Says which dance you're reconsidering, and what you did in it.
+import ../rules/ball { Ball }
 import ../rules/evening { Move }
 import ../rules/programme { Dance }
 import ../session
 
-fn recall(move: Move) -> Text {
+fn recall(move: Move, ball: Ball) -> Text {
   match move {
     :sit_out => "You sat it out."
+    :drop(item, room) if ball.errands.get(item) is some(errand) =>
+      "You meant to drop the {item.name} {room.place}, but it was still with {errand.holder.mention()}, so you sat it out."
     :drop(item, room) => "You dropped the {item.name} {room.place}."
   }
 }
@@ -15,7 +18,7 @@ pub view Reminder(dance: Dance) {
   <section class="reminder" aria-labelledby="reminder" tabindex="-1" autofocus>
     <p id="reminder">
       <b>"Reconsidering the {dance.title}."</b>
-      " {recall(session.moves[Int(dance)])}"
+      " {recall(session.moves[Int(dance)], session.evening.ball)}"
     </p>
     <button class="small" on.click={session.leave_as_it_was()}>"Leave it as it was"</button>
   </section>

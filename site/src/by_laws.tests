@@ -39,6 +39,11 @@ test "the by-laws say that a match ends the gossip" {
     .has_text(css(".by-laws"), "a match shall end all other talk of either party")
 }
 
+test "the Rules of either ball say how to change a move" {
+  expect open_rules(1440, occasion: each(Occasion.all))
+    .has_text(css(".by-laws"), "To change one move, press its dance on the dance card")
+}
+
 test "the Masquerade has three by-laws of its own, in place of the Assembly's first" {
   selector = css(".by-laws ol:not(.precedence) li")
   tab = open_rules(1440)

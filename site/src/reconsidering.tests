@@ -274,6 +274,15 @@ test "a move can be changed on a phone, where the dance's house comes into view"
   expect tab.is_visible("Your aunt replies: 6 of 6") and not tab.overflows_horizontally(css("html"))
 }
 
+test "the dance card is still in sight when the paper comes" {
+  tab = open_at(progress_after(good_assembly[..7]))
+  tab.set_reduced_motion(true)
+  (width, height) = each((390, 664), (1280, 720))
+  tab.resize(width, height)
+  sit_out(tab, 1)
+  expect tab.is_focused(css(".newspaper")) and tab.bounding_box(css(".dance-card")).y >= 0.0
+}
+
 fn press_by_keyboard(tab: BrowserTab, target: Str, key: Str = "tab") {
   for _ in 0..12 {
     if not tab.is_focused(target) { tab.press(key) }

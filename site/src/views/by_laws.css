@@ -6,3 +6,4 @@ li::marker { color: var(--primary-text); }
 .precedence { columns: 9rem 2; column-gap: 1.8rem; list-style: decimal; }
 .precedence li { margin: 0; break-inside: avoid; }
 button { display: flex; margin: auto; }
+.postscript { margin: 0 0 1rem; font-style: italic; }

@@ -78,6 +78,10 @@ pub view ByLaws(occasion: Occasion, on.close) {
       // The span hugs the words, so a test can see where they start.
       for by_law in by_laws(occasion) { <li><span>{by_law}</span></li> }
     </ol>
+    <p class="postscript">
+      "To change one move, press its dance on the dance card, and your later moves will be played "
+      "again for you."
+    </p>
     <h2>"Order of precedence"</h2>
     <ol class="precedence">
       for guest in Guest.all { <li><span>{guest.title}</span></li> }

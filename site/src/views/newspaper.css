@@ -1,5 +1,8 @@
 .newspaper { display: flex; flex: 1; flex-direction: column; gap: 0.8rem; padding: 1.2rem 1.6rem; outline: none; animation: deliver 0.7s ease-out; }
 
+/* The paper takes the focus, which would otherwise scroll the dance card out of sight. */
+.newspaper { scroll-margin-top: 20rem; }
+
 header { border-bottom: 4px double var(--ink); text-align: center; }
 .newspaper header h2 { font-size: clamp(1.4rem, 2.6vw, 2.3rem); font-variant: small-caps; letter-spacing: 0.02em; text-transform: none; color: var(--ink); }
 h3 { margin: 0 0 0.35rem; font-size: 0.8rem; font-weight: bold; letter-spacing: 0.14em; text-transform: uppercase; color: var(--primary-text); }

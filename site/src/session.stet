@@ -78,12 +78,16 @@ pub fn choose_room(room: Room) {
 }
 
 pub fn reconsider(dance: Dance) {
+  claim never uses Storage
+
   leave_as_it_was()
   @detour = Detour { dance, item: @preferred_item, room: @chosen_room }
   @chosen_room = none
 }
 
 pub fn leave_as_it_was() {
+  claim never uses Storage
+
   ended = @detour.take() else return
   @preferred_item = ended.item
   @chosen_room = ended.room

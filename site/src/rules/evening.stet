@@ -164,20 +164,52 @@ pub fn Evening.attempting(self, moves: [Move]) -> Evening {
   claim terminates
   claim never panics
 
+  claim identical(result, attempted(self, moves))
+
+  // Whatever is thwarted, each move takes just one dance, so none slips into another's.
+  claim if is_about_to_begin(self) { has_danced(result, moves.size) }
+
+  // No later move alters a scene that came before it.
+  claim every count in 0..=moves.size {
+    begins_with(result.scenes, attempted(self, moves[..count]).scenes)
+  }
+
   var evening = copy self
-  for move in moves {
-    made = evening.making_do(move)
+  for at, move in moves {
+    invariant identical(evening, attempted(self, moves[..at]))
+    invariant if is_about_to_begin(self) { has_danced(evening, at) }
+    invariant every count in 0..=at {
+      begins_with(evening.scenes, attempted(self, moves[..count]).scenes)
+    }
+
+    made: Move = if evening.allows(move) { move } else { :sit_out }
     evening = evening.with_move(made)
   }
 
   evening
 }
 
-fn Evening.making_do(self, move: Move) -> Move {
-  if @allows(move) { move } else { :sit_out }
+// The same as `attempting`, as a person would play it by hand.
+pub spec fn attempted(evening: Evening, moves: [Move]) -> Evening {
+  last = moves.last() else return evening
+  before = attempted(evening, moves[..moves.size - 1])
+  if last is :drop(item, _) and before.ball.errands.has(item) {
+    before.with_move(:sit_out)
+  } else {
+    before.with_move(last)
+  }
 }
 
-// The dances that would be sat out against your will, if these moves were attempted from the Minuet.
+pub spec fn has_danced(evening: Evening, dances: Int) -> Bool {
+  if dances >= 8 {
+    evening.is_over
+  } else {
+    not evening.is_over and Int(evening.ball.dance) == dances
+  }
+}
+
+// The dances that would be sat out against your will, if these moves were attempted from the
+// Minuet.
 pub fn Evening.thwarted(self, moves: [Move]) -> List<Dance> {
   scenes = @attempting(moves).scenes
   Dance.all.filter(dance => {

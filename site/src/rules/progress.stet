@@ -2,7 +2,7 @@
 // be kept.
 import json { Json }
 import ./ball { carries_over }
-import ./evening { Evening, Move, is_about_to_begin }
+import ./evening { Evening, Move, attempted, has_danced, is_about_to_begin }
 import ./guests { Guest }
 import ./occasion { Occasion }
 import ./programme { Dance }
@@ -39,6 +39,9 @@ pub fn Progress.opening(self) -> Evening {
 
 // The ball that you're at.
 pub fn Progress.evening(self) -> Evening {
+  claim identical(result, attempted(@opening(), @moves_tonight()))
+  claim has_danced(result, @moves_tonight().size)
+
   opening = @opening()
   opening.attempting(@moves_at(opening.ball.occasion()))
 }
@@ -55,12 +58,24 @@ fn Progress.moves_at(self, occasion: Occasion) -> List<Move> {
 pub fn Progress.moves_tonight(self) -> List<Move> { @moves_at(@opening().ball.occasion()) }
 
 fn Progress.set_moves_tonight(edit self, take moves: List<Move>) {
+  claim @moves_tonight() == moves and is_same_ball(old self, self)
+  claim @scenes_read == old @scenes_read
+
   if @is_masked() and edit @masquerade is some(masquerade) {
     masquerade.moves = moves
   } else {
     @moves = moves
     @masquerade = none
   }
+}
+
+// You're at the same ball, with the same opening and so the same letter. If it's the Masquerade,
+// you have the same Assembly behind you, and the same confidant.
+spec fn is_same_ball(before: Progress, after: Progress) -> Bool {
+  identical(after.opening(), before.opening())
+    and if before.is_masked() {
+      after.moves == before.moves and after.masquerade?.confidant == before.masquerade?.confidant
+    }
 }
 
 fn Progress.is_masked(self) -> Bool { @opening().ball.occasion() == :masquerade }
@@ -90,6 +105,13 @@ pub fn Progress.has_moved_in(self, dance: Dance) -> Bool { Int(dance) < @moves_t
 
 // The season as it stood when you chose your move for this dance.
 pub fn Progress.back_at(self, dance: Dance) -> Progress {
+  claim is_same_ball(self, result)
+  claim if @has_moved_in(dance) {
+    result.moves_tonight() == @moves_tonight()[..Int(dance)]
+      and result.evening().ball.dance == dance
+      and result.phase() == :choosing
+  }
+
   var earlier = copy self, moves = @moves_tonight()
   moves.truncate(Int(dance))
   earlier.set_moves_tonight(moves)
@@ -99,6 +121,17 @@ pub fn Progress.back_at(self, dance: Dance) -> Progress {
 
 // Replaces your move in this dance, and takes up the story from there.
 pub fn Progress.change_move(edit self, dance: Dance, move: Move) {
+  spec before = old @moves_tonight()
+  spec at = Int(dance)
+  claim is_same_ball(old self, self)
+  claim if at < before.size and attempted(old @opening(), before[..at]).allows(move) {
+    @moves_tonight() == before[..at] + [move] + before[at + 1..]
+      and identical(@evening(), attempted(old @opening(), @moves_tonight()))
+      and @scenes_read == attempted(old @opening(), before[..at]).scenes.size
+  } else {
+    identical(self, old self)
+  }
+
   then = @back_at(dance).evening()
   if not @has_moved_in(dance) or not then.allows(move) { return }
   var moves = @moves_tonight()

@@ -44,6 +44,8 @@ pub view DanceCard() {
 }
 
 view Billing(dance: Dance) {
-  <small>{dance.hour} if session.thwarted.has(dance) { <b>" †"</b> }</small>
+  <small>
+    {dance.hour} if session.thwarted.has(dance) { <b>" †"</b> }
+  </small>
   <span>{dance.title}</span>
 }

@@ -7,8 +7,7 @@ import ../session
 fn recall(move: Move, ball: Ball) -> Text {
   match move {
     :sit_out => "You sat it out."
-    :drop(item, room) if ball.errands.get(item) is some(errand) =>
-      "You meant to drop the {item.name} {room.place}, but it was still with {errand.holder.mention()}, so you sat it out."
+    :drop(item, room) if ball.errands.get(item) is some(errand) => "You meant to drop the {item.name} {room.place}, but it was still with {errand.holder.mention()}, so you sat it out."
     :drop(item, room) => "You dropped the {item.name} {room.place}."
   }
 }

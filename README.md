@@ -9,7 +9,7 @@ makes matches, the fan starts quarrels and the book mends them. Your aunt has si
 you, which can all be done in one evening, and the morning paper reports what you really did.
 The chart marks the guests who are unattached. Choose a portrait there to learn a guest's tastes,
 their rank, whom they're matched or talked of with, and when they'll be placed to find things. The
-Rules give the whole order of precedence.
+Rules give the whole order of precedence. To change one move, press its dance on the dance card.
 
 That's the Assembly. Its paper invites you to a Masquerade a week later, which starts from what you
 did, and for which your aunt writes six new commissions. The two balls make a season.
@@ -124,10 +124,23 @@ These are **proved** of the season:
 - Choosing a confidant, moving or undoing at the Masquerade, and leaving it all keep the Assembly's
   moves as they were.
 
-Of the page itself, one thing is proved: "Start again" and "A new season" clear a ball only after
-you've said yes to a question. The other proofs stop at the `Evening` that the page is given. They
-take the programme and the table of opinions as they're written, and say nothing of the prose, the
-drawing or the saving. These are **only tested**:
+These are **proved** of changing a move:
+
+- An earlier dance is worked out from the same opening and just the moves before it, and is waiting
+  for your move.
+- A change replaces that dance's move and no other. One in a dance that you haven't moved in, or a
+  drop of something that you hadn't got, changes nothing.
+- The changed evening is exactly the one that its moves make from the start, with a thwarted drop sat
+  out. Each move takes one dance, so none slips into another's.
+- The scenes before the new move stay as they were, and the story resumes just after them.
+- The ball's opening stays as it was, and so does the letter that follows from it. At the
+  Masquerade, so do the Assembly's moves and your confidant.
+
+Of the page itself, two things are proved. "Start again" and "A new season" clear a ball only after
+you've said yes to a question. The code that begins and ends a look at an earlier dance never touches
+the save. The other proofs stop at the `Evening` that the page is given. They take the programme and
+the table of opinions as they're written, and say nothing of the prose, the drawing or the saving.
+These are **only tested**:
 
 - The item that you've just dropped goes first, and has a scene if it's stranded. This is compared
   with a plain model of the by-laws, on generated seasons.
@@ -153,6 +166,9 @@ drawing or the saving. These are **only tested**:
   widths. The by-laws start beside their numerals and the Rules don't scroll sideways, at nine.
 - The season is the one that your moves make. It's kept in the browser and shared between its tabs.
   Undo takes back a move or the confidant, and no single press loses more than that.
+- An earlier dance is shown as it stood, with what you did then. Each way out of it, Undo included,
+  leaves the save and your place alone. The card marks just the thwarted drops. A move can be
+  changed by keyboard alone, and at 390 pixels wide.
 - In a tab that has missed another's changes, a press that would change the evening only brings the
   tab up to date.
 

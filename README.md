@@ -128,18 +128,25 @@ These are **proved** of changing a move:
 
 - An earlier dance is worked out from the same opening and just the moves before it, and is waiting
   for your move.
-- A change replaces that dance's move and no other. One in a dance that you haven't moved in, or a
-  drop of something that you hadn't got, changes nothing.
+- A change replaces that dance's move and no other. It's refused if you haven't yet moved in that
+  dance, or if it drops something that you hadn't got then.
 - The changed evening is exactly the one that its moves make from the start, with a thwarted drop sat
   out. Each move takes one dance, so none slips into another's.
 - The scenes before the new move stay as they were, and the story resumes just after them.
-- The ball's opening stays as it was, and so does the letter that follows from it. At the
-  Masquerade, so do the Assembly's moves and your confidant.
+- The ball opens just as it did, with the same letter. At the Masquerade, the Assembly's moves and
+  your confidant stay as they were.
 
-Of the page itself, two things are proved. "Start again" and "A new season" clear a ball only after
-you've said yes to a question. The code that begins and ends a look at an earlier dance never touches
-the save. The other proofs stop at the `Evening` that the page is given. They take the programme and
-the table of opinions as they're written, and say nothing of the prose, the drawing or the saving.
+Two things are **proved** of the page itself:
+
+- "Start again" and "A new season" clear a ball only after you've said yes to a question. Which ball
+  they clear is only tested.
+- Opening an earlier dance, and leaving it by "Leave it as it was", never touch the save. Leaving it
+  by Undo is only tested.
+
+The other proofs are about the evening that a list of moves makes. They don't show that the move,
+the dance or the confidant that you press is the one that's recorded. They take the programme
+and the guests' tastes as they're written, and say nothing of the prose, the drawing or the saving.
+
 These are **only tested**:
 
 - The item that you've just dropped goes first, and has a scene if it's stranded. This is compared
@@ -164,8 +171,9 @@ These are **only tested**:
   unattached, matched or talked of are proved, and the showing of them is tested.
 - The mark of the unattached doesn't cover a name, a seal or a belonging, in five dances at three
   widths. The by-laws start beside their numerals and the Rules don't scroll sideways, at nine.
-- The season is the one that your moves make. It's kept in the browser and shared between its tabs.
-  Undo takes back a move or the confidant, and no single press loses more than that.
+- The moves and the confidant that you press are the ones that are played. The season is kept in the
+  browser and shared between its tabs. Undo takes back a move or the confidant, and no single press
+  loses more than that.
 - An earlier dance is shown as it stood, with what you did then. Each way out of it, Undo included,
   leaves the save and your place alone. The card marks just the thwarted drops. A move can be
   changed by keyboard alone, and at 390 pixels wide.

@@ -43,3 +43,53 @@ then they do.**
   again" and leave the question open. In a second tab, confide in Miss Flint and make two moves. The
   first tab still asks "Start the evening again?", and a yes clears both balls for good. Asked
   afresh at the Masquerade, it would have kept the Assembly.
+
+## 2027-01-09, a second review, of 92ee6a2
+
+This looked where the first didn't. It found two small bugs in what the page shows, and none in the
+rules, the scores or the save. No code has changed since, so the first review's bug and its two
+questions are still open.
+
+### What was tried
+
+- In Chromium, after each of 476 random steps through several seasons, the page was compared with the
+  same save opened afresh: the story, the paper, the notebook, the house and the chart. They agreed.
+- Touch: where the page is scrolled to after each change of screen, from 320 pixels wide and on its
+  side, double taps at two phone sizes, and whether a tap can reach the wrong room or portrait.
+- Keyboard: Enter held down, Enter twice at each question, and where the focus goes after a look.
+- Blocked storage, storage cleared by another tab, and Back to a page that had a look open while
+  another tab undid moves. "Start again" during a look, at both balls.
+- High-contrast colours, larger text, and a processor slowed six times. The slowest press timed was
+  choosing a confidant, at 0.6 s.
+- About 91,000 letters, repeats included, after lopsided Assemblies, such as all fans, or stranding
+  whatever could be stranded. None panicked. In about 10,000, all three items were out. Sitting out
+  met at most 3 commissions.
+- README.md says that it's only tested that a commission is judged as its words say. "Hold … to
+  their match" and "Keep … from making it up" would be ticked even after a lapse, but none of those
+  letters asked for either. slow/never_a_dead_evening.stet, which the gate doesn't run, passes.
+
+### Bugs
+
+**1. On a phone, "A new season" opens at the foot of the page, with its first scene cut off.**
+
+- Input: at 390 by 844, play the good Assembly and confide in Miss Flint. Play handkerchief in the
+  Pump Room, fan in the Orangery, handkerchief in the Tea Room, sit out, handkerchief in the
+  Ballroom, handkerchief in the Orangery, handkerchief on the Terrace, and fan in the Pump Room. At
+  the foot of the last paper, press "A new season", and then "Call the carriage".
+- Right answer: the first scene is in view, as it is on a first visit, and as the Masquerade's is
+  once you've chosen a confidant. 5522217 mended the same fault there.
+- What it did: the page stays scrolled to its very end. The house, the scene's heading and its first
+  line are above the screen, so the story starts at "handkerchief, a fan, a novel and no
+  acquaintances". After "Go on", the next scene is cut off in the same way. At 360 by 740 more is
+  hidden, and after a shorter paper, less. Scrolling up mends it, and nothing is lost.
+
+**2. In high-contrast mode, the dance card frames every dance, and doesn't mark the present one.**
+
+- Input: turn on forced colours, light or dark. This was Chromium's `forced-colors: active`, which
+  stands in for a Windows contrast theme. Sit out the Minuet and the Gavotte, and skip ahead.
+- Right answer: only those two are framed, and the Cotillion is picked out. The ticket says that it
+  should be plain that a dance can be pressed, and the card says "Press a framed dance to change
+  your move in it."
+- What it did: all eight look exactly alike, each in a frame, and six of them can't be pressed.
+  Nothing on that screen says which dance you're choosing for. In the light theme, the chosen
+  belonging's name is also white on cream, and can hardly be read.

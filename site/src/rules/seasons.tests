@@ -10,6 +10,13 @@ pub const good_assembly: List<Move> = [
   :sit_out,
 ]
 
+// With Miss Flint as your confidant, these follow the good Assembly to make the good season.
+pub const good_masquerade: List<Move> = [
+  :drop(:handkerchief, :pump_room), :drop(:fan, :orangery), :drop(:handkerchief, :tea_room),
+  :drop(:book, :pump_room), :drop(:handkerchief, :ballroom), :drop(:handkerchief, :orangery),
+  :drop(:handkerchief, :terrace), :drop(:fan, :pump_room),
+]
+
 pub const all_sat_out = List.filled(8, Move.sit_out)
 
 // The Admiral is left with the handkerchief.

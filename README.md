@@ -76,6 +76,9 @@ place in it is a count of scenes, so if it now has more of them, it opens that m
 Masquerade's letter isn't saved but worked out again, so a change to the programme or to
 rules/letters.stet would change it in a saved game. A test holds one letter fixed, to warn of that.
 
+A yes clears only the game that you were asked about. Any save in another tab closes an open
+question, as "Stay" would. In a tab that has missed that save, a yes only brings the tab up to date.
+
 ## What's proved, and what's tested
 
 These are **proved**, of every scene of either ball, whatever moves you make:
@@ -178,7 +181,8 @@ These are **only tested**:
   leaves the save and your place alone. The card marks just the thwarted drops. A move can be
   changed by keyboard alone, and at 390 pixels wide.
 - In a tab that has missed another's changes, a press that would change the evening only brings the
-  tab up to date.
+  tab up to date. So does a yes, and a save that the tab hears closes the question. Each of the three
+  questions is tried with five other games.
 
 No rule above is left to a check at run time. The newspaper would panic at a match that has no
 notice, and the house at a guest who is in no room, and a test tries every case of each.

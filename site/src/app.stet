@@ -14,6 +14,9 @@ import ./views/toolbar { Toolbar }
 claim before session.start_again() { dialog.confirm returned true }
 claim before session.leave_masquerade() { dialog.confirm returned true }
 
+// A save in another tab stops this action, so no question is asked anywhere else.
+claim never uses dialog.confirm except [toolbar.ask_to_clear]
+
 view Page() {
   <div id="top" class="page light {session.occasion.name}">
     <header class="masthead">

@@ -68,13 +68,15 @@ fn other_games(game: Progress) -> List<Progress> {
 test "any save in another tab closes any question, and you can ask again" {
   set_time_limit(120s)
   question = each(every_question())
-  tab = open_tab("/")
+  (tab, afresh) = (open_tab("/"), open_tab("/", browser: "another"))
   for elsewhere in other_games(question.game) {
     resume(tab, question.game)
     tab.click(question.button)
     expect is_asking(tab)
     resume(tab, elsewhere)
+    resume(afresh, elsewhere)
     expect not is_asking(tab) and saved_progress(tab) == elsewhere
+    expect tab.screen() == afresh.screen()
     resume(tab, question.game)
     expect not is_asking(tab)
   }

@@ -79,7 +79,7 @@ test "a yes to leaving the Masquerade spares the Assembly, if another tab has le
   tab = open_tab("/")
   resume(tab, masked_progress(good_assembly, :flint, [:sit_out]))
   tab.click("Start again")
-  resume(tab, progress_after(good_assembly))
+  save_unheard(tab, progress_after(good_assembly))
   tab.click("Call the carriage")
   expect saved_progress(tab) == progress_after(good_assembly)
 }

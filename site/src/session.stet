@@ -16,8 +16,9 @@ data Detour { dance: Dance, item: Item, room: Room? }
 var preferred_item = Item.handkerchief
 var chosen_room: Room? = none
 var detour: Detour? = none
+pub var outside_saves = 0
 
-live saved = storage.slot("evening", Progress {}, on.outside_change: forget_plans())
+live saved = storage.slot("evening", Progress {}, on.outside_change: hear_outside_save())
 live progress = @saved.value
 
 pub live has_moved = not @progress.moves.is_empty()
@@ -96,6 +97,11 @@ pub fn leave_as_it_was() {
 fn forget_plans() {
   @detour = none
   @chosen_room = none
+}
+
+fn hear_outside_save() {
+  @outside_saves += 1
+  forget_plans()
 }
 
 // A tab that was frozen may have missed another's saves. A press there was meant for what it was

@@ -11,7 +11,7 @@ import ../story/epilogue { notice_a_week_on, notice_of_match }
 import ../story/telling { couple }
 import ./invitation { Invitation }
 import ./reply { Reply }
-import ./toolbar { ask_for_new_season }
+import ./toolbar
 
 table who(occasion: Occasion) -> Str {
   :assembly   => "A young lady, a stranger to the town,"
@@ -41,7 +41,7 @@ pub view Newspaper(ball: Ball) {
       <Reply ball={ball}/>
       match ball.occasion() {
         :assembly => <Invitation/>
-        :masquerade => <button class="primary" on.click={await ask_for_new_season()}>
+        :masquerade => <button class="primary" on.click={toolbar.ask_to_clear(:season)}>
           "A new season"
         </button>
       }

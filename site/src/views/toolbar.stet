@@ -14,11 +14,7 @@ pub view Toolbar() {
     <button class="ghost small" disabled={not session.has_moved} on.click={session.undo()}>
       <Icon name={icons.undo_2}/>"Undo"
     </button>
-    <button
-      class="ghost small"
-      disabled={not session.has_moved}
-      on.click={await ask_to_start_again()}
-    >
+    <button class="ghost small" disabled={not session.has_moved} on.click={ask_to_start_again()}>
       <Icon name={icons.rotate_ccw}/>"Start again"
     </button>
   </div>
@@ -30,37 +26,37 @@ pub view Toolbar() {
 
 fn ask_to_start_again() {
   match session.occasion {
-    :assembly => await ask_to_restart_assembly()
-    :masquerade => await ask_to_leave_masquerade()
+    :assembly => ask_to_clear(:assembly)
+    :masquerade => ask_to_clear(:masquerade)
   }
 }
 
-fn ask_to_leave_masquerade() {
-  is_sure = await dialog.confirm(
-    "Start the Masquerade again?",
-    detail: "You will go back to the Assembly’s paper, and choose a confidant afresh.",
-    accept: "Call the carriage",
-    decline: "Stay",
-  )
-  if is_sure { session.leave_masquerade() }
+// What a yes would clear.
+pub table Stake | question: Str | detail: Str {
+  assembly   | "Start the evening again?" | "Everyone will forget that they ever met you."
+  masquerade | "Start the Masquerade again?" | "You will go back to the Assembly’s paper, and choose a confidant afresh."
+  season     | "Begin a new season?" | "Both the Assembly and the Masquerade will be forgotten."
 }
 
-pub fn ask_for_new_season() {
+pub action ask_to_clear(stake: Stake) {
+  skip if running
+
   is_sure = await dialog.confirm(
-    "Begin a new season?",
-    detail: "Both the Assembly and the Masquerade will be forgotten.",
+    stake.question,
+    detail: stake.detail,
     accept: "Call the carriage",
     decline: "Stay",
   )
-  if is_sure { session.start_again() }
+  if not is_sure { return }
+  match stake {
+    :assembly | :season => session.start_again()
+    :masquerade => session.leave_masquerade()
+  }
 }
 
-fn ask_to_restart_assembly() {
-  is_sure = await dialog.confirm(
-    "Start the evening again?",
-    detail: "Everyone will forget that they ever met you.",
-    accept: "Call the carriage",
-    decline: "Stay",
-  )
-  if is_sure { session.start_again() }
+// A question is about the game that's showing, so a save in another tab closes it, as "Stay" does.
+task close_stale_question {
+  restart on session.outside_saves
+
+  ask_to_clear.stop()
 }

@@ -1,8 +1,12 @@
 // What the page says while a changed evening is told.
 import test_tabs { BrowserTab, css }
+import ./rules/ball { Item }
 import ./rules/evening { Move }
-import ./rules/seasons { good_assembly }
-import ./steps { let_fall, open_at, progress_after, reconsider }
+import ./rules/guests { Guest }
+import ./rules/programme { Dance, Room }
+import ./rules/progress { Progress }
+import ./rules/seasons { Season, good_assembly }
+import ./steps { let_fall, masked_progress, open_at, progress_after, reconsider, resume }
 
 with test_tabs
 
@@ -38,4 +42,44 @@ test "Miss Wren's chances go one by one, as their dances are told" {
   none_left = "Will not be placed to find anything again tonight."
   expect_chances_until(tab, "The Much Ailing Intelligencer", none_left)
   expect tab.texts(css(".chances")) == [none_left]
+}
+
+// Plays as a person would, reading each scene and moving only when asked, until this one shows.
+fn play_until(take progress: Progress, moves: [Move], scene: Size) -> Progress {
+  for move in moves {
+    progress.skip()
+    if progress.scenes_read > scene { break }
+    progress.play(if progress.evening().allows(move) { move } else { :sit_out })
+  }
+
+  progress.scenes_read = scene
+  progress
+}
+
+test "any scene of a retelling, at either ball, reads as if you'd made those moves from the start" (
+  season: Season,
+  is_masked: Bool,
+  change: (Dance, Item, Room),
+  scenes_on: u8,
+  subject: Guest,
+) {
+  set_time_limit(120s)
+  start = if is_masked {
+    masked_progress(season.assembly_moves(), season.chosen(), [])
+  } else {
+    Progress {}
+  }
+
+  var changed = play_until(start, season.masquerade_moves()[..8], 999)
+  (dance, item, room) = change
+  is_in_hand = changed.back_at(dance).evening().ball.is_in_hand(item)
+  changed.change_move(dance, if is_in_hand { :drop(item, room) } else { :sit_out })
+  changed.scenes_read += Int(scenes_on) % (changed.evening().scenes.size - changed.scenes_read)
+
+  tab = open_at(changed)
+  tab.click("Look up {subject.mention()}")
+  retold = tab.texts(css("main"))
+  expect tab.count(css("main .chances")) == 1
+  resume(tab, play_until(start, changed.moves_tonight(), changed.scenes_read))
+  expect retold == tab.texts(css("main"))
 }

@@ -28,7 +28,7 @@ pub live assembly = @progress.assembly()
 // While you reconsider a dance, the page shows the evening as it stood then.
 pub live reconsidered: Dance? = @detour?.dance
 live in_view = if @reconsidered is some(dance) { @progress.back_at(dance) } else { @progress }
-pub live evening = @in_view.evening()
+pub live evening = @in_view.evening_so_far()
 pub live phase = @in_view.phase()
 
 pub live opening = @progress.opening()

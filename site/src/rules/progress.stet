@@ -46,6 +46,19 @@ pub fn Progress.evening(self) -> Evening {
   opening.attempting(@moves_at(opening.ball.occasion()))
 }
 
+// That ball as far as the move whose scene is showing. It stops short only while a change is being
+// told, and is then just what it would be if you had made the same moves from the start.
+pub fn Progress.evening_so_far(self) -> Evening {
+  spec moves = @moves_tonight()
+  claim any made in 0..=moves.size {
+    identical(result, attempted(@opening(), moves[..made]))
+      and (made == moves.size or @scenes_read < result.scenes.size)
+      and every fewer in 0..made { attempted(@opening(), moves[..fewer]).scenes.size <= @scenes_read }
+  }
+
+  @evening()
+}
+
 fn Progress.moves_at(self, occasion: Occasion) -> List<Move> {
   if occasion == :masquerade and @masquerade is some(masquerade) {
     masquerade.moves

@@ -32,10 +32,10 @@ fn ask_to_start_again() {
 }
 
 // What a yes would clear.
-pub table Stake | question: Str | detail: Str {
-  assembly   | "Start the evening again?" | "Everyone will forget that they ever met you."
-  masquerade | "Start the Masquerade again?" | "You will go back to the Assembly’s paper, and choose a confidant afresh."
-  season     | "Begin a new season?" | "Both the Assembly and the Masquerade will be forgotten."
+pub table Stake | question: Str                 | detail: Str {
+  assembly      | "Start the evening again?"    | "Everyone will forget that they ever met you."
+  masquerade    | "Start the Masquerade again?" | "You will go back to the Assembly’s paper, and choose a confidant afresh."
+  season        | "Begin a new season?"         | "Both the Assembly and the Masquerade will be forgotten."
 }
 
 pub action ask_to_clear(stake: Stake) {

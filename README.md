@@ -65,7 +65,8 @@ the match doesn't bring the talk back.
 - A later drop is *thwarted* if its item is now still out. You sit that dance out, and the card marks
   it. The drop is remembered, and is made after all if another change brings the item home in time,
   so changing a move back always restores the evening. The ticket left this case open.
-- A changed evening is exactly the one that its moves make from the start.
+- A changed evening is exactly the one that its moves make from the start. While it's told, each
+  guest's entry says just what it would say at that scene, had you made those moves from the start.
 - At the Masquerade, a change leaves the Assembly, your confidant and your aunt's letter alone.
 
 ### Saving
@@ -136,6 +137,8 @@ These are **proved** of changing a move:
 - The changed evening is exactly the one that its moves make from the start, with a thwarted drop sat
   out. Each move takes one dance, so none slips into another's.
 - The scenes before the new move stay as they were, and the story resumes just after them.
+- The evening so far, which the page is given to draw, is the one that your moves make as far as the
+  scene that's showing. No later move is in it. That the page draws from it is only tested.
 - The ball opens just as it did, with the same letter. At the Masquerade, the Assembly's moves and
   your confidant stay as they were.
 
@@ -168,7 +171,9 @@ These are **only tested**:
   random moves meet 1, a random drop in every dance meets 2, and sitting out meets none.
 - Everyone is masked at the Masquerade, and nobody at the Assembly. No two ties on the chart cross.
 - The finder is drawn nearest to you. The house, the chart, the notebook and the newspaper show what
-  happened. A guest's entry lists just the chances that you have moves left for.
+  happened. A guest's entry lists just the chances that you had moves left for at the scene that's
+  showing. In a retelling at either ball, all of these but the newspaper are compared with a game
+  that was played to the same scene from the start, on generated seasons.
 - As of the scene that's showing, the chart marks exactly the unattached, and an entry gives the
   guest's rank, and their partner or their rumours. The answers that the page is given for who is
   unattached, matched or talked of are proved, and the showing of them is tested.

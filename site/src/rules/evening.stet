@@ -182,11 +182,15 @@ pub fn Evening.attempting(self, moves: [Move]) -> Evening {
       begins_with(evening.scenes, attempted(self, moves[..count]).scenes)
     }
 
-    made: Move = if evening.allows(move) { move } else { :sit_out }
-    evening = evening.with_move(made)
+    evening = evening.with_attempt(move)
   }
 
   evening
+}
+
+pub fn Evening.with_attempt(take self, move: Move) -> Evening {
+  made: Move = if @allows(move) { move } else { :sit_out }
+  @with_move(made)
 }
 
 // The same as `attempting`, as a person would play it by hand.

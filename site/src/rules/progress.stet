@@ -53,10 +53,23 @@ pub fn Progress.evening_so_far(self) -> Evening {
   claim any made in 0..=moves.size {
     identical(result, attempted(@opening(), moves[..made]))
       and (made == moves.size or @scenes_read < result.scenes.size)
-      and every fewer in 0..made { attempted(@opening(), moves[..fewer]).scenes.size <= @scenes_read }
+      and every fewer in 0..made {
+        attempted(@opening(), moves[..fewer]).scenes.size <= @scenes_read
+      }
   }
 
-  @evening()
+  var evening = @opening()
+  for at, move in @moves_at(evening.ball.occasion()) {
+    invariant identical(evening, attempted(@opening(), moves[..at]))
+    invariant every fewer in 0..at {
+      attempted(@opening(), moves[..fewer]).scenes.size <= @scenes_read
+    }
+
+    if @scenes_read < evening.scenes.size { break }
+    evening = evening.with_attempt(move)
+  }
+
+  evening
 }
 
 fn Progress.moves_at(self, occasion: Occasion) -> List<Move> {

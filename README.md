@@ -25,6 +25,9 @@ It's written in Stet, whose pages are experimental. It has only been tried in Ch
 
 These hold at both balls.
 
+However a ball begins, in this tab or another, the page opens it at the top. "Stay" leaves you where
+you were.
+
 When several items have a way back, the one that you've just dropped goes first, and the rest follow
 in the order of dropping. Each goes all the way home before the next starts.
 
@@ -185,6 +188,7 @@ These are **only tested**:
 - An earlier dance is shown as it stood, with what you did then. Each way out of it, Undo included,
   leaves the save and your place alone. The card marks just the thwarted drops. A move can be
   changed by keyboard alone, and at 390 pixels wide.
+- A ball opens at the top of the page, for each way that it can begin, on four small screens.
 - In a tab that has missed another's changes, a press that would change the evening only brings the
   tab up to date. So does a yes, and a save that the tab hears closes the question. Each of the three
   questions is tried with five other games.

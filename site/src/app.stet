@@ -18,6 +18,18 @@ claim before session.leave_masquerade() { dialog.confirm returned true }
 claim never uses dialog.confirm except [toolbar.ask_to_clear]
 
 view Page() {
+  var opening_shown = session.opening.ball
+  live is_first_scene = session.scene.event == :arrived
+
+  // On a phone, the foot of the page is a long way below the story. A ball may begin in any tab, and
+  // one that was frozen may have missed its first scene.
+  task open_each_ball_at_the_top {
+    restart on session.opening.ball, @is_first_scene
+
+    if @is_first_scene or session.opening.ball != @opening_shown { Window.scroll_to("top") }
+    @opening_shown = session.opening.ball
+  }
+
   <div id="top" class="page light {session.occasion.name}">
     <header class="masthead">
       <hgroup>

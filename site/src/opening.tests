@@ -36,10 +36,10 @@ test "on a phone, a new season opens at the top, and Stay leaves the paper where
   expect scrolled(tab) == 0.0 and tab.is_visible("You do not know a soul")
 }
 
-// Takes up this game, and scrolls as far down as the page goes.
+// Takes up this game, and scrolls down to the notebook by moving the focus there.
 fn go_to_foot(tab: BrowserTab, progress: Progress) {
   resume(tab, progress)
-  tab.focus("Diary")
+  for button in ["Rules", "Diary"] { tab.focus(button) }
   expect scrolled(tab) > 100.0
 }
 

@@ -9,9 +9,6 @@ pub view Invitation() {
   fn accept(confidant: Guest) {
     session.confide_in(confidant)
     notebook.open_letter()
-
-    // On a phone, the foot of the paper is a long way below the first scene.
-    Window.scroll_to("top")
   }
 
   <section class="invitation" aria-labelledby="invitation">

@@ -22,21 +22,23 @@ DANCES = ["Minuet", "Gavotte", "Cotillion", "Reel", "Interval", "Quadrille", "Wa
 READABLE = 4.5
 VISIBLE = 3
 
-# Decodes a screenshot into rows of [red, green, blue].
-DECODE = """async png => {
+# Each CSS pixel is drawn this many across, so that thin strokes have their full colour.
+SCALE = 2
+
+# Cuts boxes out of a screenshot, each as rows of colours, with red in the lowest byte.
+CUT_OUT = """async (png, boxes) => {
   const picture = await createImageBitmap(new Blob([Uint8Array.from(atob(png), c => c.charCodeAt())]))
-  const {width, height} = picture, pen = new OffscreenCanvas(width, height).getContext("2d")
+  const pen = new OffscreenCanvas(picture.width, picture.height).getContext("2d")
   pen.drawImage(picture, 0, 0)
-  return Array.from({length: height}, (_, y) => {
-    const row = pen.getImageData(0, y, width, 1).data
-    return Array.from({length: width}, (_, x) => [...row.slice(4 * x, 4 * x + 3)])
-  })
+  return boxes.map(([left, top, right, bottom]) => Array.from({length: bottom - top}, (_, y) =>
+    [...new Uint32Array(pen.getImageData(left, top + y, right - left, 1).data.buffer)]))
 }"""
 
 
 class Tab:
     def __init__(self, chromium, address):
-        self.chromium, self.address, self.session, self.calls = chromium, address, {}, 0
+        self.chromium, self.address = chromium, address
+        self.session, self.calls, self.unread = {}, 0, b""
         target = self.call("Target.createTarget", url="about:blank")
         self.session = self.call("Target.attachToTarget", **target, flatten=True)
 
@@ -46,10 +48,11 @@ class Tab:
         self.chromium.stdin.write(json.dumps(request).encode() + b"\0")
         self.chromium.stdin.flush()
         while True:
-            message = bytearray()
-            while (byte := self.chromium.stdout.read(1)) != b"\0":
-                assert byte, "Chromium has gone"
-                message += byte
+            while b"\0" not in self.unread:
+                more = self.chromium.stdout.read1(1 << 20)
+                assert more, "Chromium has gone"
+                self.unread += more
+            message, _, self.unread = self.unread.partition(b"\0")
             reply = json.loads(message)
             if reply.get("id") == self.calls:
                 assert "result" in reply, reply
@@ -79,7 +82,7 @@ class Tab:
         )
         self.call(
             "Emulation.setDeviceMetricsOverride",
-            width=width, height=1600, deviceScaleFactor=2, mobile=False,
+            width=width, height=1400, deviceScaleFactor=SCALE, mobile=False,
         )
         self.call("Page.navigate", url="about:blank")
         self.call("Storage.clearDataForOrigin", origin=self.address, storageTypes="local_storage")
@@ -98,16 +101,27 @@ class Tab:
                 label,
             )
 
-    def box(self, selector):
+    def boxes(self, selector):
         self.wait_for(selector)
-        return self.run("it => document.querySelector(it).getBoundingClientRect().toJSON()", selector)
+        return self.run(
+            """selector => [...document.querySelectorAll(selector)]
+              .map(it => it.getBoundingClientRect())
+              .map(box => [box.left, box.top, box.right, box.bottom].map(Math.round))""",
+            selector,
+        )
 
-    def pixels(self, selector):
-        box = self.box(selector)
-        left, top, right, bottom = (round(box[side]) for side in ["left", "top", "right", "bottom"])
-        clip = {"x": left, "y": top, "width": right - left, "height": bottom - top, "scale": 1}
-        rows = self.run(DECODE, self.call("Page.captureScreenshot", clip=clip)["data"])
-        return [[tuple(pixel) for pixel in row] for row in rows]
+    def hover(self, selector):
+        [(left, top, right, bottom)] = self.boxes(selector)
+        self.call("Input.dispatchMouseEvent", type="mouseMoved", x=(left + right) / 2, y=(top + bottom) / 2)
+
+    def pictures(self, selector):
+        boxes = self.boxes(selector)
+        lefts, tops, rights, bottoms = zip(*boxes)
+        x, y = min(lefts), min(tops)
+        clip = {"x": x, "y": y, "width": max(rights) - x, "height": max(bottoms) - y, "scale": 1}
+        png = self.call("Page.captureScreenshot", clip=clip, optimizeForSpeed=True)["data"]
+        in_clip = [[SCALE * (side - start) for side, start in zip(box, [x, y, x, y])] for box in boxes]
+        return self.run(CUT_OUT, png, in_clip)
 
 
 @contextlib.contextmanager
@@ -135,7 +149,7 @@ def open_tab():
 
 
 def luminance(colour):
-    shares = [part / 255 for part in colour]
+    shares = [(colour >> shift & 255) / 255 for shift in [0, 8, 16]]
     red, green, blue = (s / 12.92 if s <= 0.04045 else ((s + 0.055) / 1.055) ** 2.4 for s in shares)
     return 0.2126 * red + 0.7152 * green + 0.0722 * blue
 
@@ -158,13 +172,12 @@ def expect(is_so, fault):
 
 
 def expect_card(tab, where, framed, picked_out):
-    page = commonest(tab.pixels(".hint"))
+    *dances, hint = tab.pictures(".dance-card li, .hint")
+    page = commonest(hint)
     seen_framed, seen_picked_out = [], []
-    for at, dance in enumerate(DANCES):
-        rows = tab.pixels(f".dance-card li:nth-child({at + 1})")
-
+    for dance, rows in zip(DANCES, dances, strict=True):
         # Down the middle from the top edge, there's any frame and then the ground behind the words.
-        *edge, ground = [row[len(row) // 2] for row in rows[:6]]
+        *edge, ground = [row[len(row) // 2] for row in rows[: 3 * SCALE]]
         if any(contrast(pixel, ground) >= VISIBLE for pixel in edge):
             seen_framed.append(dance)
         if contrast(ground, page) >= VISIBLE:
@@ -174,10 +187,19 @@ def expect_card(tab, where, framed, picked_out):
 
 
 def expect_readable(tab, where, selector):
-    rows = tab.pixels(selector)
-    ground = commonest(rows)
-    best = max(contrast(colour, ground) for colour in {pixel for row in rows for pixel in row})
-    expect(best >= READABLE, f"{where}: {selector} has a contrast of {best:.1f}")
+    for rows in tab.pictures(selector):
+        ground = commonest(rows)
+        best = max(contrast(colour, ground) for colour in {pixel for row in rows for pixel in row})
+        expect(best >= READABLE, f"{where}: {selector} has a contrast of {best:.1f}")
+
+
+# The words of whatever is chosen: a dance, a belonging, a room and a leaf of the notebook.
+CHOSEN_WORDS = [
+    "[aria-current=step] :is(small, span)",
+    "button[aria-pressed=true] :is(b, small)",
+    ".room[aria-pressed=true] .plaque + text",
+    "[aria-selected=true]",
+]
 
 
 def after_two_dances(tab, where):
@@ -188,11 +210,45 @@ def after_two_dances(tab, where):
     expect_card(tab, where, framed=["Minuet", "Gavotte"], picked_out=["Minuet"])
 
 
+def whatever_is_chosen(tab, where):
+    for item, room, leaf in [
+        ("Handkerchief", "Terrace", "Aunt’s letter"),
+        ("Fan", "Ballroom", "Who’s who"),
+        ("Book", "Orangery", "Diary"),
+    ]:
+        tab.press(item, room, leaf)
+        for words in CHOSEN_WORDS:
+            expect_readable(tab, where, words)
+    for chosen in ["[aria-current=step]", "button[aria-pressed=true]"]:
+        tab.hover(chosen)
+        expect_readable(tab, f"{where}, under the pointer", f"{chosen} :is(b, small, span)")
+    tab.hover("h1")
+
+
+def through_a_ball(tab, where):
+    for made, dance in enumerate(DANCES):
+        tab.press("Skip ahead")
+        expect_card(tab, f"{where}, at the {dance}", framed=DANCES[:made], picked_out=[dance])
+        expect_readable(tab, f"{where}, at the {dance}", CHOSEN_WORDS[0])
+        tab.press("Sit this one out")
+    tab.press("Skip ahead")
+    expect_card(tab, f"{where}, at the paper", framed=DANCES, picked_out=[])
+    for dance in DANCES:
+        tab.press(f"Reconsider the {dance}")
+        expect_card(tab, f"{where}, back at the {dance}", framed=DANCES, picked_out=[dance])
+    whatever_is_chosen(tab, where)
+    tab.press("Leave it as it was")
+
+
 def main():
     with open_tab() as tab:
         for theme in ["light", "dark"]:
+            tab.open(theme, 390)
+            after_two_dances(tab, f"{theme}, on a phone")
             tab.open(theme, 1280)
-            after_two_dances(tab, theme)
+            through_a_ball(tab, f"{theme}, the Assembly")
+            tab.press("Confide in Mr Usher", "Skip ahead", "Sit this one out")
+            expect_card(tab, f"{theme}, the Masquerade", framed=["Minuet"], picked_out=["Gavotte"])
     print("\n".join(faults) or "The page can be read in forced colours.")
     return 1 if faults else 0
 

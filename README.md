@@ -15,7 +15,7 @@ That's the Assembly. Its paper invites you to a Masquerade a week later, which s
 did, and for which your aunt writes six new commissions. The two balls make a season.
 
     stet run --watch    # serves the page, and prints its address
-    stet test           # some of the page tests need Chromium. --scripts adds half a minute
+    stet test           # some of the page tests need Chromium. --scripts adds a minute, and needs Python
     stet prove
     stet run slow/never_a_dead_evening.stet    # takes minutes. Run it if you change the programme
 
@@ -70,6 +70,9 @@ the match doesn't bring the talk back.
   so changing a move back always restores the evening. The ticket left this case open.
 - A changed evening is exactly the one that its moves make from the start. While it's told, each
   guest's entry says just what it would say at that scene, had you made those moves from the start.
+- The card frames just the dances that can be pressed, and picks out the present one, or the one
+  that you're reconsidering. It does so in high contrast too, where that dance and the chosen
+  belonging take your theme's highlight.
 - At the Masquerade, a change leaves the Assembly, your confidant and your aunt's letter alone.
 
 ### Saving
@@ -188,6 +191,9 @@ These are **only tested**:
 - An earlier dance is shown as it stood, with what you did then. Each way out of it, Undo included,
   leaves the save and your place alone. The card marks just the thwarted drops. A move can be
   changed by keyboard alone, and at 390 pixels wide.
+- In forced colours, light and dark, the card frames and picks out the right dances, and the words of
+  whatever is chosen have a contrast of at least 4.5. test/high_contrast.py reads this from the
+  pixels, in Chromium's two emulated themes. It's in Python, since a page test can't force colours.
 - A ball opens at the top of the page, for each way that it can begin, on four small screens.
 - In a tab that has missed another's changes, a press that would change the evening only brings the
   tab up to date. So does a yes, and a save that the tab hears closes the question. Each of the three

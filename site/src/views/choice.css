@@ -31,3 +31,10 @@ footer { display: flex; flex-direction: column; align-self: end; gap: 0.3rem; }
   .belonging { grid-template-columns: 1fr; align-content: start; justify-items: center; padding-inline: 0.2rem; text-align: center; }
   footer { flex-direction: row; justify-content: space-between; }
 }
+
+/* The look exempts a pressed button from forced colours, so all of its colours have to be given.
+   :enabled makes this outweigh the rule for hovering. */
+@media (forced-colors: active) {
+  .belonging[aria-pressed="true"]:enabled { border-color: ButtonText; outline-color: CanvasText; background: Highlight; color: HighlightText; box-shadow: none; }
+  .belonging[aria-pressed="true"] small { color: inherit; }
+}

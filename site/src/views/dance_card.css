@@ -20,3 +20,10 @@ p { min-height: 1lh; margin: 0.1rem 0 0; font-size: 0.8rem; font-style: italic; 
   .dance { padding: 0.35rem 0.5vw; }
   small { font-size: 0.9em; }
 }
+
+/* Forced colours would paint the transparent borders, and drop the present dance's background. */
+@media (forced-colors: active) {
+  div.dance { margin: 1px; border: none; }
+  li[aria-current="step"] { forced-color-adjust: none; background: Highlight; color: HighlightText; transition: none; }
+  li[aria-current="step"] button.dance { border-color: ButtonText; outline-color: CanvasText; background: none; box-shadow: inset 0 0 0 1px HighlightText; }
+}

@@ -244,3 +244,16 @@ test "the new letter is put before you, even if you were looking someone up" {
   tab.click("Confide in Miss Flint")
   expect letter(tab)[0] == "Get Dr Bolus and Miss Flint speaking again. I need them both for whist."
 }
+
+test "after the good Assembly, Mrs Vapour brings the letter that she always has" {
+  tab = open_at(progress_after(good_assembly))
+  tab.click("Confide in Mrs Vapour")
+  expect letter(tab).map(line => line.cut('.').0.text()) == [
+    "Start a quarrel between Lord Dither and the Captain",
+    "Make a friend of Miss Wren",
+    "Break off the match of Mr Lamb and Miss Wren",
+    "Start a quarrel between Mrs Broadside and Mrs Vapour",
+    "Make a friend of the Admiral",
+    "Start a quarrel between Lord Dither and Miss Pounce",
+  ]
+}

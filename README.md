@@ -15,7 +15,7 @@ That's the Assembly. Its paper invites you to a Masquerade a week later, which s
 did, and for which your aunt writes six new commissions. The two balls make a season.
 
     stet run --watch    # serves the page, and prints its address
-    stet test           # some of the page tests need Chromium. --scripts adds a minute, and needs Python
+    stet test           # some page tests need Chromium. --scripts takes longer, and needs Python
     stet prove
     stet run slow/never_a_dead_evening.stet    # takes minutes. Run it if you change the programme
 
@@ -80,8 +80,14 @@ the match doesn't bring the talk back.
 The whole season is saved, and a save from before there was a Masquerade opens as an Assembly. A
 saved evening is its moves, so one that was saved under an earlier rule is played by today's. Your
 place in it is a count of scenes, so if it now has more of them, it opens that many earlier. The
-Masquerade's letter isn't saved but worked out again, so a change to the programme or to
-rules/letters.stet would change it in a saved game. A test holds one letter fixed, to warn of that.
+Masquerade's letter isn't saved but worked out again, so a change to the programme or the rules
+could change it in a saved game. rules/saved_games.tests warns of that, as far as this:
+
+- It fails at **any** change to who finds things, or to the news, in any dance of either ball.
+- The rest is only sampled: the by-laws, the guests' ranks, tastes and old ties, how your aunt
+  writes and judges, and Stet's random numbers. It fails if a change to these alters the scenes, the
+  letters or the scores of 200 fixed seasons, and would miss one that alters only other seasons.
+- It doesn't cover the prose. Nor does it cover where the other guests stand, which is only drawn.
 
 A yes clears only the game that you were asked about. Any save in another tab closes an open
 question, as "Stay" would. In a tab that has missed that save, a yes only brings the tab up to date.
@@ -143,15 +149,15 @@ These are **proved** of changing a move:
 - The changed evening is exactly the one that its moves make from the start, with a thwarted drop sat
   out. Each move takes one dance, so none slips into another's.
 - The scenes before the new move stay as they were, and the story resumes just after them.
-- The evening so far, which the page is given to draw, is the one that your moves make as far as the
-  scene that's showing. No later move is in it. That the page draws from it is only tested.
+- The evening so far, which the page is given to draw, is made by your moves up to the one whose
+  scene is showing, and by no later one. That a guest's entry follows it is only tested.
 - The ball opens just as it did, with the same letter. At the Masquerade, the Assembly's moves and
   your confidant stay as they were.
 
 Two things are **proved** of the page itself:
 
 - "Start again" and "A new season" clear a ball only after you've said yes to a question. Which ball
-  they clear is only tested.
+  they clear, and that it's the game you were asked about, is only tested.
 - Opening an earlier dance, and leaving it by "Leave it as it was", never touch the save. Leaving it
   by Undo is only tested.
 
@@ -178,8 +184,8 @@ These are **only tested**:
 - Everyone is masked at the Masquerade, and nobody at the Assembly. No two ties on the chart cross.
 - The finder is drawn nearest to you. The house, the chart, the notebook and the newspaper show what
   happened. A guest's entry lists just the chances that you had moves left for at the scene that's
-  showing. In a retelling at either ball, all of these but the newspaper are compared with a game
-  that was played to the same scene from the start, on generated seasons.
+  showing. In a retelling at either ball, its words are compared with those of a game that was
+  played to the same scene from the start, on generated seasons.
 - As of the scene that's showing, the chart marks exactly the unattached, and an entry gives the
   guest's rank, and their partner or their rumours. The answers that the page is given for who is
   unattached, matched or talked of are proved, and the showing of them is tested.
@@ -191,13 +197,13 @@ These are **only tested**:
 - An earlier dance is shown as it stood, with what you did then. Each way out of it, Undo included,
   leaves the save and your place alone. The card marks just the thwarted drops. A move can be
   changed by keyboard alone, and at 390 pixels wide.
-- In forced colours, light and dark, the card frames and picks out the right dances, and the words of
-  whatever is chosen have a contrast of at least 4.5. test/high_contrast.py reads this from the
+- In forced colours, light and dark, the card frames and picks out the right dances, and the words
+  of whatever is chosen have a contrast of at least 4.5. test/high_contrast.py reads this from the
   pixels, in Chromium's two emulated themes. It's in Python, since a page test can't force colours.
 - A ball opens at the top of the page, for each way that it can begin, on four small screens.
 - In a tab that has missed another's changes, a press that would change the evening only brings the
-  tab up to date. So does a yes, and a save that the tab hears closes the question. Each of the three
-  questions is tried with five other games.
+  tab up to date. So does a yes, and a save that the tab hears closes the question. Each of the
+  three questions is tried with five other games.
 
 No rule above is left to a check at run time. The newspaper would panic at a match that has no
 notice, and the house at a guest who is in no room, and a test tries every case of each.

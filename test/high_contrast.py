@@ -27,7 +27,8 @@ SCALE = 2
 
 # Cuts boxes out of a screenshot, each as rows of colours, with red in the lowest byte.
 CUT_OUT = """async (png, boxes) => {
-  const picture = await createImageBitmap(new Blob([Uint8Array.from(atob(png), c => c.charCodeAt())]))
+  const bytes = Uint8Array.from(atob(png), letter => letter.charCodeAt())
+  const picture = await createImageBitmap(new Blob([bytes]))
   const pen = new OffscreenCanvas(picture.width, picture.height).getContext("2d")
   pen.drawImage(picture, 0, 0)
   return boxes.map(([left, top, right, bottom]) => Array.from({length: bottom - top}, (_, y) =>
@@ -60,7 +61,9 @@ class Tab:
 
     def run(self, function, *arguments):
         code = f"({function})(...{json.dumps(arguments)})"
-        reply = self.call("Runtime.evaluate", expression=code, awaitPromise=True, returnByValue=True)
+        reply = self.call(
+            "Runtime.evaluate", expression=code, awaitPromise=True, returnByValue=True
+        )
         assert "exceptionDetails" not in reply, reply
         return reply["result"].get("value")
 
@@ -112,7 +115,8 @@ class Tab:
 
     def hover(self, selector):
         [(left, top, right, bottom)] = self.boxes(selector)
-        self.call("Input.dispatchMouseEvent", type="mouseMoved", x=(left + right) / 2, y=(top + bottom) / 2)
+        x, y = (left + right) / 2, (top + bottom) / 2
+        self.call("Input.dispatchMouseEvent", type="mouseMoved", x=x, y=y)
 
     def pictures(self, selector):
         boxes = self.boxes(selector)
@@ -120,7 +124,7 @@ class Tab:
         x, y = min(lefts), min(tops)
         clip = {"x": x, "y": y, "width": max(rights) - x, "height": max(bottoms) - y, "scale": 1}
         png = self.call("Page.captureScreenshot", clip=clip, optimizeForSpeed=True)["data"]
-        in_clip = [[SCALE * (side - start) for side, start in zip(box, [x, y, x, y])] for box in boxes]
+        in_clip = [[SCALE * (side - at) for side, at in zip(box, [x, y, x, y])] for box in boxes]
         return self.run(CUT_OUT, png, in_clip)
 
 
@@ -137,7 +141,7 @@ def open_tab():
     server = http.server.ThreadingHTTPServer(("127.0.0.1", 0), handler)
     threading.Thread(target=server.serve_forever, daemon=True).start()
     with tempfile.TemporaryDirectory(ignore_cleanup_errors=True) as profile:
-        # Chromium takes its orders on descriptor 3 and answers on 4. It can't sandbox itself as root.
+        # Chromium reads descriptor 3 and answers on 4. It can't sandbox itself as root.
         command = ["sh", "-c", 'exec "$@" 3<&0 4>&1 >/dev/null 2>&1', "sh", program, "--headless"]
         command += ["--remote-debugging-pipe", f"--user-data-dir={profile}"]
         command += ["--no-sandbox"] if os.getuid() == 0 else []
@@ -174,16 +178,16 @@ def expect(is_so, fault):
 def expect_card(tab, where, framed, picked_out):
     *dances, hint = tab.pictures(".dance-card li, .hint")
     page = commonest(hint)
-    seen_framed, seen_picked_out = [], []
+    seen_framed, seen_filled = [], []
     for dance, rows in zip(DANCES, dances, strict=True):
         # Down the middle from the top edge, there's any frame and then the ground behind the words.
         *edge, ground = [row[len(row) // 2] for row in rows[: 3 * SCALE]]
         if any(contrast(pixel, ground) >= VISIBLE for pixel in edge):
             seen_framed.append(dance)
         if contrast(ground, page) >= VISIBLE:
-            seen_picked_out.append(dance)
+            seen_filled.append(dance)
     expect(seen_framed == framed, f"{where}: {seen_framed} are framed, and not {framed}")
-    expect(seen_picked_out == picked_out, f"{where}: {seen_picked_out} stand out, and not {picked_out}")
+    expect(seen_filled == picked_out, f"{where}: {seen_filled} stand out, and not {picked_out}")
 
 
 def expect_readable(tab, where, selector):

@@ -21,8 +21,8 @@ view Page() {
   var opening_shown = session.opening.ball
   live is_first_scene = session.scene.event == :arrived
 
-  // On a phone, the foot of the page is a long way below the story. A ball may begin in any tab, and
-  // one that was frozen may have missed its first scene.
+  // On a phone, the foot of the page is a long way below the story. A ball may begin in any tab,
+  // and one that was frozen may have missed its first scene.
   task open_each_ball_at_the_top {
     restart on session.opening.ball, @is_first_scene
 

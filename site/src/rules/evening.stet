@@ -188,6 +188,7 @@ pub fn Evening.attempting(self, moves: [Move]) -> Evening {
   evening
 }
 
+// A drop of something that is still out is sat out.
 pub fn Evening.with_attempt(take self, move: Move) -> Evening {
   made: Move = if @allows(move) { move } else { :sit_out }
   @with_move(made)

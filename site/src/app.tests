@@ -1,14 +1,14 @@
 import test_tabs { css, open_tab }
 import ./rules/evening { Move }
 import ./rules/programme { Dance, Room }
-import ./steps { arrive, let_fall, play, progress_after, resume, sit_out }
+import ./steps { arrive, entitled, let_fall, play, present_dance, progress_after, resume, sit_out }
 
 with test_tabs
 
 test "the chart shows the town as you find it" {
   tab = open_tab("/")
   expect tab.count(css(".sitter")) == 14 and tab.count(css(".tie")) == 14
-  expect tab.texts(css(".sitter.entitled")) == ["Mr Usher"]
+  expect entitled(tab) == ["Mr Usher"]
   expect tab.count(css(".tie .terms-quarrelled")) == 2
   expect tab.count(css(".tie .terms-talked_of")) == 2
 }
@@ -96,9 +96,9 @@ test "the chart follows an item a hand at a time, and gives nothing away early" 
   expect tab.attribute(css(".tie:has(.terms-matched)"), "aria-label")
     == "Dr Bolus and Mrs Vapour: a match"
   tab.click("Go on")
-  expect tab.texts(css(".sitter.entitled")) == ["Mr Usher"]
+  expect entitled(tab) == ["Mr Usher"]
   tab.click("Go on")
-  expect tab.texts(css(".sitter.entitled")) == ["Mrs Vapour", "Mr Usher"]
+  expect entitled(tab) == ["Mrs Vapour", "Mr Usher"]
   expect tab.count(css(".token")) == 0 and tab.count(css(".prop.put-away")) == 3
 }
 
@@ -113,7 +113,7 @@ test "the dance card keeps the time" {
   tab = arrive()
   sit_out(tab, 2)
   expect tab.texts(css(".dance-card .past span")) == ["Minuet", "Gavotte"]
-  expect tab.texts(css(".dance-card [aria-current=step] span")) == ["Cotillion"]
+  expect present_dance(tab) == ["Cotillion"]
 }
 
 test "your aunt's list is ticked as things stand" {

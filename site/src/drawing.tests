@@ -9,7 +9,7 @@ import ./rules/opinions { friends, opinion_held }
 import ./rules/programme { Room }
 import ./rules/seasons { as_moves }
 import ./rules/society { Terms }
-import ./steps { arrive, marked_unattached, open_at, play, progress_after }
+import ./steps { arrive, entitled, marked_unattached, open_at, play, progress_after }
 import ./story/sketches { sketch }
 import ./story/telling { couple }
 
@@ -37,8 +37,7 @@ test "the chart and the who's who show any scene truly" (
       or tab.count(css(":is({ties.join(",")}) .terms-{terms.name}")) == ties.size
   }
 
-  expect tab.texts(css(".sitter.entitled"))
-    == names(guest => guest == :usher or ball.society.acquaintances.has(guest))
+  expect entitled(tab) == names(guest => guest == :usher or ball.society.acquaintances.has(guest))
   expect tab.texts(css(".sitter:has(.warm)"))
     == names(guest => opinion_held(ball, guest)?.is_warm == true)
   expect tab.texts(css(".sitter:has(.cold)"))

@@ -2,7 +2,8 @@ import test_tabs { css, wait }
 import ./rules/progress { Progress }
 import ./rules/seasons { all_sat_out, good_assembly }
 import ./steps {
-  arrive, ask_for_moves, masked_progress, obey, open_at, play, saved_progress, sit_out,
+  arrive, ask_for_moves, entitled, masked_progress, obey, open_at, play, saved_progress, sit_out,
+  start_again,
 }
 
 with test_tabs
@@ -88,8 +89,7 @@ test "your aunt names what you missed, and gives her moves only when she's asked
   expect tab.count(css(".moves li")) == 0 and not tab.has_text(css("main"), "Minuet:")
   moves = ask_for_moves(tab)
   expect moves.size == 8 and tab.has_text(css("main"), "Minuet: the book in the Card Room.")
-  tab.click("Start again")
-  tab.click("Call the carriage")
+  start_again(tab)
   tab.click("Skip ahead")
   obey(tab, moves)
   expect tab.is_visible("Your aunt replies: 6 of 6")
@@ -104,7 +104,7 @@ test "a new season asks first, and begins from nothing" {
   tab.click("A new season")
   tab.click("Call the carriage")
   expect tab.is_visible("You do not know a soul") and saved_progress(tab) == Progress {}
-  expect tab.texts(css(".sitter.entitled")) == ["Mr Usher"]
+  expect entitled(tab) == ["Mr Usher"]
 }
 
 test "one click too many on Go on doesn't erase the evening" {

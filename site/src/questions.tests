@@ -1,16 +1,15 @@
 // The questions that come before a ball is cleared, when another tab is saving too.
-import test_tabs { BrowserTab, css, open_tab }
+import test_tabs { BrowserTab, open_tab }
 import ./rules/progress { Progress }
 import ./rules/seasons { all_sat_out, good_assembly, good_masquerade }
 import ./steps {
-  confide_in, masked_progress, open_at, play, progress_after, resume, save_unheard, saved_progress,
+  confide_in, masked_progress, open_at, play, present_dance, progress_after, resume, save_unheard,
+  saved_progress,
 }
 
 with test_tabs
 
 fn is_asking(tab: BrowserTab) -> Bool { tab.is_visible("Call the carriage") }
-
-fn present_dance(tab: BrowserTab) -> List<Text> { tab.texts(css("[aria-current=step] span")) }
 
 test "a question about the Assembly doesn't follow you to the Masquerade" {
   tab = open_at(progress_after(good_assembly))

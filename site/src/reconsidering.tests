@@ -5,8 +5,9 @@ import ./rules/programme { Dance }
 import ./rules/progress { Progress }
 import ./rules/seasons { good_assembly }
 import ./steps {
-  arrive, confide_in, let_fall, masked_progress, open_at, play, progress_after, reconsider, resume,
-  save_unheard, saved_progress, sit_out, start_again,
+  arrive, confidants, confide_in, entitled, let_fall, letter, masked_progress, open_at, play,
+  present_dance, progress_after, reconsider, resume, save_unheard, saved_progress, sit_out,
+  start_again,
 }
 
 with test_tabs
@@ -16,12 +17,6 @@ const gavotte_sat_out: List<Move> = good_assembly[..1] + [Move.sit_out] + good_a
 fn reminder(tab: BrowserTab) -> List<Text> { tab.texts(css(".reminder p")) }
 
 fn pressable(tab: BrowserTab) -> List<Text> { tab.texts(css(".dance-card button span")) }
-
-fn present_dance(tab: BrowserTab) -> List<Text> { tab.texts(css("[aria-current=step] span")) }
-
-fn entitled(tab: BrowserTab) -> List<Text> { tab.texts(css(".sitter.entitled")) }
-
-fn confidants(tab: BrowserTab) -> List<Text> { tab.texts(css(".confidants button")) }
 
 test "changing the Gavotte turns 4 of 6 into 6 of 6" {
   tab = open_at(progress_after(gavotte_sat_out))
@@ -102,11 +97,11 @@ test "at the Masquerade only its own dances can be changed, and the letter stays
   play(tab, "Fan", "Pump Room")
   expect tab.is_visible("Your aunt replies: 5 of 6")
   expect tab.texts(css(".missed li")) == ["Get Dr Bolus and Miss Flint speaking again."]
-  letter = tab.texts(css(".checklist li"))
+  asked = letter(tab)
   reconsider(tab, "Reel")
-  expect tab.texts(css(".checklist li")) == letter
+  expect letter(tab) == asked
   play(tab, "Book", "Pump Room")
-  expect tab.texts(css(".checklist li")) == letter
+  expect letter(tab) == asked
   expect tab.texts(css(".scores")) == ["The Assembly: 6 of 6. The Masquerade: 6 of 6."]
   expect saved_progress(tab)?.moves == good_assembly
 }

@@ -4,15 +4,11 @@ import ./rules/evening { Evening }
 import ./rules/guests { Guest }
 import ./rules/seasons { all_sat_out, good_assembly, one_left_behind, three_left_behind }
 import ./steps {
-  ask_for_moves, confide_in, let_fall, masked_progress, obey, open_at, play, progress_after, resume,
-  save_unheard, saved_progress, sit_out, start_again,
+  ask_for_moves, confidants, confide_in, entitled, let_fall, letter, masked_progress, obey, open_at,
+  play, present_dance, progress_after, resume, save_unheard, saved_progress, sit_out, start_again,
 }
 
 with test_tabs
-
-fn offered(tab: BrowserTab) -> List<Text> { tab.texts(css(".confidants button")) }
-
-fn letter(tab: BrowserTab) -> List<Text> { tab.texts(css(".checklist li")) }
 
 fn has_tie(tab: BrowserTab, label: Str) -> Bool {
   tab.count(css(".tie[aria-label='{label}']")) == 1
@@ -51,12 +47,12 @@ fn read_on(tab: BrowserTab) -> List<Text> {
 test "the good Assembly offers seven confidants, and the town is as you left it" {
   tab = open_at(progress_after(good_assembly))
   expect tab.is_visible("Your aunt replies: 6 of 6")
-  expect offered(tab) == [
+  expect confidants(tab) == [
     "The Duchess", "The Admiral", "Mrs Vapour", "Mr Lamb", "Miss Flint", "Miss Wren", "Mr Usher",
   ]
   tab.click("Confide in Miss Flint")
   expect read_on(tab) == ["Miss Flint is your confidant, and alone may address you."]
-  expect tab.texts(css(".sitter.entitled")) == ["Miss Flint"]
+  expect entitled(tab) == ["Miss Flint"]
   expect friends_in_whos_who(tab) == [:flint]
   expect tab.count(css(".tie .terms-matched")) == 3
     and tab.count(css(".tie .terms-quarrelled")) == 5
@@ -91,7 +87,7 @@ test "things come back by your confidant, and not by Mr Usher" {
 test "undo takes back the confidant, a reload keeps your place, and starting again keeps the Assembly" {
   tab = open_at(masked_progress(good_assembly, :flint, [:drop(:handkerchief, :ballroom)]))
   tab.click("Undo")
-  expect tab.texts(css(".sitter.entitled")) == ["Miss Flint"]
+  expect entitled(tab) == ["Miss Flint"]
   tab.click("Undo")
   expect tab.is_visible("Your aunt replies: 6 of 6")
   confide_in(tab, :wren)
@@ -116,7 +112,7 @@ test "undo takes back the confidant, a reload keeps your place, and starting aga
 
 test "a wallflower has only Mr Usher, who isn't yet a friend" {
   tab = open_at(progress_after(all_sat_out))
-  expect offered(tab) == ["Mr Usher"]
+  expect confidants(tab) == ["Mr Usher"]
   confide_in(tab, :usher)
   expect standing_of(tab, :usher) == "An acquaintance, who has no opinion of you yet."
   expect friends_in_whos_who(tab) == []
@@ -151,14 +147,14 @@ test "the Admiral keeps the handkerchief for a week, and returns it before the G
 
 test "with all three things out, you're told that you have nothing to drop, and can sit out" {
   tab = open_at(progress_after(three_left_behind))
-  expect offered(tab) == ["The Admiral", "Mr Usher"]
+  expect confidants(tab) == ["The Admiral", "Mr Usher"]
   confide_in(tab, each(Guest.admiral, :usher))
   expect tab.texts(css(".belonging small"))
     == ["Still with the Duchess.", "Still with Mrs Broadside.", "Still with Mr Lamb."]
   expect tab.is_visible("You have nothing left to drop") and letter(tab).size == 6
   expect tab.is_disabled("Let it fall") and tab.is_focused("Sit this one out")
   sit_out(tab, 1)
-  expect tab.texts(css("[aria-current=step] span")) == ["Gavotte"]
+  expect present_dance(tab) == ["Gavotte"]
 }
 
 test "your aunt's moves meet all six, after each of those Assemblies and with each confidant" {
@@ -223,10 +219,10 @@ test "two tabs share the season, and the letter" {
   tab = open_at(progress_after(good_assembly))
   other = open_tab("/")
   confide_in(other, :flint)
-  expect tab.texts(css(".sitter.entitled")) == ["Miss Flint"] and letter(tab) == letter(other)
+  expect entitled(tab) == ["Miss Flint"] and letter(tab) == letter(other)
   tab.click("Undo")
   confide_in(other, :wren)
-  expect tab.texts(css(".sitter.entitled")) == ["Miss Wren"] and letter(tab) == letter(other)
+  expect entitled(tab) == ["Miss Wren"] and letter(tab) == letter(other)
 }
 
 test "a tab that slept through your choice of confidant doesn't choose another" {

@@ -3,8 +3,8 @@ import ./rules/evening { Move }
 import ./rules/progress { Progress }
 import ./rules/seasons { all_sat_out, good_assembly }
 import ./steps {
-  arrive, buttons, let_fall, masked_progress, play, progress_after, resume, save_unheard,
-  saved_progress,
+  arrive, buttons, let_fall, masked_progress, play, present_dance, progress_after, resume,
+  save_unheard, saved_progress, start_again,
 }
 
 with test_tabs
@@ -34,8 +34,7 @@ test "starting again asks first" {
   tab.click("Start again")
   tab.click("Stay")
   expect tab.count(css(".sitter.entitled")) == 2
-  tab.click("Start again")
-  tab.click("Call the carriage")
+  start_again(tab)
   expect tab.count(css(".sitter.entitled")) == 1
 }
 
@@ -89,8 +88,7 @@ test "starting again forgets the room that you had chosen" {
   play(tab, "Book", "Ballroom")
   tab.click("Terrace")
   expect not tab.is_disabled("Let it fall")
-  tab.click("Start again")
-  tab.click("Call the carriage")
+  start_again(tab)
   tab.click("Skip ahead")
   expect tab.is_disabled("Let it fall")
 }
@@ -110,7 +108,7 @@ test "a tab that slept through a move doesn't drop your item in another dance" {
   save_unheard(tab, elsewhere)
   tab.click("Let it fall")
   expect saved_progress(tab) == elsewhere
-  expect tab.texts(css("[aria-current=step] span")) == ["Gavotte"]
+  expect present_dance(tab) == ["Gavotte"]
   expect tab.is_disabled("Let it fall")
 }
 
@@ -203,10 +201,10 @@ fn open_old_save(moves: Str, scenes_read: Int) -> BrowserTab {
 
 test "a save from before a match ended the gossip is played by the new rule" {
   tab = open_old_save(broken_match + `,{"drop":["fan","tea_room"]}`, 20)
-  expect tab.texts(css("[aria-current=step] span")) == ["Reel"] and tab.is_visible("Let it fall")
+  expect present_dance(tab) == ["Reel"] and tab.is_visible("Let it fall")
   expect tab.is_visible(role(:img, "Captain Rakewell and Mrs Vapour: talked of"))
   tab.click("Undo")
-  expect tab.texts(css("[aria-current=step] span")) == ["Cotillion"]
+  expect present_dance(tab) == ["Cotillion"]
   expect tab.is_visible(role(:img, "Captain Rakewell and Mrs Vapour: speaking"))
 }
 

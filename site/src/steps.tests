@@ -98,6 +98,20 @@ pub fn saved_progress(tab: BrowserTab) -> Progress? {
   json.try_decode<Progress>(try tab.stored(:local, "evening"))
 }
 
+// The dance that the card picks out. The list is empty once the paper has come.
+pub fn present_dance(tab: BrowserTab) -> List<Text> {
+  tab.texts(css(".dance-card [aria-current=step] span"))
+}
+
+// Those who may address you, as the chart shows them.
+pub fn entitled(tab: BrowserTab) -> List<Text> { tab.texts(css(".sitter.entitled")) }
+
+// Those whom the Assembly's paper offers.
+pub fn confidants(tab: BrowserTab) -> List<Text> { tab.texts(css(".confidants button")) }
+
+// The commissions, as your aunt's letter words them.
+pub fn letter(tab: BrowserTab) -> List<Text> { tab.texts(css(".checklist li")) }
+
 // A target for each button that can be pressed now.
 pub fn buttons(tab: BrowserTab) -> List<Text> {
   tab.texts(css("button:enabled")).map(text => css("button", text: text))
@@ -119,7 +133,7 @@ pub fn ask_for_moves(tab: BrowserTab) -> List<Text> {
 // Makes moves as your aunt words them, such as "Reel: the fan in the Card Room."
 pub fn obey(tab: BrowserTab, instructions: [Text]) {
   for instruction in instructions {
-    dance = tab.texts(css(".dance-card [aria-current=step] span"))[0]
+    dance = present_dance(tab)[0]
     words = instruction.strip_prefix("{dance}: ") else panic("that's for another dance")
     if words == "sit out." {
       sit_out(tab, 1)

@@ -1,7 +1,9 @@
 import test_tabs { css, open_tab }
+import ./page_tests/steps {
+  arrive, entitled, let_fall, play, present_dance, progress_after, resume, sit_out,
+}
 import ./rules/evening { Move }
 import ./rules/programme { Dance, Room }
-import ./steps { arrive, entitled, let_fall, play, present_dance, progress_after, resume, sit_out }
 
 with test_tabs
 

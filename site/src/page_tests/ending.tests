@@ -1,10 +1,7 @@
 import test_tabs { css, wait }
-import ./rules/progress { Progress }
-import ./rules/seasons { all_sat_out, good_assembly }
-import ./steps {
-  arrive, ask_for_moves, entitled, masked_progress, obey, open_at, play, saved_progress, sit_out,
-  start_again,
-}
+import ../rules/progress { Progress }
+import ../rules/seasons { all_sat_out, good_assembly }
+import ./steps { arrive, ask_for_moves, entitled, masked_progress, obey, open_at, play, saved_progress, sit_out, start_again }
 
 with test_tabs
 

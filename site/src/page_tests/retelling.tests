@@ -1,11 +1,11 @@
 // What the page says while a changed evening is told.
 import test_tabs { BrowserTab, css }
-import ./rules/ball { Item }
-import ./rules/evening { Move }
-import ./rules/guests { Guest }
-import ./rules/programme { Dance, Room }
-import ./rules/progress { Progress }
-import ./rules/seasons { Season, good_assembly }
+import ../rules/ball { Item }
+import ../rules/evening { Move }
+import ../rules/guests { Guest }
+import ../rules/programme { Dance, Room }
+import ../rules/progress { Progress }
+import ../rules/seasons { Season, good_assembly }
 import ./steps { let_fall, masked_progress, open_at, progress_after, reconsider, resume }
 
 with test_tabs

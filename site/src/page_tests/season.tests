@@ -1,12 +1,9 @@
 // A season as you'd play it, from the Assembly's paper to the Masquerade's.
 import test_tabs { BrowserTab, css, open_blank_tab, open_tab }
-import ./rules/evening { Evening }
-import ./rules/guests { Guest }
-import ./rules/seasons { all_sat_out, good_assembly, one_left_behind, three_left_behind }
-import ./steps {
-  ask_for_moves, confidants, confide_in, entitled, let_fall, letter, masked_progress, obey, open_at,
-  play, present_dance, progress_after, resume, save_unheard, saved_progress, sit_out, start_again,
-}
+import ../rules/evening { Evening }
+import ../rules/guests { Guest }
+import ../rules/seasons { all_sat_out, good_assembly, one_left_behind, three_left_behind }
+import ./steps { ask_for_moves, confidants, confide_in, entitled, let_fall, letter, masked_progress, obey, open_at, play, present_dance, progress_after, resume, save_unheard, saved_progress, sit_out, start_again }
 
 with test_tabs
 

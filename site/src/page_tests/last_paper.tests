@@ -1,14 +1,14 @@
 // The Masquerade's own paper.
 import test_tabs { css }
-import ./rules/commissions { assembly_letter }
-import ./rules/evening { Move }
-import ./rules/guests { Guest }
-import ./rules/letters { letter_for }
-import ./rules/opinions { friends }
-import ./rules/seasons { Season, all_sat_out, good_assembly }
+import ../rules/commissions { assembly_letter }
+import ../rules/evening { Move }
+import ../rules/guests { Guest }
+import ../rules/letters { letter_for }
+import ../rules/opinions { friends }
+import ../rules/seasons { Season, all_sat_out, good_assembly }
+import ../story/aunt
+import ../story/telling { couple }
 import ./steps { masked_progress, open_at }
-import ./story/aunt
-import ./story/telling { couple }
 
 with test_tabs
 

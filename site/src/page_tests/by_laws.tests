@@ -1,6 +1,6 @@
 import test_tabs { BrowserTab, css }
-import ./rules/occasion { Occasion }
-import ./rules/seasons { good_assembly }
+import ../rules/occasion { Occasion }
+import ../rules/seasons { good_assembly }
 import ./steps { arrive, masked_progress, resume }
 
 with test_tabs

@@ -1,17 +1,17 @@
 // Reads the page back, and compares it with the ball that it's meant to show.
 import test_tabs { BrowserTab, css }
-import ./art/looks { look_of }
-import ./rules/ball { Item }
-import ./rules/commissions { assembly_letter }
-import ./rules/evening { Move }
-import ./rules/guests { Guest }
-import ./rules/opinions { friends, opinion_held }
-import ./rules/programme { Room }
-import ./rules/seasons { as_moves }
-import ./rules/society { Terms }
+import ../art/looks { look_of }
+import ../rules/ball { Item }
+import ../rules/commissions { assembly_letter }
+import ../rules/evening { Move }
+import ../rules/guests { Guest }
+import ../rules/opinions { friends, opinion_held }
+import ../rules/programme { Room }
+import ../rules/seasons { as_moves }
+import ../rules/society { Terms }
+import ../story/sketches { sketch }
+import ../story/telling { couple }
 import ./steps { arrive, entitled, marked_unattached, open_at, play, progress_after }
-import ./story/sketches { sketch }
-import ./story/telling { couple }
 
 with test_tabs
 

@@ -1,10 +1,10 @@
 // What the Masquerade looks like.
 import test_tabs { css, open_tab }
-import ./rules/evening { Move }
-import ./rules/guests { Guest }
-import ./rules/seasons { all_sat_out, good_assembly }
+import ../rules/evening { Move }
+import ../rules/guests { Guest }
+import ../rules/seasons { all_sat_out, good_assembly }
+import ../story/maskers { costume }
 import ./steps { masked_progress, open_at, progress_after, resume }
-import ./story/maskers { costume }
 
 with test_tabs
 

@@ -1,11 +1,8 @@
 import test_tabs { BrowserTab, css, open_tab, role }
-import ./rules/evening { Move }
-import ./rules/progress { Progress }
-import ./rules/seasons { all_sat_out, good_assembly }
-import ./steps {
-  arrive, buttons, let_fall, masked_progress, play, present_dance, progress_after, resume,
-  save_unheard, saved_progress, start_again,
-}
+import ../rules/evening { Move }
+import ../rules/progress { Progress }
+import ../rules/seasons { all_sat_out, good_assembly }
+import ./steps { arrive, buttons, let_fall, masked_progress, play, present_dance, progress_after, resume, save_unheard, saved_progress, start_again }
 
 with test_tabs
 

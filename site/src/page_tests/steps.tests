@@ -1,11 +1,11 @@
 // Steps that the page tests share.
 import json
 import test_tabs { BrowserTab, css, open_blank_tab, open_tab }
-import ./rules/ball { Item }
-import ./rules/evening { Move }
-import ./rules/guests { Guest }
-import ./rules/programme { Room }
-import ./rules/progress { Progress }
+import ../rules/ball { Item }
+import ../rules/evening { Move }
+import ../rules/guests { Guest }
+import ../rules/programme { Room }
+import ../rules/progress { Progress }
 
 // Opens the page, and gets as far as the first move.
 pub fn arrive() -> BrowserTab {

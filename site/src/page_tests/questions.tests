@@ -1,11 +1,8 @@
 // The questions that come before a ball is cleared, when another tab is saving too.
 import test_tabs { BrowserTab, open_tab }
-import ./rules/progress { Progress }
-import ./rules/seasons { all_sat_out, good_assembly, good_masquerade }
-import ./steps {
-  confide_in, masked_progress, open_at, play, present_dance, progress_after, resume, save_unheard,
-  saved_progress,
-}
+import ../rules/progress { Progress }
+import ../rules/seasons { all_sat_out, good_assembly, good_masquerade }
+import ./steps { confide_in, masked_progress, open_at, play, present_dance, progress_after, resume, save_unheard, saved_progress }
 
 with test_tabs
 

@@ -1,8 +1,8 @@
 // Where the page is scrolled to when a ball begins.
 import test_tabs { BrowserTab, becomes_true, css, open_blank_tab }
-import ./rules/evening { Move }
-import ./rules/progress { Progress }
-import ./rules/seasons { good_assembly, good_masquerade }
+import ../rules/evening { Move }
+import ../rules/progress { Progress }
+import ../rules/seasons { good_assembly, good_masquerade }
 import ./steps { masked_progress, progress_after, resume, save_unheard }
 
 with test_tabs

@@ -1,10 +1,8 @@
 // What the page says of each guest's rank, and of who can be matched.
 import test_tabs { BrowserTab, css, role }
-import ./rules/evening { Move }
-import ./rules/guests { Guest }
-import ./steps {
-  arrive, let_fall, marked_unattached, open_at, play, progress_after, resume, sit_out,
-}
+import ../rules/evening { Move }
+import ../rules/guests { Guest }
+import ./steps { arrive, let_fall, marked_unattached, open_at, play, progress_after, resume, sit_out }
 
 with test_tabs
 

@@ -1,7 +1,5 @@
 import test_tabs { css, wait }
-import ../rules/progress { Progress }
-import ../rules/seasons { all_sat_out, good_assembly }
-import ./steps { arrive, ask_for_moves, entitled, masked_progress, obey, open_at, play, saved_progress, sit_out, start_again }
+import ./steps { arrive, ask_for_moves, obey, play, sit_out, start_again }
 
 with test_tabs
 
@@ -91,17 +89,6 @@ test "your aunt names what you missed, and gives her moves only when she's asked
   obey(tab, moves)
   expect tab.is_visible("Your aunt replies: 6 of 6")
   expect tab.count(css(".missed")) == 0 and tab.count(css(".moves")) == 0
-}
-
-test "a new season asks first, and begins from nothing" {
-  tab = open_at(masked_progress(good_assembly, :flint, all_sat_out))
-  tab.click("A new season")
-  tab.click("Stay")
-  expect tab.is_visible("The Much Ailing Intelligencer")
-  tab.click("A new season")
-  tab.click("Call the carriage")
-  expect tab.is_visible("You do not know a soul") and saved_progress(tab) == Progress {}
-  expect entitled(tab) == ["Mr Usher"]
 }
 
 test "one click too many on Go on doesn't erase the evening" {

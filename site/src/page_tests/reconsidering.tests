@@ -4,7 +4,11 @@ import ../rules/evening { Move }
 import ../rules/programme { Dance }
 import ../rules/progress { Progress }
 import ../rules/seasons { good_assembly }
-import ./steps { arrive, confidants, confide_in, entitled, let_fall, letter, masked_progress, open_at, play, present_dance, progress_after, reconsider, resume, save_unheard, saved_progress, sit_out, start_again }
+import ./steps {
+  arrive, confidants, confide_in, entitled, let_fall, letter, masked_progress, open_at, play,
+  present_dance, progress_after, reconsider, resume, save_unheard, saved_progress, sit_out,
+  start_again,
+}
 
 with test_tabs
 

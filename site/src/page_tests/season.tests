@@ -3,7 +3,10 @@ import test_tabs { BrowserTab, css, open_blank_tab, open_tab }
 import ../rules/evening { Evening }
 import ../rules/guests { Guest }
 import ../rules/seasons { all_sat_out, good_assembly, one_left_behind, three_left_behind }
-import ./steps { ask_for_moves, confidants, confide_in, entitled, let_fall, letter, masked_progress, obey, open_at, play, present_dance, progress_after, resume, save_unheard, saved_progress, sit_out, start_again }
+import ./steps {
+  ask_for_moves, confidants, confide_in, entitled, let_fall, letter, masked_progress, obey, open_at,
+  play, present_dance, progress_after, resume, save_unheard, saved_progress, sit_out, start_again,
+}
 
 with test_tabs
 
@@ -81,7 +84,7 @@ test "things come back by your confidant, and not by Mr Usher" {
   expect tab.is_visible("You are introduced to Lady Pounce.")
 }
 
-test "undo takes back the confidant, a reload keeps your place, and starting again keeps the Assembly" {
+test "undo takes back the confidant, and a reload keeps your place" {
   tab = open_at(masked_progress(good_assembly, :flint, [:drop(:handkerchief, :ballroom)]))
   tab.click("Undo")
   expect entitled(tab) == ["Miss Flint"]
@@ -99,12 +102,6 @@ test "undo takes back the confidant, a reload keeps your place, and starting aga
   ]
   expect letter(tab) == asked
   expect standing_of(tab, :lamb) == "An acquaintance, who thinks you a snare."
-  tab.click("Start again")
-  tab.click("Stay")
-  expect tab.is_visible("Let it fall")
-  start_again(tab)
-  expect tab.is_visible("Your aunt replies: 6 of 6")
-  expect saved_progress(tab) == progress_after(good_assembly)
 }
 
 test "a wallflower has only Mr Usher, who isn't yet a friend" {

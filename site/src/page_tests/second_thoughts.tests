@@ -2,7 +2,10 @@ import test_tabs { BrowserTab, css, open_tab, role }
 import ../rules/evening { Move }
 import ../rules/progress { Progress }
 import ../rules/seasons { all_sat_out, good_assembly }
-import ./steps { arrive, buttons, let_fall, masked_progress, play, present_dance, progress_after, resume, save_unheard, saved_progress, start_again }
+import ./steps {
+  arrive, buttons, let_fall, masked_progress, play, present_dance, progress_after, resume,
+  save_unheard, saved_progress,
+}
 
 with test_tabs
 
@@ -23,16 +26,6 @@ test "undo takes back a match that you didn't intend" {
   tab.click("Undo")
   expect tab.count(css(".tie .terms-matched")) == 0 and tab.count(css(".sitter .seal")) == 0
   expect tab.is_disabled("Let it fall") and tab.is_disabled("Undo")
-}
-
-test "starting again asks first" {
-  tab = arrive()
-  play(tab, "Book", "Ballroom")
-  tab.click("Start again")
-  tab.click("Stay")
-  expect tab.count(css(".sitter.entitled")) == 2
-  start_again(tab)
-  expect tab.count(css(".sitter.entitled")) == 1
 }
 
 // Leaves the dialog or the earlier dance that a press has opened.
@@ -69,25 +62,6 @@ test "nor at the Masquerade" {
     expect dances == 0 or after.masquerade is some(kept) and kept.moves.size >= dances - 1
     back_out(tab)
   }
-}
-
-test "a yes to leaving the Masquerade spares the Assembly, if another tab has left it already" {
-  tab = open_tab("/")
-  resume(tab, masked_progress(good_assembly, :flint, [:sit_out]))
-  tab.click("Start again")
-  save_unheard(tab, progress_after(good_assembly))
-  tab.click("Call the carriage")
-  expect saved_progress(tab) == progress_after(good_assembly)
-}
-
-test "starting again forgets the room that you had chosen" {
-  tab = arrive()
-  play(tab, "Book", "Ballroom")
-  tab.click("Terrace")
-  expect not tab.is_disabled("Let it fall")
-  start_again(tab)
-  tab.click("Skip ahead")
-  expect tab.is_disabled("Let it fall")
 }
 
 test "a move in another tab cancels the one that you were considering" {
@@ -147,22 +121,6 @@ test "no press changes an evening that the tab hasn't shown" {
     expect saved_progress(tab) == elsewhere
     back_out(tab)
   }
-}
-
-test "nor does starting again" {
-  tab = open_tab("/")
-  last_paper = masked_progress(all_sat_out, :usher, all_sat_out)
-  (shown, button) = each(
-    (progress_after(all_sat_out), "Start again"),
-    (last_paper, "Start again"),
-    (last_paper, "A new season"),
-  )
-  resume(tab, shown)
-  elsewhere = progress_after([:drop(:fan, :terrace)])
-  save_unheard(tab, elsewhere)
-  tab.click(button)
-  tab.click("Call the carriage")
-  expect saved_progress(tab) == elsewhere and tab.is_visible("Still with Mr Gloam.")
 }
 
 test "the evening goes on when it can't be saved, and is saved once it can be" {

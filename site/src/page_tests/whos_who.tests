@@ -2,7 +2,9 @@
 import test_tabs { BrowserTab, css, role }
 import ../rules/evening { Move }
 import ../rules/guests { Guest }
-import ./steps { arrive, let_fall, marked_unattached, open_at, play, progress_after, resume, sit_out }
+import ./steps {
+  arrive, let_fall, marked_unattached, open_at, play, progress_after, resume, sit_out,
+}
 
 with test_tabs
 

@@ -1,9 +1,11 @@
-import test_tabs { css, open_tab }
+import test_tabs { BrowserTab, css, open_tab }
 import ./page_tests/steps {
-  arrive, entitled, let_fall, play, present_dance, progress_after, resume, sit_out,
+  arrive, ask_for_moves, entitled, let_fall, masked_progress, open_at, play, present_dance,
+  progress_after, resume, sit_out,
 }
 import ./rules/evening { Move }
 import ./rules/programme { Dance, Room }
+import ./rules/seasons { all_sat_out, good_assembly }
 
 with test_tabs
 
@@ -307,4 +309,37 @@ test "the page tells which of two freed items goes first, and the match that fol
     == ["Mr Usher returns your handkerchief.", "Mr Gloam returns your book."]
   expect tab.attribute(css(".tie:has(.terms-matched)"), "aria-label")
     == "Mrs Vapour and Mr Gloam: a match"
+}
+
+test "clicking about at random breaks nothing at the Assembly" {
+  set_time_limit(120s)
+  arrive().run_random_steps(150)
+}
+
+test "clicking about at random breaks nothing at the Masquerade" {
+  set_time_limit(120s)
+  tab = open_tab("/")
+  resume(tab, masked_progress(good_assembly, :wren, all_sat_out[..5]))
+  tab.run_random_steps(100)
+}
+
+fn expect_to_fit(tab: BrowserTab, selector: Str) {
+  expect not tab.overflows_horizontally(css("html"))
+  boxes = tab.bounding_boxes(css(selector))
+  expect not boxes.is_empty() and boxes.all(box => box.x >= 0.0 and box.x + box.width <= 390.0)
+}
+
+test "the page fits a phone from the invitation to the Masquerade's paper" {
+  tab = open_at(progress_after(good_assembly))
+  tab.set_reduced_motion(true)
+  tab.resize(390, 800)
+  expect_to_fit(tab, ".confidants button")
+  tab.click("Confide in Miss Flint")
+  expect tab.bounding_box(css(".narration")).y > 0.0
+  tab.click("Skip ahead")
+  expect_to_fit(tab, ".checklist li")
+  sit_out(tab, 8)
+  _ = ask_for_moves(tab)
+  expect_to_fit(tab, ".moves li")
+  expect_to_fit(tab, ".newspaper p")
 }

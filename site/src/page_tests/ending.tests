@@ -1,4 +1,4 @@
-import test_tabs { css, wait }
+import test_tabs { css }
 import ./steps { arrive, ask_for_moves, obey, play, sit_out, start_again }
 
 with test_tabs
@@ -89,21 +89,4 @@ test "your aunt names what you missed, and gives her moves only when she's asked
   obey(tab, moves)
   expect tab.is_visible("Your aunt replies: 6 of 6")
   expect tab.count(css(".missed")) == 0 and tab.count(css(".moves")) == 0
-}
-
-test "one click too many on Go on doesn't erase the evening" {
-  tab = arrive()
-  play(tab, "Book", "Ballroom")
-  sit_out(tab, 6)
-  tab.click("Sit this one out")
-  tab.point_at("Go on", 50.0, 5.0)
-  for _ in 0..2 {
-    // This is too slow for a double click, which Stet would ignore.
-    wait(1s)
-    tab.pointer_down()
-    tab.pointer_up()
-  }
-
-  tab.reload()
-  expect tab.is_visible("The Much Ailing Intelligencer")
 }

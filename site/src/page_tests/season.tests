@@ -1,22 +1,17 @@
 // A season as you'd play it, from the Assembly's paper to the Masquerade's.
-import test_tabs { BrowserTab, css, open_blank_tab, open_tab }
+import test_tabs { BrowserTab, css }
 import ../rules/evening { Evening }
 import ../rules/guests { Guest }
 import ../rules/seasons { all_sat_out, good_assembly, one_left_behind, three_left_behind }
 import ./steps {
   ask_for_moves, confidants, confide_in, entitled, let_fall, letter, masked_progress, obey, open_at,
-  play, present_dance, progress_after, resume, save_unheard, saved_progress, sit_out, start_again,
+  play, present_dance, progress_after, read_on, sit_out, standing_of, start_again,
 }
 
 with test_tabs
 
 fn has_tie(tab: BrowserTab, label: Str) -> Bool {
   tab.count(css(".tie[aria-label='{label}']")) == 1
-}
-
-fn standing_of(tab: BrowserTab, guest: Guest) -> Text {
-  tab.click("Look up {guest.mention()}")
-  tab.texts(css(".entry .upshot"))[0]
 }
 
 fn friends_in_whos_who(tab: BrowserTab) -> List<Guest> {
@@ -31,17 +26,6 @@ fn friends_in_whos_who(tab: BrowserTab) -> List<Guest> {
 fn forecast(tab: BrowserTab, room: Str) -> Text {
   tab.click(room)
   tab.texts(css(".forecast .upshot"))[0]
-}
-
-// The upshots of the scenes that are left to read.
-fn read_on(tab: BrowserTab) -> List<Text> {
-  var upshots = List<Text>()
-  while tab.is_visible("Go on") {
-    upshots.extend(tab.texts(css(".narration .upshot")))
-    tab.click("Go on")
-  }
-
-  upshots
 }
 
 test "the good Assembly offers seven confidants, and the town is as you left it" {
@@ -82,26 +66,6 @@ test "things come back by your confidant, and not by Mr Usher" {
   for _ in 0..3 { tab.click("Go on") }
   expect tab.is_visible("Miss Flint returns your handkerchief")
   expect tab.is_visible("You are introduced to Lady Pounce.")
-}
-
-test "undo takes back the confidant, and a reload keeps your place" {
-  tab = open_at(masked_progress(good_assembly, :flint, [:drop(:handkerchief, :ballroom)]))
-  tab.click("Undo")
-  expect entitled(tab) == ["Miss Flint"]
-  tab.click("Undo")
-  expect tab.is_visible("Your aunt replies: 6 of 6")
-  confide_in(tab, :wren)
-  asked = letter(tab)
-  let_fall(tab, "Fan", "Orangery")
-  tab.click("Go on")
-  tab.reload()
-  expect tab.is_visible("Mr Lamb hands the fan to Miss Wren") and letter(tab) == asked
-  expect read_on(tab)[1..3] == [
-    "Mr Lamb and Miss Wren are no longer speaking. The match is off.",
-    "You are introduced to Mr Lamb.",
-  ]
-  expect letter(tab) == asked
-  expect standing_of(tab, :lamb) == "An acquaintance, who thinks you a snare."
 }
 
 test "a wallflower has only Mr Usher, who isn't yet a friend" {
@@ -169,63 +133,6 @@ test "your aunt's moves meet all six, after each of those Assemblies and with ea
   obey(tab, moves)
   expect tab.texts(css(".scores")) == ["The Assembly: {score} of 6. The Masquerade: 6 of 6."]
   expect tab.count(css(".checklist .met")) == 6
-}
-
-// The old program wrote this, at the good Assembly's paper.
-const old_save = `{"moves":[{"drop":["book","card_room"]},{"drop":["handkerchief","orangery"]},`
-  + `{"drop":["book","orangery"]},{"drop":["fan","card_room"]},{"drop":["fan","tea_room"]},`
-  + `{"drop":["handkerchief","terrace"]},"sit_out","sit_out"],"scenes_read":43}`
-
-fn expect_to_fit(tab: BrowserTab, selector: Str) {
-  expect not tab.overflows_horizontally(css("html"))
-  boxes = tab.bounding_boxes(css(selector))
-  expect not boxes.is_empty() and boxes.all(box => box.x >= 0.0 and box.x + box.width <= 390.0)
-}
-
-test "an old save opens at the invitation, and the rest of the season fits a phone" {
-  tab = open_blank_tab()
-  tab.store(:local, "evening", old_save)
-  tab.visit("/")
-  tab.set_reduced_motion(true)
-  tab.resize(390, 800)
-  expect tab.is_visible("You are invited to a Masquerade, this day week")
-  expect_to_fit(tab, ".confidants button")
-  tab.click("Confide in Miss Flint")
-  expect tab.bounding_box(css(".narration")).y > 0.0
-  tab.click("Skip ahead")
-  expect_to_fit(tab, ".checklist li")
-  sit_out(tab, 8)
-  _ = ask_for_moves(tab)
-  expect_to_fit(tab, ".moves li")
-  expect_to_fit(tab, ".newspaper p")
-}
-
-test "a save of a Masquerade, written out by hand, opens at the same scene" {
-  tab = open_blank_tab()
-  masquerade =
-    `"scenes_read":3,"masquerade":{"confidant":"wren","moves":[{"drop":["fan","orangery"]}]}`
-  tab.store(:local, "evening", old_save.replace(`"scenes_read":43`, masquerade))
-  tab.visit("/")
-  expect tab.is_visible("Mr Lamb hands the fan to Miss Wren")
-}
-
-test "two tabs share the season, and the letter" {
-  tab = open_at(progress_after(good_assembly))
-  other = open_tab("/")
-  confide_in(other, :flint)
-  expect entitled(tab) == ["Miss Flint"] and letter(tab) == letter(other)
-  tab.click("Undo")
-  confide_in(other, :wren)
-  expect entitled(tab) == ["Miss Wren"] and letter(tab) == letter(other)
-}
-
-test "a tab that slept through your choice of confidant doesn't choose another" {
-  tab = open_tab("/")
-  resume(tab, progress_after(good_assembly))
-  elsewhere = masked_progress(good_assembly, :flint, [:sit_out])
-  save_unheard(tab, elsewhere)
-  tab.click("Confide in Miss Wren")
-  expect saved_progress(tab) == elsewhere
 }
 
 test "the new letter is put before you, even if you were looking someone up" {

@@ -40,6 +40,12 @@ pub fn start_again(tab: BrowserTab) {
   tab.click("Call the carriage")
 }
 
+// Leaves the dialog or the earlier dance that a press has opened.
+pub fn back_out(tab: BrowserTab) {
+  tab.press("escape")
+  if tab.is_visible("Leave it as it was") { tab.click("Leave it as it was") }
+}
+
 pub fn sit_out(tab: BrowserTab, dances: Int) {
   for _ in 0..dances {
     tab.click("Sit this one out")
@@ -144,4 +150,21 @@ pub fn obey(tab: BrowserTab, instructions: [Text]) {
     room = Room.all.first_where(room => words.contains(room.title)) else panic("no room")
     play(tab, item.title, room.title)
   }
+}
+
+// Looks a guest up, and reads what they are to you.
+pub fn standing_of(tab: BrowserTab, guest: Guest) -> Text {
+  tab.click("Look up {guest.mention()}")
+  tab.texts(css(".entry .upshot"))[0]
+}
+
+// Reads the scenes that are left, and returns their upshots.
+pub fn read_on(tab: BrowserTab) -> List<Text> {
+  var upshots = List<Text>()
+  while tab.is_visible("Go on") {
+    upshots.extend(tab.texts(css(".narration .upshot")))
+    tab.click("Go on")
+  }
+
+  upshots
 }

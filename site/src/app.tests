@@ -120,21 +120,6 @@ test "the dance card keeps the time" {
   expect present_dance(tab) == ["Cotillion"]
 }
 
-test "your aunt's list is ticked as things stand" {
-  tab = arrive()
-  play(tab, "Book", "Card Room")
-  play(tab, "Fan", "Terrace")
-  play(tab, "Handkerchief", "Card Room")
-
-  // You've met the Admiral, Lady Pounce and Mr Gloam, and only the Admiral likes you.
-  expect tab.texts(css(".checklist i")) == ["(You have 1.)"]
-  expect tab.texts(css(".checklist .met")) == [
-    "Get the Broadsides speaking again.",
-    "Keep my godson Dither single. Lady Pounce will strike at the Waltz.",
-    "Bring all three things home. They are mine.",
-  ]
-}
-
 test "a guest's entry says what they think of you, and when they can be reached" {
   tab = arrive()
   tab.click("Look up the Duchess")
@@ -262,14 +247,6 @@ test "you walk to the room that you choose, and the item lands with its finder" 
   expect tab.count(css(`.prop:not(.put-away)[style*="775px 391px"]`)) == 1
 }
 
-test "your aunt's list doesn't run ahead of the story" {
-  tab = arrive()
-  let_fall(tab, "Book", "Card Room")
-  expect not tab.texts(css(".checklist .met")).has("Get the Broadsides speaking again.")
-  tab.click("Go on")
-  expect tab.texts(css(".checklist .met")).has("Get the Broadsides speaking again.")
-}
-
 test "the house follows an item, and the company moves only when the next dance is told" {
   tab = arrive()
   let_fall(tab, "Book", "Pump Room")
@@ -291,12 +268,6 @@ test "a tie is drawn between the two people whom it names" {
     == "440 334 215 236"
   expect tab.attribute("Look up Dr Bolus", "transform") == "translate(440 334)"
   expect tab.attribute("Look up Miss Flint", "transform") == "translate(215 236)"
-}
-
-test "your aunt's ticks are read out as they're drawn" {
-  tab = arrive()
-  expect tab.count(css(`.checklist .met [aria-label="Done"]`)) == 2
-  expect tab.count(css(`.checklist li:not(.met) [aria-label="Not done"]`)) == 4
 }
 
 test "the page tells which of two freed items goes first, and the match that follows" {

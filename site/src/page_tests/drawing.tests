@@ -2,15 +2,12 @@
 import test_tabs { BrowserTab, css }
 import ../art/looks { look_of }
 import ../rules/ball { Item }
-import ../rules/commissions { assembly_letter }
-import ../rules/evening { Move }
 import ../rules/guests { Guest }
-import ../rules/opinions { friends, opinion_held }
+import ../rules/opinions { opinion_held }
 import ../rules/programme { Room }
 import ../rules/seasons { as_moves }
 import ../rules/society { Terms }
 import ../story/sketches { sketch }
-import ../story/telling { couple }
 import ./steps { arrive, entitled, marked_unattached, open_at, play, progress_after }
 
 with test_tabs
@@ -58,18 +55,6 @@ test "the chart and the who's who show any scene truly" (
 
 fn names(is_wanted: fn(Guest) -> Bool) -> List<Text> {
   Guest.all.filter(is_wanted).map(guest => guest.short_title.text())
-}
-
-test "the newspaper reports any evening truly" (drops: [(Item, Room); 8]) {
-  progress = progress_after(as_moves(drops) + List.filled(8, Move.sit_out))
-  ball = progress.evening().ball
-  tab = open_at(progress)
-  expect tab.texts(css(".matches b")) == ball.society.pairs(:matched).map(((a, b)) => couple(a, b))
-  expect tab.texts(css(".quarrels p")).join("")
-    == ball.society.pairs(:quarrelled).map(((a, b)) => "{couple(a, b)}.").join(" ")
-  expect tab.texts(css(".friends b")) == friends(ball).map(friend => friend.title.text())
-  expect tab.count(css(".lost p")) == ball.errands.size
-  expect tab.is_visible("Your aunt replies: {assembly_letter.met(ball).size} of 6")
 }
 
 test "a stranded item and a route are drawn on the right portraits" {

@@ -32,16 +32,6 @@ test "the who's who names each guest's costume" {
   expect tab.is_visible("Has come as the Lord of Misrule.")
 }
 
-test "the chart is in view while you choose a confidant, even in a short window" {
-  tab = open_at(progress_after(good_assembly))
-  tab.set_reduced_motion(true)
-  tab.resize(1280, 640)
-  tab.focus("Confide in Mr Usher")
-  for box in [tab.bounding_box(css(".chart > svg")), tab.bounding_box("Confide in Mr Usher")] {
-    expect box.y >= 0.0 and box.y + box.height <= 640.0
-  }
-}
-
 test "the hearts and crosses on the new ties cover no name, seal or lozenge" {
   set_time_limit(120s)
   both_free: List<Move> = [

@@ -50,14 +50,6 @@ test "each confidant brings a different letter" {
   expect Set.of(letters).size == 7
 }
 
-// A letter isn't saved, so a change here would alter it under someone who is halfway through.
-test "the same Assembly and confidant give the letter that they always have" {
-  expect letter_for(Evening.after(good_assembly).masquerade(:flint)).commissions == [
-    :mend_quarrel(:doctor, :flint), :break_match(:captain, :vapour), :befriend(:usher),
-    :start_quarrel(:doctor, :usher), :befriend(:mrs_broadside), :befriend(:captain),
-  ]
-}
-
 test "she has six things to ask even of an evening in which nothing happens" (season: Season) {
   ball = season.opening().ball
   var rng = random.new(0)

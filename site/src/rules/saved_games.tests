@@ -9,6 +9,7 @@ import ./guests { Guest }
 import ./letters { letter_for }
 import ./occasion { Occasion }
 import ./programme { Dance, News, Room }
+import ./seasons { good_assembly }
 
 // In the Card Room, the Ballroom, the Tea Room, the Orangery, the Pump Room and on the Terrace.
 table finders_in_saves(occasion: Occasion, dance: Dance) -> List<Guest> {
@@ -54,6 +55,19 @@ test "every dance of both balls has the finders and the news that saved games re
   expect Room.all.map(room => programme.finder(occasion, dance, room))
     == finders_in_saves(occasion, dance)
   expect programme.news_of(occasion, dance) == news_in_saves(occasion, dance)
+}
+
+test "after the good Assembly, Miss Flint and Mrs Vapour bring the letters that saved games rely on" {
+  assembly = Evening.after(good_assembly)
+  expect letter_for(assembly.masquerade(:flint)).commissions == [
+    :mend_quarrel(:doctor, :flint), :break_match(:captain, :vapour), :befriend(:usher),
+    :start_quarrel(:doctor, :usher), :befriend(:mrs_broadside), :befriend(:captain),
+  ]
+  expect letter_for(assembly.masquerade(:vapour)).commissions == [
+    :start_quarrel(:dither, :captain), :befriend(:wren), :break_match(:lamb, :wren),
+    :start_quarrel(:mrs_broadside, :vapour), :befriend(:admiral),
+    :start_quarrel(:dither, :miss_pounce),
+  ]
 }
 
 fn draw_moves(edit rng: Rng) -> List<Move> {

@@ -36,6 +36,7 @@ test "a commission is worded to suit how the Masquerade opens" {
     (:break_match(:gloam, :flint), "Prevent any match of Mr Gloam and Miss Flint."),
     (:start_quarrel(:doctor, :flint), "Keep Dr Bolus and Miss Flint from making it up."),
     (:start_quarrel(:doctor, :usher), "Start a quarrel between Dr Bolus and Mr Usher."),
+    (:start_quarrel(:dither, :captain), "Start a quarrel between Lord Dither and the Captain."),
     (:mend_quarrel(:doctor, :flint), "Get Dr Bolus and Miss Flint speaking again."),
     (:mend_quarrel(:doctor, :vapour), "Leave Dr Bolus and Mrs Vapour on speaking terms."),
     (:mend_quarrel(:admiral, :lamb), "Leave the Admiral and Mr Lamb on speaking terms."),

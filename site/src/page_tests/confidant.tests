@@ -1,11 +1,10 @@
-// A season as you'd play it, from the Assembly's paper to the Masquerade's.
+// Choosing a confidant, and what the Masquerade takes over from the Assembly.
 import test_tabs { BrowserTab, css }
-import ../rules/evening { Evening }
 import ../rules/guests { Guest }
 import ../rules/seasons { all_sat_out, good_assembly, one_left_behind, three_left_behind }
 import ./steps {
-  ask_for_moves, confidants, confide_in, entitled, let_fall, letter, masked_progress, obey, open_at,
-  play, present_dance, progress_after, read_on, sit_out, standing_of, start_again,
+  confidants, confide_in, entitled, let_fall, letter, masked_progress, open_at, play, present_dance,
+  progress_after, read_on, sit_out, standing_of,
 }
 
 with test_tabs
@@ -115,42 +114,12 @@ test "with all three things out, you're told that you have nothing to drop, and 
   expect present_dance(tab) == ["Gavotte"]
 }
 
-test "your aunt's moves meet all six, after each of those Assemblies and with each confidant" {
-  set_time_limit(120s)
-  (assembly, score) =
-    each((good_assembly, 6), (all_sat_out, 1), (one_left_behind, 0), (three_left_behind, 0))
-  confidant = each(Evening.after(assembly).confidants())
-  tab = open_at(progress_after(assembly))
-  expect tab.is_visible("Your aunt replies: {score} of 6")
-  confide_in(tab, confidant)
-  asked = letter(tab)
-  sit_out(tab, 8)
-  expect letter(tab) == asked and tab.count(css(".moves")) == 0
-  moves = ask_for_moves(tab)
-  start_again(tab)
-  confide_in(tab, confidant)
-  expect letter(tab) == asked
-  obey(tab, moves)
-  expect tab.texts(css(".scores")) == ["The Assembly: {score} of 6. The Masquerade: 6 of 6."]
-  expect tab.count(css(".checklist .met")) == 6
-}
-
-test "the new letter is put before you, even if you were looking someone up" {
+test "the chart is in view while you choose a confidant, even in a short window" {
   tab = open_at(progress_after(good_assembly))
-  tab.click("Look up Miss Flint")
-  tab.click("Confide in Miss Flint")
-  expect letter(tab)[0] == "Get Dr Bolus and Miss Flint speaking again. I need them both for whist."
-}
-
-test "after the good Assembly, Mrs Vapour brings the letter that she always has" {
-  tab = open_at(progress_after(good_assembly))
-  tab.click("Confide in Mrs Vapour")
-  expect letter(tab).map(line => line.cut('.').0.text()) == [
-    "Start a quarrel between Lord Dither and the Captain",
-    "Make a friend of Miss Wren",
-    "Break off the match of Mr Lamb and Miss Wren",
-    "Start a quarrel between Mrs Broadside and Mrs Vapour",
-    "Make a friend of the Admiral",
-    "Start a quarrel between Lord Dither and Miss Pounce",
-  ]
+  tab.set_reduced_motion(true)
+  tab.resize(1280, 640)
+  tab.focus("Confide in Mr Usher")
+  for box in [tab.bounding_box(css(".chart > svg")), tab.bounding_box("Confide in Mr Usher")] {
+    expect box.y >= 0.0 and box.y + box.height <= 640.0
+  }
 }

@@ -1,5 +1,13 @@
+// What the Assembly's paper reports, and your aunt's reply in it.
 import test_tabs { css }
-import ./steps { arrive, ask_for_moves, obey, play, sit_out, start_again }
+import ../rules/ball { Item }
+import ../rules/commissions { assembly_letter }
+import ../rules/evening { Move }
+import ../rules/opinions { friends }
+import ../rules/programme { Room }
+import ../rules/seasons { as_moves }
+import ../story/telling { couple }
+import ./steps { arrive, ask_for_moves, obey, open_at, play, progress_after, sit_out, start_again }
 
 with test_tabs
 
@@ -89,4 +97,16 @@ test "your aunt names what you missed, and gives her moves only when she's asked
   obey(tab, moves)
   expect tab.is_visible("Your aunt replies: 6 of 6")
   expect tab.count(css(".missed")) == 0 and tab.count(css(".moves")) == 0
+}
+
+test "the Assembly's paper reports any evening truly" (drops: [(Item, Room); 8]) {
+  progress = progress_after(as_moves(drops) + List.filled(8, Move.sit_out))
+  ball = progress.evening().ball
+  tab = open_at(progress)
+  expect tab.texts(css(".matches b")) == ball.society.pairs(:matched).map(((a, b)) => couple(a, b))
+  expect tab.texts(css(".quarrels p")).join("")
+    == ball.society.pairs(:quarrelled).map(((a, b)) => "{couple(a, b)}.").join(" ")
+  expect tab.texts(css(".friends b")) == friends(ball).map(friend => friend.title.text())
+  expect tab.count(css(".lost p")) == ball.errands.size
+  expect tab.is_visible("Your aunt replies: {assembly_letter.met(ball).size} of 6")
 }

@@ -1,18 +1,21 @@
-// The Masquerade's own paper.
+// What the Masquerade's paper reports, and your aunt's reply in it.
 import test_tabs { css }
 import ../rules/commissions { assembly_letter }
-import ../rules/evening { Move }
+import ../rules/evening { Evening, Move }
 import ../rules/guests { Guest }
 import ../rules/letters { letter_for }
 import ../rules/opinions { friends }
-import ../rules/seasons { Season, all_sat_out, good_assembly }
+import ../rules/seasons { Season, all_sat_out, good_assembly, one_left_behind, three_left_behind }
 import ../story/aunt
 import ../story/telling { couple }
-import ./steps { masked_progress, open_at }
+import ./steps {
+  ask_for_moves, confide_in, letter, masked_progress, obey, open_at, progress_after, sit_out,
+  start_again,
+}
 
 with test_tabs
 
-test "it tells new matches from those that lasted, and names those that are off" {
+test "the Masquerade's paper tells new matches from those that lasted, and names those that are off" {
   // Miss Pounce is parted from Miss Flint, who is then matched with Mr Gloam.
   moves: List<Move> = [:sit_out, :drop(:fan, :ballroom), :drop(:handkerchief, :orangery)]
   tab = open_at(masked_progress(good_assembly, :flint, moves + all_sat_out))
@@ -41,7 +44,9 @@ test "a match that's broken off and made again is a new one, and isn't off" {
 
 fn names(pairs: [(Guest, Guest)]) -> List<Text> { pairs.map(((a, b)) => couple(a, b)) }
 
-test "it reports any season truly, and the letter beside it is ticked truly" (season: Season) {
+test "the Masquerade's paper, and the ticks on the letter, are true of any season" (
+  season: Season,
+) {
   set_time_limit(120s)
   progress = masked_progress(season.assembly_moves(), season.chosen(), season.masquerade_moves())
   (opening, ball) = (season.opening(), progress.evening().ball)
@@ -64,4 +69,24 @@ test "it reports any season truly, and the letter beside it is ticked truly" (se
   first_score = assembly_letter.met(season.midnight().ball).size
   expect tab.texts(css(".scores"))
     == ["The Assembly: {first_score} of 6. The Masquerade: {6 - missed.size} of 6."]
+}
+
+test "your aunt's moves meet all six, after four very different Assemblies and with each confidant" {
+  set_time_limit(120s)
+  (assembly, score) =
+    each((good_assembly, 6), (all_sat_out, 1), (one_left_behind, 0), (three_left_behind, 0))
+  confidant = each(Evening.after(assembly).confidants())
+  tab = open_at(progress_after(assembly))
+  expect tab.is_visible("Your aunt replies: {score} of 6")
+  confide_in(tab, confidant)
+  asked = letter(tab)
+  sit_out(tab, 8)
+  expect letter(tab) == asked and tab.count(css(".moves")) == 0
+  moves = ask_for_moves(tab)
+  start_again(tab)
+  confide_in(tab, confidant)
+  expect letter(tab) == asked
+  obey(tab, moves)
+  expect tab.texts(css(".scores")) == ["The Assembly: {score} of 6. The Masquerade: 6 of 6."]
+  expect tab.count(css(".checklist .met")) == 6
 }

@@ -1,0 +1,56 @@
+// Your aunt's letter, as the notebook shows it. Which commissions she asks for is held fixed in
+// rules/saved_games.tests.
+import test_tabs { css }
+import ../rules/evening { Evening }
+import ../rules/guests { Guest }
+import ../rules/letters { letter_for }
+import ../rules/seasons { good_assembly }
+import ../story/aunt
+import ./steps { arrive, let_fall, letter, open_at, play, progress_after }
+
+with test_tabs
+
+test "your aunt's letter is ticked as things stand" {
+  tab = arrive()
+  play(tab, "Book", "Card Room")
+  play(tab, "Fan", "Terrace")
+  play(tab, "Handkerchief", "Card Room")
+
+  // You've met the Admiral, Lady Pounce and Mr Gloam, and only the Admiral likes you.
+  expect tab.texts(css(".checklist i")) == ["(You have 1.)"]
+  expect tab.texts(css(".checklist .met")) == [
+    "Get the Broadsides speaking again.",
+    "Keep my godson Dither single. Lady Pounce will strike at the Waltz.",
+    "Bring all three things home. They are mine.",
+  ]
+}
+
+test "your aunt's letter doesn't run ahead of the story" {
+  tab = arrive()
+  let_fall(tab, "Book", "Card Room")
+  expect not tab.texts(css(".checklist .met")).has("Get the Broadsides speaking again.")
+  tab.click("Go on")
+  expect tab.texts(css(".checklist .met")).has("Get the Broadsides speaking again.")
+}
+
+test "your aunt's ticks are read out as they're drawn" {
+  tab = arrive()
+  expect tab.count(css(`.checklist .met [aria-label="Done"]`)) == 2
+  expect tab.count(css(`.checklist li:not(.met) [aria-label="Not done"]`)) == 4
+}
+
+test "the Masquerade's letter is put before you, even if you were looking someone up" {
+  tab = open_at(progress_after(good_assembly))
+  tab.click("Look up Miss Flint")
+  tab.click("Confide in Miss Flint")
+  expect letter(tab)[0] == "Get Dr Bolus and Miss Flint speaking again. I need them both for whist."
+}
+
+test "the letter that's shown is the one that your confidant brings" {
+  confidant = each(Guest.flint, :vapour)
+  opening = Evening.after(good_assembly).masquerade(confidant)
+  asked = letter_for(opening).commissions
+  tab = open_at(progress_after(good_assembly))
+  tab.click("Confide in {confidant.mention()}")
+  expect letter(tab) == List.filled_by(6, place => aunt.request(asked[place], place, opening.ball))
+}

@@ -1,3 +1,4 @@
+// What the Rules say, and how they are laid out.
 import test_tabs { BrowserTab, css }
 import ../rules/occasion { Occasion }
 import ../rules/seasons { good_assembly }
@@ -72,4 +73,13 @@ test "at any width, the Rules can be read without scrolling sideways" {
     expect sheet.x >= 0.0 and sheet.x + sheet.width <= F64(width)
     expect not tab.overflows_horizontally(css(".by-laws, .precedence"))
   }
+}
+
+test "reading the rules doesn't disturb a move that's half made" {
+  tab = arrive()
+  tab.click("Terrace")
+  tab.click("Rules")
+  expect tab.count(css("dialog ol:not(.precedence) li")) == 9
+  tab.click("Quite so")
+  expect tab.count(css("dialog li")) == 0 and tab.is_visible("Mr Gloam would find it")
 }

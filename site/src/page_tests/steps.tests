@@ -1,6 +1,7 @@
 // Steps that the page tests share.
 import json
 import test_tabs { BrowserTab, css, open_blank_tab, open_tab }
+import ../art/looks { look_of }
 import ../rules/ball { Item }
 import ../rules/evening { Move }
 import ../rules/guests { Guest }
@@ -167,4 +168,11 @@ pub fn read_on(tab: BrowserTab) -> List<Text> {
   }
 
   upshots
+}
+
+// Whether the portrait in this part of the page has this guest's profile.
+pub fn shows_likeness(tab: BrowserTab, part: Str, guest: Guest) -> Bool {
+  look = look_of(guest, :assembly)
+  outline = tab.attribute(css("{part} .portrait .mount + g > path.ink:first-child"), "d") else ""
+  outline.contains(look.nose.outline) and outline.contains(look.chin.outline)
 }

@@ -1,10 +1,10 @@
-// What the page says of each guest's rank, and of who can be matched.
-import test_tabs { BrowserTab, css, role }
+// What a guest's entry says: their rank, their attachments, their opinion and their chances.
+import test_tabs { BrowserTab, css, open_tab }
 import ../rules/evening { Move }
 import ../rules/guests { Guest }
-import ./steps {
-  arrive, let_fall, marked_unattached, open_at, play, progress_after, resume, sit_out,
-}
+import ../rules/programme { Dance, Room }
+import ../story/sketches { sketch }
+import ./steps { arrive, let_fall, open_at, play, progress_after, resume, shows_likeness, sit_out }
 
 with test_tabs
 
@@ -72,70 +72,73 @@ test "an entry can name three rumours" {
     == "Unattached, and talked of with Lord Dither, Mrs Vapour and Miss Wren."
 }
 
-const singles: List<Guest> = [
-  :dither, :captain, :miss_pounce, :doctor, :vapour, :lamb, :gloam, :flint, :wren,
-]
-
-test "the chart's marks follow the scene that's showing" {
+test "a guest's entry says what they think of you, and when they can be reached" {
   tab = arrive()
-  expect marked_unattached(tab) == singles
-  let_fall(tab, "Handkerchief", "Pump Room")
-  tab.click("Go on")
-  expect marked_unattached(tab) == singles
-  expect tab.is_visible(role(:img, "Captain Rakewell and Mrs Vapour: talked of"))
-  tab.click("Go on")
-  expect tab.has_text(css(".narration"), "The talk of the Captain and Mrs Vapour has ended.")
-  expect marked_unattached(tab) == [:dither, :captain, :miss_pounce, :lamb, :gloam, :flint, :wren]
-  expect tab.is_visible(role(:img, "Captain Rakewell and Mrs Vapour: speaking"))
-  expect tab.is_visible(role(:img, "Lord Dither and Miss Pounce: talked of"))
-  tab.click("Undo")
-  expect marked_unattached(tab) == singles
-  expect tab.is_visible(role(:img, "Captain Rakewell and Mrs Vapour: talked of"))
+  tab.click("Look up the Duchess")
+  expect tab.is_visible("A stranger, who has no opinion of you yet.")
+  play(tab, "Book", "Tea Room")
+  expect tab.is_visible("An acquaintance, who thinks you a reader, and therefore a radical.")
+  expect tab.texts(css(".chances")) == [
+    "Placed to find things in the Card Room during the Reel; in the Orangery during the Quadrille.",
+  ]
+  sit_out(tab, 2)
+  play(tab, "Fan", "Card Room")
+  expect tab.is_visible("A friend, who thinks you a person who might be noticed.")
+  sit_out(tab, 2)
+  expect tab.is_visible("Will not be placed to find anything again tonight.")
 }
 
-test "a broken match brings back the marks, and not the talk" {
-  tab = open_at(progress_after([:drop(:handkerchief, :pump_room), :drop(:fan, :pump_room)]))
-  expect marked_unattached(tab) == singles
-  expect tab.is_visible(role(:img, "Captain Rakewell and Mrs Vapour: speaking"))
+test "a guest's entry doesn't offer a dance that you've already used" {
+  tab = arrive()
+  tab.click("Look up the Duchess")
+  sit_out(tab, 3)
+  let_fall(tab, "Book", "Tea Room")
+  expect tab.texts(css(".chances"))
+    == ["Placed to find things in the Orangery during the Quadrille."]
 }
 
-test "a portrait is described by its mark, for as long as it has one" {
+test "nobody is placed to find anything the morning after" {
   tab = arrive()
-  mark = tab.attribute("Look up Mrs Vapour", "aria-describedby") else panic("no description")
-  expect tab.name_of(css("#{mark}")) == "Mrs Vapour is unattached"
-  play(tab, "Handkerchief", "Pump Room")
-  expect tab.attribute("Look up Mrs Vapour", "aria-describedby") is none
+  tab.click("Look up Mr Lamb")
+  sit_out(tab, 7)
+  expect tab.is_visible("Placed to find things in the Orangery during the Boulanger.")
+  sit_out(tab, 1)
+  expect tab.texts(css(".chances")) == ["Will not be placed to find anything again tonight."]
 }
 
-test "each mark is on its guest's portrait, and on no other" {
-  tab = arrive()
-  portraits = tab.bounding_boxes(css(".sitter .frame"))
-  for guest in singles {
-    mark = tab.bounding_box(role(:img, "{guest.title} is unattached"))
-    expect Guest.all.filter(other => portraits[Int(other)].overlaps(mark)) == [guest]
+test "at every scene, an entry offers exactly the drops that you could still make" {
+  set_time_limit(120s)
+
+  // The handkerchief is freed as the Reel begins, so some scenes come before that dance's move.
+  moves =
+    [Move.drop(:handkerchief, :terrace), :sit_out] + List.filled(6, Move.drop(:book, :ballroom))
+  made = each(0..=moves.size)
+  tab = open_tab("/")
+  resume(tab, progress_after(moves[..made], unread: 99))
+
+  // One of these two had a chance in the dance that you've just used, and the other has one next.
+  guest = programme.finder(:assembly, Dance.all[each(made - 1, made).clamp(0, 7)], :card_room)
+  tab.click("Look up {guest.mention()}")
+  loop {
+    entry = tab.texts(css(".chances"))[0]
+    for at, dance in Dance.all {
+      for room in Room.all {
+        expect entry.contains("{room.place} during the {dance.title}")
+          == (at >= made and programme.finder(:assembly, dance, room) == guest)
+      }
+    }
+
+    if not tab.is_visible("Go on") { break }
+    tab.click("Go on")
   }
 }
 
-test "no mark covers a name, a seal, a belonging or a heart, on a desktop or a phone" {
-  set_time_limit(120s)
-
-  // Each belonging goes through unattached hands, and leaves a seal there.
-  moves: List<Move> = [
-    :drop(:book, :tea_room), :drop(:fan, :orangery), :drop(:book, :tea_room),
-    :drop(:book, :pump_room), :drop(:handkerchief, :tea_room),
-  ]
+test "each portrait on the chart opens that guest's entry" {
   tab = arrive()
-  tab.set_reduced_motion(true)
-  tab.resize(each(320, 390, 1440), 900)
-  for made in 1..=moves.size {
-    resume(tab, progress_after(moves[..made], unread: 99))
-    while tab.is_visible("Go on") {
-      others = tab.bounding_boxes(css(".sitter text, .sitter .seal, .token, .tie path"))
-      for mark in tab.bounding_boxes(css(".unattached")) {
-        expect others.filter(other => other.overlaps(mark)) == []
-      }
-
-      tab.click("Go on")
-    }
+  key = each("enter", "space")
+  for guest in Guest.all {
+    tab.press_in("Look up {guest.mention()}", key)
+    expect tab.texts(css(".entry h3")) == [guest.title] and tab.is_visible(sketch(guest))
+    expect shows_likeness(tab, ".entry", guest)
   }
 }

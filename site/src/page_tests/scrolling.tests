@@ -65,7 +65,7 @@ test "each press that begins a ball opens it at the top" {
   }
 }
 
-test "so does another tab's, wherever this one was" {
+test "a ball that another tab begins opens at the top, wherever this tab was" {
   set_time_limit(120s)
   tab = first_visit(each(screens()))
   for (before, opening) in [

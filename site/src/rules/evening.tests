@@ -40,7 +40,7 @@ test "a match ends the talk of either partner, and of nobody else" {
   expect rumours_after([:drop(:handkerchief, :ballroom), :drop(:handkerchief, :ballroom)]) == []
 }
 
-test "so does a match that the news makes" {
+test "a match that the news makes ends the talk of either partner" {
   moves: List<Move> = [:drop(:handkerchief, :ballroom), :drop(:book, :orangery)]
   expect rumours_after(moves + List.filled(3, Move.sit_out))
     == [(:dither, :miss_pounce), (:captain, :vapour), (:miss_pounce, :flint)]
@@ -157,11 +157,21 @@ test "the scenes of any evening tell a lawful story" (moves: [Move; 8]) {
   }
 }
 
-test "a forecast always comes true" (moves: [Move; 7], played: u8, item: Item, room: Room) {
+test "a forecast at the Assembly always comes true" (
+  moves: [Move; 7],
+  played: u8,
+  item: Item,
+  room: Room,
+) {
   expect_true_forecast(Evening.after(moves[..played % 8]), item, room)
 }
 
-test "so does one at the Masquerade" (season: Season, played: u8, item: Item, room: Room) {
+test "a forecast at the Masquerade always comes true" (
+  season: Season,
+  played: u8,
+  item: Item,
+  room: Room,
+) {
   expect_true_forecast(
     season.opening().followed_by(season.masquerade_moves()[..played % 8]),
     item,

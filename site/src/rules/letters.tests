@@ -28,7 +28,7 @@ test "any letter is about six different things, and her moves do them all" (seas
   expect_fair_letter(season.opening())
 }
 
-test "so are the letters that follow the ticket's Assemblies, and none is met by sitting out" {
+test "after four very different Assemblies, each letter is fair, and none is met by sitting out" {
   assembly = Evening.after(each(good_assembly, all_sat_out, one_left_behind, three_left_behind))
   for confidant in assembly.confidants() {
     opening = assembly.masquerade(confidant)
@@ -39,7 +39,7 @@ test "so are the letters that follow the ticket's Assemblies, and none is met by
   }
 }
 
-test "she asks for what you left behind" {
+test "your aunt asks for what you left behind" {
   letter = letter_for(Evening.after(one_left_behind).masquerade(:usher))
   expect letter.commissions.has(:bring_home(:handkerchief))
 }
@@ -50,7 +50,9 @@ test "each confidant brings a different letter" {
   expect Set.of(letters).size == 7
 }
 
-test "she has six things to ask even of an evening in which nothing happens" (season: Season) {
+test "your aunt has six things to ask even of an evening in which nothing happens" (
+  season: Season,
+) {
   ball = season.opening().ball
   var rng = random.new(0)
   chosen = choose(outcomes(ball, ball), ball, ball, edit rng)

@@ -41,7 +41,7 @@ test "the town is as you left it, and only your confidant knows you" {
   expect opinion_held(ball, :lady_pounce)?.words == "a scheming creature"
 }
 
-test "Mr Usher's office counts for nothing" {
+test "Mr Usher's office counts for nothing at the Masquerade" {
   opening = Evening.after(good_assembly).masquerade(:flint)
   expect opening.ball.society.are_speaking(:lady_pounce, :usher)
   expect opening.forecast(:handkerchief, :ballroom) == [:lady_pounce, :miss_pounce, :flint]

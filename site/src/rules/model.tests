@@ -182,14 +182,14 @@ fn compare_season(assembly: [Move], confidant: Guest, masquerade: [Move]) {
   compare_from(edit evening, edit model, masquerade)
 }
 
-test "any moves make the evening that the by-laws call for" (moves: [Move; 10]) { compare(moves) }
+test "any moves make the Assembly that the by-laws call for" (moves: [Move; 10]) { compare(moves) }
 
-test "so does an evening with a drop in every dance" (drops: [(Item, Room); 10]) {
+test "an Assembly with a drop in every dance follows the by-laws" (drops: [(Item, Room); 10]) {
   compare(as_moves(drops))
 }
 
 // Generated moves seldom strand more than one item. These rooms strand them in the opening dances.
-test "so does an evening that strands several items" {
+test "an Assembly that strands several items follows the by-laws" {
   (first, second, third) = (each(Item.all), each(Item.all), each(Item.all))
   if first == second or first == third or second == third { return }
   compare([
@@ -201,11 +201,11 @@ test "so does an evening that strands several items" {
   ])
 }
 
-test "so does any Masquerade" (season: Season) {
+test "any Masquerade follows the by-laws" (season: Season) {
   compare_season(season.assembly_moves(), season.chosen(), season.masquerade_moves())
 }
 
-test "so does one that opens with items still out" (moves: [Move; 10]) {
+test "a Masquerade that opens with items still out follows the by-laws" (moves: [Move; 10]) {
   compare_season(one_left_behind, :usher, moves)
   for confidant in [Guest.admiral, :usher] { compare_season(three_left_behind, confidant, moves) }
 }

@@ -41,7 +41,7 @@ test "the Masquerade's Minuet has the Assembly's places, and no news" {
   expect news_of(:masquerade, :minuet) == :no_news
 }
 
-test "each of its other dances has a new finder in every room, and news that's new" {
+test "after the Minuet, the Masquerade's finders and news all differ from the Assembly's" {
   (dance, room) = (each(Dance.all[1..].list()), each(Room.all))
   expect finder(:masquerade, dance, room) != finder(:assembly, dance, room)
   expect Dance.all.all(other => news_of(:assembly, other) != news_of(:masquerade, dance))

@@ -89,7 +89,7 @@ fn play_and_record(opening: Evening, edit rng: Rng, edit record: Text) -> Evenin
 
 // The by-laws, the guests and your aunt's way of writing can't be listed, so this takes a sample.
 // The record has no prose, but it does have the names of cases, so renaming one changes it too.
-test "two hundred fixed seasons have the scenes, the letters and the scores that they always had" {
+test "two hundred fixed seasons have the scenes, the letters and the scores that saved games rely on" {
   set_time_limit(120s)
   var rng = random.new(1), record = ""
   for _ in 0..200 {

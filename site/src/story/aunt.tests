@@ -14,7 +14,7 @@ fn requests(commissions: [Commission], start: Ball) -> List<Text> {
   List.filled_by(commissions.size, place => request(commissions[place], place, start))
 }
 
-test "the Assembly's letter is as it always was" {
+test "the Assembly's letter reads in your aunt's own words" {
   expect requests(assembly_letter.commissions, Ball()) == [
     "Make six friends. They must both know you and like you.",
     "Let one of them be the Duchess.",
@@ -45,7 +45,7 @@ test "a commission is worded to suit how the Masquerade opens" {
   for (commission, words) in wordings { expect demand(commission, start) == words }
 }
 
-test "she knows who has her handkerchief" {
+test "your aunt knows who has her handkerchief" {
   start = Evening.after(one_left_behind).masquerade(:usher).ball
   expect request(:bring_home(:handkerchief), 0, start)
     == "Bring home the handkerchief. I did not lend it to the Admiral."

@@ -7,7 +7,7 @@ test "every guest has a scene of their own with every item" {
   expect second_sight(guest).lower_ascii().contains(guest.short_title.lower_ascii())
 }
 
-test "and another at the Masquerade, in a costume that's theirs alone" {
+test "every guest has other scenes at the Masquerade, in a costume that's theirs alone" {
   (guest, item) = (each(Guest.all), each(Item.all))
   scene = masked_sight(guest, item)
   expect scene.starts_with(guest.short_title) and scene != first_sight(guest, item)

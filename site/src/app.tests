@@ -1,11 +1,28 @@
 // The page as a whole. Each of its parts and rules has a file in page_tests/.
 import test_tabs { BrowserTab, css, open_tab }
 import ./page_tests/steps {
-  arrive, ask_for_moves, masked_progress, open_at, progress_after, resume, sit_out,
+  arrive, ask_for_moves, confide_in, masked_progress, open_at, progress_after, resume, sit_out,
 }
 import ./rules/seasons { all_sat_out, good_assembly }
 
 with test_tabs
+
+test "the subtitle, the house and the letter say which ball you're at" {
+  tab = arrive()
+  titles = css("hgroup p, .inscription, .leaf .aside")
+  expect tab.texts(titles) == [
+    "An evening at the Assembly Rooms, Much Ailing",
+    "ASSEMBLY ROOMS",
+    "My dear niece, I know that you will speak to nobody. However, by midnight:",
+  ]
+  sit_out(tab, 8)
+  confide_in(tab, :usher)
+  expect tab.texts(titles) == [
+    "A week later: the Masquerade at Much Ailing",
+    "MASQUERADE",
+    "My dear niece, I hear that you are to be masked. It can only help. By midnight:",
+  ]
+}
 
 test "the page fits a phone from the first scene to the newspaper" {
   tab = open_tab("/")

@@ -5,7 +5,7 @@ import ../rules/commissions { assembly_letter }
 import ../rules/evening { Move }
 import ../rules/opinions { friends }
 import ../rules/programme { Room }
-import ../rules/seasons { as_moves }
+import ../rules/seasons { all_sat_out, as_moves }
 import ../story/telling { couple }
 import ./steps { arrive, ask_for_moves, obey, open_at, play, progress_after, sit_out, start_again }
 
@@ -59,6 +59,19 @@ test "a wallflower's evening ends with no friends, and a fan left behind" {
   ]
   expect tab.is_visible("Your aunt replies: 0 of 6")
   expect tab.has_text(css(".newspaper footer"), "I am altering my will")
+}
+
+test "the Assembly's paper has its own lead and headings, and says when there's no match" {
+  tab = open_at(progress_after([Move.sit_out, :drop(:fan, :card_room)] + all_sat_out[2..]))
+  expect tab.texts(css(".newspaper header > *")) == [
+    "The Much Ailing Intelligencer",
+    "A young lady, a stranger to the town, had 1 accident at last night’s Assembly, "
+      + "and obtained 1 introduction.",
+  ]
+  expect tab.texts(css(".matches > *"))
+    == ["Matches", "None. The mothers of the town are to hold an inquiry."]
+  expect tab.texts(css(".friends h3")) == ["Her new friends"]
+  expect tab.is_visible("Your aunt replies: 2 of 6")
 }
 
 test "the last dance can leave all three items behind" {

@@ -1,12 +1,12 @@
 // Your aunt's letter, as the notebook shows it. Which commissions she asks for is held fixed in
 // rules/saved_games.tests.
 import test_tabs { css }
-import ../rules/evening { Evening }
+import ../rules/evening { Evening, Move }
 import ../rules/guests { Guest }
 import ../rules/letters { letter_for }
-import ../rules/seasons { good_assembly }
+import ../rules/seasons { all_sat_out, good_assembly }
 import ../story/aunt
-import ./steps { arrive, let_fall, letter, open_at, play, progress_after }
+import ./steps { arrive, confide_in, let_fall, letter, open_at, play, progress_after }
 
 with test_tabs
 
@@ -53,4 +53,21 @@ test "the letter that's shown is the one that your confidant brings" {
   tab = open_at(progress_after(good_assembly))
   tab.click("Confide in {confidant.mention()}")
   expect letter(tab) == List.filled_by(6, place => aunt.request(asked[place], place, opening.ball))
+}
+
+test "the Duchess and Miss Wren's match are asked for in other words at the Masquerade" {
+  tab = open_at(progress_after([Move.drop(:handkerchief, :pump_room)] + all_sat_out[1..]))
+  expect letter(tab)[1] == "Let one of them be the Duchess."
+  expect letter(tab)[3] == "See that poor Miss Wren has her curate."
+  confide_in(tab, :vapour)
+  expect letter(tab)[0] == "Make a friend of the Duchess. I want her pew."
+  expect letter(tab)[2] == "Make a match of Mr Lamb and Miss Wren. I have five guineas on it."
+}
+
+test "the Broadsides' truce is asked for in other words at the Masquerade" {
+  tab = open_at(progress_after([Move.drop(:book, :ballroom)] + all_sat_out[1..]))
+  expect letter(tab)[2] == "Get the Broadsides speaking again."
+  confide_in(tab, :lady_pounce)
+  expect letter(tab)[1]
+    == "Get the Admiral and Mrs Broadside speaking again. I am tired of hearing both sides."
 }

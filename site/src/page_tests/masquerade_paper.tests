@@ -15,6 +15,21 @@ import ./steps {
 
 with test_tabs
 
+test "the Masquerade's paper has its own title, lead and headings" {
+  tab = open_at(masked_progress(all_sat_out, :usher, all_sat_out))
+  expect tab.texts(css(".newspaper header > *")) == [
+    "The Much Ailing Intelligencer",
+    "Masquerade Extraordinary",
+    "A lady in a gold mask, whose manner of losing things seemed familiar, had 0 accidents "
+      + "at last night’s Masquerade, and obtained 0 introductions.",
+  ]
+  expect tab.texts(css(".matches > *"))
+    == ["New matches", "None. The mothers of the town are to hold an inquiry."]
+  expect tab.texts(css(".friends h3")) == ["Her friends"]
+  expect tab.texts(css(".lasted b")) == ["Lord Dither and Miss Pounce"]
+  expect tab.texts(css(".scores")) == ["The Assembly: 1 of 6. The Masquerade: 0 of 6."]
+}
+
 test "the Masquerade's paper tells new matches from those that lasted, and names those that are off" {
   // Miss Pounce is parted from Miss Flint, who is then matched with Mr Gloam.
   moves: List<Move> = [:sit_out, :drop(:fan, :ballroom), :drop(:handkerchief, :orangery)]

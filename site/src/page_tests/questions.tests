@@ -24,6 +24,24 @@ fn every_question() -> List<Question> {
   ]
 }
 
+test "each question says what a yes would clear" {
+  words = [
+    ("Start the evening again?", "Everyone will forget that they ever met you."),
+    (
+      "Start the Masquerade again?",
+      "You will go back to the Assembly’s paper, and choose a confidant afresh.",
+    ),
+    ("Begin a new season?", "Both the Assembly and the Masquerade will be forgotten."),
+  ]
+  tab = open_tab("/")
+  for at, question in every_question() {
+    resume(tab, question.game)
+    tab.click(question.button)
+    expect tab.is_visible(words[at].0) and tab.is_visible(words[at].1)
+    tab.click("Stay")
+  }
+}
+
 fn questions_partway() -> List<Question> {
   [
     Question {

@@ -3,7 +3,7 @@ import test_tabs { BrowserTab, css, open_tab }
 import ../rules/evening { Move }
 import ../rules/programme { Dance }
 import ../rules/progress { Progress }
-import ../rules/seasons { good_assembly }
+import ../rules/seasons { good_assembly, good_masquerade }
 import ./steps {
   arrive, confidants, confide_in, entitled, let_fall, letter, masked_progress, open_at, play,
   present_dance, progress_after, reconsider, resume, save_unheard, saved_progress, sit_out,
@@ -218,6 +218,48 @@ test "a later drop of something that's now still out is sat out, and you're told
   play(tab, "Book", "Card Room")
   expect saved_progress(tab) == progress_after(good_assembly[..3])
   expect daggered(tab) == [] and tab.count(css(".footnote")) == 0
+}
+
+test "a thwarted drop leads to the same Masquerade as a dance that's sat out by choice" {
+  tab = open_at(progress_after(good_assembly))
+  reconsider(tab, "Minuet")
+  play(tab, "Handkerchief", "Terrace")
+  expect daggered(tab) == ["Gavotte"] and tab.is_visible("Your aunt replies: 3 of 6")
+  expect tab.has_text(
+    css(".lead"),
+    "had 5 accidents at last night’s Assembly, and obtained 5 introductions.",
+  )
+  expect confidants(tab) == ["The Duchess", "Mr Lamb", "Mr Gloam", "Miss Wren", "Mr Usher"]
+  paper = tab.texts(css(".newspaper"))
+  confide_in(tab, :usher)
+  expect daggered(tab) == [] and tab.count(css(".footnote")) == 0
+  expect letter(tab)[0] == "Make a friend of Miss Flint. She is to dig my ha-ha."
+  afresh = open_tab("/", browser: "another")
+  by_choice = [Move.drop(:handkerchief, :terrace), :sit_out] + good_assembly[2..]
+  resume(afresh, masked_progress(by_choice, :usher, []))
+  expect letter(tab) == letter(afresh)
+  tab.click("Undo")
+  expect tab.texts(css(".newspaper")) == paper and daggered(tab) == ["Gavotte"]
+}
+
+test "a drop that's thwarted at the Masquerade costs a commission, until the change is changed back" {
+  tab = open_at(masked_progress(good_assembly, :flint, good_masquerade))
+  reconsider(tab, "Minuet")
+  play(tab, "Handkerchief", "Tea Room")
+  expect daggered(tab) == ["Cotillion"] and tab.is_visible("Your aunt replies: 5 of 6")
+  expect tab.has_text(
+    css(".lead"),
+    "had 7 accidents at last night’s Masquerade, and obtained 6 introductions.",
+  )
+  expect tab.texts(css(".missed li")) == ["Break off the match of the Captain and Mrs Vapour."]
+  reconsider(tab, "Cotillion")
+  expect reminder(tab) == [
+    "Reconsidering the Cotillion. You meant to drop the handkerchief in the Tea Room, "
+      + "but it was still with the Duchess, so you sat it out.",
+  ]
+  reconsider(tab, "Minuet")
+  play(tab, "Handkerchief", "Pump Room")
+  expect daggered(tab) == [] and tab.is_visible("Your aunt replies: 6 of 6")
 }
 
 test "a thwarted drop is forgotten if you sit that dance out by choice, or undo it" {

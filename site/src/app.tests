@@ -1,9 +1,7 @@
 // The page as a whole. Each of its parts and rules has a file in page_tests/.
 import test_tabs { BrowserTab, css, open_tab }
-import ./page_tests/steps {
-  arrive, ask_for_moves, confide_in, masked_progress, open_at, progress_after, resume, sit_out,
-}
-import ./rules/seasons { all_sat_out, good_assembly }
+import ./page_tests/steps { arrive, ask_for_moves, confide_in, open_at, resume, sit_out }
+import ./rules/seasons { all_sat_out, good_assembly, masked_progress, progress_after }
 
 with test_tabs
 

@@ -5,9 +5,9 @@ import ../rules/commissions { assembly_letter }
 import ../rules/evening { Move }
 import ../rules/opinions { friends }
 import ../rules/programme { Room }
-import ../rules/seasons { all_sat_out, as_moves }
+import ../rules/seasons { all_sat_out, as_moves, progress_after }
 import ../story/telling { couple }
-import ./steps { arrive, ask_for_moves, obey, open_at, play, progress_after, sit_out, start_again }
+import ./steps { arrive, ask_for_moves, obey, open_at, play, sit_out, start_again }
 
 with test_tabs
 
@@ -113,7 +113,7 @@ test "your aunt names what you missed, and gives her moves only when she's asked
 }
 
 test "the Assembly's paper reports any evening truly" (drops: [(Item, Room); 8]) {
-  progress = progress_after(as_moves(drops) + List.filled(8, Move.sit_out))
+  progress = progress_after(as_moves(drops))
   ball = progress.evening().ball
   tab = open_at(progress)
   expect tab.texts(css(".matches b")) == ball.society.pairs(:matched).map(((a, b)) => couple(a, b))

@@ -1,8 +1,8 @@
 // What the Rules say, and how they are laid out.
 import test_tabs { BrowserTab, css }
 import ../rules/occasion { Occasion }
-import ../rules/seasons { good_assembly }
-import ./steps { arrive, masked_progress, resume }
+import ../rules/seasons { good_assembly, masked_progress }
+import ./steps { arrive, resume }
 
 with test_tabs
 

@@ -5,12 +5,9 @@ import ../rules/evening { Move }
 import ../rules/guests { Guest }
 import ../rules/opinions { opinion_held }
 import ../rules/programme { Room }
-import ../rules/seasons { all_sat_out, as_moves, good_assembly }
+import ../rules/seasons { all_sat_out, as_moves, good_assembly, masked_progress, progress_after }
 import ../rules/society { Terms }
-import ./steps {
-  arrive, entitled, let_fall, marked_unattached, masked_progress, open_at, play, progress_after,
-  resume,
-}
+import ./steps { arrive, entitled, let_fall, marked_unattached, open_at, play, resume }
 
 with test_tabs
 

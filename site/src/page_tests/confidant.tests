@@ -1,10 +1,12 @@
 // Choosing a confidant, and what the Masquerade takes over from the Assembly.
 import test_tabs { BrowserTab, css }
 import ../rules/guests { Guest }
-import ../rules/seasons { all_sat_out, good_assembly, one_left_behind, three_left_behind }
+import ../rules/seasons {
+  all_sat_out, good_assembly, masked_progress, one_left_behind, progress_after, three_left_behind,
+}
 import ./steps {
-  confidants, confide_in, entitled, let_fall, letter, masked_progress, open_at, play, present_dance,
-  progress_after, read_on, sit_out, standing_of,
+  confidants, confide_in, entitled, let_fall, letter, open_at, play, present_dance, read_on,
+  sit_out, standing_of,
 }
 
 with test_tabs

@@ -4,9 +4,9 @@ import test_tabs { css }
 import ../rules/evening { Evening, Move }
 import ../rules/guests { Guest }
 import ../rules/letters { letter_for }
-import ../rules/seasons { all_sat_out, good_assembly }
+import ../rules/seasons { all_sat_out, good_assembly, progress_after }
 import ../story/aunt
-import ./steps { arrive, confide_in, let_fall, letter, open_at, play, progress_after }
+import ./steps { arrive, confide_in, let_fall, letter, open_at, play }
 
 with test_tabs
 

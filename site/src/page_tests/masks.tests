@@ -1,9 +1,9 @@
 // What the Masquerade looks like.
 import test_tabs { css }
 import ../rules/guests { Guest }
-import ../rules/seasons { all_sat_out, good_assembly }
+import ../rules/seasons { all_sat_out, good_assembly, masked_progress, progress_after }
 import ../story/maskers { costume }
-import ./steps { masked_progress, open_at, progress_after }
+import ./steps { open_at }
 
 with test_tabs
 

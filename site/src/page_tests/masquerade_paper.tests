@@ -5,13 +5,13 @@ import ../rules/evening { Evening, Move }
 import ../rules/guests { Guest }
 import ../rules/letters { letter_for }
 import ../rules/opinions { friends }
-import ../rules/seasons { Season, all_sat_out, good_assembly, one_left_behind, three_left_behind }
+import ../rules/seasons {
+  Season, all_sat_out, good_assembly, masked_progress, one_left_behind, progress_after,
+  three_left_behind,
+}
 import ../story/aunt
 import ../story/telling { couple }
-import ./steps {
-  ask_for_moves, confide_in, letter, masked_progress, obey, open_at, progress_after, sit_out,
-  start_again,
-}
+import ./steps { ask_for_moves, confide_in, letter, obey, open_at, sit_out, start_again }
 
 with test_tabs
 

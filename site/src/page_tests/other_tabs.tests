@@ -3,10 +3,10 @@
 import test_tabs { BrowserTab, css, open_tab }
 import ../rules/evening { Move }
 import ../rules/progress { Progress }
-import ../rules/seasons { good_assembly }
+import ../rules/seasons { good_assembly, masked_progress, progress_after }
 import ./steps {
-  arrive, back_out, buttons, confide_in, entitled, letter, masked_progress, open_at, play,
-  present_dance, progress_after, resume, save_unheard, saved_progress,
+  arrive, back_out, buttons, confide_in, entitled, letter, open_at, play, present_dance, resume,
+  save_unheard, saved_progress,
 }
 
 with test_tabs

@@ -1,10 +1,12 @@
 // The questions that "Start again" and "A new season" ask before they clear a ball.
 import test_tabs { BrowserTab, open_tab }
 import ../rules/progress { Progress }
-import ../rules/seasons { all_sat_out, good_assembly, good_masquerade }
+import ../rules/seasons {
+  all_sat_out, good_assembly, good_masquerade, masked_progress, progress_after,
+}
 import ./steps {
-  arrive, confide_in, entitled, masked_progress, open_at, play, present_dance, progress_after,
-  resume, save_unheard, saved_progress, start_again,
+  arrive, confide_in, entitled, open_at, play, present_dance, resume, save_unheard, saved_progress,
+  start_again,
 }
 
 with test_tabs

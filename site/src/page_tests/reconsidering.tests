@@ -3,11 +3,10 @@ import test_tabs { BrowserTab, css, open_tab }
 import ../rules/evening { Move }
 import ../rules/programme { Dance }
 import ../rules/progress { Progress }
-import ../rules/seasons { good_assembly, good_masquerade }
+import ../rules/seasons { good_assembly, good_masquerade, masked_progress, progress_after }
 import ./steps {
-  arrive, confidants, confide_in, entitled, let_fall, letter, masked_progress, open_at, play,
-  present_dance, progress_after, reconsider, resume, save_unheard, saved_progress, sit_out,
-  start_again,
+  arrive, confidants, confide_in, entitled, let_fall, letter, open_at, play, present_dance,
+  reconsider, resume, save_unheard, saved_progress, sit_out, start_again,
 }
 
 with test_tabs

@@ -5,8 +5,8 @@ import ../rules/evening { Move }
 import ../rules/guests { Guest }
 import ../rules/programme { Dance, Room }
 import ../rules/progress { Progress }
-import ../rules/seasons { Season, good_assembly }
-import ./steps { let_fall, masked_progress, open_at, progress_after, reconsider, resume }
+import ../rules/seasons { Season, by_hand, good_assembly, masked_progress, progress_after }
+import ./steps { let_fall, open_at, reconsider, resume }
 
 with test_tabs
 
@@ -44,16 +44,14 @@ test "Miss Wren's chances go one by one, as their dances are told" {
   expect tab.texts(css(".chances")) == [none_left]
 }
 
-// Plays as a person would, reading each scene and moving only when asked, until this one shows.
-fn play_until(take progress: Progress, moves: [Move], scene: Size) -> Progress {
+// The game with only as many of these moves as it takes to reach this scene.
+fn stopped_at(scene: Size, start: Progress, moves: [Move]) -> Progress {
+  var progress = by_hand(start, [])
   for move in moves {
-    progress.skip()
-    if progress.scenes_read > scene { break }
-    progress.play(if progress.evening().allows(move) { move } else { :sit_out })
+    if progress.scenes_read <= scene { progress = by_hand(progress, [move]) }
   }
 
-  progress.scenes_read = scene
-  progress
+  Progress { ..progress, scenes_read: scene }
 }
 
 test "any scene of a retelling, at either ball, reads as if you'd made those moves from the start" (
@@ -70,7 +68,7 @@ test "any scene of a retelling, at either ball, reads as if you'd made those mov
     Progress {}
   }
 
-  var changed = play_until(start, season.masquerade_moves()[..8], 999)
+  var changed = by_hand(start, season.masquerade_moves())
   (dance, item, room) = change
   is_in_hand = changed.back_at(dance).evening().ball.is_in_hand(item)
   changed.change_move(dance, if is_in_hand { :drop(item, room) } else { :sit_out })
@@ -80,6 +78,6 @@ test "any scene of a retelling, at either ball, reads as if you'd made those mov
   tab.click("Look up {subject.mention()}")
   retold = tab.texts(css("main"))
   expect tab.count(css("main .chances")) == 1
-  resume(tab, play_until(start, changed.moves_tonight(), changed.scenes_read))
+  resume(tab, stopped_at(changed.scenes_read, start, changed.moves_tonight()))
   expect retold == tab.texts(css("main"))
 }

@@ -1,9 +1,9 @@
 // What a reload comes back to, and how saves that are already in players' browsers open.
 import test_tabs { BrowserTab, css, open_blank_tab, role }
-import ../rules/seasons { good_assembly }
+import ../rules/seasons { good_assembly, masked_progress, progress_after }
 import ./steps {
-  arrive, confide_in, let_fall, letter, masked_progress, open_at, play, present_dance,
-  progress_after, read_on, saved_progress, standing_of,
+  arrive, confide_in, let_fall, letter, open_at, play, present_dance, read_on, saved_progress,
+  standing_of,
 }
 
 with test_tabs

@@ -2,8 +2,8 @@
 import test_tabs { BrowserTab, becomes_true, css, open_blank_tab }
 import ../rules/evening { Move }
 import ../rules/progress { Progress }
-import ../rules/seasons { good_assembly, good_masquerade }
-import ./steps { masked_progress, progress_after, resume, save_unheard }
+import ../rules/seasons { good_assembly, good_masquerade, masked_progress, progress_after }
+import ./steps { resume, save_unheard }
 
 with test_tabs
 

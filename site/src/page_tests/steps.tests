@@ -3,7 +3,6 @@ import json
 import test_tabs { BrowserTab, css, open_blank_tab, open_tab }
 import ../art/looks { look_of }
 import ../rules/ball { Item }
-import ../rules/evening { Move }
 import ../rules/guests { Guest }
 import ../rules/programme { Room }
 import ../rules/progress { Progress }
@@ -52,35 +51,6 @@ pub fn sit_out(tab: BrowserTab, dances: Int) {
     tab.click("Sit this one out")
     tab.click("Skip ahead")
   }
-}
-
-// Makes those of these moves that are allowed, and leaves up to this many of the last one's scenes
-// unread.
-pub fn progress_after(moves: [Move], unread: Int = 0) -> Progress {
-  carry_on(Progress {}, moves, unread)
-}
-
-// The same, at the Masquerade that follows this Assembly.
-pub fn masked_progress(
-  assembly: [Move],
-  confidant: Guest,
-  moves: [Move],
-  unread: Int = 0,
-) -> Progress {
-  var progress = progress_after(assembly)
-  progress.confide_in(confidant)
-  carry_on(progress, moves, unread)
-}
-
-fn carry_on(take progress: Progress, moves: [Move], unread: Int) -> Progress {
-  for move in moves {
-    if not progress.evening().allows(move) { continue }
-    progress.skip()
-    progress.play(move)
-  }
-
-  progress.scenes_read = max(progress.scenes_read, progress.evening().scenes.size - unread)
-  progress
 }
 
 // Saves as another tab does, so that this one takes up the evening from there.

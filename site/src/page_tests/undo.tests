@@ -1,10 +1,9 @@
 // What Undo takes back, and that no other single press loses more.
 import test_tabs { css, open_tab, wait }
 import ../rules/evening { Move }
-import ../rules/seasons { all_sat_out, good_assembly }
+import ../rules/seasons { all_sat_out, good_assembly, masked_progress, progress_after }
 import ./steps {
-  arrive, back_out, buttons, confide_in, entitled, masked_progress, open_at, play, progress_after,
-  resume, saved_progress, sit_out,
+  arrive, back_out, buttons, confide_in, entitled, open_at, play, resume, saved_progress, sit_out,
 }
 
 with test_tabs

@@ -3,8 +3,9 @@ import test_tabs { BrowserTab, css, open_tab }
 import ../rules/evening { Move }
 import ../rules/guests { Guest }
 import ../rules/programme { Dance, Room }
+import ../rules/seasons { progress_after }
 import ../story/sketches { sketch }
-import ./steps { arrive, let_fall, open_at, play, progress_after, resume, shows_likeness, sit_out }
+import ./steps { arrive, let_fall, open_at, play, resume, shows_likeness, sit_out }
 
 with test_tabs
 

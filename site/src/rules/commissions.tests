@@ -1,11 +1,11 @@
 import ./evening { Evening }
-import ./seasons { good_assembly }
+import ./seasons { all_sat_out, good_assembly }
 
 fn met(ball: Ball) -> List<Commission> { assembly_letter.met(ball) }
 
 test "if you do nothing, Lady Pounce gets Lord Dither" {
   expect met(Evening().ball) == [:save_dither, :lose_nothing]
-  expect met(Evening.after(List.filled(8, Move.sit_out)).ball) == [:lose_nothing]
+  expect met(Evening.after(all_sat_out).ball) == [:lose_nothing]
 }
 
 test "a stranded item isn't home" {
@@ -17,11 +17,7 @@ test "an introduction to the Duchess isn't enough, if she dislikes you" {
 }
 
 test "all six commissions can be done in one evening" {
-  evening = Evening.after([
-    :drop(:book, :card_room), :drop(:handkerchief, :orangery), :drop(:book, :orangery),
-    :drop(:fan, :card_room), :drop(:fan, :tea_room), :drop(:handkerchief, :terrace), :sit_out,
-    :sit_out,
-  ])
+  evening = Evening.after(good_assembly)
   expect opinions.friends(evening.ball) == [:duchess, :admiral, :vapour, :lamb, :flint, :wren]
   expect evening.is_over and met(evening.ball) == assembly_letter.commissions
   society = evening.ball.society
@@ -36,10 +32,7 @@ test "your aunt's moves for the Assembly meet all six" {
 }
 
 test "five friends aren't six" {
-  ball = Evening.after([
-    :drop(:book, :card_room), :drop(:handkerchief, :orangery), :drop(:book, :orangery),
-    :drop(:fan, :card_room), :drop(:fan, :tea_room),
-  ]).ball
+  ball = Evening.after(good_assembly[..5]).ball
   expect opinions.friends(ball).size == 5 and not Commission.make_friends.is_met(ball)
 }
 

@@ -1,13 +1,7 @@
-import ./seasons { Season }
-
-// The events that the last of these moves leads to.
-fn events_of_last(moves: [Move]) -> List<Event> {
-  before = Evening.after(moves[..moves.size - 1]).scenes.size
-  Evening.after(moves).scenes[before..].map(scene => scene.event)
-}
+import ./seasons { Season, events_of, homecomings }
 
 test "the handkerchief makes a match on its way back" {
-  expect events_of_last([:drop(:handkerchief, :pump_room)]) == [
+  expect events_of(Evening(), :drop(:handkerchief, :pump_room)) == [
     :found(:handkerchief, :vapour),
     :passed(:handkerchief, :vapour, :doctor),
     :matched(:vapour, :doctor),
@@ -18,7 +12,7 @@ test "the handkerchief makes a match on its way back" {
 }
 
 test "the fan parts only the first two hands, and can match a later pair" {
-  expect events_of_last([:drop(:fan, :tea_room)]) == [
+  expect events_of(Evening(), :drop(:fan, :tea_room)) == [
     :found(:fan, :duchess),
     :passed(:fan, :duchess, :dither),
     :quarrelled(:duchess, :dither),
@@ -48,18 +42,17 @@ test "a match that the news makes ends the talk of either partner" {
 }
 
 test "after a broken match, an old rumour's pair are talked of before they're matched" {
-  moves: List<Move> = [
-    :drop(:handkerchief, :pump_room), :drop(:fan, :pump_room), :drop(:fan, :tea_room),
-  ]
-  expect Evening.after(moves[..2]).ball.society.terms(:captain, :vapour) == :civil
-  expect events_of_last(moves)[3..5]
+  evening = Evening.after([:drop(:handkerchief, :pump_room), :drop(:fan, :pump_room)])
+  expect evening.ball.society.terms(:captain, :vapour) == :civil
+  expect events_of(evening, :drop(:fan, :tea_room))[3..5]
     == [:passed(:fan, :captain, :vapour), :talked_of(:captain, :vapour)]
 }
 
 test "the book mends a quarrel, and frees what was stranded behind it" {
-  moves: List<Move> = [:drop(:fan, :orangery), :drop(:book, :tea_room)]
-  expect events_of_last(moves[..1]) == [:found(:fan, :lamb), :kept(:fan, :lamb), :began(:gavotte)]
-  events = events_of_last(moves)
+  stranding = Move.drop(:fan, :orangery)
+  expect events_of(Evening(), stranding)
+    == [:found(:fan, :lamb), :kept(:fan, :lamb), :began(:gavotte)]
+  events = events_of(Evening.after([stranding]), :drop(:book, :tea_room))
   expect events[..2] == [:found(:book, :mrs_broadside), :reconciled(:mrs_broadside, :admiral)]
   expect events[events.size - 5..] == [
     :returned(:book, :usher, :mrs_broadside),
@@ -71,22 +64,17 @@ test "the book mends a quarrel, and frees what was stranded behind it" {
 }
 
 test "an introduction in the news frees an item before your next move" {
-  moves: List<Move> = [:drop(:book, :terrace), :sit_out, :sit_out]
-  expect not Evening.after(moves[..2]).allows(:drop(:book, :ballroom))
-  events = events_of_last(moves)
+  waiting = Evening.after([:drop(:book, :terrace), :sit_out])
+  expect not waiting.allows(:drop(:book, :ballroom))
+  events = events_of(waiting, :sit_out)
   expect events.first() == :began(:reel) and events.last() == :returned(:book, :usher, :gloam)
-}
-
-// The items that come home during the last of these moves, in order.
-fn homecomings(moves: [Move]) -> List<Item> {
-  events_of_last(moves)
-    .filter_map(event => if event is :returned(item, _, _) { item } else { none })
 }
 
 test "of two items that are freed together, the one dropped earlier goes first" {
   (first, second) = (each(Item.all), each(Item.all))
   if first == second { return }
-  expect homecomings([:drop(first, :terrace), :drop(second, :terrace), :sit_out]) == [first, second]
+  waiting = Evening.after([:drop(first, :terrace), :drop(second, :terrace)])
+  expect homecomings(events_of(waiting, :sit_out)) == [first, second]
 }
 
 test "which item was dropped first decides whether there's a match" {
@@ -97,13 +85,12 @@ test "which item was dropped first decides whether there's a match" {
 }
 
 test "three items that are freed together come home in the order that they were dropped" {
-  expect homecomings([
-    :drop(:handkerchief, :orangery), :drop(:fan, :tea_room), :sit_out, :drop(:book, :orangery),
-  ]) == [:handkerchief, :fan, :book]
+  waiting = Evening.after([:drop(:handkerchief, :orangery), :drop(:fan, :tea_room), :sit_out])
+  expect homecomings(events_of(waiting, :drop(:book, :orangery))) == [:handkerchief, :fan, :book]
 }
 
 test "the Master of Ceremonies hands back what he finds, and presents himself" {
-  expect events_of_last([:sit_out, :sit_out, :drop(:fan, :pump_room)])
+  expect events_of(Evening.after([:sit_out, :sit_out]), :drop(:fan, :pump_room))
     == [:found(:fan, :usher), :returned(:fan, :usher, :usher), :began(:reel)]
 }
 
@@ -182,8 +169,8 @@ test "a forecast at the Masquerade always comes true" (
 fn expect_true_forecast(evening: Evening, item: Item, room: Room) {
   if not evening.allows(:drop(item, room)) { return }
   var hands = List<Guest>()
-  for scene in evening.with_move(:drop(item, room)).scenes[evening.scenes.size..] {
-    match scene.event {
+  for event in events_of(evening, :drop(item, room)) {
+    match event {
       :found(_, guest) | :passed(_, _, guest) => hands.push(guest)
       :returned(_, _, _) => break
       :kept(_, _) => {

@@ -1,11 +1,9 @@
-import ./ball { Event, Item }
+import ./ball { Item }
 import ./evening { Evening, Move }
 import ./guests { Guest }
 import ./opinions { friends, opinion_held }
-import ./seasons { all_sat_out, good_assembly, one_left_behind, three_left_behind }
-
-fn events_of(opening: Evening, move: Move) -> List<Event> {
-  opening.followed_by([move]).scenes[opening.scenes.size..].map(scene => scene.event)
+import ./seasons {
+  all_sat_out, events_of, good_assembly, homecomings, one_left_behind, three_left_behind,
 }
 
 test "the confidants are your friends at midnight, and Mr Usher" {
@@ -83,9 +81,7 @@ test "the Assembly's last dance comes before the Masquerade's first, for items f
   // The Admiral is left with a second thing in the Minuet, and the Cotillion's news frees them
   // both.
   waiting = Evening.after(one_left_behind).masquerade(:usher).followed_by([:drop(:fan, :card_room)])
-  expect events_of(waiting, :sit_out)
-      .filter_map(event => if event is :returned(item, _, _) { item } else { none })
-    == [:handkerchief, :fan]
+  expect homecomings(events_of(waiting, :sit_out)) == [:handkerchief, :fan]
 }
 
 test "a confidant who is speaking to nobody doesn't leave you empty-handed all night" {

@@ -130,10 +130,9 @@ fn Model.drop(edit self, item: Item, room: Room) {
 
 fn Model.play(edit self, move: Move) {
   if @dances_done == 8 { return }
-  if move is :drop(item, room) {
-    if @lost.any(lost => lost.item == item) { return }
-    @drop(item, room)
-  }
+
+  // What's still out can't be dropped, so that dance is sat out.
+  if move is :drop(item, room) and not @lost.any(lost => lost.item == item) { @drop(item, room) }
 
   @free_the_stranded()
   @dances_done += 1
@@ -157,7 +156,8 @@ fn Model.play(edit self, move: Move) {
 // Makes these moves in both, and compares them after each.
 fn compare_from(edit evening: Evening, edit model: Model, moves: [Move]) {
   for move in moves {
-    evening.play(move)
+    if not evening.allows(move) { expect evening.with_move(move) == evening }
+    evening = evening.with_attempt(move)
     model.play(move)
     ball = evening.ball
     expect evening.scenes.map(scene => scene.event) == model.events

@@ -1,6 +1,6 @@
 import ./ball { Item }
 import ./programme { Room }
-import ./seasons { Season, all_sat_out, as_moves, good_assembly }
+import ./seasons { Season, all_sat_out, by_hand, good_assembly, masked_progress, progress_after }
 
 test "you can't move until you've read what has happened, nor read past it" {
   var progress = Progress {}
@@ -39,15 +39,9 @@ test "with no move to take back, undo doesn't skip the opening" {
   expect progress == Progress {}
 }
 
-fn at_the_paper(moves: [Move]) -> Progress {
-  var progress = Progress { moves }
-  progress.skip()
-  progress
-}
-
 test "you can confide only at the Assembly's paper, and only in someone whom it offers" {
-  var unread = Progress { moves: good_assembly }, early = at_the_paper(good_assembly[..7])
-  var progress = at_the_paper(good_assembly)
+  var unread = Progress { moves: good_assembly }, early = progress_after(good_assembly[..7])
+  var progress = progress_after(good_assembly)
   unread.confide_in(:usher)
   early.confide_in(:usher)
   progress.confide_in(:lady_pounce)
@@ -65,7 +59,7 @@ test "you can confide only at the Assembly's paper, and only in someone whom it 
 }
 
 test "undo goes back through the Masquerade's moves, the confidant and then the Assembly's moves" {
-  var progress = at_the_paper(good_assembly)
+  var progress = progress_after(good_assembly)
   progress.confide_in(:flint)
   progress.skip()
   opened = progress
@@ -73,9 +67,9 @@ test "undo goes back through the Masquerade's moves, the confidant and then the 
   progress.undo()
   expect progress == opened
   progress.undo()
-  expect progress == at_the_paper(good_assembly)
+  expect progress == progress_after(good_assembly)
   progress.undo()
-  expect progress == at_the_paper(good_assembly[..7])
+  expect progress == progress_after(good_assembly[..7])
 }
 
 test "leaving the Masquerade does nothing at the Assembly" {
@@ -85,16 +79,16 @@ test "leaving the Masquerade does nothing at the Assembly" {
 }
 
 test "a save whose confidant isn't on offer is still at the Assembly, and then forgets him" {
-  var progress = at_the_paper(good_assembly[..7])
+  var progress = progress_after(good_assembly[..7])
   progress.masquerade = Masquerade { confidant: :usher, moves: [:sit_out] }
   expect progress.evening().ball.dance == :boulanger and progress.phase() == :choosing
   progress.play(:sit_out)
   progress.skip()
-  expect progress == at_the_paper(good_assembly)
+  expect progress == progress_after(good_assembly)
 }
 
 test "a change replaces one move, and the story resumes at its first scene" {
-  var progress = at_the_paper(good_assembly)
+  var progress = progress_after(good_assembly)
   progress.change_move(:gavotte, :drop(:handkerchief, :pump_room))
   expect progress.moves
     == good_assembly[..1] + [Move.drop(:handkerchief, :pump_room)] + good_assembly[2..]
@@ -102,7 +96,7 @@ test "a change replaces one move, and the story resumes at its first scene" {
 }
 
 test "you can't change a move that you haven't made, nor to a drop of what you hadn't got" {
-  before = at_the_paper([:drop(:fan, :terrace), :sit_out])
+  before = progress_after([:drop(:fan, :terrace), :sit_out])
   var progress = copy before
   progress.change_move(:cotillion, :sit_out)
   progress.change_move(:gavotte, :drop(:fan, :ballroom))
@@ -110,39 +104,22 @@ test "you can't change a move that you haven't made, nor to a drop of what you h
 }
 
 test "a thwarted drop is sat out in its own dance, and is made once the change is changed back" {
-  var progress = at_the_paper(good_assembly[..3])
+  var progress = progress_after(good_assembly[..3])
   progress.change_move(:minuet, :drop(:handkerchief, :terrace))
   expect progress.evening()
     == Evening.after([:drop(:handkerchief, :terrace), :sit_out, good_assembly[2]])
   progress.change_move(:minuet, good_assembly[0])
   progress.skip()
-  expect progress == at_the_paper(good_assembly[..3])
+  expect progress == progress_after(good_assembly[..3])
 }
 
 test "a change doesn't carry you off to a Masquerade whose confidant wasn't on offer" {
-  var progress = at_the_paper(good_assembly)
+  var progress = progress_after(good_assembly)
   progress.change_move(:reel, :sit_out)
   progress.masquerade = Masquerade { confidant: :duchess }
   progress.change_move(:reel, good_assembly[3])
   progress.skip()
-  expect progress == at_the_paper(good_assembly)
-}
-
-// Plays as a person would, who sits out when the thing that they meant to drop isn't to hand.
-fn by_hand(take progress: Progress, moves: [Move]) -> Progress {
-  for move in moves {
-    progress.skip()
-    progress.play(
-      if move is :drop(item, _) and progress.evening().ball.errands.has(item) {
-        :sit_out
-      } else {
-        move
-      }
-    )
-  }
-
-  progress.skip()
-  progress
+  expect progress == progress_after(good_assembly)
 }
 
 test "after any changes, either ball is the one that you'd have had from the start" (
@@ -150,14 +127,13 @@ test "after any changes, either ball is the one that you'd have had from the sta
   is_masked: Bool,
   changes: [(Dance, Item, Room); 3],
 ) {
-  var start = Progress {}
-  if is_masked {
-    start = by_hand(start, as_moves(season.assembly))
-    offered = start.evening().confidants()
-    start.confide_in(offered[Int(season.confidant) % offered.size])
+  start = if is_masked {
+    masked_progress(season.assembly_moves(), season.chosen(), [])
+  } else {
+    Progress {}
   }
 
-  var progress = by_hand(start, as_moves(season.masquerade))
+  var progress = by_hand(start, season.masquerade_moves())
   var meant = progress.moves_tonight()
   for (dance, item, room) in changes {
     then = by_hand(start, meant[..Int(dance)])

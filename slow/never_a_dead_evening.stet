@@ -40,7 +40,7 @@ fn find_empty_handed(evening: Evening, edit tried: Set<Position>, edit midnights
   if not tried.add(position(evening.ball)) { return }
   for move in every_move {
     if evening.allows(move) {
-      find_empty_handed(evening.followed_by([move]), edit tried, edit midnights)
+      find_empty_handed((copy evening).with_move(move), edit tried, edit midnights)
     }
   }
 }

@@ -20,6 +20,7 @@ test "all six commissions can be done in one evening" {
   evening = Evening.after(good_assembly)
   expect opinions.friends(evening.ball) == [:duchess, :admiral, :vapour, :lamb, :flint, :wren]
   expect evening.is_over and met(evening.ball) == assembly_letter.commissions
+  expect Evening().thwarted(good_assembly) == []
   society = evening.ball.society
   expect society.pairs(:matched).size == 3 and society.pairs(:talked_of) == []
   expect Guest.all.filter(guest => society.is_unattached(guest)) == [:dither, :doctor, :gloam]
@@ -28,6 +29,7 @@ test "all six commissions can be done in one evening" {
 test "your aunt's moves for the Assembly meet all six" {
   evening = Evening.after(assembly_letter.moves)
   expect assembly_letter.moves.size == 8 and evening.is_over
+  expect Evening().thwarted(assembly_letter.moves) == []
   expect Set.of(met(evening.ball)).size == 6 and assembly_letter.missed(evening.ball) == []
 }
 
@@ -54,7 +56,7 @@ test "Lord Dither isn't single if the Captain has him instead" {
 test "each kind of Masquerade commission is judged by how things stand" {
   // Mr Lamb hands Miss Wren the fan, which breaks their match.
   opening = Evening.after(good_assembly).masquerade(:wren)
-  (before, after) = (opening.ball, opening.followed_by([:drop(:fan, :orangery)]).ball)
+  (before, after) = (opening.ball, opening.attempting([:drop(:fan, :orangery)]).ball)
   verdicts: List<(Commission, Bool, Bool)> = [
     (:befriend(:wren), true, true),
     (:befriend(:lamb), false, false),

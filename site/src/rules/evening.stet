@@ -129,37 +129,11 @@ pub fn Evening.after(moves: [Move]) -> Evening {
   claim terminates
   claim never panics
 
-  Evening().followed_by(moves)
-}
-
-pub fn Evening.followed_by(self, moves: [Move]) -> Evening {
-  claim terminates
-  claim never panics
-
-  claim identical(result, replayed(self, moves))
-
-  var evening = copy self
-  for move in moves { evening = evening.with_move(move) }
-
-  evening
-}
-
-pub fn Evening.with_move(take self, move: Move) -> Evening {
-  claim never panics
-  claim terminates
-
-  @play(move)
-  self
-}
-
-// The same as `followed_by`, in a form that a proof can follow a move at a time.
-pub spec fn replayed(evening: Evening, moves: [Move]) -> Evening {
-  last = moves.last() else return evening
-  replayed(evening, moves[..moves.size - 1]).with_move(last)
+  Evening().attempting(moves)
 }
 
 // Plays these moves one to a dance. Once an earlier move has been changed, a drop may find its item
-// still out. That dance is sat out, so that the moves after it keep their own dances.
+// still out. It's then thwarted, and that dance is sat out, so that later moves keep their dances.
 pub fn Evening.attempting(self, moves: [Move]) -> Evening {
   claim terminates
   claim never panics
@@ -278,6 +252,15 @@ pub fn Evening.play(edit self, move: Move) {
 
   @ball = turn.ball
   @scenes.extend(turn.scenes)
+}
+
+// The evening once `play` has had this move.
+pub fn Evening.with_move(take self, move: Move) -> Evening {
+  claim never panics
+  claim terminates
+
+  @play(move)
+  self
 }
 
 // The hands that an item would go through if you dropped it now, or none if it would be stranded.

@@ -94,6 +94,13 @@ test "the Master of Ceremonies hands back what he finds, and presents himself" {
     == [:found(:fan, :usher), :returned(:fan, :usher, :usher), :began(:reel)]
 }
 
+test "a drop of something that's still out is sat out, so the next move keeps its own dance" {
+  (stranding, next) = (Move.drop(:fan, :terrace), Move.drop(:book, :ballroom))
+  moves = [stranding, :drop(:fan, :ballroom), next]
+  expect Evening.after(moves) == Evening.after([stranding, :sit_out, next])
+  expect Evening().thwarted(moves) == [:gavotte]
+}
+
 test "the evening ends after eight moves" {
   expect not Evening.after(List.filled(7, Move.sit_out)).is_over
   expect not Evening.after(List.filled(8, Move.sit_out)).allows(:sit_out)
@@ -160,7 +167,7 @@ test "a forecast at the Masquerade always comes true" (
   room: Room,
 ) {
   expect_true_forecast(
-    season.opening().followed_by(season.masquerade_moves()[..played % 8]),
+    season.opening().attempting(season.masquerade_moves()[..played % 8]),
     item,
     room,
   )

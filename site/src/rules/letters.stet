@@ -3,7 +3,7 @@
 import random { Rng }
 import ./ball { Ball, Item }
 import ./commissions { Commission, Letter, assembly_letter }
-import ./evening { Evening, Move, is_about_to_begin, replayed }
+import ./evening { Evening, Move, attempted, has_danced, is_about_to_begin }
 import ./guests { Guest }
 import ./opinions { friends }
 import ./programme { Dance, Room }
@@ -24,15 +24,20 @@ pub fn letter_for(opening: Evening) -> Letter {
   if opening.ball.occasion() == :assembly { assembly_letter } else { compose(opening) }
 }
 
-// It has six different commissions, and eight moves that meet them all. The moves reach midnight,
-// so each of them is allowed.
+// It has six different commissions, and eight moves that meet them all.
 spec fn is_fair(letter: Letter, opening: Evening) -> Bool {
-  midnight = opening.followed_by(letter.moves)
+  midnight = attempted(opening, letter.moves)
   letter.commissions.size == 6
     and letter.commissions.all_distinct(commission => commission)
     and letter.moves.size == 8
-    and (midnight.is_over or not is_about_to_begin(opening))
+    and (not is_about_to_begin(opening)
+      or (midnight.is_over and allows_each(opening, letter.moves)))
     and every commission in letter.commissions { commission.is_met(midnight.ball) }
+}
+
+// None of these moves is thwarted, or comes after midnight.
+spec fn allows_each(opening: Evening, moves: [Move]) -> Bool {
+  every at, move in moves { attempted(opening, moves[..at]).allows(move) }
 }
 
 // There's only one Assembly, so the build can try its letter.
@@ -43,6 +48,7 @@ const assembly_letter_is_fair: Bool = {
     and assembly_letter.commissions.size == 6
     and assembly_letter.moves.size == 8
     and midnight.is_over
+    and Evening().thwarted(assembly_letter.moves).is_empty()
 }
 
 claim assembly_letter_is_fair
@@ -52,7 +58,7 @@ fn compose(opening: Evening) -> Letter {
   claim is_fair(result, opening)
 
   var rng = random.new(seed(opening.ball))
-  idle = opening.followed_by(List.filled(Dance.all.size, Move.sit_out)).ball
+  idle = opening.attempting(List.filled(Dance.all.size, Move.sit_out)).ball
   var best = draft(opening, idle, edit rng)
   for _ in 1..drafts_written {
     next = draft(opening, idle, edit rng)
@@ -74,7 +80,7 @@ fn draft(opening: Evening, idle: Ball, edit rng: Rng) -> Letter {
   claim is_fair(result, opening)
 
   moves = rehearse(opening, edit rng)
-  pool = outcomes(opening.ball, opening.followed_by(moves).ball)
+  pool = outcomes(opening.ball, opening.attempting(moves).ball)
   Letter { commissions: choose(pool, opening.ball, idle, edit rng), moves }
 }
 
@@ -127,13 +133,13 @@ const every_drop: List<(Item, Room)> = Item.all.flat_map(item => Room.all.map(ro
 // In each dance she drops something that will come back, if anything would.
 fn rehearse(opening: Evening, edit rng: Rng) -> List<Move> {
   claim result.size == 8
-  claim if is_about_to_begin(opening) { replayed(opening, result).is_over }
+  claim if is_about_to_begin(opening) { allows_each(opening, result) }
 
   var evening = copy opening, moves = List<Move>(), drops = copy every_drop
   for at, _ in Dance.all {
-    invariant moves.size == at and identical(evening, replayed(opening, moves))
+    invariant moves.size == at and identical(evening, attempted(opening, moves))
     invariant if is_about_to_begin(opening) {
-      if at == 8 { evening.is_over } else { not evening.is_over and Int(evening.ball.dance) == at }
+      has_danced(evening, at) and allows_each(opening, moves)
     }
 
     rng.shuffle(edit drops)
@@ -142,7 +148,7 @@ fn rehearse(opening: Evening, edit rng: Rng) -> List<Move> {
     })
 
     move: Move = if found is some((item, room)) { :drop(item, room) } else { :sit_out }
-    evening = evening.with_move(move)
+    evening = evening.with_attempt(move)
     moves.push(move)
   }
 

@@ -35,7 +35,7 @@ test "after four very different Assemblies, each letter is fair, and none is met
     expect_fair_letter(opening)
     letter = letter_for(opening)
     expect letter.met(opening.ball) == []
-    expect letter.missed(opening.followed_by(all_sat_out).ball) != []
+    expect letter.missed(opening.attempting(all_sat_out).ball) != []
   }
 }
 

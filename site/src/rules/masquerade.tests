@@ -20,7 +20,7 @@ test "Mr Usher is offered once if he's a friend, and offered even if he dislikes
 
 test "nobody is offered before midnight, or after the Masquerade" {
   expect Evening.after(good_assembly[..7]).confidants() == []
-  expect Evening.after(good_assembly).masquerade(:flint).followed_by(all_sat_out).confidants() == []
+  expect Evening.after(good_assembly).masquerade(:flint).attempting(all_sat_out).confidants() == []
 }
 
 test "the town is as you left it, and only your confidant knows you" {
@@ -80,12 +80,12 @@ test "an item from the Assembly waits for a way, and goes after the one that ope
 test "the Assembly's last dance comes before the Masquerade's first, for items freed together" {
   // The Admiral is left with a second thing in the Minuet, and the Cotillion's news frees them
   // both.
-  waiting = Evening.after(one_left_behind).masquerade(:usher).followed_by([:drop(:fan, :card_room)])
+  waiting = Evening.after(one_left_behind).masquerade(:usher).attempting([:drop(:fan, :card_room)])
   expect homecomings(events_of(waiting, :sit_out)) == [:handkerchief, :fan]
 }
 
 test "a confidant who is speaking to nobody doesn't leave you empty-handed all night" {
   opening = Evening.after(three_left_behind).masquerade(:admiral)
-  expect opening.followed_by([:sit_out]).ball.errands.size == 3
-  expect opening.followed_by([:sit_out, :sit_out]).ball.errands.size == 0
+  expect opening.attempting([:sit_out]).ball.errands.size == 3
+  expect opening.attempting([:sit_out, :sit_out]).ball.errands.size == 0
 }

@@ -16,7 +16,7 @@ pub data Masquerade { confidant: Guest, moves: List<Move> = [] }
 pub data Progress { moves: List<Move> = [], scenes_read: Size = 0, masquerade: Masquerade? = none }
 pub Progress is Json
 
-pub fn Progress.assembly(self) -> Evening { Evening().attempting(@moves) }
+pub fn Progress.assembly(self) -> Evening { Evening.after(@moves) }
 
 // The ball that you're at, before its first move. A save from another version may name a confidant
 // whom its Assembly doesn't offer, and then you're still at the Assembly.

@@ -39,7 +39,7 @@ pub fn Season.assembly_moves(self) -> List<Move> { as_moves(@assembly) }
 
 pub fn Season.masquerade_moves(self) -> List<Move> { as_moves(@masquerade) }
 
-pub fn Season.midnight(self) -> Evening { Evening().attempting(@assembly_moves()) }
+pub fn Season.midnight(self) -> Evening { Evening.after(@assembly_moves()) }
 
 pub fn Season.chosen(self) -> Guest {
   offered = @midnight().confidants()

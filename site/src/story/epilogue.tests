@@ -8,7 +8,7 @@ fn could_match(evening: Evening, a: Guest, b: Guest) -> Bool {
 
 test "there's a notice for exactly the pairs who could be matched, and another if it could last" {
   assembly = Evening.after(all_sat_out)
-  masquerade = assembly.masquerade(:usher).followed_by(all_sat_out)
+  masquerade = assembly.masquerade(:usher).attempting(all_sat_out)
   for at, a in Guest.all {
     for b in Guest.all[at + 1..] {
       expect (notice_of_match(a, b) is not none) == could_match(masquerade, a, b)

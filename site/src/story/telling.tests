@@ -197,7 +197,7 @@ test "the news of an evening that you leave alone" {
 }
 
 fn masked_upshots(assembly: [Move], confidant: Guest, moves: [Move]) -> List<Text> {
-  scenes = Evening.after(assembly).masquerade(confidant).followed_by(moves).scenes
+  scenes = Evening.after(assembly).masquerade(confidant).attempting(moves).scenes
   List.filled_by(scenes.size, at => tell(scenes[..at + 1]).upshot)
 }
 
@@ -270,7 +270,7 @@ test "a guest who held the same thing last week still has their new scene" {
   // Lady Pounce last held the handkerchief, and finds it again.
   scenes = Evening.after(good_assembly)
     .masquerade(:flint)
-    .followed_by([:drop(:handkerchief, :ballroom)]).scenes
+    .attempting([:drop(:handkerchief, :ballroom)]).scenes
   expect scenes[0].ball.last_held.get(:lady_pounce) == :handkerchief
   expect tell(scenes[..3]).text == maskers.masked_sight(:lady_pounce, :handkerchief)
 }

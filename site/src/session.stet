@@ -1,7 +1,7 @@
 // The page's state.
 import storage
 import ./rules/ball { Item }
-import ./rules/evening { Move, trail }
+import ./rules/evening { Move }
 import ./rules/guests { Guest }
 import ./rules/letters { letter_for }
 import ./rules/programme { Dance, Room }
@@ -61,9 +61,7 @@ pub live plan: Plan? = if @phase == :choosing
   none
 }
 
-// The chain to pick out on the chart, and the guests to light in the house.
-pub live route: List<Guest> = if @phase == :reading { trail(@scenes) } else { @plan?.chain else [] }
-
+// The guests to light in the house.
 pub live spotlit: List<Guest> = if @plan is some(plan) {
   [plan.finder]
 } else if @phase == :reading {

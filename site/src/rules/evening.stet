@@ -1,16 +1,15 @@
 // A whole evening: one move for each dance, and the scenes that follow from it.
 import ./assurances { nothing_is_dropped_ahead_of_time, only_the_programme_introduces }
-import ./ball { Ball, Event, Item, carries_over, opens_assembly, opens_masquerade }
-import ./chain { gets_nearer, has_chain_within, has_no_chain, opens_no_way, shortest_chain }
-import ./etiquette { follows_from, is_in_turn, is_proper, is_settled, may_go }
+import ./ball { Ball, Item, carries_over, opens_assembly, opens_masquerade }
+import ./chain { opens_no_way, shortest_chain }
+import ./etiquette { is_proper, is_settled }
 import ./guests { Guest, master_of_ceremonies }
 import ./opinions { friends }
 import ./programme { Dance, Room }
+import ./scenes { Scene, begins_with, leads_to, owes_no_scene }
+import ./turn { Turn }
 
 pub type Move = drop(item: Item, room: Room) | sit_out
-
-// Something that happened, and the ball as it stood just afterward.
-pub data Scene { event: Event, ball: Ball }
 
 pub type Evening {
   pub readonly ball: Ball,
@@ -34,36 +33,6 @@ pub spec fn is_about_to_begin(evening: Evening) -> Bool {
 pub proof fn scene_is_proper(evening: Evening, at: Int) {
   require 0 < at < evening.scenes.size
   claim is_proper(evening.scenes[at - 1].ball, evening.scenes[at].event, evening.scenes[at].ball)
-}
-
-// These scenes take the ball from `start` to `end`, by proper steps and no others.
-spec fn leads_to(start: Ball, scenes: [Scene], end: Ball) -> Bool {
-  identical(end, ball_after(start, scenes, scenes.size)) and every at, scene in scenes {
-    is_proper(ball_after(start, scenes, at), scene.event, scene.ball)
-      and is_in_turn(ball_after(start, scenes, at), scene.event)
-      and follows_from(event_after(scenes, at), ball_after(start, scenes, at), scene.event)
-  }
-}
-
-// No quarrel, match or reconciliation is still to be told, so the evening could end here.
-spec fn owes_no_scene(scenes: [Scene], end: Ball) -> Bool {
-  follows_from(event_after(scenes, scenes.size), end, :departed)
-}
-
-spec fn event_after(scenes: [Scene], count: Int) -> Event {
-  require 0 <= count <= scenes.size
-
-  if count == 0 { :arrived } else { scenes[count - 1].event }
-}
-
-spec fn ball_after(start: Ball, scenes: [Scene], count: Int) -> Ball {
-  require 0 <= count <= scenes.size
-
-  if count == 0 { start } else { scenes[count - 1].ball }
-}
-
-spec fn begins_with(scenes: [Scene], earlier: [Scene]) -> Bool {
-  earlier.size <= scenes.size and every at, scene in earlier { identical(scenes[at], scene) }
 }
 
 pub fn Evening.new() -> Evening {
@@ -281,148 +250,4 @@ pub fn Evening.chances_to_find(self, guest: Guest) -> List<(Dance, Room)> {
   } else {
     programme.chances_to_find(guest, @ball.occasion(), @ball.dance)
   }
-}
-
-// The hands that the latest item to move has been through, since the dance began.
-pub fn trail(scenes: [Scene]) -> List<Guest> {
-  var hands = List<Guest>(), moving: Item? = none
-  for scene in scenes {
-    match scene.event {
-      :began(_) => (hands, moving) = ([], none)
-      :found(item, finder) => (hands, moving) = ([finder], item)
-      :passed(item, _, to) if moving == item => hands.push(to)
-      :passed(item, from, to) => (hands, moving) = ([from, to], item)
-      :returned(item, bearer, _) if moving != item => (hands, moving) = ([bearer], item)
-      else => {}
-    }
-  }
-
-  hands
-}
-
-// The ball partway through a move, when an item may be on its way back.
-type Turn { start: ProofOnly<Ball>, ball: Ball, scenes: List<Scene> = [] }
-  claim leads_to(@start, @scenes, @ball) and owes_no_scene(@scenes, @ball)
-  claim every method {
-    identical(@start, old @start)
-      and begins_with(@scenes, old @scenes)
-      and @ball.occasion() == old @ball.occasion()
-  }
-  claim every method except [begin] { @ball.dance == old @ball.dance }
-  claim every method except [drop] { drops_nothing(@scenes, old @scenes.size) }
-
-spec fn drops_nothing(scenes: [Scene], from: Int) -> Bool {
-  every at, scene in scenes { at < from or scene.event is not :found(_, _) }
-}
-
-fn Turn.new(ball: Ball) -> Turn { Turn { start: proof_only(ball), ball } }
-
-// This isn't a method, since a Turn's claim doesn't hold between a step and the record of it.
-fn record(edit scenes: List<Scene>, event: Event, ball: Ball) { scenes.push(Scene { event, ball }) }
-
-fn Turn.begin(edit self, dance: Dance) {
-  proved require @ball.dance.next() == dance and is_settled(@ball)
-
-  record(edit @scenes, @ball.begin(dance), @ball)
-}
-
-fn Turn.depart(edit self) {
-  proved require is_settled(@ball)
-
-  record(edit @scenes, :departed, @ball)
-}
-
-fn Turn.drop(edit self, item: Item, room: Room) {
-  proved require @ball.is_in_hand(item)
-  claim @scenes.get(old @scenes.size)?.event
-    == :found(item, programme.company(@ball.occasion(), @ball.dance, room)[0])
-  claim drops_nothing(@scenes, old @scenes.size + 1) and may_go(@ball, item)
-
-  record(edit @scenes, @ball.drop(item, room), @ball)
-  if item != :book { return }
-
-  // Whoever finds the book reads a chapter, and makes up all of their quarrels.
-  reader = programme.finder(@ball.occasion(), @ball.dance, room)
-  for at, other in Guest.all {
-    invariant leads_to(@start, @scenes, @ball)
-    invariant event_after(@scenes, @scenes.size) is :found(:book, last) | :reconciled(last, _)
-      and last == reader
-    invariant every done in Guest.all[..at] { @ball.society.terms(reader, done) != :quarrelled }
-
-    if @ball.society.terms(reader, other) == :quarrelled {
-      record(edit @scenes, @ball.reconcile(reader, other), @ball)
-    }
-  }
-}
-
-// Carries an item as far as it can go. Whoever finds the fan gives offence in handing it on.
-fn Turn.send_back(edit self, item: Item) {
-  proved require may_go(@ball, item)
-  claim if has_no_chain(old @ball.society, (old @ball.errands)[item].holder) {
-    identical(@ball, old @ball)
-  } else {
-    @ball.is_in_hand(item)
-  }
-
-  claim every other: Item {
-    other == item or @ball.errands.get(other) == (old @ball.errands).get(other)
-  }
-
-  finder = @ball.errands[item].finder
-
-  // This bounds the hands that are still needed, and each pass takes one off.
-  spec var hands = Int.max_value()
-  loop {
-    invariant leads_to(@start, @scenes, @ball) and owes_no_scene(@scenes, @ball)
-    invariant may_go(@ball, item) and @ball.errands[item].finder == finder
-    invariant if has_no_chain(old @ball.society, (old @ball.errands)[item].holder) {
-      identical(@ball, old @ball)
-    } else {
-      has_chain_within(@ball.society, @ball.errands[item].holder, hands)
-    }
-
-    decreases hands
-
-    // The prover is shown that each scene follows as it's recorded, since all at once is too much.
-    spec before = @ball.society
-    step = @ball.carry(item)
-    record(edit @scenes, step, @ball)
-    prove leads_to(@start, @scenes, @ball)
-    :passed(_, from, to) = step else return
-    if item == :fan and from == finder {
-      record(edit @scenes, @ball.quarrel(from, to), @ball)
-      prove leads_to(@start, @scenes, @ball)
-    } else if @ball.gossip(item, from, to) is some(talk) {
-      record(edit @scenes, talk, @ball)
-      prove leads_to(@start, @scenes, @ball)
-    }
-
-    prove owes_no_scene(@scenes, @ball)
-    proof opens_no_way(before, @ball.society)
-    proof gets_nearer(before, @ball.society, from, to, hands)
-    spec hands -= 1
-  }
-}
-
-// Sends back everything that was waiting for a way to open.
-fn Turn.settle(edit self) {
-  claim is_settled(@ball)
-
-  while next_to_move(@ball) is some(item) {
-    decreases Item.all.count(other => @ball.errands.has(other))
-
-    @send_back(item)
-  }
-}
-
-// Of the items that have a way back, the one that has waited longest.
-fn next_to_move(ball: Ball) -> Item? {
-  claim match result {
-    some(item) => may_go(ball, item) and not has_no_chain(ball.society, ball.errands[item].holder)
-    none => is_settled(ball)
-  }
-
-  freed = ball.errands.keys()
-    .filter(item => shortest_chain(ball.society, ball.errands[item].holder) is not none)
-  freed.min_by(item => ball.errands[item].dropped_at)
 }

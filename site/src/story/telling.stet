@@ -1,10 +1,10 @@
 // Puts a scene into words.
 import ../rules/ball { Ball, Item }
-import ../rules/evening { Scene }
 import ../rules/guests { Guest }
 import ../rules/occasion { Occasion }
 import ../rules/opinions { opinion }
 import ../rules/programme { Dance, news_of }
+import ../rules/scenes { Scene }
 import ../rules/society { Society, ended_talk }
 import ./carriers
 import ./maskers

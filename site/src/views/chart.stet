@@ -8,6 +8,7 @@ import ../rules/opinions { opinion_held }
 import ../rules/society { Terms }
 import ../session
 import ./notebook
+import ./trail { trail }
 
 // These are placed by hand, so that no two ties cross.
 table position(guest: Guest) -> (Int, Int) {
@@ -47,10 +48,16 @@ table describe(terms: Terms) -> Str {
 const drawn_terms: List<Terms> = [:civil, :quarrelled, :talked_of, :matched]
 
 pub view Chart(ball: Ball) {
+  live route: List<Guest> = if session.phase == :reading {
+    trail(session.scenes)
+  } else {
+    session.plan?.chain else []
+  }
+
   <section class="chart paper" aria-label="Who knows whom">
     <h2>"Who knows whom"</h2>
     <svg viewBox="0 0 600 386">
-      <Route chain={session.route}/>
+      <Route chain={@route}/>
       for terms in drawn_terms {
         for pair in ball.society.pairs(terms) key "{pair.0.name} {pair.1.name}" {
           <g

@@ -3,9 +3,10 @@ import widgets/tabs
 import ../art/heads { Portrait }
 import ../art/looks { look_of }
 import ../rules/ball { Ball }
-import ../rules/evening { Evening, Scene }
+import ../rules/evening { Evening }
 import ../rules/guests { Guest }
 import ../rules/opinions { friends, opinion_held }
+import ../rules/scenes { Scene }
 import ../rules/society { Attachment }
 import ../session
 import ../story/aunt

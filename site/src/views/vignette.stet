@@ -3,10 +3,10 @@ import ../art/belongings { Belonging }
 import ../art/heads { Cameo }
 import ../art/looks { Look, look_of, your_look }
 import ../rules/ball { Item }
-import ../rules/evening { Scene }
 import ../rules/guests { Guest }
 import ../rules/occasion { Occasion }
 import ../rules/programme { news_of }
+import ../rules/scenes { Scene }
 
 type Token = nothing | belonging(Item) | rumour | heart | offence
 

@@ -6,13 +6,9 @@ import ./opinions
 
 pub const friends_wanted = 6
 
-// The first six are the Assembly's. The rest are the kinds that she chooses from for the
-// Masquerade.
+// What she wants to be so at midnight. It's judged alike at either ball, however she words it.
 pub type Commission =
   | make_friends
-  | charm_duchess
-  | mend_broadsides
-  | match_wren
   | save_dither
   | lose_nothing
   | befriend(Guest)
@@ -27,7 +23,8 @@ pub data Letter { commissions: List<Commission>, moves: List<Move> }
 
 pub const assembly_letter = Letter {
   commissions: [
-    :make_friends, :charm_duchess, :mend_broadsides, :match_wren, :save_dither, :lose_nothing,
+    :make_friends, :befriend(:duchess), :mend_quarrel(:admiral, :mrs_broadside),
+    :make_match(:lamb, :wren), :save_dither, :lose_nothing,
   ],
   moves: [
     :drop(:book, :card_room), :drop(:handkerchief, :orangery), :drop(:book, :orangery),
@@ -39,9 +36,6 @@ pub const assembly_letter = Letter {
 pub fn Commission.is_met(self, ball: Ball) -> Bool {
   match self {
     :make_friends => opinions.friends(ball).size >= friends_wanted
-    :charm_duchess => opinions.friends(ball).has(:duchess)
-    :mend_broadsides => ball.society.are_speaking(:admiral, :mrs_broadside)
-    :match_wren => ball.society.terms(:wren, :lamb) == :matched
     :save_dither => ball.society.is_unattached(:dither)
     :lose_nothing => ball.errands.size == 0
     :befriend(guest) => opinions.friends(ball).has(guest)

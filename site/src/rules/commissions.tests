@@ -13,7 +13,7 @@ test "a stranded item isn't home" {
 }
 
 test "an introduction to the Duchess isn't enough, if she dislikes you" {
-  expect not Commission.charm_duchess.is_met(Evening.after([:drop(:book, :tea_room)]).ball)
+  expect not Commission.befriend(:duchess).is_met(Evening.after([:drop(:book, :tea_room)]).ball)
 }
 
 test "all six commissions can be done in one evening" {
@@ -42,9 +42,9 @@ test "Miss Wren hasn't got her curate while they're only talked of" {
   var ball = Ball()
   _ = ball.begin(:interval)
   _ = ball.gossip(:book, :lamb, :wren)
-  expect not Commission.match_wren.is_met(ball)
+  expect not Commission.make_match(:lamb, :wren).is_met(ball)
   _ = ball.gossip(:book, :lamb, :wren)
-  expect Commission.match_wren.is_met(ball)
+  expect Commission.make_match(:lamb, :wren).is_met(ball)
 }
 
 test "Lord Dither isn't single if the Captain has him instead" {
@@ -53,7 +53,7 @@ test "Lord Dither isn't single if the Captain has him instead" {
   expect not Commission.save_dither.is_met(ball)
 }
 
-test "each kind of Masquerade commission is judged by how things stand" {
+test "each commission about a guest or a pair is judged by how things stand" {
   // Mr Lamb hands Miss Wren the fan, which breaks their match.
   opening = Evening.after(good_assembly).masquerade(:wren)
   (before, after) = (opening.ball, opening.attempting([:drop(:fan, :orangery)]).ball)

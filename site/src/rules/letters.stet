@@ -186,9 +186,9 @@ type Topic = friends | matches | quarrels | belongings
 
 fn topic_of(commission: Commission) -> Topic {
   match commission {
-    :make_friends | :charm_duchess | :befriend(_) => :friends
-    :match_wren | :save_dither | :make_match(_, _) | :break_match(_, _) => :matches
-    :mend_broadsides | :start_quarrel(_, _) | :mend_quarrel(_, _) => :quarrels
+    :make_friends | :befriend(_) => :friends
+    :save_dither | :make_match(_, _) | :break_match(_, _) => :matches
+    :start_quarrel(_, _) | :mend_quarrel(_, _) => :quarrels
     :lose_nothing | :bring_home(_) => :belongings
   }
 }

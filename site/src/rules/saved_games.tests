@@ -103,5 +103,5 @@ test "two hundred fixed seasons have the scenes, the letters and the scores that
   }
 
   expect codec.hex(sha256.sha256(record))
-    == "eed4b817962092a02d766bcf9e48d5327e8f6e2a29d13c205137daf4ec7a51ab"
+    == "87685e558052191245e3de270f5c3284bedbc2ffcafe395fb2ceb69b1f33fa8e"
 }

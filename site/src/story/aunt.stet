@@ -11,15 +11,25 @@ pub table salutation(occasion: Occasion) -> Str {
   :masquerade => "My dear niece, I hear that you are to be masked. It can only help. By midnight:"
 }
 
+// The Assembly's letter has its own words for three commissions that either letter might hold.
+table own_words(occasion: Occasion, commission: Commission) -> Str? {
+  :assembly | :befriend(:duchess)                     => "Let one of them be the Duchess."
+  :assembly | :mend_quarrel(:admiral, :mrs_broadside) => "Get the Broadsides speaking again."
+  :assembly | :make_match(:lamb, :wren)               => "See that poor Miss Wren has her curate."
+  _         | _                                       => none
+}
+
 // A commission in one sentence, which can stand by itself in her reply. It suits how things stood
 // at the `start` of the evening.
 pub fn demand(commission: Commission, start: Ball) -> Text {
+  // "One of them" can't stand by itself, so a friend is always asked for in the usual words.
+  if commission is not :befriend(_) and own_words(start.occasion(), commission) is some(words) {
+    return words
+  }
+
   is_so = commission.is_met(start)
   match commission {
     :make_friends => "Make six friends."
-    :charm_duchess => "Make a friend of the Duchess."
-    :mend_broadsides => "Get the Broadsides speaking again."
-    :match_wren => "See that poor Miss Wren has her curate."
     :save_dither => "Keep my godson Dither single."
     :lose_nothing => "Bring all three things home."
     :befriend(guest) if is_so => "Keep {guest.mention()} for a friend."
@@ -42,11 +52,10 @@ fn both(a: Guest, b: Guest) -> Text { "{a.mention()} and {b.mention()}" }
 
 // A commission as it's written at this place in her letter.
 pub fn request(commission: Commission, place: Int, start: Ball) -> Text {
+  if own_words(start.occasion(), commission) is some(own) { return own }
   words = demand(commission, start)
   match commission {
     :make_friends => "{words} They must both know you and like you."
-    :charm_duchess => "Let one of them be the Duchess."
-    :mend_broadsides | :match_wren => words
     :save_dither => "{words} Lady Pounce will strike at the Waltz."
     :lose_nothing => "{words} They are mine."
     :befriend(guest) => "{words} {use_of(guest)}"

@@ -40,6 +40,10 @@ test "a commission is worded to suit how the Masquerade opens" {
     (:mend_quarrel(:doctor, :flint), "Get Dr Bolus and Miss Flint speaking again."),
     (:mend_quarrel(:doctor, :vapour), "Leave Dr Bolus and Mrs Vapour on speaking terms."),
     (:mend_quarrel(:admiral, :lamb), "Leave the Admiral and Mr Lamb on speaking terms."),
+    (
+      :mend_quarrel(:admiral, :mrs_broadside),
+      "Leave the Admiral and Mrs Broadside on speaking terms.",
+    ),
     (:bring_home(:fan), "Do not come home without the fan."),
   ]
   for (commission, words) in wordings { expect demand(commission, start) == words }

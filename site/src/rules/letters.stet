@@ -11,6 +11,14 @@ import ./programme { Dance, Room }
 const commissions_wanted = 6
 const drafts_written = 6
 
+type Topic = friends | matches | quarrels | belongings
+
+// Something that came of a rehearsal, and that she could ask for.
+data Outcome { commission: Commission, topic: Topic }
+
+// Its faults are how dull it is, and then how many topics it leaves out.
+data Draft { letter: Letter, faults: (Int, Int) }
+
 // The letter for an evening that's about to begin.
 pub fn letter_for(opening: Evening) -> Letter {
   claim never panics
@@ -62,53 +70,55 @@ fn compose(opening: Evening) -> Letter {
   var best = draft(opening, idle, edit rng)
   for _ in 1..drafts_written {
     next = draft(opening, idle, edit rng)
-    if faults(next, opening.ball, idle) < faults(best, opening.ball, idle) { best = next }
+    if next.faults < best.faults { best = next }
   }
 
-  best
-}
-
-fn faults(letter: Letter, start: Ball, idle: Ball) -> (Int, Int) {
-  (
-    letter.commissions.sum(commission => dullness(commission, start, idle)),
-    Topic.all.count(topic => letter.commissions.all(commission => topic_of(commission) != topic)),
-  )
+  best.letter
 }
 
 // `idle` is how the evening would end if you sat it out.
-fn draft(opening: Evening, idle: Ball, edit rng: Rng) -> Letter {
-  claim is_fair(result, opening)
+fn draft(opening: Evening, idle: Ball, edit rng: Rng) -> Draft {
+  claim is_fair(result.letter, opening)
 
   moves = rehearse(opening, edit rng)
   pool = outcomes(opening.ball, opening.attempting(moves).ball)
-  Letter { commissions: choose(pool, opening.ball, idle, edit rng), moves }
+  chosen = choose(pool, opening.ball, idle, edit rng)
+  Draft {
+    letter: Letter { commissions: chosen.map(outcome => outcome.commission), moves },
+    faults: (
+      chosen.sum(outcome => dullness(outcome.commission, opening.ball, idle)),
+      Topic.all.count(topic => chosen.all(outcome => outcome.topic != topic)),
+    ),
+  }
 }
 
 // Takes the least dull, and goes round the topics among those that are equal.
-fn choose(pool: [Commission], start: Ball, idle: Ball, edit rng: Rng) -> List<Commission> {
-  proved require pool.size >= 6 and pool[..6].all_distinct(commission => commission)
+fn choose(pool: [Outcome], start: Ball, idle: Ball, edit rng: Rng) -> List<Outcome> {
+  proved require pool.size >= 6 and pool[..6].all_distinct(outcome => outcome.commission)
   claim never panics
   claim terminates
   claim result.size == 6
-    and result.all_distinct(commission => commission)
-    and every commission in result { pool.has(commission) }
+    and result.all_distinct(outcome => outcome.commission)
+    and every outcome in result { pool.has(outcome) }
 
-  var shuffled = pool.list(), chosen = List<Commission>()
+  var shuffled = pool.list(), chosen = List<Outcome>()
   rng.shuffle(edit shuffled)
   while chosen.size < commissions_wanted {
+    asked = chosen.map(outcome => outcome.commission)
+
     // Fewer than six are chosen, so one of the pool's first six is left.
-    prove any commission in pool[..6] { not chosen.has(commission) } by {
-      if every commission in pool[..6] { chosen.has(commission) } {
-        pigeonhole(pool[..6], commission => commission, chosen)
+    prove any outcome in pool[..6] { not asked.has(outcome.commission) } by {
+      if every outcome in pool[..6] { asked.has(outcome.commission) } {
+        pigeonhole(pool[..6], outcome => outcome.commission, asked)
       }
     }
 
     best = shuffled
-      .filter(commission => not chosen.has(commission))
+      .filter(outcome => not asked.has(outcome.commission))
       .min_by(
-        commission => (
-          dullness(commission, start, idle),
-          chosen.count(other => topic_of(other) == topic_of(commission)),
+        outcome => (
+          dullness(outcome.commission, start, idle),
+          chosen.count(other => other.topic == outcome.topic),
         )
       )
     chosen.push(best else panic("an evening has too few outcomes"))
@@ -156,21 +166,22 @@ fn rehearse(opening: Evening, edit rng: Rng) -> List<Move> {
 }
 
 // All that she could ask for and find done at the end, with one commission for each pair.
-fn outcomes(start: Ball, end: Ball) -> List<Commission> {
-  claim every commission in result { commission.is_met(end) }
-  claim result.size >= 6 and result[..6].all_distinct(commission => commission)
+fn outcomes(start: Ball, end: Ball) -> List<Outcome> {
+  claim every outcome in result { outcome.commission.is_met(end) }
+  claim result.size >= 6 and result[..6].all_distinct(outcome => outcome.commission)
 
+  home = Item.all.filter(item => end.is_in_hand(item))
   programme.pairs_ever_introduced.map(((a, b)) => outcome_for(a, b, start, end))
-    + friends(end).map(guest => Commission.befriend(guest))
-    + Item.all.filter(item => end.is_in_hand(item)).map(item => Commission.bring_home(item))
+    + friends(end).map(guest => Outcome { commission: :befriend(guest), topic: :friends })
+    + home.map(item => Outcome { commission: :bring_home(item), topic: :belongings })
 }
 
-fn outcome_for(a: Guest, b: Guest, start: Ball, end: Ball) -> Commission {
+fn outcome_for(a: Guest, b: Guest, start: Ball, end: Ball) -> Outcome {
   match (start.society.terms(a, b), end.society.terms(a, b)) {
-    (_, :matched) => :make_match(a, b)
-    (:matched, _) | (_, :strangers) => :break_match(a, b)
-    (_, :quarrelled) => :start_quarrel(a, b)
-    (_, :civil | :talked_of) => :mend_quarrel(a, b)
+    (_, :matched) => Outcome { commission: :make_match(a, b), topic: :matches }
+    (:matched, _) | (_, :strangers) => Outcome { commission: :break_match(a, b), topic: :matches }
+    (_, :quarrelled) => Outcome { commission: :start_quarrel(a, b), topic: :quarrels }
+    (_, :civil | :talked_of) => Outcome { commission: :mend_quarrel(a, b), topic: :quarrels }
   }
 }
 
@@ -180,15 +191,4 @@ fn dullness(commission: Commission, start: Ball, idle: Ball) -> Int {
   is_free =
     commission.is_met(idle) and (commission is not :bring_home(_) or commission.is_met(start))
   2 * Int(is_free) + Int(commission.is_met(start))
-}
-
-type Topic = friends | matches | quarrels | belongings
-
-fn topic_of(commission: Commission) -> Topic {
-  match commission {
-    :make_friends | :befriend(_) => :friends
-    :save_dither | :make_match(_, _) | :break_match(_, _) => :matches
-    :start_quarrel(_, _) | :mend_quarrel(_, _) => :quarrels
-    :lose_nothing | :bring_home(_) => :belongings
-  }
 }

@@ -1,19 +1,19 @@
 import ./seasons { Season, all_sat_out, good_assembly, one_left_behind, three_left_behind }
 
-// Whom or what a commission is about.
-fn subject(commission: Commission) -> Text {
+// The guest, the pair or the thing that a commission names, if it names one.
+fn subject(commission: Commission) -> Text? {
   match commission {
     :befriend(guest) => guest.name
     :bring_home(item) => item.name
     :make_match(a, b) | :break_match(a, b) | :start_quarrel(a, b) | :mend_quarrel(a, b) =>
       [a.name, b.name].sorted().join(" ")
-    else => panic("that's for the Assembly")
+    :make_friends | :save_dither | :lose_nothing => none
   }
 }
 
 fn expect_fair_letter(opening: Evening) {
   letter = letter_for(opening)
-  expect letter.commissions.size == 6 and Set.of(letter.commissions.map(subject)).size == 6
+  expect letter.commissions.size == 6 and Set.of(letter.commissions.filter_map(subject)).size == 6
   expect letter.moves.size == 8
   var evening = copy opening
   for move in letter.moves {
@@ -55,6 +55,7 @@ test "your aunt has six things to ask even of an evening in which nothing happen
 ) {
   ball = season.opening().ball
   var rng = random.new(0)
-  chosen = choose(outcomes(ball, ball), ball, ball, edit rng)
-  expect Set.of(chosen.map(subject)).size == 6 and chosen.all(commission => commission.is_met(ball))
+  chosen = choose(outcomes(ball, ball), ball, ball, edit rng).map(outcome => outcome.commission)
+  expect Set.of(chosen.filter_map(subject)).size == 6
+    and chosen.all(commission => commission.is_met(ball))
 }

@@ -18,6 +18,11 @@ pub type Commission =
   | mend_quarrel(Guest, Guest)
   | bring_home(Item)
 
+// That a letter has six commissions is a rule of the game, and not a setting. The claims in
+// letters.stet say six for themselves, and story/aunt.stet has a remark for each place and a reply
+// for each score. With any other number here, the remarks don't compile.
+pub const letter_size = 6
+
 // The moves are her own way of doing all that she asks, one to a dance.
 pub data Letter { commissions: List<Commission>, moves: List<Move> }
 

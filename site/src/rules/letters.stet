@@ -2,13 +2,12 @@
 // and asks for six of the things that came of it, so she can't ask the impossible.
 import random { Rng }
 import ./ball { Ball, Item }
-import ./commissions { Commission, Letter, assembly_letter }
+import ./commissions { Commission, Letter, assembly_letter, letter_size }
 import ./evening { Evening, Move, attempted, has_danced, is_about_to_begin }
 import ./guests { Guest }
 import ./opinions { friends }
 import ./programme { Dance, Room }
 
-const commissions_wanted = 6
 const drafts_written = 6
 
 type Topic = friends | matches | quarrels | belongings
@@ -103,7 +102,7 @@ fn choose(pool: [Outcome], start: Ball, idle: Ball, edit rng: Rng) -> List<Outco
 
   var shuffled = pool.list(), chosen = List<Outcome>()
   rng.shuffle(edit shuffled)
-  while chosen.size < commissions_wanted {
+  while chosen.size < letter_size {
     asked = chosen.map(outcome => outcome.commission)
 
     // Fewer than six are chosen, so one of the pool's first six is left.

@@ -1,6 +1,6 @@
 // Your aunt's own words.
 import ../rules/ball { Ball }
-import ../rules/commissions { Commission }
+import ../rules/commissions { Commission, letter_size }
 import ../rules/evening { Move }
 import ../rules/guests { Guest }
 import ../rules/occasion { Occasion }
@@ -88,22 +88,22 @@ table use_of(guest: Guest) -> Str {
 
 // She has a remark for each place in the letter, so that she never repeats herself.
 
-const on_matches: List<Text> = [
+const on_matches: [Str; letter_size] = [
   "I have already bought the hat.", "It will spare two other people.", "I have five guineas on it.",
   "They need not be consulted.", "I have told the Bishop.", "I am fond of cake.",
 ]
 
-const on_partings: List<Text> = [
+const on_partings: [Str; letter_size] = [
   "I was not consulted.", "They will thank me at my funeral.", "I will not buy another toast rack.",
   "I have other plans for both.", "It has gone on for days.", "It looks wrong in the paper.",
 ]
 
-const on_quarrels: List<Text> = [
+const on_quarrels: [Str; letter_size] = [
   "They compare my letters.", "I cannot have both to dinner.", "It has been a quiet winter.",
   "They know what they did.", "It will give them an interest.", "I have my reasons.",
 ]
 
-const on_truces: List<Text> = [
+const on_truces: [Str; letter_size] = [
   "I need them both for whist.", "I am tired of hearing both sides.", "They need not mean it.",
   "I have only the one sofa.", "Sulking is for family.", "I will not carry messages.",
 ]

@@ -11,7 +11,7 @@ import ./views/reminder { Reminder }
 import ./views/toolbar { Toolbar }
 
 // Undo can't bring an evening back, so nothing erases one without asking.
-claim before session.start_again() { dialog.confirm returned true }
+claim before session.clear_season() { dialog.confirm returned true }
 claim before session.leave_masquerade() { dialog.confirm returned true }
 
 // A save in another tab stops this action, so no question is asked anywhere else.

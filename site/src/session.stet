@@ -16,20 +16,29 @@ data Detour { dance: Dance, item: Item, room: Room? }
 var preferred_item = Item.handkerchief
 var chosen_room: Room? = none
 var detour: Detour? = none
-pub var outside_saves = 0
 
-live saved = storage.slot("evening", Progress {}, on.outside_change: hear_outside_save())
+// This goes up whenever another tab saves, so that a task can restart on it, as the one that closes
+// an open question does. The number itself means nothing.
+pub var saves_heard_from_other_tabs = 0
+
+live saved = storage.slot("evening", Progress {}, on.outside_change: hear_other_tab_save())
 live progress = @saved.value
 
-pub live has_moved = not @progress.moves.is_empty()
+// There's something to undo or to clear once you've moved at the Assembly. That's so all through
+// the Masquerade too, where before your first move there's still the confidant to take back.
+pub live has_season_begun = not @progress.moves.is_empty()
+
 pub live moves = @progress.moves_tonight()
 pub live assembly = @progress.assembly()
 
 // While you reconsider a dance, the page shows the evening as it stood then.
 pub live reconsidered: Dance? = @detour?.dance
 live in_view = if @reconsidered is some(dance) { @progress.back_at(dance) } else { @progress }
-pub live evening = @in_view.evening_so_far()
 pub live phase = @in_view.phase()
+
+// This stops at the move whose scene is showing. While a change is being told, it lacks the later
+// moves, which `moves` and `Progress.evening` have.
+pub live evening_so_far = @in_view.evening_so_far()
 
 pub live opening = @progress.opening()
 pub live occasion = @opening.ball.occasion()
@@ -37,10 +46,12 @@ pub live letter = letter_for(@opening)
 pub live thwarted = @opening.thwarted(@moves)
 
 // The scenes up to the one that's showing. The views draw from these, so they give nothing away.
-pub live scenes = @evening.scenes[..min(@in_view.scenes_read + 1, @evening.scenes.size)].list()
+pub live scenes =
+  @evening_so_far.scenes[..min(@in_view.scenes_read + 1, @evening_so_far.scenes.size)].list()
+
 pub live scene = @scenes[@scenes.size - 1]
 
-pub live items_in_hand = Item.all.filter(item => @evening.ball.is_in_hand(item))
+pub live items_in_hand = Item.all.filter(item => @evening_so_far.ball.is_in_hand(item))
 
 pub live item: Item? = if @items_in_hand.has(@preferred_item) {
   @preferred_item
@@ -54,8 +65,8 @@ pub live plan: Plan? = if @phase == :choosing
   Plan {
     item,
     room,
-    finder: programme.finder(@evening.ball.occasion(), @evening.ball.dance, room),
-    chain: @evening.forecast(item, room),
+    finder: programme.finder(@evening_so_far.ball.occasion(), @evening_so_far.ball.dance, room),
+    chain: @evening_so_far.forecast(item, room),
   }
 } else {
   none
@@ -97,8 +108,8 @@ fn forget_plans() {
   @chosen_room = none
 }
 
-fn hear_outside_save() {
-  @outside_saves += 1
+fn hear_other_tab_save() {
+  @saves_heard_from_other_tabs += 1
   forget_plans()
 }
 
@@ -139,8 +150,8 @@ pub fn leave_masquerade() {
   forget_plans()
 }
 
-// Clears both balls.
-pub fn start_again() {
+// Forgets both balls.
+pub fn clear_season() {
   change(it => it = Progress {})
   forget_plans()
 }

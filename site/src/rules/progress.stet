@@ -127,12 +127,13 @@ pub fn Progress.play(edit self, move: Move) {
   @set_moves_tonight(@moves_tonight() + [move])
 }
 
-pub fn Progress.has_moved_in(self, dance: Dance) -> Bool { Int(dance) < @moves_tonight().size }
+// This takes a ball's moves, since finding them in a Progress may mean playing the Assembly again.
+pub fn has_moved_in(dance: Dance, moves: [Move]) -> Bool { Int(dance) < moves.size }
 
 // The season as it stood when you chose your move for this dance.
 pub fn Progress.back_at(self, dance: Dance) -> Progress {
   claim is_same_ball(self, result)
-  claim if @has_moved_in(dance) {
+  claim if has_moved_in(dance, @moves_tonight()) {
     result.moves_tonight() == @moves_tonight()[..Int(dance)]
       and result.evening().ball.dance == dance
       and result.phase() == :choosing
@@ -159,7 +160,7 @@ pub fn Progress.change_move(edit self, dance: Dance, move: Move) {
   }
 
   then = @back_at(dance).evening()
-  if not @has_moved_in(dance) or not then.allows(move) { return }
+  if not has_moved_in(dance, @moves_tonight()) or not then.allows(move) { return }
   var moves = @moves_tonight()
   moves[Int(dance)] = move
   @set_moves_tonight(moves)

@@ -40,7 +40,7 @@ pub view Choice() {
 }
 
 view ItemButton(item: Item) {
-  live errand = session.evening.ball.errands.get(item)
+  live errand = session.evening_so_far.ball.errands.get(item)
 
   <button
     class="plain belonging"
@@ -81,7 +81,7 @@ fn advice(ball: Ball) -> Advice {
 }
 
 view Prompt() {
-  Advice { heading, text } = advice(session.evening.ball)
+  Advice { heading, text } = advice(session.evening_so_far.ball)
 
   <Portrait look={your_look(session.occasion)}/>
   <div>

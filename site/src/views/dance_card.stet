@@ -1,5 +1,6 @@
 // The order of the dances, with the present one picked out. Those that you've moved in are buttons.
 import ../rules/programme { Dance }
+import ../rules/progress { has_moved_in }
 import ../session
 
 pub view DanceCard() {
@@ -19,7 +20,7 @@ pub view DanceCard() {
           class.past={@is_over or Int(dance) < Int(@now)}
           aria-current={if is_now { "step" } else { "false" }}
         >
-          if Int(dance) < session.moves.size {
+          if has_moved_in(dance, session.moves) {
             <button
               class="plain dance"
               aria-label="Reconsider the {dance.title}"

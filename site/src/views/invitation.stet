@@ -19,7 +19,7 @@ pub view Invitation() {
       "that way at first, so look at the chart. " <b>"Who will be your confidant?"</b>
     </p>
     <div class="confidants">
-      for guest in session.evening.confidants() {
+      for guest in session.evening_so_far.confidants() {
         <button class="plain" aria-label="Confide in {guest.mention()}" on.click={accept(guest)}>
           <Portrait look={look_of(guest, :assembly)}/>
           <span>{guest.short_title}</span>

@@ -50,7 +50,7 @@ pub view Newspaper(ball: Ball) {
 }
 
 view Matches(ball: Ball) {
-  live matches = matches_of(session.evening)
+  live matches = matches_of(session.evening_so_far)
 
   <section class="matches">
     <h3>

@@ -84,7 +84,7 @@ view Entry(ball: Ball, guest: Guest) {
         <span class="attachment">{describe(ball.society.attachment(guest))}</span>
       </p>
       <p class="upshot">{standing(ball, guest)}</p>
-      <p class="chances">{chances(session.evening, guest)}</p>
+      <p class="chances">{chances(session.evening_so_far, guest)}</p>
       <p class="aside">"Choose any portrait on the chart to look someone up."</p>
     </div>
   </div>

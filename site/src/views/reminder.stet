@@ -17,7 +17,7 @@ pub view Reminder(dance: Dance) {
   <section class="reminder" aria-labelledby="reminder" tabindex="-1" autofocus>
     <p id="reminder">
       <b>"Reconsidering the {dance.title}."</b>
-      " {recall(session.moves[Int(dance)], session.evening.ball)}"
+      " {recall(session.moves[Int(dance)], session.evening_so_far.ball)}"
     </p>
     <button class="small" on.click={session.leave_as_it_was()}>"Leave it as it was"</button>
   </section>

@@ -11,10 +11,14 @@ pub view Toolbar() {
     <button class="ghost small" on.click={@shows_rules = true}>
       <Icon name={icons.scroll_text}/>"Rules"
     </button>
-    <button class="ghost small" disabled={not session.has_moved} on.click={session.undo()}>
+    <button class="ghost small" disabled={not session.has_season_begun} on.click={session.undo()}>
       <Icon name={icons.undo_2}/>"Undo"
     </button>
-    <button class="ghost small" disabled={not session.has_moved} on.click={ask_to_start_again()}>
+    <button
+      class="ghost small"
+      disabled={not session.has_season_begun}
+      on.click={ask_to_start_again()}
+    >
       <Icon name={icons.rotate_ccw}/>"Start again"
     </button>
   </div>
@@ -49,14 +53,14 @@ pub action ask_to_clear(stake: Stake) {
   )
   if not is_sure { return }
   match stake {
-    :assembly | :season => session.start_again()
+    :assembly | :season => session.clear_season()
     :masquerade => session.leave_masquerade()
   }
 }
 
 // A question is about the game that's showing, so a save in another tab closes it, as "Stay" does.
 task close_stale_question {
-  restart on session.outside_saves
+  restart on session.saves_heard_from_other_tabs
 
   ask_to_clear.stop()
 }

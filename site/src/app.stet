@@ -1,5 +1,6 @@
 import widgets/dialog
 import ./session
+import ./story/titles
 import ./views/chart { Chart }
 import ./views/choice { Choice }
 import ./views/dance_card { DanceCard }
@@ -34,12 +35,7 @@ view Page() {
     <header class="masthead">
       <hgroup>
         <h1>"I Believe You Dropped This"</h1>
-        <p>
-          match session.occasion {
-            :assembly => "An evening at the Assembly Rooms, Much Ailing"
-            :masquerade => "A week later: the Masquerade at Much Ailing"
-          }
-        </p>
+        <p>{titles.subtitle(session.occasion)}</p>
       </hgroup>
       <Toolbar/>
       <DanceCard/>

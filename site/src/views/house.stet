@@ -8,6 +8,7 @@ import ../rules/guests { Guest }
 import ../rules/occasion { Occasion }
 import ../rules/programme { Room }
 import ../session
+import ../story/titles
 import ./floor_plan { Spot }
 
 pub view House(ball: Ball) {
@@ -56,9 +57,7 @@ view Shell(occasion: Occasion) {
     </radialGradient>
     <path class="roof" d="M4 38L50 14H120V2H144V14H856V2H880V14H950L996 38Z"/>
     <path class="masonry" d="M0 36H316L500 0L684 36H1000V44H996V490H4V44H0Z"/>
-    <text class="inscription" x="500" y="36">
-      {if occasion == :masquerade { "MASQUERADE" } else { "ASSEMBLY ROOMS" }}
-    </text>
+    <text class="inscription" x="500" y="36">{titles.inscription(occasion)}</text>
   </g>
 }
 

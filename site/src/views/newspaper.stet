@@ -4,19 +4,14 @@ import ../art/looks { look_of }
 import ../rules/ball { Ball }
 import ../rules/guests { Guest }
 import ../rules/matches { matches_of }
-import ../rules/occasion { Occasion }
 import ../rules/opinions { friends, opinion_held }
 import ../session
 import ../story/epilogue { notice_a_week_on, notice_of_match }
 import ../story/telling { couple }
+import ../story/titles
 import ./invitation { Invitation }
 import ./reply { Reply }
 import ./toolbar
-
-table who(occasion: Occasion) -> Str {
-  :assembly   => "A young lady, a stranger to the town,"
-  :masquerade => "A lady in a gold mask, whose manner of losing things seemed familiar,"
-}
 
 pub view Newspaper(ball: Ball) {
   live drops = session.scenes.count(scene => scene.event is :found(_, _))
@@ -26,9 +21,9 @@ pub view Newspaper(ball: Ball) {
   <article class="newspaper paper" tabindex="-1" autofocus>
     <header>
       <h2>"The Much Ailing Intelligencer"</h2>
-      if ball.occasion() == :masquerade { <h3>"Masquerade Extraordinary"</h3> }
+      if titles.special_edition(ball.occasion()) is some(edition) { <h3>{edition}</h3> }
       <p class="lead">
-        "{who(ball.occasion())} had {@drops.with_noun("accident", "accidents")} "
+        "{titles.heroine(ball.occasion())} had {@drops.with_noun("accident", "accidents")} "
         "at last night’s {ball.occasion().title}, and obtained "
         "{@introductions.with_noun("introduction", "introductions")}."
       </p>
@@ -53,9 +48,7 @@ view Matches(ball: Ball) {
   live matches = matches_of(session.evening_so_far)
 
   <section class="matches">
-    <h3>
-      if ball.occasion() == :masquerade { "New matches" } else { "Matches" }
-    </h3>
+    <h3>{titles.matches_heading(ball.occasion())}</h3>
     if @matches.made.is_empty() {
       <p>"None. The mothers of the town are to hold an inquiry."</p>
     }
@@ -119,9 +112,7 @@ view LostProperty(ball: Ball) {
 
 view Friends(ball: Ball) {
   <section class="friends">
-    <h3>
-      if ball.occasion() == :masquerade { "Her friends" } else { "Her new friends" }
-    </h3>
+    <h3>{titles.friends_heading(ball.occasion())}</h3>
     if friends(ball).is_empty() { <p>"This space is available to advertisers."</p> }
     for friend in friends(ball) {
       opinion = opinion_held(ball, friend) else continue

@@ -6,7 +6,7 @@ import ../rules/evening { Move }
 import ../rules/opinions { friends }
 import ../rules/programme { Room }
 import ../rules/seasons { all_sat_out, as_moves, progress_after }
-import ../story/telling { couple }
+import ../story/names { couple }
 import ./steps { arrive, ask_for_moves, obey, open_at, play, sit_out, start_again }
 
 with test_tabs

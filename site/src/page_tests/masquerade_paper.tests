@@ -10,7 +10,7 @@ import ../rules/seasons {
   three_left_behind,
 }
 import ../story/aunt
-import ../story/telling { couple }
+import ../story/names { couple }
 import ./steps { ask_for_moves, confide_in, letter, obey, open_at, sit_out, start_again }
 
 with test_tabs

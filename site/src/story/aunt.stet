@@ -5,6 +5,7 @@ import ../rules/evening { Move }
 import ../rules/guests { Guest }
 import ../rules/occasion { Occasion }
 import ../rules/programme { Dance }
+import ./names { mention_couple }
 
 pub table salutation(occasion: Occasion) -> Str {
   :assembly   => "My dear niece, I know that you will speak to nobody. However, by midnight:"
@@ -34,21 +35,19 @@ pub fn demand(commission: Commission, start: Ball) -> Text {
     :lose_nothing => "Bring all three things home."
     :befriend(guest) if is_so => "Keep {guest.mention()} for a friend."
     :befriend(guest) => "Make a friend of {guest.mention()}."
-    :make_match(a, b) if is_so => "Hold {both(a, b)} to their match."
-    :make_match(a, b) => "Make a match of {both(a, b)}."
-    :break_match(a, b) if is_so => "Prevent any match of {both(a, b)}."
-    :break_match(a, b) => "Break off the match of {both(a, b)}."
-    :start_quarrel(a, b) if is_so => "Keep {both(a, b)} from making it up."
-    :start_quarrel(a, b) => "Start a quarrel between {both(a, b)}."
+    :make_match(a, b) if is_so => "Hold {mention_couple(a, b)} to their match."
+    :make_match(a, b) => "Make a match of {mention_couple(a, b)}."
+    :break_match(a, b) if is_so => "Prevent any match of {mention_couple(a, b)}."
+    :break_match(a, b) => "Break off the match of {mention_couple(a, b)}."
+    :start_quarrel(a, b) if is_so => "Keep {mention_couple(a, b)} from making it up."
+    :start_quarrel(a, b) => "Start a quarrel between {mention_couple(a, b)}."
     :mend_quarrel(a, b) if start.society.terms(a, b) == :quarrelled =>
-      "Get {both(a, b)} speaking again."
-    :mend_quarrel(a, b) => "Leave {both(a, b)} on speaking terms."
+      "Get {mention_couple(a, b)} speaking again."
+    :mend_quarrel(a, b) => "Leave {mention_couple(a, b)} on speaking terms."
     :bring_home(item) if is_so => "Do not come home without the {item.name}."
     :bring_home(item) => "Bring home the {item.name}."
   }
 }
-
-fn both(a: Guest, b: Guest) -> Text { "{a.mention()} and {b.mention()}" }
 
 // A commission as it's written at this place in her letter.
 pub fn request(commission: Commission, place: Int, start: Ball) -> Text {

@@ -8,6 +8,7 @@ import ../rules/scenes { Scene }
 import ../rules/society { Society, ended_talk }
 import ./carriers
 import ./maskers
+import ./names { couple, mention_couple }
 import ./news
 import ./voices
 
@@ -46,8 +47,6 @@ pub fn tell(scenes: [Scene]) -> Passage {
   }
 }
 
-pub fn couple(a: Guest, b: Guest) -> Text { "{a.short_title} and {b.mention()}" }
-
 fn tell_masked_arrival(ball: Ball) -> Passage {
   confidant = ball.confidant() else panic("a Masquerade opens with no confidant")
   holders =
@@ -64,8 +63,7 @@ fn tell_news(dance: Dance, before: Society, after: Society) -> Passage {
     :no_news => ("", :plain)
     :introduced(a, b) => ("{couple(a, b)} are now on speaking terms.", :warm)
     :quarrelled(a, b) if before.are_speaking(a, b) => (announce_quarrel(a, b, before), :cold)
-    :quarrelled(a, b) =>
-      ("Luckily, {a.mention()} and {b.mention()} were not speaking anyway.", :plain)
+    :quarrelled(a, b) => ("Luckily, {mention_couple(a, b)} were not speaking anyway.", :plain)
     :seen_together(a, b) => match (before.terms(a, b), after.terms(a, b)) {
       (:matched, _) => ("{couple(a, b)} were a match already.", :plain)
       (_, :matched) => (announce_match(a, b, before, after), :tender)
@@ -91,7 +89,7 @@ fn excuse(a: Guest, b: Guest, society: Society) -> Text {
     }
   }
 
-  "Nothing comes of it, since {a.mention()} and {b.mention()} are not speaking."
+  "Nothing comes of it, since {mention_couple(a, b)} are not speaking."
 }
 
 fn tell_carrier(
@@ -164,7 +162,7 @@ fn tell_talk(a: Guest, b: Guest) -> Passage {
 
 fn tell_match(a: Guest, b: Guest, before: Society, after: Society) -> Passage {
   evidence = if before.terms(a, b) == :talked_of {
-    "That is the second time that {a.mention()} and {b.mention()} have been seen together."
+    "That is the second time that {mention_couple(a, b)} have been seen together."
   } else {
     "{a.short_title} has given {b.mention()} a handkerchief, in front of everybody."
   }
@@ -179,7 +177,7 @@ fn tell_match(a: Guest, b: Guest, before: Society, after: Society) -> Passage {
 
 fn announce_match(a: Guest, b: Guest, before: Society, after: Society) -> Text {
   banns = "{couple(a, b)} are a match."
-  ended = ended_talk(before, after).map(((c, d)) => "of {c.mention()} and {d.mention()}")
+  ended = ended_talk(before, after).map(((c, d)) => "of {mention_couple(c, d)}")
   first = ended.first() else return banns
   rest = if ended.size > 1 { ", and so has that {ended[1..].join(", and ")}" } else { "" }
   "{banns} The talk {first} has ended{rest}."

@@ -7,7 +7,7 @@ import ../rules/matches { matches_of }
 import ../rules/opinions { friends, opinion_held }
 import ../session
 import ../story/epilogue { notice_a_week_on, notice_of_match }
-import ../story/telling { couple }
+import ../story/names { couple }
 import ../story/titles
 import ./invitation { Invitation }
 import ./reply { Reply }

@@ -3,31 +3,10 @@
 // so run it when you change the programme: stet run slow/never_a_dead_evening.stet
 import /site/src/rules/ball { Ball, Item }
 import /site/src/rules/chain { shortest_chain }
-import /site/src/rules/evening { Evening, Move }
+import /site/src/rules/evening { Evening }
 import /site/src/rules/guests { Guest }
-import /site/src/rules/programme { Dance, Room }
-
-// All that decides where items go from here, at either ball.
-data Position {
-  dance: Dance,
-  quarrels: List<(Guest, Guest)>,
-  acquaintances: List<Guest>,
-  errands: List<(Item, Guest)>,
-}
-
-fn position(ball: Ball) -> Position {
-  Position {
-    dance: ball.dance,
-    quarrels: ball.society.pairs(:quarrelled).sorted_by(((a, b)) => (Int(a), Int(b))),
-    acquaintances: Guest.all.filter(guest => ball.society.acquaintances.has(guest)),
-    errands: ball.errands.keys()
-      .sorted_by(item => ball.errands[item].dropped_at)
-      .map(item => (item, ball.errands[item].holder)),
-  }
-}
-
-const every_move: List<Move> =
-  [Move.sit_out] + Item.all.flat_map(item => Room.all.map(room => Move.drop(item, room)))
+import /site/src/rules/programme { Dance }
+import /test/search { Position, every_move, position }
 
 fn find_empty_handed(evening: Evening, edit tried: Set<Position>, edit midnights: List<Ball>) {
   moves_left = if evening.is_over { 0 } else { Dance.all.size - Int(evening.ball.dance) }
@@ -37,7 +16,7 @@ fn find_empty_handed(evening: Evening, edit tried: Set<Position>, edit midnights
     return
   }
 
-  if not tried.add(position(evening.ball)) { return }
+  if not tried.add(position(evening.ball, :masquerade)) { return }
   for move in every_move {
     if evening.allows(move) {
       find_empty_handed((copy evening).with_move(move), edit tried, edit midnights)
@@ -69,9 +48,8 @@ fn main() -> u8 {
   for midnight in midnights {
     for guest in Guest.all {
       if midnight.society.may_address_you(guest) and not frees_something(midnight.masked(guest)) {
-        Log.line(
-          "Nothing comes home if you confide in {guest.mention()} after {position(midnight)}"
-        )
+        ending = position(midnight, :masquerade)
+        Log.line("Nothing comes home if you confide in {guest.mention()} after {ending}")
         return 1
       }
     }

@@ -1,15 +1,11 @@
 // Plays random seasons, to show that your aunt's letters for the Masquerade aren't met by luck:
 // fewer than 1 in 100 may be, whether the evening is played at random or sat out.
 import random { Rng }
-import /site/src/rules/ball { Item }
 import /site/src/rules/evening { Evening, Move }
 import /site/src/rules/letters { letter_for }
-import /site/src/rules/programme { Room }
+import ./search { every_drop }
 
 const seasons = 3000
-
-const every_drop: List<Move> =
-  Item.all.flat_map(item => Room.all.map(room => Move.drop(item, room)))
 
 table Player | title: Str {
   careless   | "any move at random"

@@ -1,38 +1,9 @@
 // Tries every Assembly, to show that you always have something to drop when it's your move.
 // If this fails, the programme has changed so that "You have nothing left to drop" can be seen
-// there.
-// That's allowed: give the moves that it prints a page test, and correct README.md.
-import /site/src/rules/ball { Ball, Item }
+// there. That's allowed: give the moves that it prints a page test, and correct README.md.
 import /site/src/rules/evening { Evening, Move }
-import /site/src/rules/guests { Guest }
-import /site/src/rules/programme { Dance, Room }
-
-// All that decides where items go from here, so evenings that agree on it needn't both be tried.
-// Talk, matches and opinions make no difference, and nor does a quarrel between two people who may
-// both address you. The dance settles who has been introduced.
-data Position {
-  dance: Dance,
-  quarrels: List<Int>,
-  acquaintances: List<Guest>,
-  errands: List<(Item, Guest, Guest)>,
-}
-
-fn position(ball: Ball) -> Position {
-  Position {
-    dance: ball.dance,
-    quarrels: ball.society.pairs(:quarrelled)
-      .filter(((a, b)) => not (ball.society.may_address_you(a) and ball.society.may_address_you(b)))
-      .map(((a, b)) => Int(a) * Guest.all.size + Int(b))
-      .sorted(),
-    acquaintances: Guest.all.filter(guest => ball.society.acquaintances.has(guest)),
-    errands: ball.errands.keys()
-      .sorted_by(item => ball.errands[item].dropped_at)
-      .map(item => (item, ball.errands[item].finder, ball.errands[item].holder)),
-  }
-}
-
-const every_move: List<Move> =
-  [Move.sit_out] + Item.all.flat_map(item => Room.all.map(room => Move.drop(item, room)))
+import /site/src/rules/programme { Dance }
+import ./search { Position, every_move, position }
 
 // Finds moves after which at least this many items are out, with a dance still to play.
 fn moves_to_strand(wanted: Int, evening: Evening, edit tried: Set<Position>) -> List<Move>? {
@@ -41,7 +12,10 @@ fn moves_to_strand(wanted: Int, evening: Evening, edit tried: Set<Position>) -> 
 
   // A move drops one item at most.
   moves_before_last = Int(Dance.boulanger) - Int(evening.ball.dance)
-  if out + moves_before_last < wanted or not tried.add(position(evening.ball)) { return none }
+  if out + moves_before_last < wanted or not tried.add(position(evening.ball, :assembly)) {
+    return none
+  }
+
   for move in every_move {
     if not evening.allows(move) { continue }
     var next = copy evening

@@ -49,13 +49,14 @@ spec fn allows_each(opening: Evening, moves: [Move]) -> Bool {
 
 // There's only one Assembly, so the build can try its letter.
 const assembly_letter_is_fair: Bool = {
-  midnight = Evening.after(assembly_letter.moves)
+  moves = assembly_letter.moves
+  midnight = Evening.after(moves)
   Set.of(assembly_letter.commissions).size == 6
     and assembly_letter.met(midnight.ball).size == 6
     and assembly_letter.commissions.size == 6
-    and assembly_letter.moves.size == 8
+    and moves.size == 8
     and midnight.is_over
-    and Evening().thwarted(assembly_letter.moves).is_empty()
+    and Dance.all.all(dance => Evening.after(moves[..Int(dance)]).allows(moves[Int(dance)]))
 }
 
 claim assembly_letter_is_fair

@@ -96,6 +96,17 @@ test "a tab that slept through the beginning of the next ball joins it at the to
   expect scrolled(tab) == 0.0 and tab.is_visible("8.00: the Minuet")
 }
 
+test "a tab that follows another to the other ball goes to the top, however far on that ball is" {
+  tab = first_visit(each(phones))
+  (paper, partway) =
+    (progress_after(good_assembly), masked_progress(good_assembly, :flint, [:sit_out], unread: 1))
+  for (before, after) in [(paper, partway), (partway, paper)] {
+    go_to_foot(tab, before)
+    resume(tab, after)
+    expect scrolled(tab) == 0.0
+  }
+}
+
 test "going on from the first scene leaves the page where you've put it" {
   tab = first_visit(phones[0])
   tab.scroll_by("Go on", 0.0, 200.0)

@@ -1,9 +1,26 @@
 // The page as a whole. Each of its parts and rules has a file in page_tests/.
 import test_tabs { BrowserTab, css, open_tab }
-import ./page_tests/steps { arrive, ask_for_moves, confide_in, open_at, resume, sit_out }
+import ./page_tests/steps {
+  arrive, ask_for_moves, confide_in, let_fall, open_at, present_dance, read_on, resume, sit_out,
+}
 import ./rules/seasons { all_sat_out, good_assembly, masked_progress, progress_after }
 
 with test_tabs
+
+test "the two moves in README.md play as it says" {
+  tab = arrive()
+  tab.click("Handkerchief")
+  tab.click("Pump Room")
+  expect tab.is_visible("Mrs Vapour → Dr Bolus → Mr Usher → you")
+  tab.click("Let it fall")
+  upshots = read_on(tab)
+  expect upshots[2].starts_with("Mrs Vapour and Dr Bolus are a match.")
+  expect upshots[4] == "You are introduced to Mrs Vapour." and present_dance(tab) == ["Gavotte"]
+  let_fall(tab, "Book", "Tea Room")
+  tab.click("Go on")
+  expect tab.is_visible("Mrs Broadside and the Admiral are speaking again.")
+  expect tab.texts(css(".checklist .met")).has("Get the Broadsides speaking again.")
+}
 
 test "the subtitle, the house and the letter say which ball you're at" {
   tab = arrive()
